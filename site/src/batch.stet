@@ -1,0 +1,98 @@
+// One scoop of kernels, and where each of them is. Other modules can cook a piece or move it, but
+// can't add one or take one away.
+import random { Rng }
+import ./kernel { Grade, Kernel, Warmth, degree, follows_rules }
+
+pub table Portion | kernels: Size | label: Str {
+  handful         | 80            | "Handful"
+  regular         | 160           | "Regular"
+  too_much        | 320           | "Too much"
+}
+
+pub type Place = pan | bowl | floor
+
+pub data Tally { pan: Int, bowl: Int, floor: Int }
+
+pub type Batch {
+  pub readonly scoop: Size,
+  pub readonly kernels: List<Kernel>,
+  pub readonly places: List<Place>,
+  pub readonly pops: Int = 0,
+}
+  // Every kernel of the scoop is still here, in just one place.
+  claim @kernels.size == @scoop and @places.size == @scoop
+  // There has been exactly one pop for each popped kernel.
+  claim @pops == @kernels.count(kernel => kernel.is_popped)
+
+pub fn Batch.new(scoop: Size, edit rng: Rng) -> Batch {
+  claim result.scoop == scoop and result.pops == 0
+  claim every place in result.places { place == :pan }
+
+  var kernels = List<Kernel>()
+  for _ in 0..scoop { kernels.push(random_kernel(edit rng)) }
+  Batch { scoop, kernels, places: List.filled(scoop, Place.pan) }
+}
+
+// A few kernels have cracked hulls, and have lost most of their moisture in the jar.
+fn random_kernel(edit rng: Rng) -> Kernel {
+  moisture = if rng.chance(0.04) { rng.between(100, 600) } else { rng.between(5000, 11_000) }
+  Kernel(rng.between(160 * degree, 192 * degree), moisture)
+}
+
+// Cooks one piece for a tick, and returns true if that pops it.
+pub fn Batch.cook(edit self, id: Size, warmth: Warmth) -> Bool {
+  require id < @scoop
+  claim follows_rules((old @kernels)[id], @kernels[id], result)
+  claim @pops == old @pops + (if result { 1 } else { 0 })
+  claim every other in 0..@scoop { other == id or @kernels[other] == (old @kernels)[other] }
+  claim @scoop == old @scoop and @places == old @places
+
+  has_popped = @kernels[id].cook(warmth)
+  if has_popped { @pops += 1 }
+  has_popped
+}
+
+pub fn Batch.move(edit self, id: Size, place: Place) {
+  require id < @scoop
+  claim @places[id] == place
+  claim every other in 0..@scoop { other == id or @places[other] == (old @places)[other] }
+  claim identical(self, Batch { ..old self, places: @places })
+
+  @places[id] = place
+}
+
+pub fn Batch.tally(self) -> Tally {
+  claim result.pan + result.bowl + result.floor == @scoop
+  claim result.pan == @places.count(place => place == :pan)
+  claim result.bowl == @places.count(place => place == :bowl)
+  claim result.floor == @places.count(place => place == :floor)
+
+  var tally = Tally { pan: 0, bowl: 0, floor: 0 }
+  for place in @places {
+    match place {
+      :pan => tally.pan += 1
+      :bowl => tally.bowl += 1
+      :floor => tally.floor += 1
+    }
+  }
+
+  tally
+}
+
+// The pieces in the bowl that have this grade. A piece has one grade, so the three lists share out
+// the bowl with nothing left over and nothing twice.
+pub fn Batch.served(self, grade: Grade) -> List<Size> {
+  claim every id in 0..@scoop {
+    result.has(id) == (@places[id] == :bowl and @kernels[id].grade() == grade)
+  }
+
+  claim every id in result { id < @scoop }
+  claim every at in 1..result.size { result[at - 1] < result[at] }
+
+  var ids = List<Size>()
+  for id in 0..@scoop {
+    if @places[id] == :bowl and @kernels[id].grade() == grade { ids.push(id) }
+  }
+
+  ids
+}
