@@ -1,0 +1,156 @@
+// Moves the pieces among the vessels and over the floor, and reports what touches what.
+import shading { Vec2, vec2 }
+import ./body { Body }
+import ./contact { Approach, Solver }
+import ./piece { Disc, Piece, longest_reach, most_lobes }
+import ./vessel { Vessel, Wall, wall_radius }
+
+pub const tick_seconds: F32 = 1.0 / 60.0
+const steps_per_tick = 2
+const step_seconds: F32 = tick_seconds / 2
+
+// Shapes that are nearer than this count as touching.
+const touching_gap: F32 = 0.2
+
+const piece_friction = 0.4
+const floor_friction = 0.9
+
+// A flat pile has no holes for a kernel to fall through, as a real one does. So a kernel that's
+// shaken loose may slip this far behind a popped piece.
+const sifting_depth = 1.35
+
+// A vessel is known by its position in the list that `tick` was given.
+pub type Surface = piece(Size) | vessel(Size) | floor
+pub data Touch { piece: Size, other: Surface }
+
+// The solver's bodies are the pieces, then the vessels, and last the floor. `lobes` has
+// `most_lobes` discs for each piece, where they are on the stage.
+pub type Physics { solver: Solver, lobes: List<Disc> = [] }
+
+pub fn Physics.new() -> Physics { Physics { solver: Solver(step_seconds) } }
+
+pub fn Physics.tick(edit self, edit pieces: [Piece], edit vessels: [Vessel]) -> List<Touch> {
+  for _ in 0..steps_per_tick { @step(edit pieces, edit vessels) }
+  @touches(pieces.size, vessels.size)
+}
+
+fn Physics.step(edit self, edit pieces: [Piece], edit vessels: [Vessel]) {
+  for edit piece in pieces { piece.drift(step_seconds) }
+  floor = Body { at: Vec2.zero() }
+  @solver.begin(pieces.map(piece => piece.body) + vessels.map(vessel => vessel.body) + [floor])
+  @place_lobes(pieces)
+  @meet_neighbors(pieces)
+  for index, vessel in vessels { @meet_vessel(pieces, vessel, pieces.size + index) }
+  @meet_floor(pieces, pieces.size + vessels.size)
+  @solver.settle()
+
+  for edit body in @solver.bodies { body.advance(step_seconds) }
+  for id, edit piece in pieces { piece.body = @solver.bodies[id] }
+  for index, edit vessel in vessels { vessel.body = @solver.bodies[pieces.size + index] }
+}
+
+fn Physics.place_lobes(edit self, pieces: [Piece]) {
+  @lobes.clear()
+  for piece in pieces {
+    for index in 0..most_lobes {
+      lobe = piece.lobe(index)
+      @lobes.push(Disc { ..lobe, at: piece.body.to_world(lobe.at) })
+    }
+  }
+}
+
+// Going from left to right, each piece need only be tried against the next few.
+fn Physics.meet_neighbors(edit self, pieces: [Piece]) {
+  order = List.filled_by(pieces.size, id => id).sorted_by(id => pieces[id].body.at.x)
+  for position, first in order {
+    reach = pieces[first].reach() + touching_gap
+    for second in order[position + 1..] {
+      apart = pieces[second].body.at - pieces[first].body.at
+      if apart.x > reach + longest_reach { break }
+      both_reach = reach + pieces[second].reach()
+      if apart.length_squared() < both_reach * both_reach {
+        @meet_pair(pieces, min(first, second), max(first, second))
+      }
+    }
+  }
+}
+
+fn Physics.meet_pair(edit self, pieces: [Piece], first: Size, second: Size) {
+  (a, b) = (pieces[first], pieces[second])
+  looseness = if a.is_open() == b.is_open() { 0 } else { min(a.looseness, b.looseness) }
+  for i in 0..a.lobe_count() {
+    for j in 0..b.lobe_count() {
+      var near = approach(@lobes[first * most_lobes + i], @lobes[second * most_lobes + j])
+      near.gap += looseness * sifting_depth
+      if near.gap < touching_gap {
+        @solver.add(key(first, i, second, j), first, second, near, piece_friction)
+      }
+    }
+  }
+}
+
+fn Physics.meet_vessel(edit self, pieces: [Piece], vessel: Vessel, body: Size) {
+  walls = vessel.walls()
+  for id, piece in pieces {
+    at = piece.body.at
+    speed = (piece.body.velocity - vessel.body.velocity_at(at - vessel.body.at)).length()
+
+    // A neighbor may knock the piece toward a wall in this very step, so look well ahead.
+    margin = 4 * touching_gap + speed * step_seconds
+    for side, wall in walls {
+      if (wall.nearest(at) - at).length() > piece.reach() + wall_radius + margin { continue }
+      for index in 0..piece.lobe_count() {
+        near = approach_wall(@lobes[id * most_lobes + index], wall)
+        if near.gap < margin {
+          @solver.add(key(id, index, body, side), id, body, near, vessel.friction)
+        }
+      }
+    }
+  }
+}
+
+fn Physics.meet_floor(edit self, pieces: [Piece], floor: Size) {
+  for id, piece in pieces {
+    for index in 0..piece.lobe_count() {
+      lobe = @lobes[id * most_lobes + index]
+      near = Approach { at: vec2(lobe.at.x, 0), normal: vec2(0, -1), gap: -lobe.at.y - lobe.radius }
+      if near.gap < touching_gap + max(piece.body.velocity.y, 0) * step_seconds {
+        @solver.add(key(id, index, floor, 0), id, floor, near, floor_friction)
+      }
+    }
+  }
+}
+
+fn approach(a: Disc, b: Disc) -> Approach {
+  apart = a.at - b.at
+  distance = apart.length()
+  normal = if distance > 0 { apart / distance } else { vec2(0, -1) }
+  Approach { at: a.at - normal * a.radius, normal, gap: distance - a.radius - b.radius }
+}
+
+fn approach_wall(disc: Disc, wall: Wall) -> Approach {
+  approach(disc, Disc { at: wall.nearest(disc.at), radius: wall_radius })
+}
+
+// Names a part of one body and a part of another, for up to 1,000 bodies of 20 parts each.
+fn key(first: Size, first_part: Size, second: Size, second_part: Size) -> Int {
+  (first * 20 + first_part) * 20_000 + second * 20 + second_part
+}
+
+fn Physics.touches(self, piece_count: Size, vessel_count: Size) -> List<Touch> {
+  var touches = List<Touch>()
+  for contact in @solver.contacts {
+    if contact.gap >= touching_gap { continue }
+    other: Surface = if contact.second < piece_count {
+      :piece(contact.second)
+    } else if contact.second < piece_count + vessel_count {
+      :vessel(contact.second - piece_count)
+    } else {
+      :floor
+    }
+
+    touches.push(Touch { piece: contact.first, other })
+  }
+
+  touches
+}

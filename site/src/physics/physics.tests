@@ -1,0 +1,54 @@
+fn cup() -> Vessel {
+  outline: List<Vec2> = [vec2(-12, -30), vec2(-10, 0), vec2(10, 0), vec2(12, -30)]
+  Vessel { body: Body { at: vec2(0, -20) }, outline, friction: 0.3 }
+}
+
+fn run(edit pieces: [Piece], ticks: Int, is_shaken: Bool = false) -> List<Touch> {
+  var physics = Physics(), vessels = [cup()], touches = List<Touch>()
+  for _ in 0..ticks {
+    if is_shaken {
+      for edit piece in pieces { piece.looseness = 1 }
+    }
+
+    touches = physics.tick(edit pieces, edit vessels)
+  }
+
+  touches
+}
+
+// Forty popped pieces that have come to rest in the cup.
+fn pile() -> List<Piece> {
+  var pieces = List.filled_by(40, k => Piece(vec2(F32(k % 5) * 3.7 - 7.4, -24 - F32(k / 5) * 4), k))
+  for edit piece in pieces { piece.open() }
+  _ = run(edit pieces, 300)
+  pieces
+}
+
+test "one kernel lands in the cup, and another beside it on the floor" {
+  var pieces = [Piece(vec2(0, -60), 1), Piece(vec2(20, -60), 2)]
+  touches = run(edit pieces, 180)
+  expect touches == [Touch { piece: 0, other: :vessel(0) }, Touch { piece: 1, other: :floor }]
+  expect pieces[0].body.at.y.is_near(-21.4, 0.05)
+  expect pieces[1].body.at.y.is_near(-0.6, 0.05)
+}
+
+test "a kernel at top speed doesn't skip through a wall" {
+  var pieces = [Piece(vec2(0, -25 - F32(each(0..10)) * 0.15), 1)]
+  pieces[0].body.velocity = vec2(0, 1000)
+  _ = run(edit pieces, 10)
+  expect cup().holds(pieces[0].body.at, 0)
+}
+
+test "a pile of popped pieces stands still, and takes up many times the room of its kernels" {
+  pieces = pile()
+  expect pieces.all(piece => cup().holds(piece.body.at, 0) and piece.body.velocity.length() < 0.5)
+  expect pieces.any(piece => piece.body.at.y < -33)
+}
+
+test "a kernel stays on top of a pile until it's shaken, and then sinks to the bottom" {
+  var pieces = pile() + [Piece(vec2(0, -42), 99)]
+  _ = run(edit pieces, 120)
+  expect pieces[40].body.at.y < -31
+  _ = run(edit pieces, 120, is_shaken: true)
+  expect pieces[40].body.at.y > -22
+}

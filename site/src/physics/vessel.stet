@@ -1,0 +1,35 @@
+// A pan, a lid, a bowl or a scoop, seen cut in half: a thick line that's bent at a few corners.
+import shading { Vec2, saturate }
+import ./body { Body }
+
+pub const wall_radius: F32 = 0.8
+
+// `outline` is measured from the body's center, before it's turned.
+pub data Vessel { body: Body, outline: List<Vec2>, friction: F32 }
+
+pub data Wall { from: Vec2, to: Vec2 }
+
+pub fn Vessel.corners(self) -> List<Vec2> { @outline.map(corner => @body.to_world(corner)) }
+
+pub fn Vessel.walls(self) -> List<Wall> {
+  corners = @corners()
+  List.filled_by(corners.size - 1, k => Wall { from: corners[k], to: corners[k + 1] })
+}
+
+pub inline fn Wall.nearest(self, point: Vec2) -> Vec2 {
+  span = @to - @from
+  @from + span * saturate((point - @from).dot(span) / span.length_squared())
+}
+
+// Whether a point is inside an open vessel, or no more than `heap` above its rim. The outline has
+// to run from the left of the rim, by the bottom, to the right.
+pub fn Vessel.holds(self, point: Vec2, heap: F32) -> Bool {
+  local = @body.to_local(point)
+  rim = @outline[0]
+  if local.y < rim.y - heap or local.x.abs() > rim.x.abs() + wall_radius { return false }
+  for k in 1..@outline.size {
+    if (@outline[k] - @outline[k - 1]).cross(local - @outline[k - 1]) > 0 { return false }
+  }
+
+  true
+}
