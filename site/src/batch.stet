@@ -35,7 +35,7 @@ pub fn Batch.new(scoop: Size, edit rng: Rng) -> Batch {
 
 // A few kernels have cracked hulls, and have lost most of their moisture in the jar.
 fn random_kernel(edit rng: Rng) -> Kernel {
-  moisture = if rng.chance(0.04) { rng.between(100, 600) } else { rng.between(5000, 11_000) }
+  moisture = if rng.chance(0.04) { rng.between(100, 600) } else { rng.between(8000, 16_000) }
   Kernel(rng.between(160 * degree, 192 * degree), moisture)
 }
 

@@ -1,5 +1,5 @@
 // Moves the pieces among the vessels and over the floor, and reports what touches what.
-import shading { Vec2, vec2 }
+import shading { Vec2, mix, vec2 }
 import ./body { Body }
 import ./contact { Approach, Solver }
 import ./piece { Disc, Piece, longest_reach, most_lobes }
@@ -15,8 +15,9 @@ const touching_gap: F32 = 0.2
 const piece_friction = 0.4
 const floor_friction = 0.9
 
-// A flat pile has no holes for a kernel to fall through, as a real one does. So a kernel that's
-// shaken loose may slip this far behind a popped piece.
+// A flat pile has no holes for a kernel to fall through, as a real one does. So a kernel may slip a
+// little way behind a popped piece, and much farther when it's shaken loose.
+const nestling_depth = 0.4
 const sifting_depth = 1.35
 
 // A vessel is known by its position in the list that `tick` was given.
@@ -77,11 +78,16 @@ fn Physics.meet_neighbors(edit self, pieces: [Piece]) {
 
 fn Physics.meet_pair(edit self, pieces: [Piece], first: Size, second: Size) {
   (a, b) = (pieces[first], pieces[second])
-  looseness = if a.is_open() == b.is_open() { 0 } else { min(a.looseness, b.looseness) }
+  slip = if a.is_open() == b.is_open() {
+    0
+  } else {
+    mix(nestling_depth, sifting_depth, max(a.looseness, b.looseness))
+  }
+
   for i in 0..a.lobe_count() {
     for j in 0..b.lobe_count() {
       var near = approach(@lobes[first * most_lobes + i], @lobes[second * most_lobes + j])
-      near.gap += looseness * sifting_depth
+      near.gap += slip
       if near.gap < touching_gap {
         @solver.add(key(first, i, second, j), first, second, near, piece_friction)
       }

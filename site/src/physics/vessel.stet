@@ -1,5 +1,5 @@
 // A pan, a lid, a bowl or a scoop, seen cut in half: a thick line that's bent at a few corners.
-import shading { Vec2, saturate }
+import shading { Vec2, saturate, vec2 }
 import ./body { Body }
 
 pub const wall_radius: F32 = 0.8
@@ -8,6 +8,12 @@ pub const wall_radius: F32 = 0.8
 pub data Vessel { body: Body, outline: List<Vec2>, friction: F32 }
 
 pub data Wall { from: Vec2, to: Vec2 }
+
+// A vessel whose left half mirrors these corners, which run outward from its middle.
+pub fn Vessel.mirrored(body: Body, right: [Vec2], friction: F32) -> Vessel {
+  left = right.reversed().map(corner => vec2(-corner.x, corner.y))
+  Vessel { body, outline: left + right, friction }
+}
 
 pub fn Vessel.corners(self) -> List<Vec2> { @outline.map(corner => @body.to_world(corner)) }
 

@@ -1,0 +1,115 @@
+// The stove, the pan, the bowl and the corn, and one tick of all that happens among them.
+import random { Rng }
+import shading { Vec2, direction, mix, smoothstep, vec2 }
+import ./batch { Batch, Place, Portion }
+import ./bowl
+import ./flame { Flame }
+import ./heat { Exchange }
+import ./kernel { Warmth, room_heat }
+import ./pan { Pan }
+import ./physics/physics { Physics, Touch, tick_seconds }
+import ./physics/piece { Piece }
+
+// The pan's position in the list of vessels that the physics is given.
+const pan_vessel = 0
+
+const blast_radius = 5.5
+
+// `batch` has what the rules say about each piece, and `pieces` has its motion, in the same order.
+// `bursts` has the pieces that popped in the last tick.
+pub type Kitchen {
+  pub readonly batch: Batch,
+  pub readonly pieces: List<Piece>,
+  pub readonly bursts: List<Size> = [],
+  pub pan: Pan = Pan(),
+  pub flame: Flame = Flame(),
+  physics: Physics = Physics(),
+  rng: Rng,
+}
+
+pub fn Kitchen.new(portion: Portion, seed: Int) -> Kitchen {
+  var rng = random.new(seed)
+  batch = Batch(portion.kernels, edit rng)
+  pieces = List.filled_by(
+    batch.scoop,
+    id => Piece(pan.home + vec2(F32(id % 33) * 1.3 - 21, F32(id / 33) * -1.3 - 2), id),
+  )
+  Kitchen { batch, pieces, rng }
+}
+
+pub fn Kitchen.tick(edit self) {
+  @flame.tick()
+  @pan.warm(@flame)
+  touches = @move_everything()
+  @sort_into_places(touches)
+
+  @bursts.clear()
+  for id, warmth in @warmths(touches) {
+    if @batch.cook(id, warmth) { @burst(id) }
+  }
+}
+
+fn Kitchen.move_everything(edit self) -> List<Touch> {
+  @pan.steer()
+  for id, edit piece in @pieces {
+    if @batch.places[id] == :pan {
+      piece.looseness = min(piece.looseness + @pan.jolt * 6 * tick_seconds, 1)
+    }
+  }
+
+  var vessels = [@pan.vessel, bowl.shape]
+  touches = @physics.tick(edit @pieces, edit vessels)
+  @pan.vessel.body = vessels[pan_vessel].body
+  touches
+}
+
+// A piece in the air still counts toward the last place where it touched something.
+fn Kitchen.sort_into_places(edit self, touches: [Touch]) {
+  var is_touching = List.filled(@pieces.size, false)
+  for touch in touches {
+    is_touching[touch.piece] = true
+    if touch.other is :piece(other) { is_touching[other] = true }
+  }
+
+  for id in 0..@pieces.size {
+    if is_touching[id] and @place_at(@pieces[id].body.at) is some(place) { @batch.move(id, place) }
+  }
+}
+
+fn Kitchen.place_at(self, point: Vec2) -> Place? {
+  if @pan.vessel.holds(point, if @pan.is_tipped() { 0 } else { 25 }) { return :pan }
+  if bowl.shape.holds(point, 20) { return :bowl }
+  if point.y > pan.home.y { :floor } else { none }
+}
+
+fn Kitchen.warmths(self, touches: [Touch]) -> List<Warmth> {
+  var exchange = Exchange(@batch.kernels)
+  for id in 0..@pieces.size { exchange.with_air(id, room_heat) }
+  for touch in touches {
+    if touch.other is :piece(other) { exchange.between(touch.piece, other) }
+    if touch.other == :vessel(pan_vessel) {
+      piece = @pieces[touch.piece]
+      exchange.with_pan(touch.piece, @pan.degrees_at(piece.body.at), piece.looseness > 0.3)
+    }
+  }
+
+  exchange.warmths()
+}
+
+// The piece opens, jumps with a somersault, and kicks away whatever is near.
+fn Kitchen.burst(edit self, id: Size) {
+  center = @pieces[id].body.at
+  for edit neighbor in @pieces {
+    away = neighbor.body.at - center
+    nearness = smoothstep(blast_radius, 1, away.length())
+    neighbor.body.velocity += away.normalize_or_zero() * (80 * nearness)
+    neighbor.looseness = max(neighbor.looseness, 0.65 * nearness)
+  }
+
+  (aim, power) = @rng.float32_pair()
+  edit piece = @pieces[id]
+  piece.open()
+  piece.body.velocity += direction(mix(-2.1, -1.04, aim)) * mix(100, 190, power)
+  piece.body.spin = mix(-40, 40, aim)
+  @bursts.push(id)
+}

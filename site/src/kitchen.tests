@@ -1,0 +1,73 @@
+import ./kernel { Grade }
+
+pub fn run(edit kitchen: Kitchen, seconds: Int) {
+  for _ in 0..seconds * 60 { kitchen.tick() }
+}
+
+// A kitchen after 40 seconds over a flame.
+fn cooked(strength: F32, is_shaken: Bool, portion: Portion = :regular) -> Kitchen {
+  var kitchen = Kitchen(portion, 1)
+  kitchen.flame.turn_to(strength)
+  for _ in 0..10 {
+    run(edit kitchen, 4)
+    if is_shaken { kitchen.pan.shake() }
+  }
+
+  kitchen
+}
+
+fn count(kitchen: Kitchen, grade: Grade) -> Int {
+  kitchen.batch.kernels.count(kernel => kernel.grade() == grade)
+}
+
+test "a medium flame and some shaking make nine pieces in ten perfect" {
+  expect count(cooked(0.6, true), :perfect) >= 144
+}
+
+test "a low flame dries the kernels out, and a high one scorches them" {
+  gentle = cooked(0.28, true, portion: :handful)
+  expect gentle.batch.pops == 0
+  expect gentle.batch.kernels.count(kernel => kernel.moisture == 0) > 20
+  expect count(cooked(1, true), :scorched) > 30
+}
+
+test "popped pieces strand kernels above the heat, until a shake settles them" {
+  var kitchen = cooked(0.7, false)
+  pops_before = kitchen.batch.pops
+  run(edit kitchen, 4)
+  expect kitchen.batch.pops <= pops_before + 2
+  kitchen.pan.shake()
+  run(edit kitchen, 4)
+  expect kitchen.batch.pops >= pops_before + 20
+}
+
+test "too much corn shoves itself over the rim" {
+  tally = cooked(0.7, true, portion: :too_much).batch.tally()
+  expect tally.floor > 30 and tally.bowl > 30 and tally.pan > 120
+}
+
+test "the first kernels pop on the side where the flame is" {
+  side: F32 = each(-1, 1)
+  var kitchen = Kitchen(:regular, 1)
+  kitchen.flame.slide_to(side * 100)
+  while kitchen.bursts.is_empty() { kitchen.tick() }
+  expect (kitchen.pieces[kitchen.bursts[0]].body.at.x - pan.home.x) * side > 8
+}
+
+test "a pop kicks its neighbors away, and leaves far pieces alone" {
+  var kitchen = Kitchen(:handful, 1)
+  kitchen.pieces = [0, -2, 2, 9].map(x => Piece(vec2(F32(x), -40), 1))
+  kitchen.burst(0)
+  [popped, left, right, far] = kitchen.pieces.map(piece => piece.body.velocity) else panic("four")
+  expect popped.y < -50 and left.x < -50 and right.x > 50 and far == Vec2.zero()
+}
+
+test "carrying the pan to the bowl pours everything out, and spills little" {
+  var kitchen = cooked(0.6, true)
+  before = kitchen.batch.tally()
+  kitchen.pan.carry(pan.pouring_offset)
+  run(edit kitchen, 6)
+  after = kitchen.batch.tally()
+  expect after.pan == 0
+  expect after.floor <= before.floor + 12
+}

@@ -1,0 +1,100 @@
+// The pan: how it follows a hand, and how heat spreads through its metal.
+import shading { Vec2, clamp, mix, saturate, sin, smoothstep, vec2 }
+import ./flame { Flame, stove_x }
+import ./physics/body { Body, limit }
+import ./physics/physics { tick_seconds }
+import ./physics/vessel { Vessel }
+
+// Where the middle of the pan's bottom is when it stands on the stove.
+pub const home = vec2(stove_x, -24)
+
+// The right end of the rim, from the middle of the bottom.
+pub const rim = vec2(32, -15)
+
+// Carried this far toward the bowl, the pan has tipped right over it.
+pub const pouring_offset = vec2(38, 0)
+
+// The metal is divided into strips from left to right, and each has its own temperature.
+pub const strips = 32
+
+const room_degrees = 20.0
+const tipping_from = 9.0
+const shaking_seconds = 1.5
+
+// `offset` is how far the hand has carried the pan from home. `jolt` is how hard its contents are
+// being thrown about, from 0 to 1.
+pub type Pan {
+  pub vessel: Vessel,
+  pub readonly degrees: [F32; strips] = [90; strips],
+  pub readonly jolt: F32 = 0,
+  offset: Vec2 = Vec2.zero(),
+  offset_velocity: Vec2 = Vec2.zero(),
+  wanted_offset: Vec2 = Vec2.zero(),
+  shaking_left: F32 = 0,
+}
+
+pub fn Pan.new() -> Pan {
+  right = [vec2(22, 0), vec2(25.5, -1.6), vec2(28, -5.5), rim]
+  Pan { vessel: Vessel.mirrored(Body { at: home }, right, 0.2) }
+}
+
+pub fn Pan.carry(edit self, offset: Vec2) {
+  @wanted_offset = vec2(clamp(offset.x, -12, pouring_offset.x), clamp(offset.y, -20, 0))
+}
+
+pub fn Pan.shake(edit self) {
+  if @shaking_left == 0 { @shaking_left = shaking_seconds }
+}
+
+pub fn Pan.is_tipped(self) -> Bool { @vessel.body.angle > 0.08 }
+
+// Sets the pan's velocity for the coming tick. The physics then moves it.
+pub fn Pan.steer(edit self) {
+  @follow_hand()
+  @shaking_left = max(@shaking_left - tick_seconds, 0)
+
+  // The pan rises as it tips, so that its lip stays just over the bowl.
+  angle = smoothstep(tipping_from, pouring_offset.x, @offset.x) * 1.45
+  lift = max(max(-@offset.y, sin(angle) * 42), 0)
+  goal = home + vec2(@offset.x, -lift) + shake_offset(@shaking_left)
+
+  edit body = @vessel.body
+  velocity = (goal - body.at) / tick_seconds
+  @jolt = saturate((velocity - body.velocity).length() / 6)
+  body.velocity = velocity
+  body.spin = (angle - body.angle) / tick_seconds
+}
+
+// The pan is quick over the stove, and slow once it tips, where a jerk would empty it on the wall.
+fn Pan.follow_hand(edit self) {
+  top_speed = mix(85, 17, smoothstep(tipping_from - 3, tipping_from + 5, @offset.x))
+  wanted_velocity = limit((@wanted_offset - @offset) * 11, top_speed)
+  @offset_velocity = @offset_velocity.mix(wanted_velocity, 0.4)
+  @offset += @offset_velocity * tick_seconds
+}
+
+fn shake_offset(seconds_left: F32) -> Vec2 {
+  vigor = smoothstep(0, 0.3, min(seconds_left, shaking_seconds - seconds_left))
+  swing = sin(seconds_left * 24)
+  vec2(swing * 1.7, swing * swing * -0.3) * vigor
+}
+
+// The temperature of the strip that's under a point on the stage.
+pub fn Pan.degrees_at(self, point: Vec2) -> F32 {
+  across = (@vessel.body.to_local(point).x / rim.x + 1) / 2
+  @degrees[(across * F32(strips)).to_int_clamped(0, strips - 1)]
+}
+
+// Each strip gains heat from the flame, shares it with its neighbors, and loses it to the room.
+pub fn Pan.warm(edit self, flame: Flame) {
+  before = @degrees
+  for strip, edit degrees in @degrees {
+    at = @vessel.body.to_world(vec2((F32(2 * strip + 1) / F32(strips) - 1) * rim.x, 0))
+    neighbors = before[max(strip - 1, 0)] + before[min(strip + 1, strips - 1)]
+    gain =
+      flame.heat_at(at) * 120 + (neighbors - 2 * degrees) * 11 + (room_degrees - degrees) * 0.17
+    degrees += gain * tick_seconds
+  }
+}
+
+pub fn Pan.hottest(self) -> F32 { @degrees.max() else room_degrees }
