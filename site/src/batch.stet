@@ -4,9 +4,9 @@ import random { Rng }
 import ./kernel { Grade, Kernel, Warmth, degree, follows_rules }
 
 pub table Portion | kernels: Size | label: Str {
-  handful         | 80            | "Handful"
-  regular         | 160           | "Regular"
-  too_much        | 320           | "Too much"
+  handful         | 70            | "Handful"
+  regular         | 140           | "Regular"
+  too_much        | 280           | "Too much"
 }
 
 pub type Place = pan | bowl | floor

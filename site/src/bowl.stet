@@ -4,9 +4,17 @@ import ./physics/body { Body }
 import ./physics/vessel { Vessel }
 
 // The middle of the bowl's bottom, and the right end of its rim as seen from there.
-pub const home = vec2(48, -2)
-pub const rim = vec2(27, -25)
+pub const home = vec2(50, -2)
+pub const rim = vec2(27.5, -26)
 
-const right_half = [vec2(13, 0), vec2(18.5, -2.6), vec2(22.8, -8), vec2(25.7, -16), rim]
+pub const right_half = [
+  vec2(13, 0),
+  vec2(17.4, -1),
+  vec2(21, -3.5),
+  vec2(23.9, -7.4),
+  vec2(25.9, -12.6),
+  vec2(27, -19),
+  rim,
+]
 
 pub const shape = Vessel.mirrored(Body { at: home }, right_half, 0.5)

@@ -2,7 +2,7 @@
 import shading { Vec2, clamp, exp, mix, saturate, smoothstep }
 import ./physics/physics { tick_seconds }
 
-pub const stove_x: F32 = -14
+pub const stove_x: F32 = -16
 pub const burner_y: F32 = -11
 pub const travel: F32 = 19
 

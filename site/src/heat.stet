@@ -4,9 +4,9 @@ import ./kernel { Kernel, Warmth, degree, most_heat, room_heat }
 // Each of these is the share of a difference in heat that crosses in one tick, in ten-thousandths.
 // A popped piece is mostly air, so it passes on little and cools quickly.
 const pan_to_kernel = 170
-const pan_to_popped = 40
+const pan_to_popped = 52
 const kernel_to_kernel = 130
-const through_popped = 3
+const through_popped = 6
 const kernel_to_air = 3
 const popped_to_air = 12
 

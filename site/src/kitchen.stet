@@ -96,7 +96,8 @@ fn Kitchen.warmths(self, touches: [Touch]) -> List<Warmth> {
   exchange.warmths()
 }
 
-// The piece opens, jumps with a somersault, and kicks away whatever is near.
+// The piece opens, jumps with a somersault, and kicks away whatever is near. Only the stronger
+// pops get clear of the pile.
 fn Kitchen.burst(edit self, id: Size) {
   center = @pieces[id].body.at
   for edit neighbor in @pieces {
@@ -109,7 +110,8 @@ fn Kitchen.burst(edit self, id: Size) {
   (aim, power) = @rng.float32_pair()
   edit piece = @pieces[id]
   piece.open()
-  piece.body.velocity += direction(mix(-2.1, -1.04, aim)) * mix(100, 190, power)
+  if power > 0.5 { piece.leap_seconds = 0.12 }
+  piece.body.velocity += direction(mix(-2.1, -1.04, aim)) * mix(90, 175, power)
   piece.body.spin = mix(-40, 40, aim)
   @bursts.push(id)
 }

@@ -21,18 +21,18 @@ fn count(kitchen: Kitchen, grade: Grade) -> Int {
 }
 
 test "a medium flame and some shaking make nine pieces in ten perfect" {
-  expect count(cooked(0.6, true), :perfect) >= 144
+  expect count(cooked(0.6, true), :perfect) >= 126
 }
 
 test "a low flame dries the kernels out, and a high one scorches them" {
   gentle = cooked(0.28, true, portion: :handful)
   expect gentle.batch.pops == 0
   expect gentle.batch.kernels.count(kernel => kernel.moisture == 0) > 20
-  expect count(cooked(1, true), :scorched) > 30
+  expect count(cooked(1, true, portion: :too_much), :scorched) > 30
 }
 
 test "popped pieces strand kernels above the heat, until a shake settles them" {
-  var kitchen = cooked(0.7, false)
+  var kitchen = cooked(0.7, false, portion: :too_much)
   pops_before = kitchen.batch.pops
   run(edit kitchen, 4)
   expect kitchen.batch.pops <= pops_before + 2

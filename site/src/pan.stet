@@ -10,9 +10,10 @@ pub const home = vec2(stove_x, -24)
 
 // The right end of the rim, from the middle of the bottom.
 pub const rim = vec2(32, -15)
+pub const right_half = [vec2(22, 0), vec2(25.5, -1.6), vec2(28, -5.5), rim]
 
 // Carried this far toward the bowl, the pan has tipped right over it.
-pub const pouring_offset = vec2(38, 0)
+pub const pouring_offset = vec2(41, 0)
 
 // The metal is divided into strips from left to right, and each has its own temperature.
 pub const strips = 32
@@ -34,8 +35,7 @@ pub type Pan {
 }
 
 pub fn Pan.new() -> Pan {
-  right = [vec2(22, 0), vec2(25.5, -1.6), vec2(28, -5.5), rim]
-  Pan { vessel: Vessel.mirrored(Body { at: home }, right, 0.2) }
+  Pan { vessel: Vessel.mirrored(Body { at: home }, right_half, 0.2) }
 }
 
 pub fn Pan.carry(edit self, offset: Vec2) {
@@ -55,7 +55,7 @@ pub fn Pan.steer(edit self) {
 
   // The pan rises as it tips, so that its lip stays just over the bowl.
   angle = smoothstep(tipping_from, pouring_offset.x, @offset.x) * 1.45
-  lift = max(max(-@offset.y, sin(angle) * 42), 0)
+  lift = max(max(-@offset.y, sin(angle) * 45), 0)
   goal = home + vec2(@offset.x, -lift) + shake_offset(@shaking_left)
 
   edit body = @vessel.body

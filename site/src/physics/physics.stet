@@ -78,6 +78,7 @@ fn Physics.meet_neighbors(edit self, pieces: [Piece]) {
 
 fn Physics.meet_pair(edit self, pieces: [Piece], first: Size, second: Size) {
   (a, b) = (pieces[first], pieces[second])
+  if a.leap_seconds > 0 or b.leap_seconds > 0 { return }
   slip = if a.is_open() == b.is_open() {
     0
   } else {

@@ -9,7 +9,7 @@ pub const gravity: F32 = 200
 pub const most_lobes = 3
 
 // No part of any piece is farther than this from its center.
-pub const longest_reach: F32 = 1.9
+pub const longest_reach: F32 = 2.2
 
 const puffing_seconds = 0.09
 const top_speed = 170.0
@@ -17,8 +17,9 @@ const top_speed = 170.0
 pub data Disc { at: Vec2, radius: F32 }
 
 // `puff` goes from 0 for a kernel to 1 for a piece that has fully opened. `looseness` goes from 0
-// to 1 as the piece is shaken.
-pub data Piece { body: Body, seed: Int, puff: F32 = 0, looseness: F32 = 0 }
+// to 1 as the piece is shaken. For the `leap_seconds` that it has left, it passes in front of other
+// pieces, as a real one finds a way out between them.
+pub data Piece { body: Body, seed: Int, puff: F32 = 0, looseness: F32 = 0, leap_seconds: F32 = 0 }
 
 pub fn Piece.new(at: Vec2, seed: Int) -> Piece {
   Piece { body: Body { at, angle: random(seed) * tau, inverse_mass: 1, inverse_inertia: 4 }, seed }
@@ -40,10 +41,10 @@ pub fn Piece.lobe_count(self) -> Size {
 // One of the piece's discs, measured from its center before it's turned.
 pub fn Piece.lobe(self, index: Int) -> Disc {
   seed = @seed * 16 + index * 3
-  outward = direction((F32(index) + random(seed) * 0.4) * tau / 3)
+  outward = direction((F32(index) + random(seed) * 0.5) * tau / 3)
   Disc {
-    at: outward * (mix(0.55, 0.85, random(seed + 1)) * @puff),
-    radius: mix(kernel_radius, mix(0.72, 1.05, random(seed + 2)), @puff),
+    at: outward * (mix(0.55, 1, random(seed + 1)) * @puff),
+    radius: mix(kernel_radius, mix(0.7, 1.2, random(seed + 2)), @puff),
   }
 }
 
@@ -52,6 +53,7 @@ pub fn Piece.lobe(self, index: Int) -> Disc {
 pub fn Piece.drift(edit self, seconds: F32) {
   if @is_open() { @puff = min(@puff + seconds / puffing_seconds, 1) }
   @looseness = max(@looseness - seconds * 1.5, 0)
+  @leap_seconds = max(@leap_seconds - seconds, 0)
   @body.velocity.y += gravity * seconds
   @body.velocity = limit(@body.velocity * (1 - mix(0.2, 1.7, @puff) * seconds), top_speed)
 

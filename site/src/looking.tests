@@ -1,0 +1,57 @@
+// Helpers for the tests that open the page and look at its picture.
+import shading { Vec2, vec2 }
+import test_tabs { BrowserTab, TestColor, css, open_blank_tab, wait }
+import ./stage
+
+pub fn open_kitchen() -> BrowserTab {
+  tab = open_blank_tab()
+  tab.add_gpu()
+  tab.resize(800, 520)
+  tab.visit("/")
+  tab.set_frame_rate(15)
+  let_pass(tab, 0s)
+  tab
+}
+
+// Drawing is slow in software, so only the last frames are drawn.
+pub fn let_pass(tab: BrowserTab, time: Duration) {
+  tab.set_gpu_drawing(false)
+  wait(time)
+  tab.set_gpu_drawing(true)
+  wait(140ms)
+  tab.set_gpu_drawing(false)
+}
+
+// The pixel of the canvas that shows a point of the stage.
+fn pixel_of(tab: BrowserTab, x: F32, y: F32) -> (F64, F64) {
+  canvas = tab.bounding_box(css("canvas"))
+  camera = stage.camera(F32(canvas.width / canvas.height))
+  share = (vec2(x, y) - camera.top_left) / camera.size
+  (F64(share.x) * canvas.width, F64(share.y) * canvas.height)
+}
+
+pub fn color_at(tab: BrowserTab, x: F32, y: F32) -> TestColor {
+  (column, row) = pixel_of(tab, x, y)
+  tab.color_at(css("canvas"), column, row)
+}
+
+// How many of twelve points along a line have a color that passes the test.
+pub fn count_along(tab: BrowserTab, from: Vec2, to: Vec2, test: fn(TestColor) -> Bool) -> Int {
+  var count = 0
+  for k in 0..12 {
+    point = from.mix(to, F32(k) / 11)
+    if test(color_at(tab, point.x, point.y)) { count += 1 }
+  }
+
+  count
+}
+
+pub fn is_popcorn(color: TestColor) -> Bool { color.r > 195 and color.g > 170 and color.b > 115 }
+
+pub fn is_golden(color: TestColor) -> Bool { color.r > 150 and color.g > 90 and color.b < 90 }
+
+pub fn is_copper(color: TestColor) -> Bool {
+  color.r > 170 and color.r > color.g + 50 > color.b + 65
+}
+
+pub fn is_red(color: TestColor) -> Bool { color.r > 70 and color.r > 2 * max(color.g, color.b) }

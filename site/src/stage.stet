@@ -1,0 +1,14 @@
+// The part of the room that's always in view, whatever the shape of the window.
+import shading { Camera2d, vec2 }
+
+pub const top_left = vec2(-80, -77)
+pub const size = vec2(160, 84)
+
+// `aspect` is the picture's width over its height. A tall picture shows more wall than floor.
+pub fn camera(aspect: F32) -> Camera2d {
+  seen = vec2(max(size.x, size.y * aspect), max(size.y, size.x / aspect))
+  Camera2d { top_left: top_left - (seen - size) * vec2(0.5, 0.7), size: seen }
+}
+
+expect camera(4) == Camera2d { top_left: vec2(-168, -77), size: vec2(336, 84) }
+expect camera(0.5).size == vec2(160, 320)
