@@ -21,3 +21,15 @@ test "golden kernels in a copper pan turn into white popcorn, beside a red bowl"
 test "a browser without a GPU is told what it needs" {
   expect open_tab("/").texts(css("[role=alert]")) == ["This page needs a browser with WebGPU."]
 }
+
+test "the flame burns under the pan, in a cabin with a moonlit window" {
+  tab = open_kitchen()
+  (tip, root) = (color_at(tab, -16, -16), color_at(tab, -16, -12))
+  expect tip.r > 240 and tip.g > 150 and tip.b < 150
+  expect root.b > 200 and root.b > root.r + 50
+  expect is_red(color_at(tab, -17.5, -4))
+
+  (wall, floor, sky) = (color_at(tab, 3, -55), color_at(tab, 8, 4), color_at(tab, 35, -57))
+  expect wall.g > wall.r + 20 and floor.r > floor.g + 20 and sky.b > sky.g + 20
+  expect color_at(tab, 60, -60.5).g > 200
+}

@@ -1,20 +1,14 @@
 // How the pan and the bowl look. Each is cut in half, so that the corn inside it shows.
 import shading { Quad, Rgb, Vec2, abs, exp, mix, noise, rgb, saturate, sin, smoothstep, vec2 }
-import ./paint { Light, Paint, quad_on }
+import ./paint { Light, Paint, brass, quad_on, rounded }
 import ./shapes { box, circle, mirror, outline, stroke, taper }
 import /site/src/bowl
 import /site/src/pan { Pan, strips }
 import /site/src/physics/body { Body }
 import /site/src/physics/vessel { wall_radius }
 
-pub const brass = rgb(0.8, 0.5, 0.14)
 const copper = rgb(0.72, 0.24, 0.08)
 const cream = rgb(0.9, 0.8, 0.62)
-
-// Brightest along the middle of a rod of this radius, so that it looks round.
-pub fn rounded(color: Rgb, distance: F32, radius: F32) -> Rgb {
-  color * mix(0.45, 1.1, smoothstep(0.1, -radius, distance))
-}
 
 pub data PanLook { body: Body, degrees: [F32; strips] }
 

@@ -2,8 +2,12 @@
 // lit by the same light.
 import gpu
 import graphics { RenderPass }
-import shading { Quad, Rgb, Rgba, Vec2, exp, noise, rgb, saturate, transparent, vec2 }
+import shading {
+  Quad, Rgb, Rgba, Vec2, exp, mix, noise, rgb, saturate, smoothstep, transparent, vec2,
+}
 import /site/src/physics/body { Body }
+
+pub const brass = rgb(0.8, 0.5, 0.14)
 
 // What every shader needs to know about the moment that it draws.
 pub data Light { time: F32, pixel_size: F32, flame_at: Vec2, flame_strength: F32 }
@@ -15,7 +19,7 @@ pub fn Light.at(self, point: Vec2) -> Rgb {
   fire = @flame_strength * flicker / (1 + (point - @flame_at).length_squared() / 170)
   rgb(0.2, 0.24, 0.36)
     + rgb(0.85, 0.74, 0.55) * lamp
-    + rgb(1.5, 0.6, 0.12) * fire * saturate((point.y + 27) / 6)
+    + rgb(1.5, 0.6, 0.12) * fire * smoothstep(-32, -18, point.y)
 }
 
 pub fn Light.blank(self) -> Paint { Paint { color: transparent, pixel_size: @pixel_size } }
@@ -33,6 +37,11 @@ pub fn Paint.fill(edit self, distance: F32, color: Rgb) { @wash(color, @coverage
 pub fn Paint.glow(edit self, light: Rgb) { @color += light.with_alpha(0) }
 
 pub fn Paint.shine(edit self, light: Rgb) { @color = @color * light.opaque() }
+
+// Brightest along the middle of a rod of this radius, so that it looks round.
+pub fn rounded(color: Rgb, distance: F32, radius: F32) -> Rgb {
+  color * mix(0.45, 1.1, smoothstep(0.1, -radius, distance))
+}
 
 // The quad that moves and turns with a body, and spans these two corners as seen from it.
 pub fn quad_on(body: Body, top_left: Vec2, bottom_right: Vec2) -> Quad {

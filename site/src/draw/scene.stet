@@ -1,17 +1,21 @@
 // Draws the whole kitchen, from far to near.
 import browser
 import gpu
-import graphics { Frame, RenderPass }
-import shading { black, rgb, vec2 }
+import graphics { Frame, RenderPass, Sampler, Texture }
+import shading { black, direction, log2, smoothstep, transparent, vec2 }
 import ./cookware { PanLook }
 import ./corn { Corn }
 import ./paint { Light, draw_picture }
+import ./room
+import ./stove
 import /site/src/flame { burner_y }
 import /site/src/kitchen { Kitchen }
 import /site/src/stage
 
+const blurrable = Sampler { repeats: false, most_mipmaps: 6 }
+
 pub fn draw(kitchen: Kitchen, time: F32, canvas: HTMLCanvasElement) {
-  frame = Frame.new(canvas)
+  var frame = Frame.new(canvas)
   camera = stage.camera(F32(frame.width) / F32(frame.height))
   light = Light {
     time,
@@ -20,11 +24,45 @@ pub fn draw(kitchen: Kitchen, time: F32, canvas: HTMLCanvasElement) {
     flame_strength: kitchen.flame.strength,
   }
 
+  // The things in the room are drawn apart from it, so that their outline can be its shadow.
+  things = frame.render_to_texture(
+    frame.width,
+    frame.height,
+    transparent,
+    sampler: blurrable,
+    (edit pass) => {
+      pass.camera = camera
+      draw_picture(edit pass, stove.quad(), at => stove.picture(at, light))
+      draw_cookware(edit pass, kitchen, light)
+      draw_corn(edit pass, kitchen, light)
+    },
+  )
+
   frame.render_to_screen(black, (edit pass) => {
     pass.camera = camera
-    pass.fill(pixel => rgb(0.02, 0.08, 0.09) * light.at(pixel.position_2d()))
-    draw_cookware(edit pass, kitchen, light)
-    draw_corn(edit pass, kitchen, light)
+    draw_room(edit pass, things, light)
+  })
+}
+
+// Draws the room, with `things` in front of it and their shadows on it.
+fn draw_room(edit pass: RenderPass, things: Texture, light: Light) {
+  seen = pass.camera.size
+  blur = max(log2(1.1 / light.pixel_size), 0)
+  pass.fill(pixel => {
+    at = pixel.position_2d()
+
+    // A shadow starts at a thing's foot, and is farthest from it on the wall.
+    cast = vec2(0.3, 1).mix(vec2(2.2, 3.4), smoothstep(1, room.skirting_y, at.y))
+    var shadow: F32 = 0
+    for tap in 0..4 {
+      shadow += things.sample(
+        pixel.uv - (cast + direction(F32(tap) * 1.57 + 0.5) * 0.6) / seen,
+        blur,
+      ).a / 4
+    }
+
+    thing = pixel.sample(things, pixel.uv)
+    room.color(at, light) * ((1 - 0.58 * shadow) * (1 - thing.a)) + thing.rgb()
   })
 }
 

@@ -1,5 +1,5 @@
 // Distances from a point to a shape. Each is negative inside its shape.
-import shading { Vec2, mix, saturate, vec2 }
+import shading { Vec2, fract, mix, saturate, vec2 }
 
 pub fn circle(at: Vec2, center: Vec2, radius: F32) -> F32 { (at - center).length() - radius }
 
@@ -27,6 +27,12 @@ pub fn stroke(at: Vec2, from: Vec2, to: Vec2, radius: F32) -> F32 {
 pub fn melt(a: F32, b: F32, width: F32) -> F32 {
   closeness = saturate(1 - (a - b).abs() / width)
   min(a, b) - closeness * closeness * width / 4
+}
+
+// A number from 0 to 1 that looks random, for making each of a row of shapes different.
+pub fn scatter(position: F32) -> F32 {
+  share = fract(position * 0.1031)
+  fract(share * (share + 33.33) * (share + 19.19))
 }
 
 pub fn mirror(at: Vec2) -> Vec2 { vec2(at.x.abs(), at.y) }
