@@ -1,7 +1,7 @@
 import shading { vec2 }
 import test_tabs { css, open_tab }
 import ./looking {
-  color_at, count_along, is_copper, is_golden, is_popcorn, is_red, let_pass, open_kitchen,
+  color_at, count_along, is_copper, is_golden, is_popcorn, is_red, is_steel, let_pass, open_kitchen,
 }
 
 with test_tabs
@@ -32,4 +32,10 @@ test "the flame burns under the pan, in a cabin with a moonlit window" {
   (wall, floor, sky) = (color_at(tab, 3, -55), color_at(tab, 8, 4), color_at(tab, 35, -57))
   expect wall.g > wall.r + 20 and floor.r > floor.g + 20 and sky.b > sky.g + 20
   expect color_at(tab, 60, -60.5).g > 200
+}
+
+test "a mitt holds the lid beside the pan" {
+  tab = open_kitchen()
+  expect is_golden(color_at(tab, -51, -68))
+  expect is_steel(color_at(tab, -13.5, -68.1))
 }

@@ -5,13 +5,19 @@ import ./batch { Batch, Place, Portion }
 import ./bowl
 import ./flame { Flame }
 import ./heat { Exchange }
-import ./kernel { Warmth, room_heat }
+import ./kernel { Warmth, degree, room_heat }
+import ./lid { Lid }
 import ./pan { Pan }
 import ./physics/physics { Physics, Touch, tick_seconds }
 import ./physics/piece { Piece }
 
-// The pan's position in the list of vessels that the physics is given.
-const pan_vessel = 0
+// Positions in the list of vessels that the physics is given. Later ones have the last word, so the
+// lid can't press a piece through the pan.
+const lid_vessel = 0
+const pan_vessel = 1
+
+// The heat of the air under a closed lid.
+const steam_heat = 75 * degree
 
 const blast_radius = 5.5
 
@@ -22,6 +28,7 @@ pub type Kitchen {
   pub readonly pieces: List<Piece>,
   pub readonly bursts: List<Size> = [],
   pub pan: Pan = Pan(),
+  pub lid: Lid = Lid(),
   pub flame: Flame = Flame(),
   physics: Physics = Physics(),
   rng: Rng,
@@ -51,17 +58,28 @@ pub fn Kitchen.tick(edit self) {
 
 fn Kitchen.move_everything(edit self) -> List<Touch> {
   @pan.steer()
+  @steer_lid()
   for id, edit piece in @pieces {
     if @batch.places[id] == :pan {
       piece.looseness = min(piece.looseness + @pan.jolt * 6 * tick_seconds, 1)
     }
   }
 
-  var vessels = [@pan.vessel, bowl.shape]
+  var vessels = [@lid.vessel, @pan.vessel, bowl.shape]
   touches = @physics.tick(edit @pieces, edit vessels)
+  @lid.vessel.body = vessels[lid_vessel].body
   @pan.vessel.body = vessels[pan_vessel].body
   touches
 }
+
+// The lid gets out of the way of a pan that's being poured.
+fn Kitchen.steer_lid(edit self) {
+  if @pan.is_tipped() { @lid.hold(lid.aside) }
+  @lid.vessel.is_solid = not @pan.is_tipped()
+  @lid.steer(@pan.vessel.body)
+}
+
+pub fn Kitchen.is_covered(self) -> Bool { @lid.is_near_seat(@pan.vessel.body, 2) }
 
 // A piece in the air still counts toward the last place where it touched something.
 fn Kitchen.sort_into_places(edit self, touches: [Touch]) {
@@ -84,7 +102,11 @@ fn Kitchen.place_at(self, point: Vec2) -> Place? {
 
 fn Kitchen.warmths(self, touches: [Touch]) -> List<Warmth> {
   var exchange = Exchange(@batch.kernels)
-  for id in 0..@pieces.size { exchange.with_air(id, room_heat) }
+  pan_air = if @is_covered() { steam_heat } else { room_heat }
+  for id, place in @batch.places {
+    exchange.with_air(id, if place == :pan { pan_air } else { room_heat })
+  }
+
   for touch in touches {
     if touch.other is :piece(other) { exchange.between(touch.piece, other) }
     if touch.other == :vessel(pan_vessel) {

@@ -71,3 +71,49 @@ test "carrying the pan to the bowl pours everything out, and spills little" {
   expect after.pan == 0
   expect after.floor <= before.floor + 12
 }
+
+// ## The lid
+
+fn covered(portion: Portion) -> Kitchen {
+  var kitchen = Kitchen(portion, 1)
+  kitchen.flame.turn_to(0.7)
+  run(edit kitchen, 4)
+  kitchen.lid.put_on()
+  for _ in 0..9 {
+    run(edit kitchen, 2)
+    kitchen.pan.shake()
+    run(edit kitchen, 2)
+  }
+
+  kitchen
+}
+
+test "the lid keeps a handful in the pan" {
+  kitchen = covered(:handful)
+  expect kitchen.is_covered() and kitchen.batch.pops > 60
+  expect kitchen.batch.tally().pan == 70
+}
+
+test "too much corn lifts the lid off" {
+  kitchen = covered(:too_much)
+  expect kitchen.lid.vessel.body.at.y < -44
+  expect kitchen.batch.tally().floor > 0
+}
+
+test "the lid can be held at any angle, and goes back on from anywhere" {
+  angle = F32(each(-3..=3))
+  var kitchen = Kitchen(:handful, 1)
+  kitchen.flame.turn_to(0)
+  run(edit kitchen, 4)
+  x: F32 = each(-70, -16, 50)
+  kitchen.lid.hold(lid.Pose { at: vec2(x, -72), angle })
+  run(edit kitchen, 2)
+  expect kitchen.lid.vessel.body.angle.is_near(angle, 0.01)
+
+  // This presses it as low as it will go, against the rim if that's in the way.
+  kitchen.lid.hold(lid.Pose { at: vec2(x, 0), angle })
+  run(edit kitchen, 2)
+  kitchen.lid.put_on()
+  run(edit kitchen, 3)
+  expect kitchen.is_covered()
+}

@@ -55,3 +55,5 @@ pub fn is_copper(color: TestColor) -> Bool {
 }
 
 pub fn is_red(color: TestColor) -> Bool { color.r > 70 and color.r > 2 * max(color.g, color.b) }
+
+pub fn is_steel(color: TestColor) -> Bool { color.b > 130 and (color.r - color.b).abs() < 25 }

@@ -5,6 +5,7 @@ import graphics { Frame, RenderPass, Sampler, Texture }
 import shading { black, direction, log2, smoothstep, transparent, vec2 }
 import ./cookware { PanLook }
 import ./corn { Corn }
+import ./glass_lid { LidLook }
 import ./paint { Light, draw_picture }
 import ./room
 import ./stove
@@ -24,6 +25,8 @@ pub fn draw(kitchen: Kitchen, time: F32, canvas: HTMLCanvasElement) {
     flame_strength: kitchen.flame.strength,
   }
 
+  lid = LidLook { body: kitchen.lid.vessel.body, grip: kitchen.lid.grip }
+
   // The things in the room are drawn apart from it, so that their outline can be its shadow.
   things = frame.render_to_texture(
     frame.width,
@@ -35,6 +38,7 @@ pub fn draw(kitchen: Kitchen, time: F32, canvas: HTMLCanvasElement) {
       draw_picture(edit pass, stove.quad(), at => stove.picture(at, light))
       draw_cookware(edit pass, kitchen, light)
       draw_corn(edit pass, kitchen, light)
+      draw_picture(edit pass, lid.quad(), at => lid.picture(at, light))
     },
   )
 

@@ -42,6 +42,7 @@ fn Physics.step(edit self, edit pieces: [Piece], edit vessels: [Vessel]) {
   @place_lobes(pieces)
   @meet_neighbors(pieces)
   for index, vessel in vessels { @meet_vessel(pieces, vessel, pieces.size + index) }
+  @stack_vessels(vessels, pieces.size)
   @meet_floor(pieces, pieces.size + vessels.size)
   @solver.settle()
 
@@ -116,6 +117,36 @@ fn Physics.meet_vessel(edit self, pieces: [Piece], vessel: Vessel, body: Size) {
   }
 }
 
+// A vessel that can be pushed, as the lid can, is stopped by the rims of the others.
+fn Physics.stack_vessels(edit self, vessels: [Vessel], first_body: Size) {
+  for upper, loose in vessels {
+    for lower, fixed in vessels {
+      if loose.body.inverse_mass > 0 and fixed.body.inverse_mass == 0 and fixed.is_solid {
+        @meet_rim(loose, first_body + upper, fixed, first_body + lower)
+      }
+    }
+  }
+}
+
+// A rim only ever pushes up, so that a lid can't get hooked under it.
+fn Physics.meet_rim(edit self, loose: Vessel, loose_body: Size, fixed: Vessel, fixed_body: Size) {
+  corners = fixed.corners()
+  for end, at in [corners[0], corners[corners.size - 1]] {
+    for side, wall in loose.walls() {
+      near = approach_wall(Disc { at, radius: wall_radius }, wall)
+      if near.gap < 3 and near.normal.y > 0.2 {
+        @solver.add(
+          key(fixed_body, end, loose_body, side),
+          fixed_body,
+          loose_body,
+          near,
+          loose.friction,
+        )
+      }
+    }
+  }
+}
+
 fn Physics.meet_floor(edit self, pieces: [Piece], floor: Size) {
   for id, piece in pieces {
     for index in 0..piece.lobe_count() {
@@ -147,7 +178,7 @@ fn key(first: Size, first_part: Size, second: Size, second_part: Size) -> Int {
 fn Physics.touches(self, piece_count: Size, vessel_count: Size) -> List<Touch> {
   var touches = List<Touch>()
   for contact in @solver.contacts {
-    if contact.gap >= touching_gap { continue }
+    if contact.first >= piece_count or contact.gap >= touching_gap { continue }
     other: Surface = if contact.second < piece_count {
       :piece(contact.second)
     } else if contact.second < piece_count + vessel_count {

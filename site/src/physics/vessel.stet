@@ -4,8 +4,9 @@ import ./body { Body }
 
 pub const wall_radius: F32 = 0.8
 
-// `outline` is measured from the body's center, before it's turned.
-pub data Vessel { body: Body, outline: List<Vec2>, friction: F32 }
+// `outline` is measured from the body's center, before it's turned. A vessel that isn't solid
+// passes behind everything.
+pub data Vessel { body: Body, outline: List<Vec2>, friction: F32, is_solid: Bool = true }
 
 pub data Wall { from: Vec2, to: Vec2 }
 
@@ -18,6 +19,7 @@ pub fn Vessel.mirrored(body: Body, right: [Vec2], friction: F32) -> Vessel {
 pub fn Vessel.corners(self) -> List<Vec2> { @outline.map(corner => @body.to_world(corner)) }
 
 pub fn Vessel.walls(self) -> List<Wall> {
+  if not @is_solid { return [] }
   corners = @corners()
   List.filled_by(corners.size - 1, k => Wall { from: corners[k], to: corners[k + 1] })
 }

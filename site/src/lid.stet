@@ -1,0 +1,91 @@
+// The glass lid. It's a body like any other, which is only pulled toward where it's wanted. So the
+// pan stops it, pops rattle it, and a rising heap can lift it right off.
+import math { tau }
+import shading { Vec2, abs, clamp, mix, sin, vec2 }
+import ./pan
+import ./physics/body { Body, limit }
+import ./physics/physics { tick_seconds }
+import ./physics/vessel { Vessel, wall_radius }
+
+// These are measured from the middle of the lid's brim.
+pub const brim = vec2(35, 0)
+pub const knob = vec2(0, -10.5)
+
+pub const right_half = [
+  vec2(4, -6.5),
+  vec2(12, -5.8),
+  vec2(19, -4.4),
+  vec2(25, -2.5),
+  vec2(29.5, 0),
+  brim,
+]
+
+// Where a closed lid lies, as seen from the pan.
+const seat = vec2(0, pan.rim.y - 2 * wall_radius)
+
+pub data Pose { at: Vec2, angle: F32 }
+
+pub const aside = Pose { at: vec2(-44, -57), angle: -0.35 }
+
+// `held` is where a hand holds the lid, or none if it's been left on the pan. `grip` eases from 0
+// to 1 as the hand takes it.
+pub type Lid { pub vessel: Vessel, pub readonly held: Pose? = aside, pub readonly grip: F32 = 1 }
+
+pub fn Lid.new() -> Lid {
+  body = Body {
+    at: aside.at,
+    angle: aside.angle,
+    inverse_mass: 1.0 / 16,
+    inverse_inertia: 1.0 / 7000,
+  }
+
+  Lid { vessel: Vessel.mirrored(body, right_half, 0.15) }
+}
+
+// At any angle, the lid's lower edge is kept above the bowl and the bottom of the pan.
+pub fn Lid.hold(edit self, pose: Pose) {
+  lowest = min(pan.home.y + seat.y, -30 - brim.x * abs(sin(pose.angle)))
+  at = vec2(clamp(pose.at.x, -70, 70), clamp(pose.at.y, -72, lowest))
+  @held = Pose { at, angle: shortest_turn(pose.angle) }
+}
+
+pub fn Lid.put_on(edit self) { @held = none }
+
+// Where the lid is being held, or else where it lies.
+pub fn Lid.pose(self) -> Pose { @held else Pose { at: @vessel.body.at, angle: 0 } }
+
+pub fn Lid.is_near_seat(self, pan_body: Body, distance: F32) -> Bool {
+  offset = pan_body.to_local(@vessel.body.at) - seat
+  offset.length() < distance and abs(@vessel.body.angle) * brim.x < distance
+}
+
+// Pulls the lid for the coming tick. The physics then moves it.
+pub fn Lid.steer(edit self, pan_body: Body) {
+  @vessel.body.angle = shortest_turn(@vessel.body.angle)
+  is_resting = @held is none and @is_near_seat(pan_body, 20)
+  @grip = mix(@grip, if is_resting { 0 } else { 1 }, 10 * tick_seconds)
+
+  // The lid stays high while it has far to turn, or the rim would be in its way.
+  var goal = @goal(pan_body)
+  turn = shortest_turn(goal.angle - @vessel.body.angle)
+  if not is_resting { goal.at.y = min(goal.at.y, mix(goal.at.y, -76, min(abs(turn), 1))) }
+
+  edit body = @vessel.body
+  carried = if @held is none { pan_body.velocity } else { Vec2.zero() }
+  var pull = limit(carried + limit((goal.at - body.at) * 9, 130) - body.velocity, 40)
+  twist = clamp(turn * 9, -4, 4) - body.spin
+
+  // A resting lid has only its own weight to stay down with.
+  most_twist: F32 = if is_resting { 0.06 } else { 1 }
+  if is_resting { pull.y = min(pull.y, 3) }
+  body.velocity += pull
+  body.spin += clamp(twist, -most_twist, most_twist)
+}
+
+// A lid that's put on aims a little below its seat, so that it bears down on the rim.
+fn Lid.goal(self, pan_body: Body) -> Pose {
+  @held else Pose { at: pan_body.to_world(seat + vec2(0, 1)), angle: pan_body.angle }
+}
+
+// The same angle, from -pi to pi.
+fn shortest_turn(angle: F32) -> F32 { angle - (angle / tau).round() * tau }
