@@ -10,11 +10,13 @@ import ./lid { Lid }
 import ./pan { Pan }
 import ./physics/physics { Physics, Touch, tick_seconds }
 import ./physics/piece { Piece }
+import ./scoop { Scoop }
 
 // Positions in the list of vessels that the physics is given. Later ones have the last word, so the
 // lid can't press a piece through the pan.
 const lid_vessel = 0
 const pan_vessel = 1
+const scoop_vessel = 2
 
 // The heat of the air under a closed lid.
 const steam_heat = 75 * degree
@@ -27,6 +29,7 @@ pub type Kitchen {
   pub readonly batch: Batch,
   pub readonly pieces: List<Piece>,
   pub readonly bursts: List<Size> = [],
+  pub readonly scoop: Scoop,
   pub pan: Pan = Pan(),
   pub lid: Lid = Lid(),
   pub flame: Flame = Flame(),
@@ -37,11 +40,9 @@ pub type Kitchen {
 pub fn Kitchen.new(portion: Portion, seed: Int) -> Kitchen {
   var rng = random.new(seed)
   batch = Batch(portion.kernels, edit rng)
-  pieces = List.filled_by(
-    batch.scoop,
-    id => Piece(pan.home + vec2(F32(id % 33) * 1.3 - 21, F32(id / 33) * -1.3 - 2), id),
-  )
-  Kitchen { batch, pieces, rng }
+  scoop = Scoop(batch.scoop)
+  pieces = List.filled_by(batch.scoop, id => Piece(scoop.slot(id), rng.below(1_000_000)))
+  Kitchen { batch, pieces, scoop, rng }
 }
 
 pub fn Kitchen.tick(edit self) {
@@ -57,6 +58,7 @@ pub fn Kitchen.tick(edit self) {
 }
 
 fn Kitchen.move_everything(edit self) -> List<Touch> {
+  @scoop.steer()
   @pan.steer()
   @steer_lid()
   for id, edit piece in @pieces {
@@ -65,17 +67,18 @@ fn Kitchen.move_everything(edit self) -> List<Touch> {
     }
   }
 
-  var vessels = [@lid.vessel, @pan.vessel, bowl.shape]
+  var vessels = [@lid.vessel, @pan.vessel, @scoop.vessel, bowl.shape]
   touches = @physics.tick(edit @pieces, edit vessels)
   @lid.vessel.body = vessels[lid_vessel].body
   @pan.vessel.body = vessels[pan_vessel].body
+  @scoop.vessel.body = vessels[scoop_vessel].body
   touches
 }
 
-// The lid gets out of the way of a pan that's being poured.
+// The lid waits for the scoop, and gets out of the way of a pan that's being poured.
 fn Kitchen.steer_lid(edit self) {
   if @pan.is_tipped() { @lid.hold(lid.aside) }
-  @lid.vessel.is_solid = not @pan.is_tipped()
+  @lid.vessel.is_solid = not @pan.is_tipped() and not @scoop.is_pouring()
   @lid.steer(@pan.vessel.body)
 }
 

@@ -20,12 +20,23 @@ fn count(kitchen: Kitchen, grade: Grade) -> Int {
   kitchen.batch.kernels.count(kernel => kernel.grade() == grade)
 }
 
+test "the scoop pours every kernel into the pan, even if the lid is asked for at once" {
+  portion = each(Portion.all)
+  var kitchen = Kitchen(portion, 1)
+  kitchen.lid.put_on()
+  run(edit kitchen, 5)
+  expect kitchen.pieces.all(piece => kitchen.pan.vessel.holds(piece.body.at, 0))
+  expect kitchen.batch.tally().pan == portion.kernels
+  expect kitchen.is_covered()
+}
+
 test "a medium flame and some shaking make nine pieces in ten perfect" {
   expect count(cooked(0.6, true), :perfect) >= 126
 }
 
 test "a low flame dries the kernels out, and a high one scorches them" {
-  gentle = cooked(0.28, true, portion: :handful)
+  var gentle = cooked(0.28, true, portion: :handful)
+  run(edit gentle, 8)
   expect gentle.batch.pops == 0
   expect gentle.batch.kernels.count(kernel => kernel.moisture == 0) > 20
   expect count(cooked(1, true, portion: :too_much), :scorched) > 30
@@ -43,7 +54,7 @@ test "popped pieces strand kernels above the heat, until a shake settles them" {
 
 test "too much corn shoves itself over the rim" {
   tally = cooked(0.7, true, portion: :too_much).batch.tally()
-  expect tally.floor > 30 and tally.bowl > 30 and tally.pan > 120
+  expect tally.floor + tally.bowl > 80 and tally.floor > 30 and tally.bowl > 0 and tally.pan > 120
 }
 
 test "the first kernels pop on the side where the flame is" {

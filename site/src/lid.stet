@@ -68,7 +68,9 @@ pub fn Lid.steer(edit self, pan_body: Body) {
   // The lid stays high while it has far to turn, or the rim would be in its way.
   var goal = @goal(pan_body)
   turn = shortest_turn(goal.angle - @vessel.body.angle)
-  if not is_resting { goal.at.y = min(goal.at.y, mix(goal.at.y, -76, min(abs(turn), 1))) }
+  if not is_resting {
+    goal.at.y = min(goal.at.y, mix(goal.at.y, -76, min(abs(turn), 1)))
+  }
 
   edit body = @vessel.body
   carried = if @held is none { pan_body.velocity } else { Vec2.zero() }
@@ -84,7 +86,9 @@ pub fn Lid.steer(edit self, pan_body: Body) {
 
 // A lid that's put on aims a little below its seat, so that it bears down on the rim.
 fn Lid.goal(self, pan_body: Body) -> Pose {
-  @held else Pose { at: pan_body.to_world(seat + vec2(0, 1)), angle: pan_body.angle }
+  if @held is some(pose) { return pose }
+  if not @vessel.is_solid { return aside }
+  Pose { at: pan_body.to_world(seat + vec2(0, 1)), angle: pan_body.angle }
 }
 
 // The same angle, from -pi to pi.

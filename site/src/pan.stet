@@ -26,7 +26,7 @@ const shaking_seconds = 1.5
 // being thrown about, from 0 to 1.
 pub type Pan {
   pub vessel: Vessel,
-  pub readonly degrees: [F32; strips] = [90; strips],
+  pub readonly degrees: [F32; strips] = [room_degrees; strips],
   pub readonly jolt: F32 = 0,
   offset: Vec2 = Vec2.zero(),
   offset_velocity: Vec2 = Vec2.zero(),
@@ -58,11 +58,9 @@ pub fn Pan.steer(edit self) {
   lift = max(max(-@offset.y, sin(angle) * 45), 0)
   goal = home + vec2(@offset.x, -lift) + shake_offset(@shaking_left)
 
-  edit body = @vessel.body
-  velocity = (goal - body.at) / tick_seconds
-  @jolt = saturate((velocity - body.velocity).length() / 6)
-  body.velocity = velocity
-  body.spin = (angle - body.angle) / tick_seconds
+  last_velocity = @vessel.body.velocity
+  @vessel.body.aim(goal, angle, tick_seconds)
+  @jolt = saturate((@vessel.body.velocity - last_velocity).length() / 6)
 }
 
 // The pan is quick over the stove, and slow once it tips, where a jerk would empty it on the wall.
@@ -91,8 +89,7 @@ pub fn Pan.warm(edit self, flame: Flame) {
   for strip, edit degrees in @degrees {
     at = @vessel.body.to_world(vec2((F32(2 * strip + 1) / F32(strips) - 1) * rim.x, 0))
     neighbors = before[max(strip - 1, 0)] + before[min(strip + 1, strips - 1)]
-    gain =
-      flame.heat_at(at) * 120 + (neighbors - 2 * degrees) * 11 + (room_degrees - degrees) * 0.17
+    gain = flame.heat_at(at) * 92 + (neighbors - 2 * degrees) * 9 + (room_degrees - degrees) * 0.13
     degrees += gain * tick_seconds
   }
 }

@@ -1,11 +1,13 @@
 // How the pan and the bowl look. Each is cut in half, so that the corn inside it shows.
 import shading { Quad, Rgb, Vec2, abs, exp, mix, noise, rgb, saturate, sin, smoothstep, vec2 }
+import ./mitt { paint_mitt }
 import ./paint { Light, Paint, brass, quad_on, rounded }
 import ./shapes { box, circle, mirror, outline, stroke, taper }
 import /site/src/bowl
 import /site/src/pan { Pan, strips }
 import /site/src/physics/body { Body }
 import /site/src/physics/vessel { wall_radius }
+import /site/src/scoop { Scoop }
 
 const copper = rgb(0.72, 0.24, 0.08)
 const cream = rgb(0.9, 0.8, 0.62)
@@ -89,4 +91,28 @@ fn stripes(at: Vec2) -> Rgb {
   across = at.x / (27 - 10 * saturate(1 + at.y / 25).powi(3))
   stripe = smoothstep(-0.1, 0.1, sin(across * 15 + across.powi(3) * 7 + 1.57))
   rgb(0.2, 0.008, 0.01).mix(rgb(0.46, 0.035, 0.025), stripe) * (0.8 + 0.5 * sheen(across))
+}
+
+pub data ScoopLook { body: Body, half: F32, opacity: F32 }
+
+pub fn ScoopLook.new(scoop: Scoop) -> ScoopLook {
+  ScoopLook { body: scoop.vessel.body, half: scoop.half, opacity: scoop.opacity() }
+}
+
+pub fn ScoopLook.quad(self) -> Quad { quad_on(@body, vec2(-2, -2) - @half, vec2(12, 6) + @half) }
+
+// An enamel mug.
+pub fn ScoopLook.picture(self, point: Vec2, light: Light) -> Paint {
+  var paint = light.blank()
+  at = @body.to_local(point)
+  ear = abs(box(at, vec2(@half, 0), vec2(5.5, @half * 0.5), 3)) - 0.7
+  paint.fill(ear, rounded(cream, ear, 0.7))
+  inside = outline(at, [vec2(@half, @half), vec2(@half, -@half)])
+  paint.fill(max(inside, -@half - at.y), rgb(0.02, 0.06, 0.2) * (0.8 + sheen(at.x / @half)))
+  wall = abs(inside) - wall_radius
+  paint.fill(wall, rounded(cream, wall, wall_radius))
+  paint_mitt(edit paint, vec2(-at.y, @half + 5 - at.x), 1)
+  paint.shine(light.at(point))
+  paint.color *= @opacity
+  paint
 }

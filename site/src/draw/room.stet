@@ -13,12 +13,11 @@ pub fn color(at: Vec2, light: Light) -> Rgb {
   paint.wash(if at.y < skirting_y { boards(at) } else { planks(at) }, 1)
   skirting = abs(at.y - skirting_y + 1.5) - 1.8
   paint.fill(skirting, rounded(rgb(0.012, 0.05, 0.06), skirting, 0.6))
-  paint_shelf(edit paint, at - vec2(-46, -54))
+  paint_shelf(edit paint, at - vec2(1, -54))
   window.paint_frame(edit paint, at)
   paint.shine(light.at(at))
-  paint.glow(
-    rgb(0.2, 0.045, 0) * (light.flame_strength * exp(-(at - light.flame_at).length_squared() / 420))
-  )
+  firelight = light.flame_strength * exp(-(at - light.flame_at).length_squared() / 260)
+  paint.wash(rgb(0.34, 0.075, 0.008), firelight * 0.85)
   window.paint_night(edit paint, at, light.time)
   paint_string_of_lights(edit paint, at, light.time)
   paint.color.rgb()

@@ -3,7 +3,7 @@ import browser
 import gpu
 import graphics { Frame, RenderPass, Sampler, Texture }
 import shading { black, direction, log2, smoothstep, transparent, vec2 }
-import ./cookware { PanLook }
+import ./cookware { PanLook, ScoopLook }
 import ./corn { Corn }
 import ./glass_lid { LidLook }
 import ./paint { Light, draw_picture }
@@ -74,6 +74,10 @@ fn draw_cookware(edit pass: RenderPass, kitchen: Kitchen, light: Light) {
   draw_picture(edit pass, cookware.bowl_quad(), at => cookware.bowl_picture(at, light))
   pan = PanLook(kitchen.pan)
   draw_picture(edit pass, pan.quad(), at => pan.picture(at, light))
+  scoop = ScoopLook(kitchen.scoop)
+  if scoop.opacity > 0 {
+    draw_picture(edit pass, scoop.quad(), at => scoop.picture(at, light))
+  }
 }
 
 fn draw_corn(edit pass: RenderPass, kitchen: Kitchen, light: Light) {

@@ -30,6 +30,12 @@ pub inline fn Body.give(self, arm: Vec2, toward: Vec2) -> F32 {
   @inverse_mass + leverage * leverage * @inverse_inertia
 }
 
+// Sets the body moving so that it gets to this place and angle in this time.
+pub fn Body.aim(edit self, at: Vec2, angle: F32, seconds: F32) {
+  @velocity = (at - @at) / seconds
+  @spin = (angle - @angle) / seconds
+}
+
 pub fn Body.advance(edit self, seconds: F32) {
   @at += @velocity * seconds
   @angle += @spin * seconds
