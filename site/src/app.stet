@@ -1,60 +1,75 @@
-// The page: it ticks the kitchen 60 times a second, and draws it on each frame.
+// The page: the picture, with the counts above it and the controls below.
 import browser
-import gpu
-import graphics
-import ./draw/scene
-import ./kitchen { Kitchen }
-import ./physics/physics
-
-const tick_seconds = F64(physics.tick_seconds)
-
-var screen: HTMLCanvasElement? = none
-var has_gpu: Bool? = none
-
-// A browser may take its GPU away, as after a long sleep, and then have none for a while.
-task find_gpu {
-  loop {
-    @has_gpu = await gpu.start()
-    if @has_gpu == true {
-      await gpu.lost()
-      @has_gpu = none
-    }
-
-    await sleep(2s)
-  }
-}
-
-// Nothing is kept on the GPU between frames, so a batch just waits while there's none.
-task play {
-  run while @screen is some(canvas)
-
-  var kitchen = Kitchen(:regular, Random.below(1_000_000))
-  var last_frame = await Window.next_frame(), unspent = tick_seconds / 4.0
-  loop {
-    now = await Window.next_frame()
-    elapsed = (now - last_frame) / 1000.0
-    last_frame = now
-    if @has_gpu != true { continue }
-
-    // Ticks are all the same length. A hidden tab gets no frames, so the gap is limited.
-    unspent = min(unspent + elapsed, 4.25 * tick_seconds)
-    while unspent >= tick_seconds {
-      kitchen.tick()
-      unspent -= tick_seconds
-    }
-
-    graphics.resize_to_display(canvas)
-    scene.draw(kitchen, F32(now / 1000.0), canvas)
-  }
-}
+import shading { Vec2, vec2 }
+import widgets/tooltips { Tooltips }
+import ./controls { Controls }
+import ./hand { grip_at }
+import ./session { send }
+import ./stage
 
 view Page() {
-  <main>
-    <canvas
-      role="img"
-      aria-label="A pan of popcorn beside a bowl"
-      on.mount={@screen = element}
-    ></canvas>
-    if @has_gpu == false { <p role="alert">"This page needs a browser with WebGPU."</p> }
+  <main class="dark" on.keydown={controls.press_key(event)}>
+    <header>
+      <h1>"Lid Off the Popcorn"</h1>
+      <Counts/>
+    </header>
+    <div class="picture">
+      <Picture/>
+      if session.has_gpu == false {
+        <p role="alert">"This page needs a browser with WebGPU."</p>
+      }
+    </div>
+    <Controls/>
+    <Tooltips/>
   </main>
+}
+
+view Counts() {
+  live tally = session.world.kitchen.batch.tally()
+
+  <dl class="counts">
+    <div><dt>"Pan"</dt><dd>{@tally.pan}</dd></div>
+    <div class="plus"><dt>"Bowl"</dt><dd>{@tally.bowl}</dd></div>
+    <div class="plus"><dt>"Floor"</dt><dd>{@tally.floor}</dd></div>
+    <div class="equals"><dt>"Scoop"</dt><dd>{session.world.kitchen.batch.scoop}</dd></div>
+    <div class="gauge"><dt>"Popped"</dt><dd>{session.world.kitchen.batch.pops}</dd></div>
+    <div class="gauge">
+      <dt>"Heat"</dt><dd>"{session.world.kitchen.pan.hottest().to_fixed(0)}°C"</dd>
+    </div>
+  </dl>
+}
+
+view Picture() {
+  live can_grab =
+    session.world.pointer is some(at) and grip_at(at, session.world.kitchen) is not none
+
+  // Only the latest finger to touch counts, so that two can't fight over the pan.
+  var finger: Int? = none
+
+  fn lift(event: PointerEvent) {
+    if @finger != event.id { return }
+    @finger = none
+    send(:release)
+  }
+
+  <canvas
+    role="img"
+    aria-label="A pan of popcorn over a flame, with a glass lid and a bowl"
+    class.can-grab={@can_grab}
+    class.grabbing={session.world.grip is not none}
+    on.mount={await session.play(element)}
+    on.pointerdown={
+      @finger = event.id
+      send(:press(on_stage(event)))
+    }
+    on.pointermove={if @finger is none or @finger == event.id { send(:point(on_stage(event))) }}
+    on.pointerup={lift(event)}
+    on.pointercancel={lift(event)}
+  ></canvas>
+}
+
+fn on_stage(event: PointerEvent) -> Vec2 {
+  size = vec2(F32(max(event.width, 1.0)), F32(max(event.height, 1.0)))
+  camera = stage.camera(size.x / size.y)
+  camera.top_left + vec2(F32(event.x), F32(event.y)) / size * camera.size
 }

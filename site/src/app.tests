@@ -1,7 +1,8 @@
 import shading { vec2 }
 import test_tabs { css, open_tab }
 import ./looking {
-  color_at, count_along, is_copper, is_golden, is_popcorn, is_red, is_steel, let_pass, open_kitchen,
+  color_at, count_along, drag, is_copper, is_flame, is_golden, is_popcorn, is_red, is_steel,
+  let_pass, open_kitchen,
 }
 
 with test_tabs
@@ -28,7 +29,7 @@ test "the flame burns under the pan, in a cabin with a moonlit window" {
   set_time_limit(3m)
   tab = open_kitchen()
   (tip, root) = (color_at(tab, -16, -16), color_at(tab, -16, -12))
-  expect tip.r > 240 and tip.g > 150 and tip.b < 150
+  expect is_flame(tip)
   expect root.b > 200 and root.b > root.r + 50
   expect is_red(color_at(tab, -17.5, -4))
 
@@ -42,4 +43,45 @@ test "a mitt holds the lid beside the pan" {
   tab = open_kitchen()
   expect is_golden(color_at(tab, -51, -68))
   expect is_steel(color_at(tab, -13.5, -68.1))
+}
+
+test "the flame, the lid and the pan are drawn where they're dragged" {
+  set_time_limit(3m)
+  tab = open_kitchen()
+  drag(tab, vec2(-16, -5), vec2(-31, -5))
+  tab.pointer_up()
+  let_pass(tab, 4s)
+  expect is_flame(color_at(tab, -31, -16)) and not is_flame(color_at(tab, -16, -16))
+
+  drag(tab, vec2(-46, -64), vec2(4, -59))
+  tab.pointer_up()
+  drag(tab, vec2(-16, -30), vec2(-24, -38))
+  let_pass(tab, 1s)
+  expect is_steel(color_at(tab, 36.5, -63.1)) and not is_steel(color_at(tab, -13.5, -68.1))
+  expect is_copper(color_at(tab, 8, -47)) and not is_copper(color_at(tab, 16, -39))
+}
+
+test "a new scoop is counted, all in the pan" {
+  tab = open_tab("/")
+  expect tab.texts(css(".counts dt")) == ["Pan", "Bowl", "Floor", "Scoop", "Popped", "Heat"]
+  expect tab.texts(css(".counts dd")) == ["140", "0", "0", "140", "0", "20°C"]
+  tab.click("Too much")
+  expect tab.texts(css(".counts dd")) == ["280", "0", "0", "280", "0", "20°C"]
+}
+
+test "the lid's button, slider and keys agree" {
+  tab = open_tab("/")
+  tab.click("Lid on")
+  expect tab.is_visible("Lid off") and tab.value("Lid angle") == "0"
+  tab.type("Lid angle", "175")
+  tab.press("e")
+  expect tab.is_visible("Lid on") and tab.value("Lid angle") == "-175"
+}
+
+test "the help lists the keys" {
+  tab = open_tab("/")
+  tab.click("Help")
+  expect tab.is_visible("Shake the pan")
+  tab.click("Close")
+  expect not tab.is_visible("Shake the pan")
 }

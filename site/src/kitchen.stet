@@ -140,3 +140,11 @@ fn Kitchen.burst(edit self, id: Size) {
   piece.body.spin = mix(-40, 40, aim)
   @bursts.push(id)
 }
+
+// Tosses up the pieces that are near a point.
+pub fn Kitchen.flick(edit self, point: Vec2) {
+  for edit piece in @pieces {
+    away = piece.body.at - point
+    piece.body.velocity += vec2(away.x * 14, -165) * smoothstep(blast_radius, 3, away.length())
+  }
+}

@@ -6,7 +6,7 @@ import ./stage
 pub fn open_kitchen() -> BrowserTab {
   tab = open_blank_tab()
   tab.add_gpu()
-  tab.resize(800, 520)
+  tab.resize(800, 580)
   tab.visit("/")
   tab.set_frame_rate(15)
   let_pass(tab, 0s)
@@ -35,6 +35,13 @@ pub fn color_at(tab: BrowserTab, x: F32, y: F32) -> TestColor {
   tab.color_at(css("canvas"), column, row)
 }
 
+pub fn drag(tab: BrowserTab, from: Vec2, to: Vec2) {
+  (start, end) = (pixel_of(tab, from.x, from.y), pixel_of(tab, to.x, to.y))
+  tab.point_at(css("canvas"), start.0, start.1)
+  tab.pointer_down()
+  tab.point_at(css("canvas"), end.0, end.1)
+}
+
 // How many of twelve points along a line have a color that passes the test.
 pub fn count_along(tab: BrowserTab, from: Vec2, to: Vec2, test: fn(TestColor) -> Bool) -> Int {
   var count = 0
@@ -57,3 +64,5 @@ pub fn is_copper(color: TestColor) -> Bool {
 pub fn is_red(color: TestColor) -> Bool { color.r > 70 and color.r > 2 * max(color.g, color.b) }
 
 pub fn is_steel(color: TestColor) -> Bool { color.b > 130 and (color.r - color.b).abs() < 25 }
+
+pub fn is_flame(color: TestColor) -> Bool { color.r > 240 and color.g > 150 and color.b < 150 }

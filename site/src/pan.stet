@@ -23,11 +23,12 @@ const tipping_from = 9.0
 const shaking_seconds = 1.5
 
 // `offset` is how far the hand has carried the pan from home. `jolt` is how hard its contents are
-// being thrown about, from 0 to 1.
+// being thrown about, and `grip` is how firmly it's held. Both run from 0 to 1.
 pub type Pan {
   pub vessel: Vessel,
   pub readonly degrees: [F32; strips] = [room_degrees; strips],
   pub readonly jolt: F32 = 0,
+  pub readonly grip: F32 = 0,
   offset: Vec2 = Vec2.zero(),
   offset_velocity: Vec2 = Vec2.zero(),
   wanted_offset: Vec2 = Vec2.zero(),
@@ -52,6 +53,8 @@ pub fn Pan.is_tipped(self) -> Bool { @vessel.body.angle > 0.08 }
 pub fn Pan.steer(edit self) {
   @follow_hand()
   @shaking_left = max(@shaking_left - tick_seconds, 0)
+  is_held = @shaking_left > 0 or @offset.length() > 0.2
+  @grip = mix(@grip, if is_held { 1 } else { 0 }, 10 * tick_seconds)
 
   // The pan rises as it tips, so that its lip stays just over the bowl.
   angle = smoothstep(tipping_from, pouring_offset.x, @offset.x) * 1.45

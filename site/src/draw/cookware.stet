@@ -1,5 +1,7 @@
 // How the pan and the bowl look. Each is cut in half, so that the corn inside it shows.
-import shading { Quad, Rgb, Vec2, abs, exp, mix, noise, rgb, saturate, sin, smoothstep, vec2 }
+import shading {
+  Quad, Rgb, Vec2, abs, direction, exp, mix, noise, rgb, saturate, sin, smoothstep, vec2,
+}
 import ./mitt { paint_mitt }
 import ./paint { Light, Paint, brass, quad_on, rounded }
 import ./shapes { box, circle, mirror, outline, stroke, taper }
@@ -12,13 +14,13 @@ import /site/src/scoop { Scoop }
 const copper = rgb(0.72, 0.24, 0.08)
 const cream = rgb(0.9, 0.8, 0.62)
 
-pub data PanLook { body: Body, degrees: [F32; strips] }
+pub data PanLook { body: Body, degrees: [F32; strips], grip: F32 }
 
 pub fn PanLook.new(from: Pan) -> PanLook {
-  PanLook { body: from.vessel.body, degrees: from.degrees }
+  PanLook { body: from.vessel.body, degrees: from.degrees, grip: from.grip }
 }
 
-pub fn PanLook.quad(self) -> Quad { quad_on(@body, vec2(-62, -25), vec2(36, 5)) }
+pub fn PanLook.quad(self) -> Quad { quad_on(@body, vec2(-62, -29), vec2(36, 5)) }
 
 pub fn PanLook.picture(self, point: Vec2, light: Light) -> Paint {
   var paint = light.blank()
@@ -26,6 +28,7 @@ pub fn PanLook.picture(self, point: Vec2, light: Light) -> Paint {
   inside = outline(at, pan.right_half)
   wall = abs(inside) - wall_radius
   paint_handle(edit paint, at)
+  paint_mitt(edit paint, (at - vec2(-47, -16)).rotate(direction(-0.24)), @grip)
   paint.fill(max(inside, pan.rim.y - at.y), lining(at, inside))
   paint.fill(
     stroke(mirror(at), vec2(0, pan.rim.y), pan.rim, 0.35),

@@ -12,14 +12,16 @@ import ./stove
 import /site/src/flame { burner_y }
 import /site/src/kitchen { Kitchen }
 import /site/src/stage
+import /site/src/world { World }
 
 const blurrable = Sampler { repeats: false, most_mipmaps: 6 }
 
-pub fn draw(kitchen: Kitchen, time: F32, canvas: HTMLCanvasElement) {
+pub fn draw(world: World, canvas: HTMLCanvasElement) {
+  kitchen = world.kitchen
   var frame = Frame.new(canvas)
   camera = stage.camera(F32(frame.width) / F32(frame.height))
   light = Light {
-    time,
+    time: world.seconds(),
     pixel_size: camera.size.y / F32(frame.height),
     flame_at: vec2(kitchen.flame.x, burner_y - 5),
     flame_strength: kitchen.flame.strength,

@@ -1,0 +1,117 @@
+// The buttons, sliders and keys.
+import icons { Icon }
+import widgets/dialog { Dialog }
+import widgets/shortcuts { Command }
+import ./batch { Portion }
+import ./moves { Move }
+import ./session { send }
+
+type Action = shake | toggle_lid | lid_left | lid_right | flame_left | flame_right | scoop | help
+
+const commands: List<Command<Action>> = [
+  Command { id: :shake, label: "Shake the pan", keys: "s" },
+  Command { id: :toggle_lid, label: "Put the lid on, or take it off", keys: "l" },
+  Command { id: :lid_left, label: "Turn the lid left", keys: "q" },
+  Command { id: :lid_right, label: "Turn the lid right", keys: "e" },
+  Command { id: :flame_left, label: "Slide the flame left", keys: "a" },
+  Command { id: :flame_right, label: "Slide the flame right", keys: "d" },
+  Command { id: :scoop, label: "Start a new scoop", keys: "n" },
+  Command { id: :help, label: "Show this help", keys: "?" },
+]
+
+var listener = shortcuts.Listener()
+var shows_help = false
+
+live is_lid_on = session.world.kitchen.lid.held is none
+live lid_degrees = session.world.kitchen.lid.pose().angle.to_degrees().round().to_int_clamped()
+live flame_percent = (session.world.kitchen.flame.wanted_strength * 100).round().to_int_clamped()
+
+pub fn press_key(event: KeyEvent) {
+  if @listener.press(event, commands) is some(action) { run(action) }
+}
+
+fn run(action: Action) {
+  match action {
+    :shake => make(:shake)
+    :toggle_lid => make(if @is_lid_on { :lid_off } else { :lid_on })
+    :lid_left => turn_lid(@lid_degrees - 10)
+    :lid_right => turn_lid(@lid_degrees + 10)
+    :flame_left => make(:slide_flame(session.world.kitchen.flame.wanted_x - 4))
+    :flame_right => make(:slide_flame(session.world.kitchen.flame.wanted_x + 4))
+    :scoop => send(:scoop(session.world.portion))
+    :help => @shows_help = true
+  }
+}
+
+fn make(move: Move) { send(:move(move)) }
+
+fn turn_lid(degrees: Int) { make(:turn_lid(F32(degrees).to_radians())) }
+
+pub view Controls() {
+  <footer>
+    <div class="row">
+      <label>
+        "Flame"
+        <input
+          type="range"
+          min="0"
+          max="100"
+          value={@flame_percent}
+          on.input={make(:turn_flame(F32(value) / 100))}
+        />
+      </label>
+      <label>
+        "Lid angle"
+        <input type="range" min="-180" max="180" value={@lid_degrees} on.input={turn_lid(value)}/>
+      </label>
+    </div>
+    <div class="row">
+      <button on.click={run(:toggle_lid)}>
+        if @is_lid_on { "Lid off" } else { "Lid on" }
+      </button>
+      <button on.click={run(:shake)}>"Shake"</button>
+    </div>
+    <Scoops/>
+    <div class="row">
+      <button class="ghost icon" aria-label="Help" data-tip="Help" on.click={run(:help)}>
+        <Icon name={icons.info}/>
+      </button>
+    </div>
+  </footer>
+  if @shows_help { <Help/> }
+}
+
+view Scoops() {
+  <div class="row" role="group" aria-label="New scoop">
+    <small class="muted">"New scoop"</small>
+    <div class="segmented">
+      for portion in Portion.all {
+        <button
+          aria-pressed={portion == session.world.portion}
+          data-tip="Start again with {portion.kernels} kernels"
+          on.click={send(:scoop(portion))}
+        >
+          {portion.label}
+        </button>
+      }
+    </div>
+  </div>
+}
+
+view Help() {
+  <Dialog aria-label="How to cook" on.close={@shows_help = false}>
+    <h2>"How to cook"</h2>
+    <p>
+      "A kernel pops if it gets hot enough before its moisture leaks away. "
+      "A low flame dries it out, and a high one scorches what has popped."
+    </p>
+    <ul>
+      <li>"Drag the pan to shake or lift it, or over to the bowl to pour."</li>
+      <li>"Drag the lid by its middle to move it, or by its edge to turn it."</li>
+      <li>"Drag the burner sideways to move it, or up and down to set the flame."</li>
+      <li>"Tap a spilled piece to flick it."</li>
+    </ul>
+    <shortcuts.Sheet commands={commands}/>
+    <footer><button on.click={@shows_help = false}>"Close"</button></footer>
+  </Dialog>
+}

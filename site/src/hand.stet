@@ -1,0 +1,61 @@
+// Turns the pointer's presses and drags into moves.
+import shading { Vec2, abs }
+import ./flame { burner_y }
+import ./kitchen { Kitchen }
+import ./lid { Pose }
+import ./moves { Move }
+import ./pan
+
+// A lid that's taken farther than this from its middle turns, and doesn't move.
+const lid_middle = 21.0
+
+// Dragging the burner up by this much takes the flame from off to full.
+const flame_drag = 40.0
+
+// What a hand has taken hold of, and how that thing was at the time.
+pub type Hold = pan | lid(Pose) | lid_edge(Pose) | burner(x: F32, strength: F32)
+
+pub data Grip { hold: Hold, from: Vec2 }
+
+pub fn grip_at(point: Vec2, kitchen: Kitchen) -> Grip? {
+  Grip { hold: try hold_at(point, kitchen), from: point }
+}
+
+fn hold_at(point: Vec2, kitchen: Kitchen) -> Hold? {
+  on_lid = kitchen.lid.vessel.body.to_local(point)
+  if abs(on_lid.x) < lid_middle and -16 < on_lid.y < 2 { return :lid(kitchen.lid.pose()) }
+  if abs(on_lid.x) < lid.brim.x + 3 and -7 < on_lid.y < 2 { return :lid_edge(kitchen.lid.pose()) }
+
+  on_pan = kitchen.pan.vessel.body.to_local(point)
+  if abs(on_pan.x) < pan.rim.x + 2 and pan.rim.y - 2 < on_pan.y < 2 { return :pan }
+  if -62 < on_pan.x < -pan.rim.x and -24 < on_pan.y < -9 { return :pan }
+
+  flame = kitchen.flame
+  is_on_burner = abs(point.x - flame.x) < 11 and abs(point.y - burner_y) < 11
+  if is_on_burner { :burner(flame.x, flame.wanted_strength) } else { none }
+}
+
+pub fn Grip.drag_to(self, point: Vec2) -> List<Move> {
+  moved = point - @from
+  match @hold {
+    :pan => [:carry_pan(moved)]
+    :lid(pose) => [:hold_lid(Pose { ..pose, at: pose.at + moved })]
+    :lid_edge(pose) => {
+      (before, after) = (@from - pose.at, point - pose.at)
+      [:hold_lid(Pose { ..pose, angle: pose.angle + before.cross(after).atan2(before.dot(after)) })]
+    }
+    :burner(x, strength) => [
+      :slide_flame(x + moved.x),
+      :turn_flame(strength - moved.y / flame_drag),
+    ]
+  }
+}
+
+// The pan goes back to the stove. The lid stays where it's left, unless that's nearly on the pan.
+pub fn Grip.let_go(self, kitchen: Kitchen) -> Move? {
+  match @hold {
+    :pan => :carry_pan(Vec2.zero())
+    :lid(_) if kitchen.lid.is_near_seat(kitchen.pan.vessel.body, 13) => :lid_on
+    else => none
+  }
+}

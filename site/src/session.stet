@@ -1,0 +1,48 @@
+// The page's one world, and the loop that ticks and draws it.
+import browser
+import gpu
+import graphics
+import ./draw/scene
+import ./physics/physics
+import ./world { Input, World }
+
+const tick_seconds = F64(physics.tick_seconds)
+
+pub var world = World(Random.below(1_000_000))
+pub var has_gpu: Bool? = none
+
+pub fn send(input: Input) { @world.handle(input) }
+
+// A browser may take its GPU away, as after a long sleep, and then have none for a while.
+task find_gpu {
+  loop {
+    @has_gpu = await gpu.start()
+    if @has_gpu == true {
+      await gpu.lost()
+      @has_gpu = none
+    }
+
+    await sleep(2s)
+  }
+}
+
+// Nothing is kept on the GPU between frames, so a batch just waits while there's none.
+pub fn play(canvas: HTMLCanvasElement) {
+  var last_frame = await Window.next_frame(), unspent = tick_seconds / 4.0
+  loop {
+    now = await Window.next_frame()
+    elapsed = (now - last_frame) / 1000.0
+    last_frame = now
+    if @has_gpu != true { continue }
+
+    // Ticks are all the same length. A hidden tab gets no frames, so the gap is limited.
+    unspent = min(unspent + elapsed, 4.25 * tick_seconds)
+    while unspent >= tick_seconds {
+      @world.tick()
+      unspent -= tick_seconds
+    }
+
+    graphics.resize_to_display(canvas)
+    scene.draw(@world, canvas)
+  }
+}
