@@ -19,7 +19,7 @@ main > header, main > footer {
 main > header { justify-content: space-between; }
 h1 { margin: 0; font-size: 1.5rem; color: var(--butter); }
 
-main > footer label { display: flex; align-items: center; gap: 0.5rem; white-space: nowrap; }
+main > footer label { display: flex; margin-inline: 0.25rem; align-items: center; gap: 0.5rem; white-space: nowrap; }
 main > footer input { width: clamp(5rem, 9vw, 9rem); }
 
 .counts { display: flex; gap: 0.75rem; margin: 0; line-height: 1.15; text-align: center; }
@@ -31,7 +31,7 @@ main > footer input { width: clamp(5rem, 9vw, 9rem); }
 .counts .equals::before { content: "="; }
 .counts .gauge { min-width: 3.75rem; color: var(--butter); }
 
-.picture { position: relative; overflow: hidden; background: #16343c; }
+.picture { position: relative; container-type: size; overflow: hidden; background: #16343c; }
 .picture > [role="alert"] { position: absolute; inset: 45% 1rem auto; text-align: center; }
 canvas { position: absolute; inset: 0; width: 100%; height: 100%; touch-action: none; }
 canvas.can-grab { cursor: grab; }

@@ -4,10 +4,13 @@ import shading { Vec2, vec2 }
 import widgets/tooltips { Tooltips }
 import ./controls { Controls }
 import ./hand { grip_at }
+import ./results { Results }
 import ./session { send }
 import ./stage
 
 view Page() {
+  live score = if session.world.phase is :tasting(tasting) { some(tasting.score) } else { none }
+
   <main class="dark" on.keydown={controls.press_key(event)}>
     <header>
       <h1>"Lid Off the Popcorn"</h1>
@@ -15,6 +18,7 @@ view Page() {
     </header>
     <div class="picture">
       <Picture/>
+      if @score is some(score) { <Results score={score}/> }
       if session.has_gpu == false {
         <p role="alert">"This page needs a browser with WebGPU."</p>
       }

@@ -85,3 +85,34 @@ test "the help lists the keys" {
   tab.click("Close")
   expect not tab.is_visible("Shake the pan")
 }
+
+fn numbers_in(texts: [Text]) -> List<Int> { texts.filter_map(text => text.to_int()) }
+
+test "a served bowl is laid out on three plates, over counts that add up" {
+  set_time_limit(4m)
+  tab = open_kitchen()
+  tab.type("Flame", "100")
+  let_pass(tab, 22s)
+  tab.click("Serve")
+  let_pass(tab, 10s)
+
+  [pan, bowl, floor, scoop, popped] = numbers_in(tab.texts(css(".counts dd"))) else panic("five")
+  [perfect, scorched, stubborn] = numbers_in(tab.texts(css(".results b"))) else panic("three")
+  expect pan == 0 and bowl + floor == scoop == 140 and bowl > floor > 0
+  expect perfect + scorched + stubborn == bowl and perfect + scorched <= popped
+  expect tab.texts(css(".results li"))
+    == ["{perfect} perfect", "{scorched} scorched", "{stubborn} stubborn"]
+  expect tab.texts(css(".results p"))
+    == ["Of 140 kernels, {bowl} reached the bowl and {floor} fell on the floor."]
+
+  expect count_along(tab, vec2(-63, -35), vec2(-39, -35), is_popcorn) >= 4
+  expect count_along(tab, vec2(-8, -35), vec2(8, -35), color => color.g < 130) >= 5
+  expect count_along(tab, vec2(45, -35), vec2(57, -35), color => color.r > color.b + 30) >= 1
+  labels = tab.bounding_boxes(css(".results li"))
+  for k, label in labels {
+    expect (label.x + label.width / 2.0).is_near(145.0 + 255.0 * F64(k), 3.0)
+  }
+
+  tab.click("Pop another")
+  expect tab.count(css(".results")) == 0
+}

@@ -6,7 +6,16 @@ import ./batch { Portion }
 import ./moves { Move }
 import ./session { send }
 
-type Action = shake | toggle_lid | lid_left | lid_right | flame_left | flame_right | scoop | help
+type Action =
+  | shake
+  | toggle_lid
+  | lid_left
+  | lid_right
+  | flame_left
+  | flame_right
+  | serve
+  | scoop
+  | help
 
 const commands: List<Command<Action>> = [
   Command { id: :shake, label: "Shake the pan", keys: "s" },
@@ -15,6 +24,7 @@ const commands: List<Command<Action>> = [
   Command { id: :lid_right, label: "Turn the lid right", keys: "e" },
   Command { id: :flame_left, label: "Slide the flame left", keys: "a" },
   Command { id: :flame_right, label: "Slide the flame right", keys: "d" },
+  Command { id: :serve, label: "Pour and serve", keys: "p" },
   Command { id: :scoop, label: "Start a new scoop", keys: "n" },
   Command { id: :help, label: "Show this help", keys: "?" },
 ]
@@ -22,6 +32,8 @@ const commands: List<Command<Action>> = [
 var listener = shortcuts.Listener()
 var shows_help = false
 
+live is_cooking = session.world.phase is :cooking
+live is_tasting = session.world.phase is :tasting(_)
 live is_lid_on = session.world.kitchen.lid.held is none
 live lid_degrees = session.world.kitchen.lid.pose().angle.to_degrees().round().to_int_clamped()
 live flame_percent = (session.world.kitchen.flame.wanted_strength * 100).round().to_int_clamped()
@@ -38,6 +50,7 @@ fn run(action: Action) {
     :lid_right => turn_lid(@lid_degrees + 10)
     :flame_left => make(:slide_flame(session.world.kitchen.flame.wanted_x - 4))
     :flame_right => make(:slide_flame(session.world.kitchen.flame.wanted_x + 4))
+    :serve => send(:serve)
     :scoop => send(:scoop(session.world.portion))
     :help => @shows_help = true
   }
@@ -54,6 +67,7 @@ pub view Controls() {
         "Flame"
         <input
           type="range"
+          disabled={not @is_cooking}
           min="0"
           max="100"
           value={@flame_percent}
@@ -62,14 +76,28 @@ pub view Controls() {
       </label>
       <label>
         "Lid angle"
-        <input type="range" min="-180" max="180" value={@lid_degrees} on.input={turn_lid(value)}/>
+        <input
+          type="range"
+          disabled={not @is_cooking}
+          min="-180"
+          max="180"
+          value={@lid_degrees}
+          on.input={turn_lid(value)}
+        />
       </label>
     </div>
     <div class="row">
-      <button on.click={run(:toggle_lid)}>
+      <button disabled={not @is_cooking} on.click={run(:toggle_lid)}>
         if @is_lid_on { "Lid off" } else { "Lid on" }
       </button>
-      <button on.click={run(:shake)}>"Shake"</button>
+      <button disabled={not @is_cooking} on.click={run(:shake)}>"Shake"</button>
+      <button
+        class="primary"
+        disabled={not @is_tasting and not session.world.can_serve()}
+        on.click={run(if @is_tasting { :scoop } else { :serve })}
+      >
+        if @is_tasting { "Pop another" } else { "Serve" }
+      </button>
     </div>
     <Scoops/>
     <div class="row">

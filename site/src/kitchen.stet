@@ -100,7 +100,9 @@ fn Kitchen.sort_into_places(edit self, touches: [Touch]) {
 fn Kitchen.place_at(self, point: Vec2) -> Place? {
   if @pan.vessel.holds(point, if @pan.is_tipped() { 0 } else { 25 }) { return :pan }
   if bowl.shape.holds(point, 20) { return :bowl }
-  if point.y > pan.home.y { :floor } else { none }
+
+  // Anything else that's lower than the pan's rim is on the floor's heap, or on its way there.
+  if point.y > pan.home.y + pan.rim.y { :floor } else { none }
 }
 
 fn Kitchen.warmths(self, touches: [Touch]) -> List<Warmth> {

@@ -4,13 +4,23 @@ import ./batch { Portion }
 import ./hand { Grip, grip_at }
 import ./kitchen { Kitchen }
 import ./moves { Move }
+import ./pan
 import ./physics/physics { tick_seconds }
+import ./tasting { Tasting }
 
 // What the person can do. The pointer's places are on the stage.
-pub type Input = move(Move) | press(Vec2) | point(Vec2) | release | scoop(Portion)
+pub type Input = move(Move) | press(Vec2) | point(Vec2) | release | serve | scoop(Portion)
+
+// While the pan is being served, `ticks_left` counts down to the tasting.
+pub type Phase = cooking | serving(ticks_left: Int) | tasting(Tasting)
+
+// A bowl that's too full may never let the pan empty, so serving has a limit.
+const longest_serving = 7 * 60
+const settling_ticks = 70
 
 pub type World {
   pub readonly kitchen: Kitchen,
+  pub readonly phase: Phase = :cooking,
   pub readonly portion: Portion = :regular,
   pub readonly grip: Grip? = none,
   pub readonly pointer: Vec2? = none,
@@ -26,34 +36,65 @@ pub fn World.seconds(self) -> F32 { F32(@ticks % 216_000) * tick_seconds }
 pub fn World.handle(edit self, input: Input) {
   match input {
     :move(move) => @make(move)
-    :press(at) => {
-      @let_go()
-      @grip = grip_at(at, @kitchen)
-      if @grip is none { @kitchen.flick(at) }
-    }
+    :press(at) => @press(at)
     :point(at) => {
       @pointer = at
       for move in @grip?.drag_to(at) else [] { @make(move) }
     }
     :release => @let_go()
+    :serve => @serve()
     :scoop(portion) => @start_batch(portion)
   }
 }
 
-fn World.make(edit self, move: Move) { move.make(edit @kitchen) }
+fn World.make(edit self, move: Move) {
+  if @phase is :cooking { move.make(edit @kitchen) }
+}
+
+fn World.press(edit self, at: Vec2) {
+  if @phase is not :cooking { return }
+  @let_go()
+  @grip = grip_at(at, @kitchen)
+  if @grip is none { @kitchen.flick(at) }
+}
 
 fn World.let_go(edit self) {
   if @grip.take() is some(grip) and grip.let_go(@kitchen) is some(move) { @make(move) }
 }
 
+fn World.serve(edit self) {
+  if not @can_serve() { return }
+  @let_go()
+  @make(:turn_flame(0))
+  @make(:lid_off)
+  @make(:carry_pan(pan.pouring_offset))
+  @phase = :serving(longest_serving)
+}
+
+pub fn World.can_serve(self) -> Bool { @phase is :cooking and not @kitchen.scoop.is_pouring() }
+
 fn World.start_batch(edit self, portion: Portion) {
   @seed += 1
   @portion = portion
   @kitchen = Kitchen(portion, @seed)
+  @phase = :cooking
   @grip = none
 }
 
 pub fn World.tick(edit self) {
   @ticks += 1
+  if edit @phase is :tasting(tasting) {
+    tasting.tick()
+    return
+  }
+
   @kitchen.tick()
+  is_pan_empty = @kitchen.batch.tally().pan == 0
+  match @phase {
+    :cooking if is_pan_empty and @grip is none => @phase = :serving(settling_ticks)
+    :serving(0) => @phase = :tasting(Tasting(@kitchen.batch))
+    :serving(left) if is_pan_empty => @phase = :serving(min(left - 1, settling_ticks))
+    :serving(left) => @phase = :serving(left - 1)
+    else => {}
+  }
 }

@@ -51,3 +51,25 @@ test "a tap flicks the pieces under it" {
   world.handle(:press(vec2(50, -4)))
   expect world.kitchen.pieces.any(piece => piece.body.velocity.y < -100)
 }
+
+test "serving empties the pan, and lays out what's in the bowl" {
+  var world = World(1)
+  world.handle(:serve)
+  expect world.phase is :cooking
+  run(edit world, 25)
+  world.handle(:serve)
+  world.handle(:move(:carry_pan(Vec2.zero())))
+  run(edit world, 8)
+  :tasting(tasting) = world.phase else panic("It should have been served by now.")
+  expect tasting.score.tally.pan == 0 and tasting.score.tally.bowl > 100
+  expect tasting.seats.size == tasting.score.tally.bowl
+}
+
+test "pouring by hand serves the bowl too, once the pan is let go" {
+  var world = dragged(vec2(-16, -30), vec2(40, -30))
+  run(edit world, 6)
+  expect world.phase is :cooking
+  world.handle(:release)
+  run(edit world, 2)
+  expect world.phase is :tasting(tasting) and tasting.score.stubborn == 70
+}

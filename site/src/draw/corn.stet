@@ -4,7 +4,7 @@ import shading {
 }
 import ./paint { Light, Paint }
 import ./shapes { taper }
-import /site/src/kernel { Kernel, most_scorch, room_heat }
+import /site/src/kernel { Kernel, most_scorch, room_heat, scorched_at }
 import /site/src/physics/piece { Disc, Piece }
 
 const toward_lamp = vec3(-0.3, -0.62, 0.72)
@@ -75,16 +75,18 @@ fn Corn.paint_popped(self, edit paint: Paint, at: Vec2, lamp: Vec3) {
   lit = flesh * rgb(0.5, 0.3, 0.13).mix(rgb(1.06, 1.06, 1.06), facing * (1 - crease * 0.22))
   hull = smoothstep(0.5, 0.8, crease) * smoothstep(0.75, 0.5, (at + @lobes[1].at * 0.6).length())
     * smoothstep(0.45, 0.55, luck)
-  color = lit.mix(rgb(0.3, 0.1, 0.015), hull) * toasting(@scorch * (0.6 + crinkle * 0.8))
+  color = lit.mix(rgb(0.3, 0.1, 0.015), hull) * toasting(@scorch, crinkle)
 
   paint.wash(rgb(0.05, 0.02, 0), smoothstep(0.4, -0.15, top.distance) * 0.55)
   paint.fill(top.distance, color)
 }
 
-// A piece is clearly brown by the time that it counts as scorched, a quarter of the way along.
-fn toasting(scorch: F32) -> Rgb {
-  browned = rgb(1, 1, 1).mix(rgb(0.36, 0.15, 0.05), smoothstep(0.02, 0.27, scorch))
-  browned.mix(rgb(0.09, 0.05, 0.035), smoothstep(0.3, 1.1, scorch))
+// A piece is only golden while it's still perfect, and clearly brown once it counts as scorched.
+fn toasting(scorch: F32, blotch: F32) -> Rgb {
+  limit = F32(scorched_at) / F32(most_scorch)
+  golden = rgb(1, 1, 1).mix(rgb(0.95, 0.72, 0.38), saturate(scorch / limit))
+  browned = golden.mix(rgb(0.4, 0.17, 0.055), smoothstep(limit * 0.85, limit, scorch))
+  browned.mix(rgb(0.09, 0.05, 0.035), smoothstep(limit, 1.1, scorch * (0.6 + blotch * 0.8)))
 }
 
 // What shows at one point of a cluster of balls. A crease is where the top two are level.

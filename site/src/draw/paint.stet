@@ -10,11 +10,11 @@ import /site/src/physics/body { Body }
 pub const brass = rgb(0.8, 0.5, 0.14)
 
 // What every shader needs to know about the moment that it draws.
-pub data Light { time: F32, pixel_size: F32, flame_at: Vec2, flame_strength: F32 }
+pub data Light { time: F32, pixel_size: F32, flame_at: Vec2, flame_strength: F32, lamp_reach: F32 }
 
 // A lamp out of sight makes a warm pool over the stove, and the flame adds a flicker of its own.
 pub fn Light.at(self, point: Vec2) -> Rgb {
-  lamp = exp(-((point - vec2(4, -36)) / vec2(88, 62)).length_squared())
+  lamp = exp(-((point - vec2(4, -36)) / vec2(1, 0.7) / @lamp_reach).length_squared())
   flicker = 0.8 + 0.4 * noise(vec2(@time * 9, 0))
   fire = @flame_strength * flicker / (1 + (point - @flame_at).length_squared() / 170)
   rgb(0.2, 0.24, 0.36)

@@ -2,52 +2,54 @@
 import browser
 import gpu
 import graphics { Frame, RenderPass, Sampler, Texture }
-import shading { black, direction, log2, smoothstep, transparent, vec2 }
+import shading { black, direction, log2, mix, smoothstep, transparent, vec2 }
 import ./cookware { PanLook, ScoopLook }
 import ./corn { Corn }
 import ./glass_lid { LidLook }
 import ./paint { Light, draw_picture }
+import ./plates
 import ./room
 import ./stove
 import /site/src/flame { burner_y }
 import /site/src/kitchen { Kitchen }
 import /site/src/stage
+import /site/src/tasting { Tasting }
 import /site/src/world { World }
 
 const blurrable = Sampler { repeats: false, most_mipmaps: 6 }
 
 pub fn draw(world: World, canvas: HTMLCanvasElement) {
-  kitchen = world.kitchen
   var frame = Frame.new(canvas)
   camera = stage.camera(F32(frame.width) / F32(frame.height))
   light = Light {
     time: world.seconds(),
     pixel_size: camera.size.y / F32(frame.height),
-    flame_at: vec2(kitchen.flame.x, burner_y - 5),
-    flame_strength: kitchen.flame.strength,
+    flame_at: vec2(world.kitchen.flame.x, burner_y - 5),
+    flame_strength: world.kitchen.flame.strength,
+    lamp_reach: if world.phase is :tasting(tasting) { mix(95, 240, tasting.cloth()) } else { 95 },
   }
 
-  lid = LidLook { body: kitchen.lid.vessel.body, grip: kitchen.lid.grip }
-
   // The things in the room are drawn apart from it, so that their outline can be its shadow.
-  things = frame.render_to_texture(
-    frame.width,
-    frame.height,
-    transparent,
-    sampler: blurrable,
-    (edit pass) => {
-      pass.camera = camera
-      draw_picture(edit pass, stove.quad(), at => stove.picture(at, light))
-      draw_cookware(edit pass, kitchen, light)
-      draw_corn(edit pass, kitchen, light)
-      draw_picture(edit pass, lid.quad(), at => lid.picture(at, light))
-    },
-  )
+  (width, height) = (frame.width, frame.height)
+  things = frame.render_to_texture(width, height, transparent, sampler: blurrable, (edit pass) => {
+    pass.camera = camera
+    draw_things(edit pass, world, light)
+  })
 
   frame.render_to_screen(black, (edit pass) => {
     pass.camera = camera
     draw_room(edit pass, things, light)
+    if world.phase is :tasting(tasting) { draw_tasting(edit pass, tasting, world.kitchen, light) }
   })
+}
+
+fn draw_things(edit pass: RenderPass, world: World, light: Light) {
+  kitchen = world.kitchen
+  draw_picture(edit pass, stove.quad(), at => stove.picture(at, light))
+  draw_cookware(edit pass, kitchen, light)
+  draw_corn(edit pass, corn_in_room(world), light)
+  lid = LidLook { body: kitchen.lid.vessel.body, grip: kitchen.lid.grip }
+  draw_picture(edit pass, lid.quad(), at => lid.picture(at, light))
 }
 
 // Draws the room, with `things` in front of it and their shadows on it.
@@ -82,9 +84,34 @@ fn draw_cookware(edit pass: RenderPass, kitchen: Kitchen, light: Light) {
   }
 }
 
-fn draw_corn(edit pass: RenderPass, kitchen: Kitchen, light: Light) {
-  looks =
-    List.filled_by(kitchen.batch.scoop, id => Corn(kitchen.pieces[id], kitchen.batch.kernels[id]))
+// At the tasting, the bowl's pieces are drawn over the cloth instead.
+fn corn_in_room(world: World) -> List<Corn> {
+  batch = world.kitchen.batch
+  var looks = List<Corn>()
+  for id, piece in world.kitchen.pieces {
+    is_laid_out = world.phase is :tasting(_) and batch.places[id] == :bowl
+    if not is_laid_out { looks.push(Corn(piece, batch.kernels[id])) }
+  }
+
+  looks
+}
+
+fn draw_tasting(edit pass: RenderPass, tasting: Tasting, kitchen: Kitchen, light: Light) {
+  edge_x = pass.camera.top_left.x - 10 + (pass.camera.size.x + 20) * tasting.cloth()
+  pass.fill_with_alpha(
+    :premultiplied,
+    pixel => plates.picture(pixel.position_2d(), edge_x, light).color,
+  )
+  looks = tasting.seats.map(seat => {
+    look = Corn(kitchen.pieces[seat.id], kitchen.batch.kernels[seat.id])
+    (at, scale) = tasting.flight(seat, look.at)
+    Corn { ..look, at, scale }
+  })
+
+  draw_corn(edit pass, looks, light)
+}
+
+fn draw_corn(edit pass: RenderPass, looks: [Corn], light: Light) {
   pass.draw_quads(
     gpu.Buffer.of(looks),
     :premultiplied,

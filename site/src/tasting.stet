@@ -1,0 +1,72 @@
+// The end of a batch: the bowl is laid out on three plates, one for each grade.
+import math { pi }
+import shading { Vec2, direction, mix, sin, smoothstep, sqrt, vec2 }
+import ./batch { Batch, Tally }
+import ./kernel { Grade }
+import ./physics/physics { tick_seconds }
+
+pub const plate_radius: F32 = 23
+
+// Pieces are set out like a sunflower's seeds, each a golden angle on from the last.
+const golden_angle = 2.39996
+const spacing = 1.95
+
+pub table plate_center(grade: Grade) -> Vec2 {
+  :perfect  => vec2(-51, -35)
+  :scorched => vec2(0, -35)
+  :stubborn => vec2(51, -35)
+}
+
+// Where one piece is going, how large it's shown there, and how long it waits before it flies.
+pub data Seat { id: Size, at: Vec2, scale: F32, delay: F32 }
+
+pub data Score { perfect: Int, scorched: Int, stubborn: Int, tally: Tally, scoop: Int }
+
+pub type Tasting {
+  pub readonly seats: List<Seat>,
+  pub readonly score: Score,
+  pub readonly age: F32 = 0,
+}
+
+pub fn Tasting.new(batch: Batch) -> Tasting {
+  score = Score {
+    perfect: batch.served(:perfect).size,
+    scorched: batch.served(:scorched).size,
+    stubborn: batch.served(:stubborn).size,
+    tally: batch.tally(),
+    scoop: batch.scoop,
+  }
+
+  Tasting { seats: Grade.all.flat_map(grade => lay_out(batch.served(grade), grade)), score }
+}
+
+// A few pieces are shown large, and a great many are shrunk until they fit.
+fn lay_out(ids: [Size], grade: Grade) -> List<Seat> {
+  size: F32 = if grade == :stubborn { 0.55 } else { 1 }
+  count = F32(max(ids.size, 1))
+  scale = min((plate_radius - 4.5) / (spacing * sqrt(count)), 1.7) / size
+  List.filled_by(ids.size, k => {
+    offset = direction(F32(k) * golden_angle) * (spacing * size * scale * sqrt(F32(k) + 0.4))
+    Seat { id: ids[k], at: plate_center(grade) + offset, scale, delay: 0.3 + 1.5 * F32(k) / count }
+  })
+}
+
+pub fn Tasting.tick(edit self) { @age += tick_seconds }
+
+// How far the tablecloth has been drawn over the kitchen, from 0 to 1.
+pub fn Tasting.cloth(self) -> F32 { smoothstep(0, 0.9, @age) }
+
+// Where a piece that started at `from` has got to, and its scale there.
+pub fn Tasting.flight(self, seat: Seat, from: Vec2) -> (Vec2, F32) {
+  along = smoothstep(seat.delay, seat.delay + 0.9, @age)
+  (from.mix(seat.at, along) - vec2(0, sin(along * F32(pi)) * 22), mix(1, seat.scale, along))
+}
+
+// Praises a good batch, or else names the largest thing that went wrong with it.
+pub fn Score.verdict(self) -> Str {
+  lost = @scoop - @tally.bowl
+  if @perfect == @scoop { return "Flawless. Every last kernel!" }
+  if @perfect * 100 >= @scoop * 85 { return "Ready for movie night" }
+  if lost >= max(@scorched, @stubborn) { return "The floor ate well" }
+  if @scorched >= @stubborn { "Somebody open a window" } else { "Mind your teeth" }
+}

@@ -1,0 +1,48 @@
+import random
+import ./batch { Place }
+import ./kernel { degree }
+
+test "each piece in the bowl gets one seat, on its own grade's plate" (
+  fates: List<(Grade, Place)>,
+) {
+  var rng = random.new(1)
+  var cooked = Batch(fates.size, edit rng)
+  for id, (grade, place) in fates {
+    cooked.move(id, place)
+    if grade != :stubborn { expect cooked.cook(id, 175 * degree) }
+    if grade == :scorched {
+      for _ in 0..20 { _ = cooked.cook(id, 300 * degree) }
+    }
+  }
+
+  tasting = Tasting(cooked)
+  for id, (grade, place) in fates {
+    seats = tasting.seats.filter(seat => seat.id == id)
+    expect seats.size == (if place == :bowl { 1 } else { 0 })
+    expect seats.all(seat => (seat.at - plate_center(grade)).length() < plate_radius - 4)
+  }
+
+  expect tasting.score.perfect == fates.count(fate => fate == (:perfect, :bowl))
+  expect tasting.score.scorched == fates.count(fate => fate == (:scorched, :bowl))
+  expect tasting.score.stubborn == fates.count(fate => fate == (:stubborn, :bowl))
+}
+
+test "the largest scoop fits on one plate" {
+  grade = each(Grade.all)
+  seats = lay_out(List.filled(280, Size(0)), grade)
+  expect seats.all(seat => (seat.at - plate_center(grade)).length() < plate_radius - 4)
+}
+
+fn verdict_on(perfect: Int, scorched: Int, stubborn: Int) -> Text {
+  bowl = perfect + scorched + stubborn
+  tally = Tally { pan: 0, bowl, floor: 100 - bowl }
+  Score { perfect, scorched, stubborn, tally, scoop: 100 }.verdict()
+}
+
+test "the verdict names the largest fault" {
+  expect verdict_on(100, 0, 0) == "Flawless. Every last kernel!"
+  expect verdict_on(85, 15, 0) == "Ready for movie night"
+  expect verdict_on(84, 10, 2) == "Somebody open a window"
+  expect verdict_on(84, 2, 10) == "Mind your teeth"
+  expect verdict_on(0, 0, 0) == "The floor ate well"
+}
