@@ -19,6 +19,9 @@ main > header, main > footer {
 main > header { justify-content: space-between; }
 h1 { margin: 0; font-size: 1.5rem; color: var(--butter); }
 
+/* Its height is fixed, so that a longer line doesn't resize the picture. */
+.advice { flex: 1; display: grid; place-content: center; height: 2.3em; margin: 0; line-height: 1.15; text-align: center; }
+
 main > footer label { display: flex; margin-inline: 0.25rem; align-items: center; gap: 0.5rem; white-space: nowrap; }
 main > footer input { width: clamp(5rem, 9vw, 9rem); }
 
@@ -39,4 +42,5 @@ canvas.grabbing { cursor: grabbing; }
 
 @media (max-width: 44rem) {
   main > header, main > footer { justify-content: center; column-gap: 1rem; padding-inline: 0.5rem; }
+  .advice { flex-basis: 100%; order: 1; }
 }

@@ -2,6 +2,7 @@
 import browser
 import shading { Vec2, vec2 }
 import widgets/tooltips { Tooltips }
+import ./advice { advice }
 import ./controls { Controls }
 import ./hand { grip_at }
 import ./results { Results }
@@ -14,6 +15,7 @@ view Page() {
   <main class="dark" on.keydown={controls.press_key(event)}>
     <header>
       <h1>"Lid Off the Popcorn"</h1>
+      <p class="advice">{advice(session.world)}</p>
       <Counts/>
     </header>
     <div class="picture">

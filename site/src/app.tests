@@ -116,3 +116,12 @@ test "a served bowl is laid out on three plates, over counts that add up" {
   tab.click("Pop another")
   expect tab.count(css(".results")) == 0
 }
+
+test "the cook works until a control is touched, and can be asked back" {
+  tab = open_tab("/")
+  expect tab.has_text(css(".advice"), "The cook leaves the lid off.")
+  tab.click("Shake")
+  expect tab.texts(css(".advice")) == ["In they go."]
+  tab.click("Auto")
+  expect tab.has_text(css(".advice"), "The cook hopes the lid will hold.")
+}

@@ -101,6 +101,14 @@ pub view Controls() {
     </div>
     <Scoops/>
     <div class="row">
+      <button
+        class="ghost"
+        aria-pressed={session.world.recipe is not none}
+        data-tip="Sit back and watch"
+        on.click={send(:toggle_cook)}
+      >
+        <Icon name={icons.chef_hat}/>"Auto"
+      </button>
       <button class="ghost icon" aria-label="Help" data-tip="Help" on.click={run(:help)}>
         <Icon name={icons.info}/>
       </button>

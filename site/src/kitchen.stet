@@ -24,11 +24,13 @@ const steam_heat = 75 * degree
 const blast_radius = 5.5
 
 // `batch` has what the rules say about each piece, and `pieces` has its motion, in the same order.
-// `bursts` has the pieces that popped in the last tick.
+// `bursts` has the pieces that popped in the last tick, and `quiet_ticks` counts from the last pop.
 pub type Kitchen {
   pub readonly batch: Batch,
   pub readonly pieces: List<Piece>,
   pub readonly bursts: List<Size> = [],
+  pub readonly ticks: Int = 0,
+  pub readonly quiet_ticks: Int = 0,
   pub readonly scoop: Scoop,
   pub pan: Pan = Pan(),
   pub lid: Lid = Lid(),
@@ -55,6 +57,9 @@ pub fn Kitchen.tick(edit self) {
   for id, warmth in @warmths(touches) {
     if @batch.cook(id, warmth) { @burst(id) }
   }
+
+  @ticks += 1
+  @quiet_ticks = if @bursts.is_empty() { @quiet_ticks + 1 } else { 0 }
 }
 
 fn Kitchen.move_everything(edit self) -> List<Touch> {

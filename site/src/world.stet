@@ -1,6 +1,7 @@
-// The whole world: a kitchen, and the person who's using it.
+// The whole world: a kitchen, and the person or the cook who's using it.
 import shading { Vec2 }
 import ./batch { Portion }
+import ./cook { Recipe }
 import ./hand { Grip, grip_at }
 import ./kitchen { Kitchen }
 import ./moves { Move }
@@ -9,7 +10,14 @@ import ./physics/physics { tick_seconds }
 import ./tasting { Tasting }
 
 // What the person can do. The pointer's places are on the stage.
-pub type Input = move(Move) | press(Vec2) | point(Vec2) | release | serve | scoop(Portion)
+pub type Input =
+  | move(Move)
+  | press(Vec2)
+  | point(Vec2)
+  | release
+  | serve
+  | scoop(Portion)
+  | toggle_cook
 
 // While the pan is being served, `ticks_left` counts down to the tasting.
 pub type Phase = cooking | serving(ticks_left: Int) | tasting(Tasting)
@@ -18,10 +26,15 @@ pub type Phase = cooking | serving(ticks_left: Int) | tasting(Tasting)
 const longest_serving = 7 * 60
 const settling_ticks = 70
 
+// The cook looks at the plates for this long before starting again.
+const admiring_seconds = 7.5
+
+// `recipe` is what the cook is making, or none while the person is cooking.
 pub type World {
   pub readonly kitchen: Kitchen,
   pub readonly phase: Phase = :cooking,
   pub readonly portion: Portion = :regular,
+  pub readonly recipe: Recipe? = :fountain,
   pub readonly grip: Grip? = none,
   pub readonly pointer: Vec2? = none,
   ticks: Int = 0,
@@ -34,6 +47,7 @@ pub fn World.new(seed: Int) -> World { World { kitchen: Kitchen(:regular, seed),
 pub fn World.seconds(self) -> F32 { F32(@ticks % 216_000) * tick_seconds }
 
 pub fn World.handle(edit self, input: Input) {
+  if input is :move(_) | :serve | :scoop(_) { @recipe = none }
   match input {
     :move(move) => @make(move)
     :press(at) => @press(at)
@@ -44,6 +58,7 @@ pub fn World.handle(edit self, input: Input) {
     :release => @let_go()
     :serve => @serve()
     :scoop(portion) => @start_batch(portion)
+    :toggle_cook => if @recipe is none { @start_recipe(:overflow) } else { @recipe = none }
   }
 }
 
@@ -55,7 +70,7 @@ fn World.press(edit self, at: Vec2) {
   if @phase is not :cooking { return }
   @let_go()
   @grip = grip_at(at, @kitchen)
-  if @grip is none { @kitchen.flick(at) }
+  if @grip is none { @kitchen.flick(at) } else { @recipe = none }
 }
 
 fn World.let_go(edit self) {
@@ -81,8 +96,28 @@ fn World.start_batch(edit self, portion: Portion) {
   @grip = none
 }
 
+fn World.start_recipe(edit self, recipe: Recipe) {
+  @start_batch(recipe.portion)
+  @recipe = recipe
+}
+
 pub fn World.tick(edit self) {
   @ticks += 1
+  @let_cook_work()
+  @advance_phase()
+}
+
+fn World.let_cook_work(edit self) {
+  if @recipe is some(last) and @phase is :tasting(tasting) and tasting.age > admiring_seconds {
+    @start_recipe(last.next())
+  }
+
+  recipe = @recipe else return
+  for move in recipe.moves(@kitchen) { @make(move) }
+  if cook.is_done(@kitchen) { @serve() }
+}
+
+fn World.advance_phase(edit self) {
   if edit @phase is :tasting(tasting) {
     tasting.tick()
     return

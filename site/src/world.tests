@@ -1,4 +1,5 @@
 import shading { vec2 }
+import ./tasting { Score }
 
 pub fn run(edit world: World, seconds: Int) {
   for _ in 0..seconds * 60 { world.tick() }
@@ -72,4 +73,50 @@ test "pouring by hand serves the bowl too, once the pan is let go" {
   world.handle(:release)
   run(edit world, 2)
   expect world.phase is :tasting(tasting) and tasting.score.stubborn == 70
+}
+
+// ## The cook
+
+// Lets the cook make one recipe, and checks the world's rules at every tick.
+fn score_of(recipe: Recipe) -> Score {
+  var world = World(1)
+  world.start_recipe(recipe)
+  for _ in 0..90 * 60 {
+    checked_tick(edit world)
+    if world.phase is :tasting(tasting) { return tasting.score }
+  }
+
+  panic("The cook never served.")
+}
+
+test "each of the cook's recipes turns out in its own way" {
+  set_time_limit(2m)
+  expect score_of(:careful).verdict() == "Ready for movie night"
+  expect score_of(:overflow).verdict() == "The floor ate well"
+  expect score_of(:forgetful).verdict() == "Somebody open a window"
+  expect score_of(:timid).verdict() == "Mind your teeth"
+}
+
+test "the cook goes on to the next recipe, until a person takes hold of something" {
+  var world = World(1)
+  run(edit world, 50)
+  expect world.recipe == :overflow and world.kitchen.batch.scoop == 280
+  world.handle(:point(vec2(-16, -30)))
+  expect world.recipe is not none
+  world.handle(:press(vec2(-16, -30)))
+  expect world.recipe is none
+}
+
+// ## The rules
+
+// The proofs are about the batch. This checks that the pieces that move and are drawn agree with
+// it.
+fn checked_tick(edit world: World) {
+  world.tick()
+  (pieces, batch) = (world.kitchen.pieces, world.kitchen.batch)
+  expect pieces.size == batch.scoop == world.portion.kernels
+  for id, piece in pieces {
+    expect piece.is_open() == batch.kernels[id].is_popped
+    expect piece.body.at.is_finite() and piece.body.at.y < 1
+  }
 }

@@ -1,0 +1,23 @@
+// Each different line that's shown to someone who sets the flame and then just watches.
+fn lines_at(strength: F32) -> Set<Text> {
+  var world = World(1), lines = Set<Text>()
+  world.handle(:move(:turn_flame(strength)))
+  for _ in 0..35 * 60 {
+    world.tick()
+    _ = lines.add(advice(world))
+  }
+
+  lines
+}
+
+test "a pan that's left on a high flame is said to be scorching, and a low one isn't" {
+  scorching = "It's scorching! Shake the pan, or turn the flame down."
+  too_low = "The flame is too low. Turn it up before they dry out."
+  (high, low) = (lines_at(1), lines_at(0.3))
+  expect high.has("Listen to them go!") and high.has(scorching) and not high.has(too_low)
+  expect low.has(too_low) and not low.has(scorching)
+}
+
+test "when the pops stall, the advice is to shake" {
+  expect lines_at(0.5).any(line => line.ends_with("kernels could still pop. Shake the pan."))
+}

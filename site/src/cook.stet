@@ -1,0 +1,38 @@
+// A cook who makes one batch after another, each in a different way, until a person takes over.
+import shading { sin, vec2 }
+import ./batch { Portion }
+import ./flame { stove_x }
+import ./kitchen { Kitchen }
+import ./lid { Pose }
+import ./moves { Move }
+
+pub table Recipe | portion: Portion | flame: F32 | shakes: Bool | plan: Str {
+  fountain       | :regular         | 0.74       | true         | "leaves the lid off"
+  overflow       | :too_much        | 0.8        | true         | "hopes the lid will hold"
+  careful        | :regular         | 0.6        | true         | "does it by the book"
+  bank_shot      | :too_much        | 0.85       | true         | "tries a bank shot off the lid"
+  forgetful      | :handful         | 1.0        | false        | "turns it up and wanders off"
+  timid          | :regular         | 0.42       | true         | "is afraid of the flame"
+}
+
+pub fn Recipe.next(self) -> Recipe { Recipe.all[(Int(self) + 1) % Recipe.all.size] }
+
+table lid_move(recipe: Recipe) -> Move {
+  :overflow or :careful             => :lid_on
+  :bank_shot                        => :hold_lid(Pose { at: vec2(-20, -58), angle: -0.5 })
+  :fountain or :forgetful or :timid => :lid_off
+}
+
+// What the cook does in this tick.
+pub fn Recipe.moves(self, kitchen: Kitchen) -> List<Move> {
+  if kitchen.ticks == 0 { return [:turn_flame(@flame), lid_move(self)] }
+  if not @shakes or kitchen.batch.pops == 0 { return [] }
+  if kitchen.ticks % 240 == 0 { return [:shake] }
+  [:slide_flame(stove_x + sin(F32(kitchen.ticks) / 80) * 10)]
+}
+
+// The cook goes by ear, and serves when the pops have died away.
+pub fn is_done(kitchen: Kitchen) -> Bool {
+  patience = if kitchen.batch.pops > 20 { 2 * 60 } else { 40 * 60 }
+  kitchen.quiet_ticks > patience
+}
