@@ -1,4 +1,6 @@
 import shading { vec2 }
+import ./batch { Place }
+import ./lid { Pose }
 import ./tasting { Score }
 
 pub fn run(edit world: World, seconds: Int) {
@@ -119,4 +121,59 @@ fn checked_tick(edit world: World) {
     expect piece.is_open() == batch.kernels[id].is_popped
     expect piece.body.at.is_finite() and piece.body.at.y < 1
   }
+}
+
+type Antic =
+  | drag(i8, i8, i8, i8)
+  | yank_pan(i8, i8)
+  | swing_lid(i8, i8, i8)
+  | flame(u8)
+  | shake
+  | lid_on
+  | release
+
+fn inputs_for(antic: Antic) -> List<Input> {
+  match antic {
+    :drag(x, y, to_x, to_y) => [:press(point(x, y)), :point(point(to_x, to_y))]
+    :yank_pan(x, y) => [:press(vec2(-16, -28)), :point(point(x, y))]
+    :swing_lid(x, y, angle) => [:move(:hold_lid(Pose { at: point(x, y), angle: F32(angle) }))]
+    :flame(percent) => [:move(:turn_flame(F32(percent) / 100))]
+    :shake => [:move(:shake)]
+    :lid_on => [:move(:lid_on)]
+    :release => [:release]
+  }
+}
+
+fn point(x: i8, y: i8) -> Vec2 { vec2(F32(x), F32(y) / 2 - 30) }
+
+test "however roughly it's played with, each piece ends up counted where it lies" (
+  antics: [Antic; 8],
+) {
+  set_time_limit(3m)
+  var world = World(1)
+  world.handle(:scoop(:handful))
+  world.handle(:move(:turn_flame(1)))
+  run(edit world, 5)
+  for antic in antics {
+    for input in inputs_for(antic) { world.handle(input) }
+    for _ in 0..30 { checked_tick(edit world) }
+  }
+
+  // The lid is held on edge, so that nothing stays on it.
+  world.handle(:release)
+  world.handle(:move(:hold_lid(Pose { at: vec2(-70, -72), angle: 1.57 })))
+  world.handle(:move(:turn_flame(0)))
+  run(edit world, 7)
+  for id, piece in world.kitchen.pieces {
+    if piece.body.velocity.length() < 1 {
+      expect world.kitchen.batch.places[id] == place_by_eye(piece.body.at)
+    }
+  }
+}
+
+// Where a piece that's at rest is, judged without the kitchen's own geometry.
+fn place_by_eye(at: Vec2) -> Place {
+  from_bowl = (at - vec2(50, -28)) / vec2(28, 26.3)
+  if -49 < at.x < 17 and at.y < -24 { return :pan }
+  if from_bowl.x.abs().pow(3.2) + max(from_bowl.y, 0).pow(3.2) < 1 { :bowl } else { :floor }
 }
