@@ -1,8 +1,8 @@
 import shading { vec2 }
 import test_tabs { css, open_tab }
 import ./looking {
-  color_at, count_along, drag, is_copper, is_flame, is_golden, is_popcorn, is_red, is_steel,
-  let_pass, open_kitchen,
+  color_at, count_along, drag, is_copper, is_flame, is_golden, is_popcorn, is_red, is_smoky,
+  is_steel, let_pass, open_kitchen,
 }
 
 with test_tabs
@@ -88,11 +88,13 @@ test "the help lists the keys" {
 
 fn numbers_in(texts: [Text]) -> List<Int> { texts.filter_map(text => text.to_int()) }
 
-test "a served bowl is laid out on three plates, over counts that add up" {
+test "a scorching batch smokes, and is laid out on three plates, over counts that add up" {
   set_time_limit(4m)
   tab = open_kitchen()
   tab.type("Flame", "100")
+  expect count_along(tab, vec2(-40, -48), vec2(-5, -48), is_smoky) == 0
   let_pass(tab, 22s)
+  expect count_along(tab, vec2(-40, -48), vec2(-5, -48), is_smoky) >= 3
   tab.click("Serve")
   let_pass(tab, 10s)
 

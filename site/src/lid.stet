@@ -59,6 +59,11 @@ pub fn Lid.is_near_seat(self, pan_body: Body, distance: F32) -> Bool {
   offset.length() < distance and abs(@vessel.body.angle) * brim.x < distance
 }
 
+pub fn Lid.has_in_dome(self, point: Vec2) -> Bool {
+  local = @vessel.body.to_local(point)
+  abs(local.x) < brim.x and knob.y < local.y < 0
+}
+
 // Pulls the lid for the coming tick. The physics then moves it.
 pub fn Lid.steer(edit self, pan_body: Body) {
   @vessel.body.angle = shortest_turn(@vessel.body.angle)

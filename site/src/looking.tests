@@ -66,3 +66,5 @@ pub fn is_red(color: TestColor) -> Bool { color.r > 70 and color.r > 2 * max(col
 pub fn is_steel(color: TestColor) -> Bool { color.b > 130 and (color.r - color.b).abs() < 25 }
 
 pub fn is_flame(color: TestColor) -> Bool { color.r > 240 and color.g > 150 and color.b < 150 }
+
+pub fn is_smoky(color: TestColor) -> Bool { 70 < color.r < 160 and (color.r - color.b).abs() < 25 }

@@ -7,6 +7,7 @@ import ./kitchen { Kitchen }
 import ./moves { Move }
 import ./pan
 import ./physics/physics { tick_seconds }
+import ./puffs { Puffs }
 import ./tasting { Tasting }
 
 // What the person can do. The pointer's places are on the stage.
@@ -32,6 +33,7 @@ const admiring_seconds = 7.5
 // `recipe` is what the cook is making, or none while the person is cooking.
 pub type World {
   pub readonly kitchen: Kitchen,
+  pub readonly puffs: Puffs = Puffs(),
   pub readonly phase: Phase = :cooking,
   pub readonly portion: Portion = :regular,
   pub readonly recipe: Recipe? = :fountain,
@@ -92,6 +94,7 @@ fn World.start_batch(edit self, portion: Portion) {
   @seed += 1
   @portion = portion
   @kitchen = Kitchen(portion, @seed)
+  @puffs = Puffs()
   @phase = :cooking
   @grip = none
 }
@@ -124,6 +127,7 @@ fn World.advance_phase(edit self) {
   }
 
   @kitchen.tick()
+  @puffs.tick(@kitchen)
   is_pan_empty = @kitchen.batch.tally().pan == 0
   match @phase {
     :cooking if is_pan_empty and @grip is none => @phase = :serving(settling_ticks)

@@ -41,7 +41,7 @@ pub fn PanLook.picture(self, point: Vec2, light: Light) -> Paint {
 
   // The metal glows where it's hot, far sooner than real copper would.
   heat = smoothstep(130, 430, @degrees_at(at.x)) * smoothstep(-9, -1, at.y)
-  paint.glow(rgb(1.5, 0.16 + 0.6 * heat * heat, 0.03) * (heat * exp(-max(wall + 0.5, 0) * 1.3)))
+  paint.glow(rgb(1.5, 0.14 + 0.34 * heat * heat, 0.03) * (heat * exp(-max(wall + 0.5, 0) * 1.3)))
   paint
 }
 

@@ -10,8 +10,10 @@ import ./paint { Light, draw_picture }
 import ./plates
 import ./room
 import ./stove
+import ./vapor
 import /site/src/flame { burner_y }
 import /site/src/kitchen { Kitchen }
+import /site/src/puffs { Puff }
 import /site/src/stage
 import /site/src/tasting { Tasting }
 import /site/src/world { World }
@@ -39,6 +41,7 @@ pub fn draw(world: World, canvas: HTMLCanvasElement) {
   frame.render_to_screen(black, (edit pass) => {
     pass.camera = camera
     draw_room(edit pass, things, light)
+    draw_puffs(edit pass, world.puffs.all, light)
     if world.phase is :tasting(tasting) { draw_tasting(edit pass, tasting, world.kitchen, light) }
   })
 }
@@ -117,5 +120,14 @@ fn draw_corn(edit pass: RenderPass, looks: [Corn], light: Light) {
     :premultiplied,
     look => look.quad(),
     (pixel, look) => look.picture(pixel.position_2d(), light).color,
+  )
+}
+
+fn draw_puffs(edit pass: RenderPass, puffs: [Puff], light: Light) {
+  pass.draw_quads(
+    gpu.Buffer.of(puffs),
+    :premultiplied,
+    puff => vapor.quad(puff),
+    (pixel, puff) => vapor.picture(puff, pixel.position_2d(), light).color,
   )
 }

@@ -1,0 +1,15 @@
+test "a pan steams before it pops, and smokes only after" {
+  var kitchen = Kitchen(:handful, 1), puffs = Puffs(), seen = List<Kind>()
+  kitchen.flame.turn_to(1)
+  for _ in 0..25 * 60 {
+    kitchen.tick()
+    puffs.tick(kitchen)
+    for puff in puffs.all {
+      if not seen.has(puff.kind) { seen.push(puff.kind) }
+    }
+
+    expect puffs.all.size < 300
+  }
+
+  expect seen == [:steam, :chaff, :flash, :smoke]
+}
