@@ -38,9 +38,11 @@ test "the flame burns under the pan, in a cabin with a moonlit window" {
   expect color_at(tab, 60, -60.5).g > 200
 }
 
-test "a mitt holds the lid beside the pan" {
+test "a mitt holds the lid beside the pan, and a green-eyed cat looks on" {
   set_time_limit(3m)
   tab = open_kitchen()
+  expect count_along(tab, vec2(-66, -23.6), vec2(-55, -24.4), color => color.g > color.b + 80) >= 1
+  expect color_at(tab, -62, -14).g > 150
   expect is_golden(color_at(tab, -51, -68))
   expect is_steel(color_at(tab, -13.5, -68.1))
 }

@@ -149,9 +149,10 @@ fn Kitchen.burst(edit self, id: Size) {
 }
 
 // Tosses up the pieces that are near a point.
-pub fn Kitchen.flick(edit self, point: Vec2) {
+pub fn Kitchen.flick(edit self, point: Vec2, power: F32 = 1) {
   for edit piece in @pieces {
     away = piece.body.at - point
-    piece.body.velocity += vec2(away.x * 14, -165) * smoothstep(blast_radius, 3, away.length())
+    piece.body.velocity += vec2(away.x * 14, -165 * power)
+      * smoothstep(blast_radius, 3, away.length())
   }
 }

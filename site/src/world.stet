@@ -1,6 +1,7 @@
 // The whole world: a kitchen, and the person or the cook who's using it.
 import shading { Vec2 }
 import ./batch { Portion }
+import ./cat { Cat }
 import ./cook { Recipe }
 import ./hand { Grip, grip_at }
 import ./kitchen { Kitchen }
@@ -34,6 +35,7 @@ const admiring_seconds = 7.5
 pub type World {
   pub readonly kitchen: Kitchen,
   pub readonly puffs: Puffs = Puffs(),
+  pub readonly cat: Cat = Cat {},
   pub readonly phase: Phase = :cooking,
   pub readonly portion: Portion = :regular,
   pub readonly recipe: Recipe? = :fountain,
@@ -128,6 +130,8 @@ fn World.advance_phase(edit self) {
 
   @kitchen.tick()
   @puffs.tick(@kitchen)
+  @cat.tick(edit @kitchen, @pointer)
+
   is_pan_empty = @kitchen.batch.tally().pan == 0
   match @phase {
     :cooking if is_pan_empty and @grip is none => @phase = :serving(settling_ticks)

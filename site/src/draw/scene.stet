@@ -10,6 +10,7 @@ import ./paint { Light, draw_picture }
 import ./plates
 import ./room
 import ./stove
+import ./tabby
 import ./vapor
 import /site/src/flame { burner_y }
 import /site/src/kitchen { Kitchen }
@@ -47,7 +48,8 @@ pub fn draw(world: World, canvas: HTMLCanvasElement) {
 }
 
 fn draw_things(edit pass: RenderPass, world: World, light: Light) {
-  kitchen = world.kitchen
+  (kitchen, cat) = (world.kitchen, world.cat)
+  draw_picture(edit pass, tabby.quad(), at => tabby.picture(cat, at, light))
   draw_picture(edit pass, stove.quad(), at => stove.picture(at, light))
   draw_cookware(edit pass, kitchen, light)
   draw_corn(edit pass, corn_in_room(world), light)

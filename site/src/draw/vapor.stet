@@ -1,5 +1,7 @@
 // How puffs look.
-import shading { Quad, Rgb, Vec2, abs, cos, exp, mix, noise, rgb, smoothstep, sqrt, vec2 }
+import shading {
+  Quad, Rgb, Vec2, abs, cos, direction, exp, mix, noise, rgb, smoothstep, sqrt, vec2,
+}
 import ./paint { Light, Paint }
 import /site/src/puffs { Puff }
 
@@ -37,7 +39,7 @@ fn starburst(at: Vec2, puff: Puff) -> Rgb {
 }
 
 fn cloud(at: Vec2, puff: Puff) -> F32 {
-  billow = noise(at * 1.8 + vec2(puff.luck * 40, puff.age * 3))
+  billow = noise(at.rotate(direction(puff.luck * 6)) * 1.8 + vec2(puff.luck * 40, puff.age * 3))
   smoothstep(1, 0.1, at.length()) * billow * smoothstep(0, 0.3, puff.age)
     * smoothstep(1, 0.3, puff.age)
 }
