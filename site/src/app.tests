@@ -17,6 +17,10 @@ test "golden kernels pour from the scoop into a copper pan, and turn into popcor
   expect is_red(color_at(tab, 48, -18))
   expect count_along(tab, vec2(-30, -26.5), vec2(2, -26.5), is_golden) >= 6
   expect count_along(tab, vec2(-30, -32), vec2(2, -32), is_popcorn) == 0
+
+  // A test can't hear the pops, but it does fail if playing one goes wrong.
+  tab.click("Sound")
+  expect tab.attribute("Sound", "aria-pressed") == "true"
   let_pass(tab, 16s)
   expect count_along(tab, vec2(-30, -32), vec2(2, -32), is_popcorn) >= 5
 }

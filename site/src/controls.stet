@@ -5,6 +5,7 @@ import widgets/shortcuts { Command }
 import ./batch { Portion }
 import ./moves { Move }
 import ./session { send }
+import ./sound
 
 type Action =
   | shake
@@ -62,59 +63,80 @@ fn turn_lid(degrees: Int) { make(:turn_lid(F32(degrees).to_radians())) }
 
 pub view Controls() {
   <footer>
-    <div class="row">
-      <label>
-        "Flame"
-        <input
-          type="range"
-          disabled={not @is_cooking}
-          min="0"
-          max="100"
-          value={@flame_percent}
-          on.input={make(:turn_flame(F32(value) / 100))}
-        />
-      </label>
-      <label>
-        "Lid angle"
-        <input
-          type="range"
-          disabled={not @is_cooking}
-          min="-180"
-          max="180"
-          value={@lid_degrees}
-          on.input={turn_lid(value)}
-        />
-      </label>
-    </div>
-    <div class="row">
-      <button disabled={not @is_cooking} on.click={run(:toggle_lid)}>
-        if @is_lid_on { "Lid off" } else { "Lid on" }
-      </button>
-      <button disabled={not @is_cooking} on.click={run(:shake)}>"Shake"</button>
-      <button
-        class="primary"
-        disabled={not @is_tasting and not session.world.can_serve()}
-        on.click={run(if @is_tasting { :scoop } else { :serve })}
-      >
-        if @is_tasting { "Pop another" } else { "Serve" }
-      </button>
-    </div>
+    <Sliders/>
+    <PanButtons/>
     <Scoops/>
-    <div class="row">
-      <button
-        class="ghost"
-        aria-pressed={session.world.recipe is not none}
-        data-tip="Sit back and watch"
-        on.click={send(:toggle_cook)}
-      >
-        <Icon name={icons.chef_hat}/>"Auto"
-      </button>
-      <button class="ghost icon" aria-label="Help" data-tip="Help" on.click={run(:help)}>
-        <Icon name={icons.info}/>
-      </button>
-    </div>
+    <Options/>
   </footer>
   if @shows_help { <Help/> }
+}
+
+view Sliders() {
+  <div class="row">
+    <label>
+      "Flame"
+      <input
+        type="range"
+        disabled={not @is_cooking}
+        min="0"
+        max="100"
+        value={@flame_percent}
+        on.input={make(:turn_flame(F32(value) / 100))}
+      />
+    </label>
+    <label>
+      "Lid angle"
+      <input
+        type="range"
+        disabled={not @is_cooking}
+        min="-180"
+        max="180"
+        value={@lid_degrees}
+        on.input={turn_lid(value)}
+      />
+    </label>
+  </div>
+}
+
+view PanButtons() {
+  <div class="row">
+    <button disabled={not @is_cooking} on.click={run(:toggle_lid)}>
+      if @is_lid_on { "Lid off" } else { "Lid on" }
+    </button>
+    <button disabled={not @is_cooking} on.click={run(:shake)}>"Shake"</button>
+    <button
+      class="primary"
+      disabled={not @is_tasting and not session.world.can_serve()}
+      on.click={run(if @is_tasting { :scoop } else { :serve })}
+    >
+      if @is_tasting { "Pop another" } else { "Serve" }
+    </button>
+  </div>
+}
+
+view Options() {
+  <div class="row">
+    <button
+      class="ghost"
+      aria-pressed={session.world.recipe is not none}
+      data-tip="Sit back and watch"
+      on.click={send(:toggle_cook)}
+    >
+      <Icon name={icons.chef_hat}/>"Auto"
+    </button>
+    <button
+      class="ghost icon"
+      aria-label="Sound"
+      aria-pressed={sound.is_on}
+      data-tip="Sound"
+      on.click={sound.toggle()}
+    >
+      <Icon name={if sound.is_on { icons.volume_2 } else { icons.volume_x }}/>
+    </button>
+    <button class="ghost icon" aria-label="Help" data-tip="Help" on.click={run(:help)}>
+      <Icon name={icons.info}/>
+    </button>
+  </div>
 }
 
 view Scoops() {

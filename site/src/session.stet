@@ -4,6 +4,7 @@ import gpu
 import graphics
 import ./draw/scene
 import ./physics/physics
+import ./sound
 import ./world { Input, World }
 
 const tick_seconds = F64(physics.tick_seconds)
@@ -39,6 +40,7 @@ pub fn play(canvas: HTMLCanvasElement) {
     unspent = min(unspent + elapsed, 4.25 * tick_seconds)
     while unspent >= tick_seconds {
       @world.tick()
+      for at in @world.pops() { sound.play_pop(at.x) }
       unspent -= tick_seconds
     }
 

@@ -50,6 +50,11 @@ pub fn World.new(seed: Int) -> World { World { kitchen: Kitchen(:regular, seed),
 // The time for animations. It starts again each hour, before an F32 gets too coarse for them.
 pub fn World.seconds(self) -> F32 { F32(@ticks % 216_000) * tick_seconds }
 
+// Where the last tick's pops were. The kitchen stands still during a tasting, so it has none then.
+pub fn World.pops(self) -> List<Vec2> {
+  if @phase is :tasting(_) { [] } else { @kitchen.bursts.map(id => @kitchen.pieces[id].body.at) }
+}
+
 pub fn World.handle(edit self, input: Input) {
   if input is :move(_) | :serve | :scoop(_) { @recipe = none }
   match input {
