@@ -13,6 +13,8 @@ pub fn color(at: Vec2, light: Light) -> Rgb {
   paint.wash(if at.y < skirting_y { boards(at) } else { planks(at) }, 1)
   skirting = abs(at.y - skirting_y + 1.5) - 1.8
   paint.fill(skirting, rounded(rgb(0.012, 0.05, 0.06), skirting, 0.6))
+  paint_rug(edit paint, at)
+  paint_bunting(edit paint, at - vec2(0, -99))
   paint_shelf(edit paint, at - vec2(1, -54))
   window.paint_frame(edit paint, at)
   paint.shine(light.at(at))
@@ -20,6 +22,9 @@ pub fn color(at: Vec2, light: Light) -> Rgb {
   paint.wash(rgb(0.34, 0.075, 0.008), firelight * 0.85)
   window.paint_night(edit paint, at, light.time)
   paint_string_of_lights(edit paint, at, light.time)
+
+  // Like the rug and the bunting, these only show in a tall window.
+  paint_string_of_lights(edit paint, at + vec2(28, 48), light.time)
   paint.color.rgb()
 }
 
@@ -39,6 +44,24 @@ fn planks(at: Vec2) -> Rgb {
   corner_shade = mix(0.4, 1, smoothstep(skirting_y, 3, at.y))
   rgb(0.25, 0.1, 0.04)
     * ((0.7 + scatter(plank) * 0.35 + grain * 0.3) * (1 - seam * 0.65) * corner_shade)
+}
+
+// An oval rug, braided in rings.
+fn paint_rug(edit paint: Paint, at: Vec2) {
+  ring = ((at - vec2(0, 30)) / vec2(68, 19)).length() * 9
+  if ring > 10 { return }
+  wool = rgb(0.26, 0.03, 0.025).mix(rgb(0.42, 0.24, 0.08), modulo(floor(ring), 3) / 2)
+  braid = (1.1 - abs(fract(ring) - 0.5)) * (0.85 + 0.15 * sin(at.x * 2 + fract(ring) * 5))
+  paint.fill((ring - 9) * 3, wool * braid)
+}
+
+fn paint_bunting(edit paint: Paint, at: Vec2) {
+  below = at.y + 7 * (modulo(at.x, 84) / 42 - 1).powi(2)
+  if abs(below - 4) > 6 { return }
+  flag = max(abs(modulo(at.x, 8.4) - 4.2) - 3.4 + below * 0.45, -below)
+  is_red = modulo(at.x, 16.8) < 8.4
+  paint.fill(flag, if is_red { rgb(0.5, 0.05, 0.035) } else { rgb(0.7, 0.56, 0.32) })
+  paint.fill(abs(below) - 0.18, rgb(0.5, 0.4, 0.25))
 }
 
 // Jars of yellow, red and blue corn. `at` is measured from the middle of the shelf.
