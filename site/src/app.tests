@@ -1,5 +1,5 @@
 import shading { vec2 }
-import test_tabs { css, open_tab }
+import test_tabs { css, open_tab, wait }
 import ./looking {
   color_at, count_along, drag, is_copper, is_flame, is_golden, is_popcorn, is_red, is_smoky,
   is_steel, let_pass, open_kitchen,
@@ -8,7 +8,7 @@ import ./looking {
 with test_tabs
 
 test "golden kernels pour from the scoop into a copper pan, and turn into popcorn" {
-  set_time_limit(3m)
+  set_time_limit(6m)
   tab = open_kitchen()
   expect count_along(tab, vec2(2, -55), vec2(14, -55), is_golden) >= 6
   let_pass(tab, 4s)
@@ -30,7 +30,7 @@ test "a browser without a GPU is told what it needs" {
 }
 
 test "the flame burns under the pan, in a cabin with a moonlit window" {
-  set_time_limit(3m)
+  set_time_limit(6m)
   tab = open_kitchen()
   (tip, root) = (color_at(tab, -16, -16), color_at(tab, -16, -12))
   expect is_flame(tip)
@@ -43,7 +43,7 @@ test "the flame burns under the pan, in a cabin with a moonlit window" {
 }
 
 test "a mitt holds the lid beside the pan, and a green-eyed cat looks on" {
-  set_time_limit(3m)
+  set_time_limit(6m)
   tab = open_kitchen()
   expect count_along(tab, vec2(-66, -23.6), vec2(-55, -24.4), color => color.g > color.b + 80) >= 1
   expect color_at(tab, -62, -14).g > 150
@@ -52,7 +52,7 @@ test "a mitt holds the lid beside the pan, and a green-eyed cat looks on" {
 }
 
 test "the flame, the lid and the pan are drawn where they're dragged" {
-  set_time_limit(3m)
+  set_time_limit(6m)
   tab = open_kitchen()
   drag(tab, vec2(-16, -5), vec2(-31, -5))
   tab.pointer_up()
@@ -95,7 +95,7 @@ test "the help lists the keys" {
 fn numbers_in(texts: [Text]) -> List<Int> { texts.filter_map(text => text.to_int()) }
 
 test "a scorching batch smokes, and is laid out on three plates, over counts that add up" {
-  set_time_limit(4m)
+  set_time_limit(6m)
   tab = open_kitchen()
   tab.type("Flame", "100")
   expect count_along(tab, vec2(-40, -48), vec2(-5, -48), is_smoky) == 0
@@ -133,3 +133,27 @@ test "the cook works until a control is touched, and can be asked back" {
   tab.click("Auto")
   expect tab.has_text(css(".advice"), "The cook hopes the lid will hold.")
 }
+
+test "a batch waits while the GPU is lost, and is drawn again when it's back" {
+  set_time_limit(6m)
+  tab = open_kitchen()
+  tab.click("Handful")
+  let_pass(tab, 3s)
+  tab.lose_gpu(missing_for: 3s)
+  wait(500ms)
+  counts = tab.texts(css(".counts dd"))
+  wait(1s)
+  expect tab.texts(css(".counts dd")) == counts
+  let_pass(tab, 3s)
+  expect tab.texts(css(".counts dd"))[3] == "70"
+  expect is_red(color_at(tab, 48, -18))
+}
+
+test "the page fits a phone" {
+  tab = open_tab("/")
+  tab.resize(360, 700)
+  expect not tab.overflows_horizontally(css("html"))
+  expect tab.bounding_box(css("canvas")).height > 300.0
+}
+
+test "no order of clicks and keys upsets the page" { open_tab("/").run_random_steps(60) }

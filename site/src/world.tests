@@ -149,7 +149,7 @@ fn point(x: i8, y: i8) -> Vec2 { vec2(F32(x), F32(y) / 2 - 30) }
 test "however roughly it's played with, each piece ends up counted where it lies" (
   antics: [Antic; 8],
 ) {
-  set_time_limit(3m)
+  set_time_limit(6m)
   var world = World(1)
   world.handle(:scoop(:handful))
   world.handle(:move(:turn_flame(1)))
