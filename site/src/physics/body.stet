@@ -36,9 +36,8 @@ pub fn Body.aim(edit self, at: Vec2, angle: F32, seconds: F32) {
   @spin = (angle - @angle) / seconds
 }
 
-pub fn Body.advance(edit self, seconds: F32) {
-  @at += @velocity * seconds
-  @angle += @spin * seconds
+pub fn Body.after(self, seconds: F32) -> Body {
+  Body { ..self, at: @at + @velocity * seconds, angle: @angle + @spin * seconds }
 }
 
 // The same vector, shortened if it's longer than `most`.

@@ -36,21 +36,26 @@ pub type Contact {
   impulse: Impulse = Impulse {},
 }
 
-// Collects one step's contacts and settles them. Each step starts from the impulses of the last,
+// The impulses that one step ended with, by their contacts' keys.
+pub type Memory { impulses: Map<Int, Impulse> = Map() }
+
+pub fn Memory.new() -> Memory { Memory {} }
+
+// Collects one step's contacts and settles them. Each step starts from its memory of the last,
 // which is what lets a deep pile stand still after so few passes.
 pub type Solver {
-  seconds: F32,
-  pub bodies: List<Body> = [],
+  pub readonly bodies: List<Body>,
   pub readonly contacts: List<Contact> = [],
-  last_impulses: Map<Int, Impulse> = Map(),
+  seconds: F32,
+  last_step: Memory,
 }
 
-pub fn Solver.new(seconds: F32) -> Solver { Solver { seconds } }
+pub fn Solver.new(take bodies: List<Body>, seconds: F32, take last_step: Memory) -> Solver {
+  Solver { bodies, seconds, last_step }
+}
 
-pub fn Solver.begin(edit self, take bodies: List<Body>) {
-  @last_impulses = Map.of(@contacts, contact => (contact.key, contact.impulse))
-  @contacts.clear()
-  @bodies = bodies
+pub fn Solver.memory(self) -> Memory {
+  Memory { impulses: Map.of(@contacts, contact => (contact.key, contact.impulse)) }
 }
 
 // At least one of the two bodies has to be one that can be pushed.
@@ -71,7 +76,7 @@ pub fn Solver.add(edit self, key: Int, first: Size, second: Size, near: Approach
     grip_give: a.give(first_arm, across) + b.give(second_arm, across),
     friction,
     parting_speed: least_parting_speed(near.gap, closing_speed, @seconds),
-    impulse: @last_impulses.get(key) else Impulse {},
+    impulse: @last_step.impulses.get(key) else Impulse {},
   })
 }
 

@@ -2,11 +2,11 @@ import shading { vec2 }
 
 // Sends a ball at another that's at rest on its right, and returns the velocities of both.
 fn collide(velocity: Vec2, gap: F32, friction: F32 = 0) -> (Vec2, Vec2) {
-  var solver = Solver(0.01)
-  solver.begin([
+  balls: List<Body> = [
     Body { at: vec2(-1, 0), velocity, inverse_mass: 1 },
     Body { at: vec2(1, 0), inverse_mass: 1 },
-  ])
+  ]
+  var solver = Solver(balls, 0.01, Memory())
   solver.add(0, 0, 1, Approach { at: Vec2.zero(), normal: vec2(-1, 0), gap }, friction)
   solver.settle()
   (solver.bodies[0].velocity, solver.bodies[1].velocity)

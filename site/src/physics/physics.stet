@@ -1,12 +1,11 @@
 // Moves the pieces among the vessels and over the floor, and reports what touches what.
 import shading { Vec2, mix, vec2 }
 import ./body { Body }
-import ./contact { Approach, Solver }
+import ./contact { Approach, Memory, Solver }
 import ./piece { Disc, Piece, longest_reach, most_lobes }
 import ./vessel { Vessel, Wall, wall_radius }
 
 pub const tick_seconds: F32 = 1.0 / 60.0
-const steps_per_tick = 2
 const step_seconds: F32 = tick_seconds / 2
 
 // Shapes that are nearer than this count as touching.
@@ -24,45 +23,57 @@ const sifting_depth = 1.35
 pub type Surface = piece(Size) | vessel(Size) | floor
 pub data Touch { piece: Size, other: Surface }
 
-// The solver's bodies are the pieces, then the vessels, and last the floor. `lobes` has
-// `most_lobes` discs for each piece, where they are on the stage.
-pub type Physics { solver: Solver, lobes: List<Disc> = [] }
+pub type Physics { memory: Memory = Memory() }
 
-pub fn Physics.new() -> Physics { Physics { solver: Solver(step_seconds) } }
+pub fn Physics.new() -> Physics { Physics {} }
 
+// A tick is two steps, and what touches in the second is what's reported.
 pub fn Physics.tick(edit self, edit pieces: [Piece], edit vessels: [Vessel]) -> List<Touch> {
-  for _ in 0..steps_per_tick { @step(edit pieces, edit vessels) }
-  @touches(pieces.size, vessels.size)
+  _ = @step(edit pieces, edit vessels)
+  @step(edit pieces, edit vessels).touches(pieces.size, vessels.size)
 }
 
-fn Physics.step(edit self, edit pieces: [Piece], edit vessels: [Vessel]) {
+fn Physics.step(edit self, edit pieces: [Piece], edit vessels: [Vessel]) -> Step {
   for edit piece in pieces { piece.drift(step_seconds) }
-  floor = Body { at: Vec2.zero() }
-  @solver.begin(pieces.map(piece => piece.body) + vessels.map(vessel => vessel.body) + [floor])
-  @place_lobes(pieces)
-  @meet_neighbors(pieces)
-  for index, vessel in vessels { @meet_vessel(pieces, vessel, pieces.size + index) }
-  @stack_vessels(vessels, pieces.size)
-  @meet_floor(pieces, pieces.size + vessels.size)
-  @solver.settle()
+  var step = Step(pieces, vessels, replace(edit @memory, Memory()))
+  step.meet_neighbors(pieces)
+  for index, vessel in vessels { step.meet_vessel(pieces, vessel, pieces.size + index) }
+  step.stack_vessels(vessels, pieces.size)
+  step.meet_floor(pieces, pieces.size + vessels.size)
+  step.solver.settle()
 
-  for edit body in @solver.bodies { body.advance(step_seconds) }
-  for id, edit piece in pieces { piece.body = @solver.bodies[id] }
-  for index, edit vessel in vessels { vessel.body = @solver.bodies[pieces.size + index] }
+  @memory = step.solver.memory()
+  for id, edit piece in pieces { piece.body = step.solver.bodies[id].after(step_seconds) }
+  for index, edit vessel in vessels {
+    vessel.body = step.solver.bodies[pieces.size + index].after(step_seconds)
+  }
+
+  step
 }
 
-fn Physics.place_lobes(edit self, pieces: [Piece]) {
-  @lobes.clear()
+// The working of one step. The solver's bodies are the pieces, then the vessels, and last the
+// floor. `lobes` has `most_lobes` discs for each piece, where they are on the stage.
+//
+// This is made afresh and not kept in the world, because a page tracks every write to its vars, and
+// the solver makes a great many.
+type Step { solver: Solver, lobes: List<Disc> }
+
+fn Step.new(pieces: [Piece], vessels: [Vessel], take last_step: Memory) -> Step {
+  var lobes = List<Disc>()
   for piece in pieces {
     for index in 0..most_lobes {
       lobe = piece.lobe(index)
-      @lobes.push(Disc { ..lobe, at: piece.body.to_world(lobe.at) })
+      lobes.push(Disc { ..lobe, at: piece.body.to_world(lobe.at) })
     }
   }
+
+  floor = Body { at: Vec2.zero() }
+  bodies = pieces.map(piece => piece.body) + vessels.map(vessel => vessel.body) + [floor]
+  Step { solver: Solver(bodies, step_seconds, last_step), lobes }
 }
 
 // Going from left to right, each piece need only be tried against the next few.
-fn Physics.meet_neighbors(edit self, pieces: [Piece]) {
+fn Step.meet_neighbors(edit self, pieces: [Piece]) {
   order = List.filled_by(pieces.size, id => id).sorted_by(id => pieces[id].body.at.x)
   for position, first in order {
     reach = pieces[first].reach() + touching_gap
@@ -77,7 +88,7 @@ fn Physics.meet_neighbors(edit self, pieces: [Piece]) {
   }
 }
 
-fn Physics.meet_pair(edit self, pieces: [Piece], first: Size, second: Size) {
+fn Step.meet_pair(edit self, pieces: [Piece], first: Size, second: Size) {
   (a, b) = (pieces[first], pieces[second])
   if a.leap_seconds > 0 or b.leap_seconds > 0 { return }
   slip = if a.is_open() == b.is_open() {
@@ -97,7 +108,7 @@ fn Physics.meet_pair(edit self, pieces: [Piece], first: Size, second: Size) {
   }
 }
 
-fn Physics.meet_vessel(edit self, pieces: [Piece], vessel: Vessel, body: Size) {
+fn Step.meet_vessel(edit self, pieces: [Piece], vessel: Vessel, body: Size) {
   walls = vessel.walls()
   for id, piece in pieces {
     at = piece.body.at
@@ -118,7 +129,7 @@ fn Physics.meet_vessel(edit self, pieces: [Piece], vessel: Vessel, body: Size) {
 }
 
 // A vessel that can be pushed, as the lid can, is stopped by the rims of the others.
-fn Physics.stack_vessels(edit self, vessels: [Vessel], first_body: Size) {
+fn Step.stack_vessels(edit self, vessels: [Vessel], first_body: Size) {
   for upper, loose in vessels {
     for lower, fixed in vessels {
       if loose.body.inverse_mass > 0 and fixed.body.inverse_mass == 0 and fixed.is_solid {
@@ -129,7 +140,7 @@ fn Physics.stack_vessels(edit self, vessels: [Vessel], first_body: Size) {
 }
 
 // A rim only ever pushes up, so that a lid can't get hooked under it.
-fn Physics.meet_rim(edit self, loose: Vessel, loose_body: Size, fixed: Vessel, fixed_body: Size) {
+fn Step.meet_rim(edit self, loose: Vessel, loose_body: Size, fixed: Vessel, fixed_body: Size) {
   corners = fixed.corners()
   for end, at in [corners[0], corners[corners.size - 1]] {
     for side, wall in loose.walls() {
@@ -147,7 +158,7 @@ fn Physics.meet_rim(edit self, loose: Vessel, loose_body: Size, fixed: Vessel, f
   }
 }
 
-fn Physics.meet_floor(edit self, pieces: [Piece], floor: Size) {
+fn Step.meet_floor(edit self, pieces: [Piece], floor: Size) {
   for id, piece in pieces {
     for index in 0..piece.lobe_count() {
       lobe = @lobes[id * most_lobes + index]
@@ -175,7 +186,7 @@ fn key(first: Size, first_part: Size, second: Size, second_part: Size) -> Int {
   (first * 20 + first_part) * 20_000 + second * 20 + second_part
 }
 
-fn Physics.touches(self, piece_count: Size, vessel_count: Size) -> List<Touch> {
+fn Step.touches(self, piece_count: Size, vessel_count: Size) -> List<Touch> {
   var touches = List<Touch>()
   for contact in @solver.contacts {
     if contact.first >= piece_count or contact.gap >= touching_gap { continue }
