@@ -38,6 +38,11 @@ pub fn Kernel.cook(edit self, warmth: Warmth) -> Bool {
   claim follows_rules(old self, self, result)
   claim @heat == min(max(old @heat + warmth, room_heat), most_heat)
 
+  // A kernel that stays whole leaks just when it's above boiling and has moisture left.
+  claim if not @is_popped {
+    (@moisture < old @moisture) == (@heat > boiling_heat and old @moisture > 0)
+  }
+
   @heat = (@heat + warmth).clamp(room_heat, most_heat)
   if @is_scorching() {
     @scorch = min(@scorch + (@heat - scorching_heat) / degree, most_scorch)
