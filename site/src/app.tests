@@ -11,6 +11,8 @@ test "golden kernels pour from the scoop into a copper pan, and turn into popcor
   set_time_limit(6m)
   tab = open_kitchen()
   expect count_along(tab, vec2(2, -55), vec2(14, -55), is_golden) >= 6
+  enamel = color_at(tab, 8, -65.7)
+  expect enamel.b > enamel.g + 35
   let_pass(tab, 4s)
   expect count_along(tab, vec2(2, -55), vec2(14, -55), is_golden) == 0
   expect is_copper(color_at(tab, 16, -39))
@@ -108,6 +110,7 @@ test "a scorching batch smokes, and is laid out on three plates, over counts tha
   [perfect, scorched, stubborn] = numbers_in(tab.texts(css(".results b"))) else panic("three")
   expect pan == 0 and bowl + floor == scoop == 140 and bowl > floor > 0
   expect perfect + scorched + stubborn == bowl and perfect + scorched <= popped
+  expect scoop - popped - floor <= stubborn <= scoop - popped
   expect tab.texts(css(".results li"))
     == ["{perfect} perfect", "{scorched} scorched", "{stubborn} stubborn"]
   expect tab.texts(css(".results p"))
@@ -116,6 +119,7 @@ test "a scorching batch smokes, and is laid out on three plates, over counts tha
   expect count_along(tab, vec2(-63, -35), vec2(-39, -35), is_popcorn) >= 4
   expect count_along(tab, vec2(-8, -35), vec2(8, -35), color => color.g < 130) >= 5
   expect count_along(tab, vec2(45, -35), vec2(57, -35), color => color.r > color.b + 30) >= 1
+  expect is_red(color_at(tab, -72.3, -35))
   labels = tab.bounding_boxes(css(".results li"))
   for k, label in labels {
     expect (label.x + label.width / 2.0).is_near(145.0 + 255.0 * F64(k), 3.0)
