@@ -66,9 +66,17 @@ pub fn Pan.steer(edit self) {
   @jolt = saturate((@vessel.body.velocity - last_velocity).length() / 6)
 }
 
-// The pan is quick over the stove, and slow once it tips, where a jerk would empty it on the wall.
+// The pan is quick over the stove. It's slow once it tips or is bound for the bowl, when a jerk
+// would slop the corn over the back.
 fn Pan.follow_hand(edit self) {
-  top_speed = mix(85, 17, smoothstep(tipping_from - 3, tipping_from + 5, @offset.x))
+  is_bound_for_bowl = @wanted_offset.x == pouring_offset.x
+  care = if is_bound_for_bowl {
+    1
+  } else {
+    smoothstep(tipping_from - 3, tipping_from + 5, @offset.x)
+  }
+
+  top_speed = mix(85, 17, care)
   wanted_velocity = limit((@wanted_offset - @offset) * 11, top_speed)
   @offset_velocity = @offset_velocity.mix(wanted_velocity, 0.4)
   @offset += @offset_velocity * tick_seconds
