@@ -89,7 +89,8 @@ fn Kitchen.steer_lid(edit self) {
 
 pub fn Kitchen.is_covered(self) -> Bool { @lid.is_near_seat(@pan.vessel.body, 2) }
 
-// A piece in the air still counts toward the last place where it touched something.
+// A piece in the air still counts toward the last place where it touched something. The lid is no
+// place, so a piece that's on it keeps the one that it had, whatever the lid is held over.
 fn Kitchen.sort_into_places(edit self, touches: [Touch]) {
   var is_touching = List.filled(@pieces.size, false)
   for touch in touches {
@@ -97,8 +98,12 @@ fn Kitchen.sort_into_places(edit self, touches: [Touch]) {
     if touch.other is :piece(other) { is_touching[other] = true }
   }
 
-  for id in 0..@pieces.size {
-    if is_touching[id] and @place_at(@pieces[id].body.at) is some(place) { @batch.move(id, place) }
+  for id, piece in @pieces {
+    if not is_touching[id] { continue }
+    place = @place_at(piece.body.at) else continue
+    if place != @batch.places[id] and not @lid.vessel.is_under(piece.body.at) {
+      @batch.move(id, place)
+    }
   }
 }
 

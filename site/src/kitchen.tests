@@ -128,3 +128,52 @@ test "the lid can be held at any angle, and goes back on from anywhere" {
   run(edit kitchen, 3)
   expect kitchen.is_covered()
 }
+
+// ## Where a piece is counted
+
+// A handful in a cold pan, once the scoop has gone.
+fn cold() -> Kitchen {
+  var kitchen = Kitchen(:handful, 1)
+  kitchen.flame.turn_to(0)
+  run(edit kitchen, 4)
+  kitchen
+}
+
+// Lets go of a piece at a point.
+fn drop(edit kitchen: Kitchen, id: Size, at: Vec2) {
+  kitchen.pieces[id].body.at = at
+  kitchen.pieces[id].body.velocity = Vec2.zero()
+}
+
+test "corn that pops into a lid that's held over the bowl isn't counted in the bowl" {
+  var kitchen = Kitchen(:too_much, 1)
+  kitchen.flame.turn_to(1)
+  kitchen.lid.hold(lid.Pose { at: vec2(50, -40), angle: 3.14 })
+  run(edit kitchen, 20)
+  var caught = List<Place>()
+  for id, piece in kitchen.pieces {
+    if 25 < piece.body.at.x < 75 and piece.body.at.y < -34 { caught.push(kitchen.batch.places[id]) }
+  }
+
+  expect caught.size >= 3
+  expect caught == List.filled(caught.size, Place.pan)
+}
+
+test "a piece on the lid keeps its place wherever the lid is, until it lands somewhere else" {
+  spots: List<(Place, F32)> = [(:pan, -16), (:bowl, 50), (:floor, -70)]
+  ((from, from_x), (below, lid_x)) = (each(spots), each(spots))
+  var kitchen = cold()
+  drop(edit kitchen, 0, vec2(from_x, -30))
+  kitchen.lid.hold(lid.Pose { at: vec2(lid_x, -44), angle: 3.14 })
+  run(edit kitchen, 3)
+  expect kitchen.batch.places[0] == from
+
+  drop(edit kitchen, 0, vec2(lid_x, -48))
+  run(edit kitchen, 2)
+  expect kitchen.lid.has_in_dome(kitchen.pieces[0].body.at)
+  expect kitchen.batch.places[0] == from
+
+  drop(edit kitchen, 0, vec2(lid_x, -30))
+  run(edit kitchen, 1)
+  expect kitchen.batch.places[0] == below
+}

@@ -29,6 +29,16 @@ pub inline fn Wall.nearest(self, point: Vec2) -> Vec2 {
   @from + span * saturate((point - @from).dot(span) / span.length_squared())
 }
 
+// Whether something that fell straight down from a point would meet the vessel.
+pub fn Vessel.is_under(self, point: Vec2) -> Bool { @walls().any(wall => wall.is_under(point)) }
+
+fn Wall.is_under(self, point: Vec2) -> Bool {
+  span = @to - @from
+  along = if span.x == 0 { 0 } else { saturate((point.x - @from.x) / span.x) }
+  gap = @from + span * along - point
+  gap.x.abs() <= wall_radius and gap.y > 0
+}
+
 // Whether a point is inside an open vessel, or no more than `heap` above its rim. The outline has
 // to run from the left of the rim, by the bottom, to the right.
 pub fn Vessel.holds(self, point: Vec2, heap: F32) -> Bool {
