@@ -145,6 +145,33 @@ fn drop(edit kitchen: Kitchen, id: Size, at: Vec2) {
   kitchen.pieces[id].body.velocity = Vec2.zero()
 }
 
+test "a piece in the air keeps its place until it lands" {
+  (below, x) = each((Place.bowl, F32(50)), (Place.floor, F32(-70)))
+  var kitchen = cold()
+  drop(edit kitchen, 0, vec2(x, -45))
+  for _ in 0..35 {
+    kitchen.tick()
+    expect kitchen.batch.places[0] == :pan
+  }
+
+  // By now it's well below the bowl's rim.
+  expect kitchen.pieces[0].body.at.y > -15
+  run(edit kitchen, 1)
+  expect kitchen.batch.places[0] == below and kitchen.batch.tally().pan == 69
+}
+
+test "kernels in the scoop count toward the pan, even if the pan is carried off" {
+  portion = each(Portion.all)
+  var kitchen = Kitchen(portion, 1)
+  kitchen.pan.carry(vec2(-12, 0))
+  for _ in 0..3 * 60 {
+    kitchen.tick()
+    for id, piece in kitchen.pieces {
+      if kitchen.scoop.vessel.holds(piece.body.at, 0) { expect kitchen.batch.places[id] == :pan }
+    }
+  }
+}
+
 test "corn that pops into a lid that's held over the bowl isn't counted in the bowl" {
   var kitchen = Kitchen(:too_much, 1)
   kitchen.flame.turn_to(1)

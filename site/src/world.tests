@@ -171,6 +171,44 @@ test "however roughly it's played with, each piece ends up counted where it lies
   }
 }
 
+// The corn is popping when the antics begin, and the lid is left wherever they leave it.
+test "with any scoop, a piece is counted where it lies unless it's on the lid" (
+  portion: Portion,
+  seed: u16,
+  antics: [Antic; 6],
+) {
+  set_time_limit(15m)
+  var world = World(seed)
+  world.handle(:scoop(portion))
+  world.handle(:move(:turn_flame(1)))
+  run(edit world, 7)
+  for antic in antics {
+    for input in inputs_for(antic) { world.handle(input) }
+    for _ in 0..30 { checked_tick(edit world) }
+  }
+
+  world.handle(:release)
+  world.handle(:move(:turn_flame(0)))
+  for _ in 0..5 * 60 { checked_tick(edit world) }
+  kitchen = world.kitchen
+  for id, piece in kitchen.pieces {
+    if piece.body.velocity.length() < 1 and not is_over_lid_by_eye(kitchen, piece.body.at, 2) {
+      expect kitchen.batch.places[id] == place_by_eye(piece.body.at)
+    }
+  }
+}
+
+// Whether a plumb line from a point passes within `slack` of the lid, taken as a smooth dome.
+fn is_over_lid_by_eye(kitchen: Kitchen, at: Vec2, slack: F32) -> Bool {
+  for depth in 0..80 {
+    local = kitchen.lid.vessel.body.to_local(at + vec2(0, F32(depth)))
+    x = local.x.clamp(-35, 35)
+    if (local - vec2(x, min(x * x / 140 - 6.7, 0))).length() < slack { return true }
+  }
+
+  false
+}
+
 // Where a piece that's at rest is, judged without the kitchen's own geometry.
 fn place_by_eye(at: Vec2) -> Place {
   from_bowl = (at - vec2(50, -28)) / vec2(28, 26.3)
