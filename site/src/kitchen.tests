@@ -204,3 +204,37 @@ test "a piece on the lid keeps its place wherever the lid is, until it lands som
   run(edit kitchen, 1)
   expect kitchen.batch.places[0] == below
 }
+
+// ## What stops the corn
+
+// Drops a piece onto the middle of the lid, which has to be roughly level.
+fn does_lid_stop_corn(take kitchen: Kitchen) -> Bool {
+  drop(edit kitchen, 0, kitchen.lid.vessel.body.to_world(vec2(0, -9)))
+  for _ in 0..15 { kitchen.tick() }
+  kitchen.lid.vessel.body.to_local(kitchen.pieces[0].body.at).y < -6.5
+}
+
+fn is_lid_aside(kitchen: Kitchen) -> Bool {
+  (kitchen.lid.vessel.body.at - lid.aside.at).length() < 1
+}
+
+test "the lid waits aside and stops nothing until the scoop has poured" {
+  var kitchen = Kitchen(:handful, 1)
+  kitchen.lid.put_on()
+  run(edit kitchen, 2)
+  expect is_lid_aside(kitchen) and not does_lid_stop_corn(kitchen)
+  run(edit kitchen, 3)
+  expect kitchen.is_covered() and does_lid_stop_corn(kitchen)
+}
+
+test "the lid stands aside and stops nothing while the pan pours" {
+  var kitchen = cold()
+  kitchen.lid.put_on()
+  run(edit kitchen, 2)
+  kitchen.pan.carry(pan.pouring_offset)
+  run(edit kitchen, 2)
+  expect is_lid_aside(kitchen) and not does_lid_stop_corn(kitchen)
+  kitchen.pan.carry(Vec2.zero())
+  run(edit kitchen, 3)
+  expect is_lid_aside(kitchen) and does_lid_stop_corn(kitchen)
+}
