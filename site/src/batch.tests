@@ -9,6 +9,19 @@ test "a new scoop is all in the pan, and its kernels burst at different heats" {
   expect Set.of(batch.kernels.map(kernel => kernel.bursting_heat)).size > 70
 }
 
+test "about one kernel in 25 is cracked, and is dry after two seconds of simmering" {
+  var batch = batch_of(5000)
+  for id in 0..batch.scoop {
+    expect batch.kernels[id].can_pop()
+    expect not batch.cook(id, 90 * degree)
+    for _ in 0..2 * 60 { expect not batch.cook(id, 0) }
+  }
+
+  // Chance alone moves this by about 14 either way.
+  expect 160 <= batch.kernels.count(kernel => not kernel.can_pop()) <= 240
+  expect batch.kernels.all(kernel => kernel.moisture == 0 or kernel.moisture > 7000)
+}
+
 test "only the pieces in the bowl are served, each under its own grade" {
   var batch = batch_of(7)
   for id in [0, 1, 2, 4] { expect batch.cook(id, 175 * degree) }

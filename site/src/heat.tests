@@ -18,3 +18,20 @@ test "the pan warms only what touches it, and the air cools" {
   exchange.with_air(1, room_heat)
   expect exchange.warmths() == [1700, -30]
 }
+
+test "a popped piece takes less from the pan, passes on less and cools faster than a kernel" {
+  kernels = [kernel_at(220), kernel_at(220), kernel_at(220), kernel_at(120)]
+  var exchange = Exchange(kernels)
+  exchange.with_pan(0, 320, false)
+  exchange.with_air(1, 120 * degree)
+  exchange.between(2, 3)
+  expect exchange.warmths() == [520, -120, -60, 60]
+}
+
+test "tumbling spares a popped piece most of the pan's heat, but a kernel none of it" {
+  kernels = [kernel_at(220), kernel_at(120)]
+  var exchange = Exchange(kernels)
+  exchange.with_pan(0, 320, true)
+  exchange.with_pan(1, 220, true)
+  expect exchange.warmths() == [130, 1700]
+}

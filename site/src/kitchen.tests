@@ -131,10 +131,12 @@ test "the lid can be held at any angle, and goes back on from anywhere" {
 
 // ## Where a piece is counted
 
-// A handful in a cold pan, once the scoop has gone.
+// A handful in a cold pan, once the scoop has gone. The flame dies down before it can warm
+// anything.
 fn cold() -> Kitchen {
   var kitchen = Kitchen(:handful, 1)
   kitchen.flame.turn_to(0)
+  for _ in 0..3 * 60 { kitchen.flame.tick() }
   run(edit kitchen, 4)
   kitchen
 }
@@ -237,4 +239,79 @@ test "the lid stands aside and stops nothing while the pan pours" {
   kitchen.pan.carry(Vec2.zero())
   run(edit kitchen, 3)
   expect is_lid_aside(kitchen) and does_lid_stop_corn(kitchen)
+}
+
+// ## Heat
+
+fn heats(kitchen: Kitchen) -> List<Int> { kitchen.batch.kernels.map(kernel => Int(kernel.heat)) }
+
+test "a hot kernel warms the one that it touches, and no other" {
+  (hot, neighbor): (Size, Size) = each((0, 1), (1, 0))
+  var kitchen = cold()
+  drop(edit kitchen, hot, vec2(-70, -0.6))
+  drop(edit kitchen, neighbor, vec2(-68.8, -0.6))
+  drop(edit kitchen, 2, vec2(-71.5, -0.6))
+  expect not kitchen.batch.cook(hot, 100 * degree)
+  kitchen.tick()
+
+  // The hot one loses a little to the air as well.
+  expect heats(kitchen)[neighbor] == 21_300 and heats(kitchen)[hot] == 118_670
+  expect heats(kitchen)[2..].all(heat => heat == room_heat)
+}
+
+test "the air is warm only in the pan, and only while it's covered" {
+  var kitchen = cold()
+  drop(edit kitchen, 0, vec2(50, -5))
+  drop(edit kitchen, 1, vec2(-70, -5))
+  run(edit kitchen, 1)
+  expect heats(kitchen).all(heat => heat == room_heat)
+
+  kitchen.lid.put_on()
+  run(edit kitchen, 5)
+  expect heats(kitchen)[..2] == [room_heat, room_heat]
+  expect heats(kitchen)[2..].all(heat => heat > room_heat + degree / 2)
+}
+
+test "a hot pan warms a kernel that's on it, but not one that's over it or anywhere else" {
+  var kitchen = cold()
+  kitchen.flame = Flame()
+  for _ in 0..60 { kitchen.pan.warm(kitchen.flame) }
+  on_lid = kitchen.lid.vessel.body.to_world(vec2(0, -7.9))
+  for id, at in [vec2(-16, -33), vec2(-16, -0.6), vec2(50, -3.4), on_lid] {
+    drop(edit kitchen, id, at)
+  }
+
+  kitchen.tick()
+  expect heats(kitchen)[..4].all(heat => heat == room_heat)
+  expect heats(kitchen).count(heat => heat > room_heat) > 20
+}
+
+// What the first piece would gain in a tick, if it touched just the pan.
+fn gain_from_pan(kitchen: Kitchen) -> Int {
+  kitchen.warmths([Touch { piece: 0, other: :vessel(pan_vessel) }])[0] - kitchen.warmths([])[0]
+}
+
+test "a popped piece takes a quarter of the pan's heat while it tumbles" {
+  var kitchen = Kitchen(:handful, 1)
+  kitchen.flame.turn_to(1)
+  run(edit kitchen, 15)
+  _ = kitchen.batch.cook(0, -400 * degree)
+  expect kitchen.batch.kernels[0].is_popped
+
+  kitchen.pieces[0].looseness = 0
+  at_rest = gain_from_pan(kitchen)
+  kitchen.pieces[0].looseness = 1
+  expect at_rest > 500 and gain_from_pan(kitchen) == at_rest / 4
+}
+
+test "a shake tumbles just what's in the pan, which then settles" {
+  var kitchen = cold()
+  drop(edit kitchen, 0, vec2(50, -5))
+  run(edit kitchen, 1)
+  kitchen.pan.shake()
+  run(edit kitchen, 1)
+  expect kitchen.pieces[0].looseness == 0
+  expect kitchen.pieces[1..].all(piece => piece.looseness > 0.9)
+  run(edit kitchen, 2)
+  expect kitchen.pieces.all(piece => piece.looseness == 0)
 }
