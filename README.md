@@ -38,6 +38,7 @@ The tests play the sound, but nothing checks how it sounds.
 
 - A piece in the air counts toward the last place where it touched something, and kernels that are still in the scoop count toward the pan.
 - The lid isn't a place. A piece that's on it, or over it, keeps the place that it had until it lands somewhere else, whatever the lid is held over.
+- A heap belongs to the pan or the bowl that it stands in, however tall it is. Where the pan overhangs the bowl, what's above the pan hasn't reached the bowl yet.
 - Any kernel that's served unpopped is stubborn, even if it could still have popped. About one in 25 has a cracked hull, and dries out almost at once.
 - The world is flat, so a pile has no holes in it. To make up for that, a shaken kernel may slip behind popped pieces, and a strong pop leaps out in front of them.
 - Only the pan, the lid, the scoop, the bowl and the floor stop the corn. The lid stops nothing while the scoop or the pan is pouring. It won't close until the scoop has gone, and it stands aside when the pan tips.

@@ -129,6 +129,28 @@ test "a scorching batch smokes, and is laid out on three plates, over counts tha
   expect tab.count(css(".results")) == 0
 }
 
+test "the page says how much stayed in the pan when the bowl was too full" {
+  set_time_limit(6m)
+  tab = open_kitchen()
+  tab.click("Too much")
+  tab.type("Flame", "100")
+  tab.click("Lid on")
+  wait(8s)
+  for _ in 0..4 {
+    tab.click("Shake")
+    wait(3s)
+  }
+
+  tab.click("Serve")
+  wait(8s)
+  [pan, bowl, floor, scoop, _] = numbers_in(tab.texts(css(".counts dd"))) else panic("five")
+  expect pan > 0 and bowl > 150 and pan + bowl + floor == scoop == 280
+  expect numbers_in(tab.texts(css(".results b"))).sum() == bowl
+  expect tab.texts(css(".results p")) == [
+    "Of 280 kernels, {bowl} reached the bowl, {pan} stayed in the pan and {floor} fell on the floor.",
+  ]
+}
+
 test "the cook works until a control is touched, and can be asked back" {
   tab = open_tab("/")
   expect tab.has_text(css(".advice"), "The cook leaves the lid off.")

@@ -23,6 +23,9 @@ const steam_heat = 75 * degree
 
 const blast_radius = 5.5
 
+// No heap rises this far over a rim, which would take it off the top of the stage.
+const tallest_heap = 50.0
+
 // `batch` has what the rules say about each piece, and `pieces` has its motion, in the same order.
 // `bursts` has the pieces that popped in the last tick, and `quiet_ticks` counts from the last pop.
 pub type Kitchen {
@@ -89,8 +92,7 @@ fn Kitchen.steer_lid(edit self) {
 
 pub fn Kitchen.is_covered(self) -> Bool { @lid.is_near_seat(@pan.vessel.body, 2) }
 
-// A piece in the air still counts toward the last place where it touched something. The lid is no
-// place, so a piece that's on it keeps the one that it had, whatever the lid is held over.
+// A piece in the air still counts toward the last place where it touched something.
 fn Kitchen.sort_into_places(edit self, touches: [Touch]) {
   var is_touching = List.filled(@pieces.size, false)
   for touch in touches {
@@ -101,15 +103,22 @@ fn Kitchen.sort_into_places(edit self, touches: [Touch]) {
   for id, piece in @pieces {
     if not is_touching[id] { continue }
     place = @place_at(piece.body.at) else continue
-    if place != @batch.places[id] and not @lid.vessel.is_under(piece.body.at) {
+    if place != @batch.places[id] and not @is_kept_from(place, piece.body.at) {
       @batch.move(id, place)
     }
   }
 }
 
+// A piece that's on the lid, the scoop or the pan hasn't reached the place that they're held over.
+fn Kitchen.is_kept_from(self, place: Place, point: Vec2) -> Bool {
+  @lid.vessel.is_under(point)
+    or @scoop.vessel.is_under(point)
+    or (place != :pan and @pan.vessel.is_under(point))
+}
+
 fn Kitchen.place_at(self, point: Vec2) -> Place? {
-  if @pan.vessel.holds(point, if @pan.is_tipped() { 0 } else { 25 }) { return :pan }
-  if bowl.shape.holds(point, 20) { return :bowl }
+  if @pan.vessel.holds(point, if @pan.is_tipped() { 0 } else { tallest_heap }) { return :pan }
+  if bowl.shape.holds(point, tallest_heap) { return :bowl }
 
   // Anything else that's lower than the pan's rim is on the floor's heap, or on its way there.
   if point.y > pan.home.y + pan.rim.y { :floor } else { none }

@@ -147,6 +147,19 @@ fn drop(edit kitchen: Kitchen, id: Size, at: Vec2) {
   kitchen.pieces[id].body.velocity = Vec2.zero()
 }
 
+// Where the pieces that are inside a box are counted.
+fn places_within(kitchen: Kitchen, top_left: Vec2, bottom_right: Vec2) -> List<Place> {
+  var places = List<Place>()
+  for id, piece in kitchen.pieces {
+    at = piece.body.at
+    if top_left.x < at.x < bottom_right.x and top_left.y < at.y < bottom_right.y {
+      places.push(kitchen.batch.places[id])
+    }
+  }
+
+  places
+}
+
 test "a piece in the air keeps its place until it lands" {
   (below, x) = each((Place.bowl, F32(50)), (Place.floor, F32(-70)))
   var kitchen = cold()
@@ -162,7 +175,7 @@ test "a piece in the air keeps its place until it lands" {
   expect kitchen.batch.places[0] == below and kitchen.batch.tally().pan == 69
 }
 
-test "kernels in the scoop count toward the pan, even if the pan is carried off" {
+test "kernels in the scoop count toward the pan, whatever it's over" {
   portion = each(Portion.all)
   var kitchen = Kitchen(portion, 1)
   kitchen.pan.carry(vec2(-12, 0))
@@ -174,16 +187,21 @@ test "kernels in the scoop count toward the pan, even if the pan is carried off"
   }
 }
 
+test "the heap on a tilted pan is still the pan's, even where it's over the bowl" {
+  var kitchen = cooked(0.7, true, portion: :too_much)
+  kitchen.pan.carry(vec2(17, 0))
+  run(edit kitchen, 4)
+  heap = places_within(kitchen, vec2(22, -80), vec2(33, -42))
+  expect kitchen.pan.is_tipped() and heap.size >= 3
+  expect heap == List.filled(heap.size, Place.pan)
+}
+
 test "corn that pops into a lid that's held over the bowl isn't counted in the bowl" {
   var kitchen = Kitchen(:too_much, 1)
   kitchen.flame.turn_to(1)
   kitchen.lid.hold(lid.Pose { at: vec2(50, -40), angle: 3.14 })
   run(edit kitchen, 20)
-  var caught = List<Place>()
-  for id, piece in kitchen.pieces {
-    if 25 < piece.body.at.x < 75 and piece.body.at.y < -34 { caught.push(kitchen.batch.places[id]) }
-  }
-
+  caught = places_within(kitchen, vec2(25, -80), vec2(75, -34))
   expect caught.size >= 3
   expect caught == List.filled(caught.size, Place.pan)
 }

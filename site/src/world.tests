@@ -77,6 +77,25 @@ test "pouring by hand serves the bowl too, once the pan is let go" {
   expect world.phase is :tasting(tasting) and tasting.score.stubborn == 70
 }
 
+test "what a full bowl can't take stays in the pan, and isn't laid out" {
+  set_time_limit(2m)
+  var world = World(each(1, 2, 3))
+  world.start_recipe(:bank_shot)
+  run(edit world, 25)
+  world.handle(:serve)
+  run(edit world, 8)
+  :tasting(tasting) = world.phase else panic("It should have been served by now.")
+  tally = tasting.score.tally
+  expect tally.pan > 0 and tally.bowl > 170 and tasting.seats.size == tally.bowl
+
+  // The pan is still tipped over the bowl, and they're inside it or in its mouth.
+  for id, piece in world.kitchen.pieces {
+    if world.kitchen.batch.places[id] == :pan {
+      expect world.kitchen.pan.vessel.holds(piece.body.at, 2)
+    }
+  }
+}
+
 // ## The cook
 
 // Lets the cook make one recipe, and checks the world's rules at every tick.
