@@ -5,7 +5,7 @@ import ./batch { Batch, Place, Portion }
 import ./bowl
 import ./flame { Flame }
 import ./heat { Exchange }
-import ./kernel { Warmth, degree, room_heat }
+import ./kernel { Warmth, degree, follows_rules, room_heat }
 import ./lid { Lid }
 import ./pan { Pan }
 import ./physics/physics { Physics, Touch, tick_seconds }
@@ -41,8 +41,30 @@ pub type Kitchen {
   physics: Physics = Physics(),
   rng: Rng,
 }
+  // Each kernel has one piece that moves, which is open just if the kernel has popped.
+  claim @pieces.size == @batch.scoop
+  claim every id in 0..@pieces.size { @pieces[id].is_open() == @batch.kernels[id].is_popped }
+  claim every id in @bursts { id < @batch.scoop }
+  // A kernel keeps its own piece, which is known by the seed of its shape.
+  claim every pub method {
+    every id in 0..@pieces.size { (old @pieces).get(id)?.seed == @pieces[id].seed }
+  }
+  // Only a tick cooks a kernel, or changes where it's counted.
+  claim every pub method except [tick] { identical(@batch, old @batch) }
+
+// What one tick may do to a kitchen. It has the same kernels, each of which has followed the rules,
+// and `bursts` names those that popped, once each.
+pub spec fn is_one_tick(before: Kitchen, after: Kitchen) -> Bool {
+  after.batch.scoop == before.batch.scoop
+    and after.batch.pops == before.batch.pops + after.bursts.size
+    and every id in 0..after.batch.scoop {
+      follows_rules(before.batch.kernels[id], after.batch.kernels[id], after.bursts.has(id))
+    }
+}
 
 pub fn Kitchen.new(portion: Portion, seed: Int) -> Kitchen {
+  claim result.batch.scoop == portion.kernels and result.batch.pops == 0
+
   var rng = random.new(seed)
   batch = Batch(portion.kernels, edit rng)
   scoop = Scoop(batch.scoop)
@@ -51,6 +73,8 @@ pub fn Kitchen.new(portion: Portion, seed: Int) -> Kitchen {
 }
 
 pub fn Kitchen.tick(edit self) {
+  claim is_one_tick(old self, self)
+
   @flame.tick()
   @pan.warm(@flame)
   touches = @move_everything()
@@ -58,7 +82,18 @@ pub fn Kitchen.tick(edit self) {
 
   @bursts.clear()
   for id, warmth in @warmths(touches) {
-    if @batch.cook(id, warmth) { @burst(id) }
+    invariant @batch.scoop == old @batch.scoop and @batch.pops == old @batch.pops + @bursts.size
+    invariant every burst in @bursts { burst < id }
+    invariant every done in 0..id {
+      follows_rules((old @batch).kernels[done], @batch.kernels[done], @bursts.has(done))
+    }
+
+    invariant every next in id..@batch.scoop { @batch.kernels[next] == (old @batch).kernels[next] }
+
+    if @batch.cook(id, warmth) {
+      @pieces[id].open()
+      @burst(id)
+    }
   }
 
   @ticks += 1
@@ -142,8 +177,8 @@ fn Kitchen.warmths(self, touches: [Touch]) -> List<Warmth> {
   exchange.warmths()
 }
 
-// The piece opens, jumps with a somersault, and kicks away whatever is near. Only the stronger
-// pops get clear of the pile.
+// The piece jumps with a somersault, and kicks away whatever is near. Only the stronger pops
+// get clear of the pile.
 fn Kitchen.burst(edit self, id: Size) {
   center = @pieces[id].body.at
   for edit neighbor in @pieces {
@@ -155,7 +190,6 @@ fn Kitchen.burst(edit self, id: Size) {
 
   (aim, power) = @rng.float32_pair()
   edit piece = @pieces[id]
-  piece.open()
   if power > 0.5 { piece.leap_seconds = 0.12 }
   piece.body.velocity += direction(mix(-2.1, -1.04, aim)) * mix(90, 175, power)
   piece.body.spin = mix(-40, 40, aim)

@@ -67,9 +67,10 @@ test "the first kernels pop on the side where the flame is" {
 
 test "a pop kicks its neighbors away, and leaves far pieces alone" {
   var kitchen = Kitchen(:handful, 1)
-  kitchen.pieces = [0, -2, 2, 9].map(x => Piece(vec2(F32(x), -40), 1))
+  for id, x in [0, -2, 2, 9] { drop(edit kitchen, id, vec2(F32(x), -40)) }
   kitchen.burst(0)
-  [popped, left, right, far] = kitchen.pieces.map(piece => piece.body.velocity) else panic("four")
+  [popped, left, right, far, ..] =
+    kitchen.pieces.map(piece => piece.body.velocity) else panic("four")
   expect popped.y < -50 and left.x < -50 and right.x > 50 and far == Vec2.zero()
 }
 

@@ -27,13 +27,24 @@ pub type Physics { memory: Memory = Memory() }
 
 pub fn Physics.new() -> Physics { Physics {} }
 
+// Motion never adds, loses or swaps a piece, and never opens or closes one.
+pub spec fn are_same_pieces(before: [Piece], after: [Piece]) -> Bool {
+  after.size == before.size and every id in 0..after.size {
+    after[id].seed == before[id].seed and after[id].is_open() == before[id].is_open()
+  }
+}
+
 // A tick is two steps, and what touches in the second is what's reported.
 pub fn Physics.tick(edit self, edit pieces: [Piece], edit vessels: [Vessel]) -> List<Touch> {
+  claim are_same_pieces(old pieces, pieces)
+
   _ = @step(edit pieces, edit vessels)
   @step(edit pieces, edit vessels).touches(pieces.size, vessels.size)
 }
 
 fn Physics.step(edit self, edit pieces: [Piece], edit vessels: [Vessel]) -> Step {
+  claim are_same_pieces(old pieces, pieces)
+
   for edit piece in pieces { piece.drift(step_seconds) }
   var step = Step(pieces, vessels, replace(edit @memory, Memory()))
   step.meet_neighbors(pieces)

@@ -51,6 +51,9 @@ pub fn Piece.lobe(self, index: Int) -> Disc {
 // Everything that happens to a piece without anything touching it. The air slows an open piece much
 // more than a kernel.
 pub fn Piece.drift(edit self, seconds: F32) {
+  claim if seconds >= 0 { @is_open() == old @is_open() }
+  claim @seed == old @seed
+
   if @is_open() { @puff = min(@puff + seconds / puffing_seconds, 1) }
   @looseness = max(@looseness - seconds * 1.5, 0)
   @leap_seconds = max(@leap_seconds - seconds, 0)
