@@ -86,6 +86,7 @@ pub fn Batch.served(self, grade: Grade) -> List<Size> {
     result.has(id) == (@places[id] == :bowl and @kernels[id].grade() == grade)
   }
 
+  claim result.size == count_in_bowl(self, grade, @scoop)
   claim every id in result { id < @scoop }
   claim every at in 1..result.size { result[at - 1] < result[at] }
 
@@ -95,4 +96,21 @@ pub fn Batch.served(self, grade: Grade) -> List<Size> {
   }
 
   ids
+}
+
+// How many of the pieces before `end` are in the bowl, and have this grade.
+pub spec fn count_in_bowl(batch: Batch, grade: Grade, end: Size) -> Int {
+  require end <= batch.scoop
+
+  range_list(0, end).count(id => batch.places[id] == :bowl and batch.kernels[id].grade() == grade)
+}
+
+pub proof fn grades_add_up(batch: Batch, end: Size) {
+  require end <= batch.scoop
+  claim count_in_bowl(batch, :perfect, end)
+      + count_in_bowl(batch, :scorched, end)
+      + count_in_bowl(batch, :stubborn, end)
+    == batch.places[..end].count(place => place == :bowl)
+
+  if end > 0 { grades_add_up(batch, end - 1) }
 }

@@ -1,7 +1,7 @@
 // The end of a batch: the bowl is laid out on three plates, one for each grade.
 import math { pi }
 import shading { Vec2, direction, mix, sin, smoothstep, sqrt, vec2 }
-import ./batch { Batch, Tally }
+import ./batch { Batch, Tally, count_in_bowl, grades_add_up }
 import ./kernel { Grade }
 import ./physics/physics { tick_seconds }
 
@@ -27,8 +27,28 @@ pub type Tasting {
   pub readonly score: Score,
   pub readonly age: F32 = 0,
 }
+  // The three figures add up to the bowl, and the three places to the scoop.
+  claim @score.perfect + @score.scorched + @score.stubborn == @score.tally.bowl
+  claim @score.tally.pan + @score.tally.bowl + @score.tally.floor == @score.scoop
+  claim @seats.size == @score.tally.bowl
+
+// Whether a tasting is true to a batch: each figure is the batch's own, and just the pieces in the
+// bowl have seats.
+pub spec fn is_tasting_of(batch: Batch, score: Score, seats: [Seat]) -> Bool {
+  score.scoop == batch.scoop
+    and score.tally == batch.tally()
+    and score.perfect == count_in_bowl(batch, :perfect, batch.scoop)
+    and score.scorched == count_in_bowl(batch, :scorched, batch.scoop)
+    and score.stubborn == count_in_bowl(batch, :stubborn, batch.scoop)
+    and every id in 0..batch.scoop {
+      seats.any(seat => seat.id == id) == (batch.places[id] == :bowl)
+    }
+}
 
 pub fn Tasting.new(batch: Batch) -> Tasting {
+  claim is_tasting_of(batch, result.score, result.seats)
+
+  proof grades_add_up(batch, batch.scoop)
   score = Score {
     perfect: batch.served(:perfect).size,
     scorched: batch.served(:scorched).size,
@@ -42,6 +62,8 @@ pub fn Tasting.new(batch: Batch) -> Tasting {
 
 // A few pieces are shown large, and a great many are shrunk until they fit.
 fn lay_out(ids: [Size], grade: Grade) -> List<Seat> {
+  claim result.map(seat => seat.id) == ids
+
   size: F32 = if grade == :stubborn { 0.55 } else { 1 }
   count = F32(max(ids.size, 1))
   scale = min((plate_radius - 4.5) / (spacing * sqrt(count)), 1.7) / size
