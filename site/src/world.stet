@@ -4,12 +4,12 @@ import ./batch { Portion }
 import ./cat { Cat }
 import ./cook { Recipe }
 import ./hand { Grip, grip_at }
-import ./kitchen { Kitchen }
+import ./kitchen { Kitchen, is_one_tick }
 import ./moves { Move }
 import ./pan
 import ./physics/physics { tick_seconds }
 import ./puffs { Puffs }
-import ./tasting { Tasting }
+import ./tasting { Tasting, is_tasting_of }
 
 // What the person can do. The pointer's places are on the stage.
 pub type Input =
@@ -44,6 +44,12 @@ pub type World {
   ticks: Int = 0,
   seed: Int,
 }
+  claim @kitchen.batch.scoop == @portion.kernels
+  // For as long as the plates are out, they agree with the batch.
+  claim if @phase is :tasting(tasting) {
+    is_tasting_of(@kitchen.batch, tasting.score, tasting.seats)
+  }
+  claim if @phase is :serving(left) { 0 <= left <= longest_serving }
 
 pub fn World.new(seed: Int) -> World { World { kitchen: Kitchen(:regular, seed), seed } }
 
@@ -56,6 +62,13 @@ pub fn World.pops(self) -> List<Vec2> {
 }
 
 pub fn World.handle(edit self, input: Input) {
+  // Only asking for a new scoop, or asking the cook back, does anything to the batch.
+  spec starts_batch = input is :scoop(_) or (input is :toggle_cook and old @recipe is none)
+  claim starts_batch or identical(@kitchen.batch, old @kitchen.batch)
+  claim if starts_batch { @kitchen.batch.pops == 0 and @phase is :cooking }
+  claim if old @phase is not :cooking { starts_batch or identical(@phase, old @phase) }
+  claim if input is :scoop(portion) { @kitchen.batch.scoop == portion.kernels }
+
   if input is :move(_) | :serve | :scoop(_) { @recipe = none }
   match input {
     :move(move) => @make(move)
@@ -112,6 +125,20 @@ fn World.start_recipe(edit self, recipe: Recipe) {
 }
 
 pub fn World.tick(edit self) {
+  // The kitchen takes one tick, until the tasting. Then it stands still, unless the cook is in
+  // charge and has done admiring the plates.
+  claim if old @phase is :tasting(tasting) {
+    identical(@kitchen, old @kitchen)
+      or (old @recipe is not none and tasting.age > admiring_seconds)
+  } else {
+    is_one_tick(old @kitchen, @kitchen)
+  }
+
+  // Serving always comes to an end, even if the pan never empties.
+  claim if old @phase is :serving(before) {
+    @phase is :tasting(_) or (@phase is :serving(left) and left < before)
+  }
+
   @ticks += 1
   @let_cook_work()
   @advance_phase()
