@@ -23,6 +23,7 @@ pub type Batch {
   claim @kernels.size == @scoop and @places.size == @scoop
   // There has been exactly one pop for each popped kernel.
   claim @pops == @kernels.count(kernel => kernel.is_popped)
+  claim every method { @scoop == old @scoop }
 
 pub fn Batch.new(scoop: Size, edit rng: Rng) -> Batch {
   claim result.scoop == scoop and result.pops == 0

@@ -12,6 +12,7 @@ const popped_to_air = 12
 
 // Adds up what each kernel gains and loses in one tick.
 pub type Exchange { kernels: [Kernel], gains: List<Int> }
+  claim @gains.size == @kernels.size
 
 pub fn Exchange.new(kernels: [Kernel]) -> Exchange {
   Exchange { kernels, gains: List.filled(kernels.size, 0) }
@@ -36,6 +37,17 @@ pub fn Exchange.with_air(edit self, id: Size, air_heat: Int) {
 }
 
 pub fn Exchange.between(edit self, first: Size, second: Size) {
+  require first < @kernels.size and second < @kernels.size
+
+  // A touch makes no heat and loses none. It only brings the two pieces' heats closer.
+  claim @gains.sum() == (old @gains).sum()
+  claim every id in 0..@gains.size {
+    id == first or id == second or @gains[id] == (old @gains)[id]
+  }
+
+  spec gap = (old @kernels)[second].heat - (old @kernels)[first].heat
+  claim min(gap, 0) <= 2 * (@gains[first] - (old @gains)[first]) <= max(gap, 0)
+
   (a, b) = (@kernels[first], @kernels[second])
   moved = flow(
     b.heat - a.heat,

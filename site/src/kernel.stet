@@ -28,6 +28,11 @@ pub type Kernel {
   pub readonly scorch: Scorch = 0,
   pub readonly is_popped: Bool = false,
 }
+  // Nothing makes a popped kernel whole again, or a dry one moist.
+  claim every method {
+    (@is_popped or not old @is_popped) and @moisture <= old @moisture
+  }
+  claim @is_popped or @scorch == 0
 
 pub fn Kernel.new(bursting_heat: BurstingHeat, moisture: Size) -> Kernel {
   Kernel { bursting_heat, moisture }
@@ -42,6 +47,10 @@ pub fn Kernel.cook(edit self, warmth: Warmth) -> Bool {
   claim if not @is_popped {
     (@moisture < old @moisture) == (@heat > boiling_heat and old @moisture > 0)
   }
+
+  // A piece darkens just when it had already popped, and is a whole degree above scorching.
+  claim (@scorch > old @scorch)
+    == (old @is_popped and @heat >= scorching_heat + degree and old @scorch < most_scorch)
 
   @heat = (@heat + warmth).clamp(room_heat, most_heat)
   if @is_scorching() {
