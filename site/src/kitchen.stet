@@ -144,11 +144,9 @@ fn Kitchen.sort_into_places(edit self, touches: [Touch]) {
   }
 }
 
-// A piece that's on the lid, the scoop or the pan hasn't reached the place that they're held over.
+// A piece that's on the lid or the pan hasn't yet reached the place that it's held over.
 fn Kitchen.is_kept_from(self, place: Place, point: Vec2) -> Bool {
-  @lid.vessel.is_under(point)
-    or @scoop.vessel.is_under(point)
-    or (place != :pan and @pan.vessel.is_under(point))
+  @lid.vessel.is_under(point) or (place != :pan and @pan.vessel.is_under(point))
 }
 
 fn Kitchen.place_at(self, point: Vec2) -> Place? {
