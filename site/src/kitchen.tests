@@ -74,6 +74,32 @@ test "a pop kicks its neighbors away, and leaves far pieces alone" {
   expect popped.y < -50 and left.x < -50 and right.x > 50 and far == Vec2.zero()
 }
 
+test "the stronger half of the pops are the ones that leap" {
+  var kitchen = cold(), leaping = List<F32>(), others = List<F32>()
+  for id in 0..70 {
+    drop(edit kitchen, id, vec2(F32(id) * 10, -60))
+    kitchen.burst(id)
+    piece = kitchen.pieces[id]
+    edit speeds = if piece.leap_seconds > 0 { leaping } else { others }
+    speeds.push(piece.body.velocity.length())
+  }
+
+  expect leaping.size > 20 and others.size > 20
+  expect leaping.all(strong => others.all(weak => weak < strong))
+}
+
+test "a pan that's lifted off the flame hardly warms" {
+  var kitchen = cold()
+  kitchen.pan.carry(vec2(0, -20))
+  run(edit kitchen, 1)
+  kitchen.flame.turn_to(1)
+  run(edit kitchen, 3)
+  expect kitchen.pan.hottest() < 25
+  kitchen.pan.carry(Vec2.zero())
+  run(edit kitchen, 3)
+  expect kitchen.pan.hottest() > 150
+}
+
 test "carrying the pan to the bowl pours everything out, and spills little" {
   var kitchen = cooked(0.6, true)
   before = kitchen.batch.tally()

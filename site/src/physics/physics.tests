@@ -52,3 +52,22 @@ test "a kernel stays on top of a pile until it's shaken, and then sinks to the b
   _ = run(edit pieces, 120, is_shaken: true)
   expect pieces[40].body.at.y > -22
 }
+
+test "a piece gets out from under a pile only if it leaps" {
+  is_leaping = each(false, true)
+  var pieces = pile().sorted_by(piece => (piece.body.at - vec2(0, -20)).length())
+  pieces[0].body.velocity = vec2(0, -150)
+  if is_leaping { pieces[0].leap_seconds = 0.12 }
+  _ = run(edit pieces, 7)
+  expect (pieces[0].body.at.y < -33) == is_leaping
+}
+
+test "a popped piece is lumpy, and falls more slowly than a kernel" {
+  var pieces = [Piece(vec2(30, -200), 1), Piece(vec2(40, -200), each(2..10))]
+  pieces[1].open()
+  _ = run(edit pieces, 60)
+  expect pieces[1].body.velocity.y < pieces[0].body.velocity.y * 0.7
+
+  radii = [0, 1, 2].map(index => pieces[1].lobe(index).radius)
+  expect radii.all(radius => radius > 0.7) and radii[0] != radii[1] and radii[1] != radii[2]
+}
