@@ -46,6 +46,13 @@ test "a lid that's let go over the pan closes it" {
   expect world.kitchen.is_covered()
 }
 
+test "a lid that's let go anywhere else stays there" {
+  var world = dragged(vec2(-46, -64), vec2(44, -64))
+  world.handle(:release)
+  run(edit world, 2)
+  expect (world.kitchen.lid.vessel.body.at - vec2(46, -57)).length() < 0.1
+}
+
 test "a tap flicks the pieces under it" {
   var world = dragged(vec2(-16, -30), vec2(40, -30))
   run(edit world, 5)
@@ -96,6 +103,37 @@ test "what a full bowl can't take stays in the pan, and isn't laid out" {
   }
 }
 
+test "once it's being served, the flame is off and no tap can flick the corn" {
+  var world = dragged(vec2(-16, -30), vec2(40, -30))
+  run(edit world, 5)
+  world.handle(:serve)
+  expect world.kitchen.flame.wanted_strength == 0
+  pieces = copy world.kitchen.pieces
+  world.handle(:press(vec2(50, -4)))
+  expect world.kitchen.pieces == pieces
+}
+
+test "each pop is announced once" {
+  var world = World(1), announced = 0
+  world.handle(:scoop(:handful))
+  world.handle(:move(:turn_flame(1)))
+  for tick in 0..16 * 60 {
+    // It's still popping as it's carried to the bowl.
+    if tick == 7 * 60 { world.handle(:serve) }
+    world.tick()
+    announced += world.pops().size
+  }
+
+  expect world.phase is :tasting(_) and announced == world.kitchen.batch.pops > 20
+}
+
+test "each scoop has kernels of its own" {
+  var world = World(1)
+  first = copy world.kitchen.batch.kernels
+  world.handle(:scoop(:regular))
+  expect world.kitchen.batch.kernels != first
+}
+
 // ## The cook
 
 // Lets the cook make one recipe, and checks the world's rules at every tick.
@@ -128,10 +166,21 @@ test "the cook goes on to the next recipe, until a person takes hold of somethin
   expect world.recipe is none
 }
 
+test "any control takes over from the cook" {
+  var world = World(1)
+  world.handle(each(Input.move(:shake), :serve, :scoop(:handful), :toggle_cook))
+  expect world.recipe is none
+}
+
+test "the cook makes all six recipes in turn" {
+  var made: List<Recipe> = [:fountain]
+  for k in 0..6 { made.push(made[k].next()) }
+  expect Set.of(made).size == 6 and made[6] == :fountain
+}
+
 // ## The rules
 
-// The proofs are about the batch. This checks that the pieces that move and are drawn agree with
-// it.
+// No proof says that a piece's position is a number, or that it stays above the floor.
 fn checked_tick(edit world: World) {
   world.tick()
   (pieces, batch) = (world.kitchen.pieces, world.kitchen.batch)
