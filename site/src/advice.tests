@@ -1,3 +1,5 @@
+import ./pan
+
 // Each different line that's shown to someone who sets the flame and then just watches.
 fn lines_at(strength: F32) -> Set<Text> {
   var world = World(1), lines = Set<Text>()
@@ -20,4 +22,14 @@ test "a pan that's left on a high flame is said to be scorching, and a low one i
 
 test "when the pops stall, the advice is to shake" {
   expect lines_at(0.5).any(line => line.ends_with("kernels could still pop. Shake the pan."))
+}
+
+test "kernels that have left the pan don't hold up the advice to serve" {
+  var kitchen = Kitchen(:handful, 1)
+  kitchen.flame.turn_to(0)
+  for _ in 0..4 * 60 { kitchen.tick() }
+  expect cooking_advice(kitchen) == "The flame is too low. Turn it up before they dry out."
+  kitchen.pan.carry(pan.pouring_offset)
+  for _ in 0..6 * 60 { kitchen.tick() }
+  expect cooking_advice(kitchen) == "Nothing more will pop. Serve it!"
 }

@@ -12,3 +12,20 @@ test "the cat sits calmly until there are pops to start at and spills to bat" {
 
   expect has_started and has_reached
 }
+
+test "a swat sends a spilled piece flying" {
+  var kitchen = Kitchen(:too_much, 1), cat = Cat {}, has_batted = false
+  kitchen.flame.turn_to(1)
+  while not has_batted and kitchen.ticks < 25 * 60 {
+    kitchen.tick()
+    before = kitchen.pieces.map(piece => piece.body.velocity.y)
+    cat.tick(edit kitchen, none)
+    for id, piece in kitchen.pieces {
+      if piece.body.velocity.y < before[id] - 50 and kitchen.batch.places[id] == :floor {
+        has_batted = true
+      }
+    }
+  }
+
+  expect has_batted
+}

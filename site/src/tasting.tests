@@ -33,6 +33,24 @@ test "the largest scoop fits on one plate" {
   expect seats.all(seat => (seat.at - plate_center(grade)).length() < plate_radius - 4)
 }
 
+test "no piece on a plate is laid on another" {
+  seats = lay_out(List.filled_by(each(2, 30, 280), id => id), :perfect)
+  for k, seat in seats {
+    expect seats[..k].all(other => (other.at - seat.at).length() > 3 * seat.scale)
+  }
+}
+
+test "a piece flies from where it lay to its seat" {
+  var rng = random.new(1)
+  var served = Batch(280, edit rng)
+  for id in 0..280 { served.move(id, :bowl) }
+  var tasting = Tasting(served)
+  from = vec2(50, -5)
+  expect tasting.seats.all(seat => tasting.flight(seat, from) == (from, 1))
+  for _ in 0..3 * 60 { tasting.tick() }
+  expect tasting.seats.all(seat => (tasting.flight(seat, from).0 - seat.at).length() < 0.01)
+}
+
 fn verdict_on(perfect: Int, scorched: Int, stubborn: Int) -> Text {
   bowl = perfect + scorched + stubborn
   tally = Tally { pan: 0, bowl, floor: 100 - bowl }
