@@ -29,7 +29,9 @@ test "kernels that have left the pan don't hold up the advice to serve" {
   kitchen.flame.turn_to(0)
   for _ in 0..4 * 60 { kitchen.tick() }
   expect cooking_advice(kitchen) == "The flame is too low. Turn it up before they dry out."
+  kitchen.flick(pan.home)
   kitchen.pan.carry(pan.pouring_offset)
   for _ in 0..6 * 60 { kitchen.tick() }
+  expect kitchen.batch.tally().floor > 0 and kitchen.batch.tally().bowl > 0
   expect cooking_advice(kitchen) == "Nothing more will pop. Serve it!"
 }

@@ -73,6 +73,9 @@ test "serving empties the pan, and lays out what's in the bowl" {
   :tasting(tasting) = world.phase else panic("It should have been served by now.")
   expect tasting.score.tally.pan == 0 and tasting.score.tally.bowl > 100
   expect tasting.seats.size == tasting.score.tally.bowl
+
+  // Nothing was still falling when the bowl was counted.
+  expect world.kitchen.pieces.all(piece => piece.body.velocity.y < 20)
 }
 
 test "pouring by hand serves the bowl too, once the pan is let go" {
