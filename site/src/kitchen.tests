@@ -223,6 +223,12 @@ test "the heap on a tilted pan is still the pan's, even where it's over the bowl
   expect heap == List.filled(heap.size, Place.pan)
 }
 
+test "a piece that's perched on the bowl's rim hasn't fallen on the floor" {
+  kitchen = Kitchen(:handful, 1)
+  expect kitchen.place_at(vec2(77.8, -29.9)) == :bowl
+  expect kitchen.place_at(vec2(79, -27)) == :floor
+}
+
 test "corn that pops into a lid that's held over the bowl isn't counted in the bowl" {
   var kitchen = Kitchen(:too_much, 1)
   kitchen.flame.turn_to(1)

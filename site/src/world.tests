@@ -263,9 +263,12 @@ test "with any scoop, a piece is counted where it lies unless it's on the lid" (
   for _ in 0..5 * 60 { checked_tick(edit world) }
   kitchen = world.kitchen
   for id, piece in kitchen.pieces {
-    if piece.body.velocity.length() < 1 and not is_over_lid_by_eye(kitchen, piece.body.at, 2) {
-      expect kitchen.batch.places[id] == place_by_eye(piece.body.at)
-    }
+    (at, place) = (piece.body.at, kitchen.batch.places[id])
+    if piece.body.velocity.length() >= 1 or is_over_lid_by_eye(kitchen, at, 2) { continue }
+
+    // The lid can pinch a piece against the pan's rim, with its middle just outside.
+    is_pinched = place == :pan and at.y < -39 and (at.x + 16).abs() < 35
+    expect is_pinched or place == place_by_eye(at)
   }
 }
 

@@ -45,6 +45,7 @@ pub fn Vessel.holds(self, point: Vec2, heap: F32) -> Bool {
   local = @body.to_local(point)
   rim = @outline[0]
   if local.y < rim.y - heap or local.x.abs() > rim.x.abs() + wall_radius { return false }
+  if local.y < rim.y { return true }
   for k in 1..@outline.size {
     if (@outline[k] - @outline[k - 1]).cross(local - @outline[k - 1]) > 0 { return false }
   }
