@@ -17,20 +17,38 @@ There are buttons and keys too, which `?` lists, and a switch for sound.
 
 ## The rules
 
-These are **proved**, in kernel.stet and batch.stet. No other module can write to a kernel or a batch.
+These are **proved**. Each type's own module is the only one that can write the fields that they're about.
+
+Of a kernel, in kernel.stet and heat.stet:
 
 - A kernel pops at most once, however it's heated and cooled.
 - A kernel pops exactly when it reaches its bursting heat with moisture left. Until then it leaks whenever it's above boiling. Moisture never comes back, so a dry kernel never pops.
+- Only a popped piece scorches. It darkens just when it's at 201°C or more, until it's black.
+- A touch between two pieces makes no heat and loses none, and never moves heat from the cooler to the hotter.
+
+Of the counts, in batch.stet and tasting.stet:
+
 - Each piece is counted in just one of the pan, the bowl and the floor, and the three counts add up to the scoop.
 - The count of pops is the number of popped kernels.
-- The lists of perfect, scorched and stubborn pieces have each piece that's counted in the bowl once, under its own grade, and nothing else.
+- The score's three figures are the numbers of perfect, scorched and stubborn pieces that are counted in the bowl, and they add up to the bowl. Each of those pieces has one seat at the tasting, and no other piece has any.
+
+Of the whole world, in kitchen.stet and world.stet:
+
+- The scoop is the size that was asked for. Each kernel keeps one moving piece of its own, which is open just if the kernel has popped.
+- A tick keeps the same kernels, and leaves a popped one popped. It pops just the whole ones that have reached their bursting heat with moisture left.
+- No input changes a kernel or where it's counted, except to start a new batch, as a new scoop or asking the cook back does. A tick starts one only when the cook has finished with a tasting.
+- Serving always ends, even if the pan never empties. The kitchen then stands still, and the score agrees with the batch until the next one starts.
+
+The proofs stop at the `World` that the page holds, and they say nothing about a call that panics. Indexes and overflow are **checked at run time**, wherever the compiler hasn't ruled them out.
 
 These are **only tested**:
 
-- That a piece is counted in the place where it lies, and that the pieces that move and are drawn agree with the batch. One test checks this after random rough play.
-- How much heat a touch passes on, how fast moisture leaks, and when a piece scorches.
-- All motion: piling, kicking, sifting, pouring and the lid.
-- The seating of those three lists on the plates, the picture and the page's text.
+- That a piece is counted in the place where it lies. There are examples for the air, the scoop, the lid, a tilted pan and a full bowl, and random rough play with each size of scoop.
+- Which pieces touch, that each touch passes on heat and how much, and where the air is warm. The proofs would all hold in a kitchen where nothing got hot.
+- How fast a kernel leaks or a piece scorches, and how many hulls are cracked.
+- All motion: piling, kicking, leaping, sifting, pouring and the lid.
+- That each seat is on its own grade's plate.
+- The cook, the cat, the controls, the picture and the page's text.
 
 The tests play the sound, but nothing checks how it sounds.
 
