@@ -58,6 +58,9 @@ pub fn Exchange.between(edit self, first: Size, second: Size) {
 }
 
 pub fn Exchange.warmths(self) -> List<Warmth> {
+  claim result.size == @kernels.size
+  claim every id in 0..result.size { result[id] == min(max(@gains[id], -most_heat), most_heat) }
+
   @gains.map(gain => Warmth(gain.clamp(-most_heat, most_heat)))
 }
 

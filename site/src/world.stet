@@ -66,8 +66,12 @@ pub fn World.handle(edit self, input: Input) {
   spec starts_batch = input is :scoop(_) or (input is :toggle_cook and old @recipe is none)
   claim starts_batch or identical(@kitchen.batch, old @kitchen.batch)
   claim if starts_batch { @kitchen.batch.pops == 0 and @phase is :cooking }
-  claim if old @phase is not :cooking { starts_batch or identical(@phase, old @phase) }
   claim if input is :scoop(portion) { @kitchen.batch.scoop == portion.kernels }
+
+  // Once serving has begun, no other input reaches the kitchen at all.
+  claim if old @phase is not :cooking and not starts_batch {
+    identical(@kitchen, old @kitchen) and identical(@phase, old @phase)
+  }
 
   if input is :move(_) | :serve | :scoop(_) { @recipe = none }
   match input {
@@ -128,7 +132,7 @@ pub fn World.tick(edit self) {
   // The kitchen takes one tick, until the tasting. Then it stands still, unless the cook is in
   // charge and has done admiring the plates.
   claim if old @phase is :tasting(tasting) {
-    identical(@kitchen, old @kitchen)
+    (identical(@kitchen, old @kitchen) and @phase is :tasting(_))
       or (old @recipe is not none and tasting.age > admiring_seconds)
   } else {
     is_one_tick(old @kitchen, @kitchen)
