@@ -169,6 +169,16 @@ test "the cook goes on to the next recipe, until a person takes hold of somethin
   expect world.recipe is none
 }
 
+test "a kernel that's squeezed by a pop doesn't shoot through the bottom of the pan" {
+  var world = World(100)
+  world.start_recipe(:fountain)
+  run(edit world, 11)
+  for _ in 0..30 {
+    expect world.kitchen.pieces[107].body.at.y < pan.home.y
+    world.tick()
+  }
+}
+
 test "any control takes over from the cook" {
   var world = World(1)
   world.handle(each(Input.move(:shake), :serve, :scoop(:handful), :toggle_cook))
