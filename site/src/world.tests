@@ -1,6 +1,8 @@
 import shading { vec2 }
 import ./batch { Place }
+import ./bowl
 import ./lid { Pose }
+import ./physics/physics { has_kept_corn }
 import ./tasting { Score }
 
 pub fn run(edit world: World, seconds: Int) {
@@ -193,10 +195,13 @@ test "the cook makes all six recipes in turn" {
 
 // ## The rules
 
-// No proof says that a piece's position is a number, or that it stays above the floor.
+// No proof says that a piece's position is a number, or that the floor and the vessels stop it.
 fn checked_tick(edit world: World) {
+  (before, last_pan) = (copy world.kitchen.pieces, copy world.kitchen.pan.vessel)
   world.tick()
   (pieces, batch) = (world.kitchen.pieces, world.kitchen.batch)
+  expect has_kept_corn(last_pan, before, world.kitchen.pan.vessel, pieces)
+  expect has_kept_corn(bowl.shape, before, bowl.shape, pieces)
   expect pieces.size == batch.scoop == world.portion.kernels
   for id, piece in pieces {
     expect piece.is_open() == batch.kernels[id].is_popped

@@ -39,6 +39,37 @@ test "a kernel at top speed doesn't skip through a wall" {
   expect cup().holds(pieces[0].body.at, 0)
 }
 
+// The pieces start crammed into a corner of the cup, as they are when several pop at once.
+test "however hard they're squeezed, pieces leave the cup only by its mouth" (
+  crowd: [(u8, u8, Bool); 16],
+) {
+  var pieces = List<Piece>()
+  for id, (across, up, is_popping) in crowd {
+    var piece = Piece(vec2(-8.5 + F32(across) / 50, -21.4 - F32(up) / 70), id)
+    if is_popping { piece.open() }
+    pieces.push(piece)
+  }
+
+  var physics = Physics(), vessels = [cup()]
+  for _ in 0..20 {
+    before = copy pieces
+    _ = physics.tick(edit pieces, edit vessels)
+    expect has_kept_corn(cup(), before, cup(), pieces)
+  }
+}
+
+// Whether no piece has got into or out of a vessel, other than over its rim.
+pub fn has_kept_corn(was: Vessel, before: [Piece], now: Vessel, after: [Piece]) -> Bool {
+  below_rim = now.outline[0].y + 1
+  for id, piece in after {
+    (from, to) = (before[id].body.at, piece.body.at)
+    is_low = was.body.to_local(from).y > below_rim and now.body.to_local(to).y > below_rim
+    if is_low and was.holds(from, 0) != now.holds(to, 0) { return false }
+  }
+
+  true
+}
+
 test "a pile of popped pieces stands still, and takes up many times the room of its kernels" {
   pieces = pile()
   expect pieces.all(piece => cup().holds(piece.body.at, 0) and piece.body.velocity.length() < 0.5)
