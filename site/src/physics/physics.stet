@@ -1,5 +1,5 @@
 // Moves the pieces among the vessels and over the floor, and reports what touches what.
-import shading { Vec2, mix, vec2 }
+import shading { Vec2, direction, mix, vec2 }
 import ./body { Body }
 import ./contact { Approach, Memory, Solver }
 import ./piece { Disc, Piece, longest_reach, most_lobes }
@@ -57,6 +57,7 @@ fn Physics.step(edit self, edit pieces: [Piece], edit vessels: [Vessel]) -> Step
   for id, edit piece in pieces { piece.body = step.solver.bodies[id].after(step_seconds) }
   for index, edit vessel in vessels {
     vessel.body = step.solver.bodies[pieces.size + index].after(step_seconds)
+    step.stop_at_walls(edit pieces, vessel, pieces.size + index)
   }
 
   step
@@ -177,6 +178,23 @@ fn Step.meet_floor(edit self, pieces: [Piece], floor: Size) {
       if near.gap < touching_gap + max(piece.body.velocity.y, 0) * step_seconds {
         @solver.add(key(id, index, floor, 0), id, floor, near, floor_friction)
       }
+    }
+  }
+}
+
+// The contacts can't foresee everything: a piece that's squeezed may shoot out at any speed. One
+// that the step took through a wall goes back to where it was, as seen from the vessel.
+fn Step.stop_at_walls(self, edit pieces: [Piece], vessel: Vessel, body: Size) {
+  claim are_same_pieces(old pieces, pieces)
+
+  (before, after) = (@solver.bodies[body], vessel.body)
+  (walls, turn) = (vessel.walls(), direction(after.angle - before.angle))
+  for id, edit piece in pieces {
+    arm = (@solver.bodies[id].at - before.at).rotate(turn)
+    (from, to) = (after.at + arm, piece.body.at)
+    if walls.any(wall => wall.is_between(from, to)) {
+      piece.body.at = from
+      piece.body.velocity = after.velocity_at(arm)
     }
   }
 }

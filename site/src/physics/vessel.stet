@@ -29,6 +29,17 @@ pub inline fn Wall.nearest(self, point: Vec2) -> Vec2 {
   @from + span * saturate((point - @from).dot(span) / span.length_squared())
 }
 
+// Whether the straight way from one point to another goes through the wall's middle line.
+pub inline fn Wall.is_between(self, start: Vec2, end: Vec2) -> Bool {
+  are_either_side(@from, @to, start, end) and are_either_side(start, end, @from, @to)
+}
+
+// Whether the line through `from` and `to` runs between two points.
+inline fn are_either_side(from: Vec2, to: Vec2, first: Vec2, second: Vec2) -> Bool {
+  span = to - from
+  (span.cross(first - from) < 0) != (span.cross(second - from) < 0)
+}
+
 // Whether something that fell straight down from a point would meet the vessel.
 pub fn Vessel.is_under(self, point: Vec2) -> Bool { @walls().any(wall => wall.is_under(point)) }
 
