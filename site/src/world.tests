@@ -28,6 +28,16 @@ test "the pan follows a hand on its handle, and goes home when it's let go" {
   expect (world.kitchen.pan.vessel.body.at - vec2(-16, -24)).length() < 0.1
 }
 
+test "lifting the pan toward the scoop spills nothing" {
+  var world = World(1)
+  world.handle(:scoop(:too_much))
+  world.handle(:press(vec2(-16, -27)))
+  world.handle(:point(vec2(-28, -50)))
+  run(edit world, 5)
+  expect world.kitchen.batch.tally().pan == 280
+  expect (world.kitchen.pan.vessel.body.at - vec2(-28, -44)).length() < 0.1
+}
+
 test "dragging the burner slides it, and turns the flame up" {
   flame = dragged(vec2(-16, -5), vec2(-6, -13)).kitchen.flame
   expect flame.x.is_near(-6, 0.01) and flame.strength.is_near(0.8, 0.01)
