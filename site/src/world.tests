@@ -267,6 +267,26 @@ test "however roughly it's played with, each piece ends up counted where it lies
   }
 }
 
+test "wherever the pan is dragged, it never meets the scoop or lets corn through" (
+  portion: Portion,
+  drags: [(i8, i8); 3],
+) {
+  set_time_limit(6m)
+  var world = World(1)
+  world.handle(:scoop(portion))
+  world.handle(:press(vec2(-16, -28)))
+  for (x, y) in drags {
+    world.handle(:point(point(x, y)))
+    for _ in 0..70 {
+      checked_tick(edit world)
+      kitchen = world.kitchen
+      if kitchen.scoop.is_pouring() {
+        expect kitchen.scoop.vessel.corners().all(corner => not kitchen.pan.vessel.holds(corner, 0))
+      }
+    }
+  }
+}
+
 // The corn is popping when the antics begin, and the lid is left wherever they leave it.
 test "with any scoop, a piece is counted where it lies unless it's on the lid" (
   portion: Portion,
