@@ -102,7 +102,7 @@ pub fn Kitchen.tick(edit self) {
 
 fn Kitchen.move_everything(edit self) -> List<Touch> {
   @scoop.steer()
-  @pan.steer()
+  @pan.steer(@scoop.is_pouring())
   @steer_lid()
   for id, edit piece in @pieces {
     if @batch.places[id] == :pan {

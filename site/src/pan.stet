@@ -49,9 +49,10 @@ pub fn Pan.shake(edit self) {
 
 pub fn Pan.is_tipped(self) -> Bool { @vessel.body.angle > 0.08 }
 
-// Sets the pan's velocity for the coming tick. The physics then moves it.
-pub fn Pan.steer(edit self) {
-  @follow_hand()
+// Sets the pan's velocity for the coming tick. The physics then moves it. Neither the pan nor the
+// scoop can push the other, so under the scoop the pan only slides, and doesn't rise or tip.
+pub fn Pan.steer(edit self, is_under_scoop: Bool) {
+  @follow(if is_under_scoop { vec2(min(@wanted_offset.x, tipping_from), 0) } else { @wanted_offset })
   @shaking_left = max(@shaking_left - tick_seconds, 0)
   is_held = @shaking_left > 0 or @offset.length() > 0.2
   @grip = mix(@grip, if is_held { 1 } else { 0 }, 10 * tick_seconds)
@@ -68,8 +69,8 @@ pub fn Pan.steer(edit self) {
 
 // The pan is quick over the stove. It's slow once it tips or is bound for the bowl, when a jerk
 // would slop the corn over the back.
-fn Pan.follow_hand(edit self) {
-  is_bound_for_bowl = @wanted_offset.x == pouring_offset.x
+fn Pan.follow(edit self, wanted: Vec2) {
+  is_bound_for_bowl = wanted.x == pouring_offset.x
   care = if is_bound_for_bowl {
     1
   } else {
@@ -77,7 +78,7 @@ fn Pan.follow_hand(edit self) {
   }
 
   top_speed = mix(85, 17, care)
-  wanted_velocity = limit((@wanted_offset - @offset) * 11, top_speed)
+  wanted_velocity = limit((wanted - @offset) * 11, top_speed)
   @offset_velocity = @offset_velocity.mix(wanted_velocity, 0.4)
   @offset += @offset_velocity * tick_seconds
 }
