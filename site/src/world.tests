@@ -99,6 +99,30 @@ test "pouring by hand serves the bowl too, once the pan is let go" {
   expect world.phase is :tasting(tasting) and tasting.score.stubborn == 70
 }
 
+// Cooks a handful for a while, pours it out, and waits for the tasting.
+fn served_after(ticks: Int, seed: Int, is_by_hand: Bool) -> World {
+  var world = World(seed)
+  world.handle(:scoop(:handful))
+  world.handle(:move(:turn_flame(0.9)))
+  for _ in 0..ticks { world.tick() }
+  if is_by_hand {
+    world.handle(:press(vec2(-16, -27)))
+    world.handle(:point(vec2(40, -27)))
+    while world.kitchen.batch.tally().pan > 0 { world.tick() }
+    world.handle(:release)
+  } else {
+    world.handle(:serve)
+  }
+
+  run(edit world, 8)
+  world
+}
+
+test "a piece that pops out of the bowl after a pour isn't said to have stayed in the pan" {
+  :tasting(tasting) = served_after(8 * 60, 3, true).phase else panic("It should have been served.")
+  expect tasting.score.tally.pan == 0
+}
+
 test "what a full bowl can't take stays in the pan, and isn't laid out" {
   set_time_limit(2m)
   var world = World(each(1, 2, 3))
