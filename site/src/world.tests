@@ -123,6 +123,20 @@ test "a piece that pops out of the bowl after a pour isn't said to have stayed i
   expect tasting.score.tally.pan == 0
 }
 
+test "however and whenever it's poured, the corn has landed before it's scored" (
+  delay: u8,
+  seed: u16,
+  is_by_hand: Bool,
+) {
+  set_time_limit(6m)
+  world = served_after(5 * 60 + 2 * Int(delay), seed, is_by_hand)
+  expect world.phase is :tasting(tasting) and tasting.score.tally.pan == 0
+  for id, piece in world.kitchen.pieces {
+    expect piece.body.velocity.y < 20
+    expect world.kitchen.batch.places[id] == place_by_eye(piece.body.at)
+  }
+}
+
 test "what a full bowl can't take stays in the pan, and isn't laid out" {
   set_time_limit(2m)
   var world = World(each(1, 2, 3))
