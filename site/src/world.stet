@@ -21,12 +21,11 @@ pub type Input =
   | scoop(Portion)
   | toggle_cook
 
-// While the pan is being served, `ticks_left` counts down to the tasting.
+// While the pan is being served, the tasting is at most `ticks_left` away.
 pub type Phase = cooking | serving(ticks_left: Int) | tasting(Tasting)
 
 // A bowl that's too full may never let the pan empty, so serving has a limit.
 const longest_serving = 7 * 60
-const settling_ticks = 70
 
 // The cook looks at the plates for this long before starting again.
 const admiring_seconds = 7.5
@@ -170,9 +169,9 @@ fn World.advance_phase(edit self) {
 
   is_pan_empty = @kitchen.batch.tally().pan == 0
   match @phase {
-    :cooking if is_pan_empty and @grip is none => @phase = :serving(settling_ticks)
-    :serving(0) => @phase = :tasting(Tasting(@kitchen.batch))
-    :serving(left) if is_pan_empty => @phase = :serving(min(left - 1, settling_ticks))
+    :cooking if is_pan_empty and @grip is none => @serve()
+    :serving(left) if left == 0 or (is_pan_empty and @kitchen.has_settled()) =>
+      @phase = :tasting(Tasting(@kitchen.batch))
     :serving(left) => @phase = :serving(left - 1)
     else => {}
   }
