@@ -64,3 +64,9 @@ test "the verdict names the largest fault" {
   expect verdict_on(84, 2, 10) == "Mind your teeth"
   expect verdict_on(0, 0, 0) == "The floor ate well"
 }
+
+test "what stayed in the pan isn't blamed on the floor" {
+  tally = Tally { pan: 7, bowl: 228, floor: 45 }
+  score = Score { perfect: 175, scorched: 1, stubborn: 52, tally, scoop: 280 }
+  expect score.verdict() == "Mind your teeth"
+}
