@@ -86,6 +86,11 @@ pub fn Tasting.flight(self, seat: Seat, from: Vec2) -> (Vec2, F32) {
 
 // Praises a good batch, or else names the largest thing that went wrong with it.
 pub fn Score.verdict(self) -> Str {
+  spec worst = max(max(@scorched, @stubborn), max(@tally.floor, @tally.pan))
+  claim if result == "The floor ate well" { @tally.floor == worst }
+  claim if result == "Somebody open a window" { @scorched == worst }
+  claim if result == "Mind your teeth" { @stubborn == worst }
+
   lost = @scoop - @tally.bowl
   if @perfect == @scoop { return "Flawless. Every last kernel!" }
   if @perfect * 100 >= @scoop * 85 { return "Ready for movie night" }
