@@ -90,10 +90,13 @@ pub fn Score.verdict(self) -> Str {
   claim if result == "The floor ate well" { @tally.floor == worst }
   claim if result == "Somebody open a window" { @scorched == worst }
   claim if result == "Mind your teeth" { @stubborn == worst }
+  claim if result == "Get a bigger bowl" { @tally.pan == worst }
 
-  lost = @scoop - @tally.bowl
   if @perfect == @scoop { return "Flawless. Every last kernel!" }
   if @perfect * 100 >= @scoop * 85 { return "Ready for movie night" }
-  if lost >= max(@scorched, @stubborn) { return "The floor ate well" }
+
+  spoiled = max(@scorched, @stubborn)
+  if @tally.pan > max(@tally.floor, spoiled) { return "Get a bigger bowl" }
+  if @tally.floor >= spoiled { return "The floor ate well" }
   if @scorched >= @stubborn { "Somebody open a window" } else { "Mind your teeth" }
 }

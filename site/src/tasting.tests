@@ -69,4 +69,7 @@ test "what stayed in the pan isn't blamed on the floor" {
   tally = Tally { pan: 7, bowl: 228, floor: 45 }
   score = Score { perfect: 175, scorched: 1, stubborn: 52, tally, scoop: 280 }
   expect score.verdict() == "Mind your teeth"
+
+  overfull = Tally { pan: 53, bowl: 182, floor: 45 }
+  expect Score { ..score, perfect: 129, tally: overfull }.verdict() == "Get a bigger bowl"
 }
