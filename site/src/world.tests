@@ -28,6 +28,16 @@ test "the pan follows a hand on its handle, and goes home when it's let go" {
   expect (world.kitchen.pan.vessel.body.at - vec2(-16, -24)).length() < 0.1
 }
 
+test "a pan that's caught on its way back from the bowl stays in the hand" {
+  var world = dragged(vec2(-16, -30), vec2(10, -30))
+  world.handle(:release)
+  for _ in 0..10 { world.tick() }
+  caught = copy world.kitchen.pan.vessel.body
+  world.handle(:press(caught.to_world(vec2(0, -5))))
+  run(edit world, 1)
+  expect caught.at.x > -5 and (world.kitchen.pan.vessel.body.at - caught.at).length() < 0.1
+}
+
 test "lifting the pan toward the scoop spills nothing" {
   var world = World(1)
   world.handle(:scoop(:too_much))
