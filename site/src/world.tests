@@ -38,6 +38,49 @@ test "a pan that's caught on its way back from the bowl stays in the hand" {
   expect caught.at.x > -5 and (world.kitchen.pan.vessel.body.at - caught.at).length() < 0.1
 }
 
+// A handful in a pan that isn't being heated, once the scoop has gone.
+fn idle() -> World {
+  var world = World(1)
+  world.handle(:scoop(:handful))
+  world.handle(:move(:turn_flame(0)))
+  run(edit world, 4)
+  world
+}
+
+type Thing = pan | lid | burner
+
+// A point by which a thing can be taken hold of.
+fn handhold(kitchen: Kitchen, thing: Thing) -> Vec2 {
+  match thing {
+    :pan => kitchen.pan.vessel.body.to_world(vec2(15, -2))
+    :lid => kitchen.lid.vessel.body.to_world(vec2(0, -10))
+    :burner => vec2(kitchen.flame.x, -5)
+  }
+}
+
+test "whatever is taken hold of stays under the hand, wherever it was bound" (
+  thing: Thing,
+  across: i8,
+  up: u8,
+  delay: u8,
+) {
+  set_time_limit(6m)
+  var world = idle()
+  (x, y) = (F32(across) / 2, F32(up) / -20)
+  world.handle(:move(match thing {
+    :pan => :carry_pan(vec2(x, y))
+    :lid => :hold_lid(Pose { ..lid.aside, at: vec2(x, y - 57) })
+    :burner => :slide_flame(x)
+  }))
+
+  for _ in 0..delay / 4 { world.tick() }
+
+  hand = handhold(world.kitchen, thing)
+  world.handle(:press(hand))
+  run(edit world, 1)
+  expect (handhold(world.kitchen, thing) - hand).length() < 0.5
+}
+
 test "lifting the pan toward the scoop spills nothing" {
   var world = World(1)
   world.handle(:scoop(:too_much))
