@@ -13,7 +13,7 @@ const lid_middle = 21.0
 const flame_drag = 40.0
 
 // What a hand has taken hold of, and how that thing was at the time.
-pub type Hold = pan | lid(Pose) | lid_edge(Pose) | burner(x: F32, strength: F32)
+pub type Hold = pan(offset: Vec2) | lid(Pose) | lid_edge(Pose) | burner(x: F32, strength: F32)
 
 pub data Grip { hold: Hold, from: Vec2 }
 
@@ -22,23 +22,30 @@ pub fn grip_at(point: Vec2, kitchen: Kitchen) -> Grip? {
 }
 
 fn hold_at(point: Vec2, kitchen: Kitchen) -> Hold? {
+  lid_pose = Pose { ..kitchen.lid.pose(), at: kitchen.lid.vessel.body.at }
   on_lid = kitchen.lid.vessel.body.to_local(point)
-  if abs(on_lid.x) < lid_middle and -16 < on_lid.y < 2 { return :lid(kitchen.lid.pose()) }
-  if abs(on_lid.x) < lid.brim.x + 3 and -7 < on_lid.y < 2 { return :lid_edge(kitchen.lid.pose()) }
+  if abs(on_lid.x) < lid_middle and -16 < on_lid.y < 2 { return :lid(lid_pose) }
+  if abs(on_lid.x) < lid.brim.x + 3 and -7 < on_lid.y < 2 { return :lid_edge(lid_pose) }
 
   on_pan = kitchen.pan.vessel.body.to_local(point)
-  if abs(on_pan.x) < pan.rim.x + 2 and pan.rim.y - 2 < on_pan.y < 2 { return :pan }
-  if -62 < on_pan.x < -pan.rim.x and -24 < on_pan.y < -9 { return :pan }
+  is_on_pan = abs(on_pan.x) < pan.rim.x + 2 and pan.rim.y - 2 < on_pan.y < 2
+  is_on_handle = -62 < on_pan.x < -pan.rim.x and -24 < on_pan.y < -9
+  if is_on_pan or is_on_handle { return :pan(kitchen.pan.offset) }
 
   flame = kitchen.flame
   is_on_burner = abs(point.x - flame.x) < 11 and abs(point.y - burner_y) < 11
   if is_on_burner { :burner(flame.x, flame.wanted_strength) } else { none }
 }
 
+// A thing stops where it's caught. A mere tap on the lid's edge doesn't take it off the pan.
+pub fn Grip.take_hold(self) -> List<Move> {
+  if @hold is :lid_edge(_) { [] } else { @drag_to(@from) }
+}
+
 pub fn Grip.drag_to(self, point: Vec2) -> List<Move> {
   moved = point - @from
   match @hold {
-    :pan => [:carry_pan(moved)]
+    :pan(offset) => [:carry_pan(offset + moved)]
     :lid(pose) => [:hold_lid(Pose { ..pose, at: pose.at + moved })]
     :lid_edge(pose) => {
       (before, after) = (@from - pose.at, point - pose.at)
@@ -54,7 +61,7 @@ pub fn Grip.drag_to(self, point: Vec2) -> List<Move> {
 // The pan goes back to the stove. The lid stays where it's left, unless that's nearly on the pan.
 pub fn Grip.let_go(self, kitchen: Kitchen) -> Move? {
   match @hold {
-    :pan => :carry_pan(Vec2.zero())
+    :pan(_) => :carry_pan(Vec2.zero())
     :lid(_) if kitchen.lid.is_near_seat(kitchen.pan.vessel.body, 13) => :lid_on
     else => none
   }

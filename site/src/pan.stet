@@ -29,7 +29,7 @@ pub type Pan {
   pub readonly degrees: [F32; strips] = [room_degrees; strips],
   pub readonly jolt: F32 = 0,
   pub readonly grip: F32 = 0,
-  offset: Vec2 = Vec2.zero(),
+  pub readonly offset: Vec2 = Vec2.zero(),
   offset_velocity: Vec2 = Vec2.zero(),
   wanted_offset: Vec2 = Vec2.zero(),
   shaking_left: F32 = 0,

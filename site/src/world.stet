@@ -96,6 +96,7 @@ fn World.press(edit self, at: Vec2) {
   @let_go()
   @grip = grip_at(at, @kitchen)
   if @grip is none { @kitchen.flick(at) } else { @recipe = none }
+  for move in @grip?.take_hold() else [] { @make(move) }
 }
 
 fn World.let_go(edit self) {
