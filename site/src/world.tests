@@ -118,6 +118,27 @@ test "a lid that's let go anywhere else stays there" {
   expect (world.kitchen.lid.vessel.body.at - vec2(46, -57)).length() < 0.1
 }
 
+// Drags the lid by its knob from one place to another in so many ticks, and lets go at once.
+fn after_lid_drag(from: Vec2, to: Vec2, ticks: Int) -> Kitchen {
+  var world = idle()
+  world.handle(:move(:hold_lid(Pose { at: from, angle: 0 })))
+  run(edit world, 1)
+  world.handle(:press(from + lid.knob))
+  for tick in 1..=ticks {
+    world.handle(:point(from.mix(to, F32(tick) / F32(ticks)) + lid.knob))
+    world.tick()
+  }
+
+  world.handle(:release)
+  run(edit world, 2)
+  world.kitchen
+}
+
+test "a lid that's dropped on the pan in a hurry closes it, and one that's snatched off stays off" {
+  expect after_lid_drag(vec2(46, -57), vec2(-16, -45), 20).is_covered()
+  expect not after_lid_drag(vec2(-16, -41), vec2(-40, -57), 8).is_covered()
+}
+
 test "a tap flicks the pieces under it" {
   var world = dragged(vec2(-16, -30), vec2(40, -30))
   run(edit world, 5)
