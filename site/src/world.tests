@@ -122,7 +122,7 @@ test "a lid that's let go anywhere else stays there" {
 fn after_lid_drag(from: Vec2, to: Vec2, ticks: Int) -> Kitchen {
   var world = idle()
   world.handle(:move(:hold_lid(Pose { at: from, angle: 0 })))
-  run(edit world, 1)
+  run(edit world, 2)
   world.handle(:press(from + lid.knob))
   for tick in 1..=ticks {
     world.handle(:point(from.mix(to, F32(tick) / F32(ticks)) + lid.knob))
@@ -137,6 +137,23 @@ fn after_lid_drag(from: Vec2, to: Vec2, ticks: Int) -> Kitchen {
 test "a lid that's dropped on the pan in a hurry closes it, and one that's snatched off stays off" {
   expect after_lid_drag(vec2(46, -57), vec2(-16, -45), 20).is_covered()
   expect not after_lid_drag(vec2(-16, -41), vec2(-40, -57), 8).is_covered()
+}
+
+test "at any speed, the lid closes if it's let go on the pan, and stays if it's let go elsewhere" (
+  from_x: i8,
+  to_x: i8,
+  is_high: Bool,
+  ticks: u8,
+) {
+  set_time_limit(6m)
+  to = vec2(F32(to_x) / 2, if is_high { -60 } else { -45 })
+  kitchen = after_lid_drag(vec2(F32(from_x) / 2, -45), to, 1 + Int(ticks) / 4)
+  off_center = (to.x - pan.home.x).abs()
+  if is_high or off_center > 15 {
+    expect (kitchen.lid.vessel.body.at - to).length() < 0.5
+  } else if off_center < 10 {
+    expect kitchen.is_covered()
+  }
 }
 
 test "a tap flicks the pieces under it" {
