@@ -59,10 +59,11 @@ pub fn Grip.drag_to(self, point: Vec2) -> List<Move> {
 }
 
 // The pan goes back to the stove. The lid stays where it's left, unless that's nearly on the pan.
+// That goes by where the hand has put it, since the lid itself lags behind.
 pub fn Grip.let_go(self, kitchen: Kitchen) -> Move? {
   match @hold {
     :pan(_) => :carry_pan(Vec2.zero())
-    :lid(_) if kitchen.lid.is_near_seat(kitchen.pan.vessel.body, 13) => :lid_on
+    :lid(_) if kitchen.lid.pose().is_near_seat(kitchen.pan.vessel.body, 13) => :lid_on
     else => none
   }
 }

@@ -55,8 +55,12 @@ pub fn Lid.put_on(edit self) { @held = none }
 pub fn Lid.pose(self) -> Pose { @held else Pose { at: @vessel.body.at, angle: 0 } }
 
 pub fn Lid.is_near_seat(self, pan_body: Body, distance: F32) -> Bool {
-  offset = pan_body.to_local(@vessel.body.at) - seat
-  offset.length() < distance and abs(@vessel.body.angle) * brim.x < distance
+  Pose { at: @vessel.body.at, angle: @vessel.body.angle }.is_near_seat(pan_body, distance)
+}
+
+pub fn Pose.is_near_seat(self, pan_body: Body, distance: F32) -> Bool {
+  offset = pan_body.to_local(@at) - seat
+  offset.length() < distance and abs(@angle) * brim.x < distance
 }
 
 pub fn Lid.has_in_dome(self, point: Vec2) -> Bool {
