@@ -86,6 +86,14 @@ test "the lid's button, slider and keys agree" {
   expect tab.is_visible("Lid on") and tab.value("Lid angle") == "-175"
 }
 
+test "the lid's slider stays at either end" {
+  tab = open_tab("/")
+  for end in ["180", "-180"] {
+    tab.type("Lid angle", end)
+    expect tab.value("Lid angle") == end
+  }
+}
+
 test "the help lists the keys" {
   tab = open_tab("/")
   tab.click("Help")
