@@ -94,6 +94,16 @@ test "the lid's slider stays at either end" {
   }
 }
 
+test "each slider keeps any value that it's set to" {
+  tab = open_tab("/")
+  for (slider, lowest, highest) in [("Flame", 0, 100), ("Lid angle", -180, 180)] {
+    for value in lowest..=highest {
+      tab.type(slider, "{value}")
+      expect tab.value(slider) == "{value}"
+    }
+  }
+}
+
 test "the help lists the keys" {
   tab = open_tab("/")
   tab.click("Help")
