@@ -1,6 +1,6 @@
 // The glass lid. It's a body like any other, which is only pulled toward where it's wanted. So the
 // pan stops it, pops rattle it, and a rising heap can lift it right off.
-import math { tau }
+import math { pi, tau }
 import shading { Vec2, abs, clamp, mix, sin, vec2 }
 import ./pan
 import ./physics/body { Body, limit }
@@ -100,5 +100,7 @@ fn Lid.goal(self, pan_body: Body) -> Pose {
   Pose { at: pan_body.to_world(seat + vec2(0, 1)), angle: pan_body.angle }
 }
 
-// The same angle, from -pi to pi.
-fn shortest_turn(angle: F32) -> F32 { angle - (angle / tau).round() * tau }
+// The same angle, from -pi to pi. A half turn keeps its sign.
+fn shortest_turn(angle: F32) -> F32 {
+  if abs(angle) <= pi { angle } else { angle - (angle / tau).round() * tau }
+}
