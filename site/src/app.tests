@@ -178,6 +178,14 @@ test "the cook works until a control is touched, and can be asked back" {
   expect tab.has_text(css(".advice"), "The cook hopes the lid will hold.")
 }
 
+test "the pan is taken by the main button, and not by the one that opens a menu" {
+  tab = open_tab("/")
+  tab.right_click(css("canvas"))
+  expect tab.attribute("Auto", "aria-pressed") == "true"
+  tab.click(css("canvas"))
+  expect tab.attribute("Auto", "aria-pressed") == "false"
+}
+
 test "a batch waits while the GPU is lost, and is drawn again when it's back" {
   set_time_limit(6m)
   tab = open_kitchen()
