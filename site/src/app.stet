@@ -65,6 +65,7 @@ view Picture() {
     class.grabbing={session.world.grip is not none}
     on.mount={await session.play(element)}
     on.pointerdown={
+      if event.button != 0 { return }
       @finger = event.id
       send(:press(on_stage(event)))
     }
