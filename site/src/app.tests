@@ -112,6 +112,14 @@ test "the help lists the keys" {
   expect not tab.is_visible("Shake the pan")
 }
 
+test "on a phone, the help opens at its top" {
+  tab = open_tab("/")
+  tab.resize(360, 640)
+  tab.click("Help")
+  wait(1s)
+  expect tab.bounding_box(css("dialog h2")).y > 0.0
+}
+
 fn numbers_in(texts: [Text]) -> List<Int> { texts.filter_map(text => text.to_int()) }
 
 test "a scorching batch smokes, and is laid out on three plates, over counts that add up" {
