@@ -158,7 +158,7 @@ view Scoops() {
 
 view Help() {
   <Dialog aria-label="How to cook" on.close={@shows_help = false}>
-    <h2>"How to cook"</h2>
+    <h2 tabindex="-1" autofocus>"How to cook"</h2>
     <p>
       "A kernel pops if it gets hot enough before its moisture leaks away. "
       "A low flame dries it out, and a high one scorches what has popped."
