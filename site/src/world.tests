@@ -214,6 +214,14 @@ test "a piece that pops out of the bowl after a pour isn't said to have stayed i
   expect tasting.score.tally.pan == 0
 }
 
+test "a piece that bounces out late in a slow pour isn't scored in the bowl" {
+  world = served_after(795, 165, false)
+  expect world.phase is :tasting(_)
+  for id, piece in world.kitchen.pieces {
+    expect world.kitchen.batch.places[id] == place_by_eye(piece.body.at)
+  }
+}
+
 test "however and whenever it's poured, the corn has landed before it's scored" (
   delay: u8,
   seed: u16,
