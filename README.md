@@ -61,7 +61,7 @@ The tests play the sound, but nothing checks how it sounds.
 - The world is flat, so a pile has no holes in it. To make up for that, a shaken kernel may slip behind popped pieces, and a strong pop leaps out in front of them.
 - Only the pan, the lid, the scoop, the bowl and the floor stop the corn. The lid stops nothing while the scoop or the pan is pouring. It won't close until the scoop has gone, and it stands aside when the pan tips.
 - While the scoop is pouring, the pan can slide along the stove, but waits to rise or tip.
-- An empty pan ends the batch, and the bowl is scored once the corn has landed. Serving gives up after seven seconds, so if the bowl is too full to take everything, it leaves the rest in the pan, and says so.
+- An empty pan ends the batch, and the bowl is scored once the corn has landed. If the bowl is too full to take everything, serving gives up after seven seconds, leaves the rest in the pan, and says so. It waits up to five more for the corn to land.
 
 ## The code
 

@@ -130,7 +130,7 @@ test "a scorching batch smokes, and is laid out on three plates, over counts tha
   let_pass(tab, 22s)
   expect count_along(tab, vec2(-40, -48), vec2(-5, -48), is_smoky) >= 3
   tab.click("Serve")
-  let_pass(tab, 10s)
+  let_pass(tab, 15s)
 
   [pan, bowl, floor, scoop, popped] = numbers_in(tab.texts(css(".counts dd"))) else panic("five")
   [perfect, scorched, stubborn] = numbers_in(tab.texts(css(".results b"))) else panic("three")
@@ -168,7 +168,7 @@ test "the page says how much stayed in the pan when the bowl was too full" {
   }
 
   tab.click("Serve")
-  wait(8s)
+  wait(13s)
   [pan, bowl, floor, scoop, _] = numbers_in(tab.texts(css(".counts dd"))) else panic("five")
   expect pan > 0 and bowl > 150 and pan + bowl + floor == scoop == 280
   expect numbers_in(tab.texts(css(".results b"))).sum() == bowl

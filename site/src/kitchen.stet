@@ -26,13 +26,13 @@ const blast_radius = 5.5
 // No heap rises this far over a rim, which would take it off the top of the stage.
 const tallest_heap = 50.0
 
-// A piece in flight is this slow only for a few ticks, at the top of its arc.
+// A piece in flight rises or falls this slowly only for a few ticks, at the top of its arc.
 const resting_speed = 20.0
 const settling_ticks = 30
 
 // `batch` has what the rules say about each piece, and `pieces` has its motion, in the same order.
 // `bursts` has the pieces that popped in the last tick, and `quiet_ticks` counts from the last pop.
-// `resting_ticks` counts from when a piece last moved faster than `resting_speed`.
+// `resting_ticks` counts from when a piece last rose or fell faster than `resting_speed`.
 pub type Kitchen {
   pub readonly batch: Batch,
   pub readonly pieces: List<Piece>,
@@ -104,7 +104,7 @@ pub fn Kitchen.tick(edit self) {
 
   @ticks += 1
   @quiet_ticks = if @bursts.is_empty() { @quiet_ticks + 1 } else { 0 }
-  is_resting = @pieces.all(piece => piece.body.velocity.length() < resting_speed)
+  is_resting = @pieces.all(piece => piece.body.velocity.y.abs() < resting_speed)
   @resting_ticks = if is_resting { @resting_ticks + 1 } else { 0 }
 }
 

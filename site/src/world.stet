@@ -24,8 +24,11 @@ pub type Input =
 // While the pan is being served, the tasting is at most `ticks_left` away.
 pub type Phase = cooking | serving(ticks_left: Int) | tasting(Tasting)
 
-// A bowl that's too full may never let the pan empty, so serving has a limit.
-const longest_serving = 7 * 60
+// A bowl that's too full may never let the pan empty, so pouring has a limit. So does the wait for
+// the corn to land.
+const longest_pouring = 7 * 60
+const longest_settling = 5 * 60
+const longest_serving = longest_pouring + longest_settling
 
 // The cook looks at the plates for this long before starting again.
 const admiring_seconds = 7.5
@@ -171,9 +174,11 @@ fn World.advance_phase(edit self) {
   is_pan_empty = @kitchen.batch.tally().pan == 0
   match @phase {
     :cooking if is_pan_empty and @grip is none => @serve()
-    :serving(left) if left == 0 or (is_pan_empty and @kitchen.has_settled()) =>
-      @phase = :tasting(Tasting(@kitchen.batch))
-    :serving(left) => @phase = :serving(left - 1)
+    :serving(left) => {
+      has_poured = is_pan_empty or left <= longest_settling
+      is_over = left == 0 or (has_poured and @kitchen.has_settled())
+      @phase = if is_over { :tasting(Tasting(@kitchen.batch)) } else { :serving(left - 1) }
+    }
     else => {}
   }
 }

@@ -172,7 +172,7 @@ test "serving empties the pan, and lays out what's in the bowl" {
   run(edit world, 25)
   world.handle(:serve)
   world.handle(:move(:carry_pan(Vec2.zero())))
-  run(edit world, 8)
+  run(edit world, 13)
   :tasting(tasting) = world.phase else panic("It should have been served by now.")
   expect tasting.score.tally.pan == 0 and tasting.score.tally.bowl > 100
   expect tasting.seats.size == tasting.score.tally.bowl
@@ -205,7 +205,7 @@ fn served_after(ticks: Int, seed: Int, is_by_hand: Bool) -> World {
     world.handle(:serve)
   }
 
-  run(edit world, 8)
+  run(edit world, 13)
   world
 }
 
@@ -242,7 +242,7 @@ test "what a full bowl can't take stays in the pan, and isn't laid out" {
   world.start_recipe(:bank_shot)
   run(edit world, 25)
   world.handle(:serve)
-  run(edit world, 8)
+  run(edit world, 13)
   :tasting(tasting) = world.phase else panic("It should have been served by now.")
   tally = tasting.score.tally
   expect tally.pan > 0 and tally.bowl > 170 and tasting.seats.size == tally.bowl
