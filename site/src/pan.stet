@@ -52,7 +52,8 @@ pub fn Pan.is_tipped(self) -> Bool { @vessel.body.angle > 0.08 }
 // Sets the pan's velocity for the coming tick. The physics then moves it. Neither the pan nor the
 // scoop can push the other, so under the scoop the pan only slides, and doesn't rise or tip.
 pub fn Pan.steer(edit self, is_under_scoop: Bool) {
-  @follow(if is_under_scoop { vec2(min(@wanted_offset.x, tipping_from), 0) } else { @wanted_offset })
+  on_stove = vec2(min(@wanted_offset.x, tipping_from), 0)
+  @follow(if is_under_scoop { on_stove } else { @wanted_offset })
   @shaking_left = max(@shaking_left - tick_seconds, 0)
   is_held = @shaking_left > 0 or @offset.length() > 0.2
   @grip = mix(@grip, if is_held { 1 } else { 0 }, 10 * tick_seconds)
