@@ -15,6 +15,12 @@ There are buttons and keys too, which `?` lists, and a switch for sound.
     stet test     # the page's tests need Chromium
     stet prove
 
+## Questions for the owner
+
+- Should a batch be harder to throw away? Auto, a size of scoop and the N key each replace it at once, with no warning and no way back. It also goes on cooking while the help is open.
+- Should the keys do all that a pointer can? They can't lift the pan, pour just part of it, move the lid anywhere but on and aside, or flick a piece.
+- Should the lid have a count of its own? Corn that's caught in an upturned lid is counted where it came from, usually the pan, so the pan's count can be more than the pan holds.
+
 ## The rules
 
 These are **proved**. Each type's own module is the only one that can write the fields that they're about.
@@ -31,6 +37,7 @@ Of the counts, in batch.stet and tasting.stet:
 - Each piece is counted in just one of the pan, the bowl and the floor, and the three counts add up to the scoop.
 - The count of pops is the number of popped kernels.
 - The score's three figures are the numbers of perfect, scorched and stubborn pieces that are counted in the bowl, and they add up to the bowl. Each of those pieces has one seat at the tasting, and no other piece has any.
+- A verdict that finds fault names the largest one: scorched, stubborn, on the floor or left in the pan.
 
 Of the whole world, in kitchen.stet and world.stet:
 
@@ -46,8 +53,9 @@ These are **only tested**:
 - That a piece is counted in the place where it lies. There are examples for the air, the scoop, the lid, a tilted pan and a full bowl, and random rough play with each size of scoop.
 - Which pieces touch, that each touch passes on heat and how much, and where the air is warm. The proofs would all hold in a kitchen where nothing got hot.
 - How fast a kernel leaks or a piece scorches, and how many hulls are cracked.
-- All motion: piling, kicking, leaping, sifting, pouring and the lid.
-- That each seat is on its own grade's plate.
+- All motion: piling, kicking, leaping, sifting, pouring and the lid, and that no corn passes through the pan or the bowl.
+- That the corn has landed before it's scored.
+- That each seat is on its own grade's plate, and which batches earn praise.
 - The cook, the cat, the controls, the picture and the page's text.
 
 The tests play the sound, but nothing checks how it sounds.
