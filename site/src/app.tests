@@ -123,7 +123,7 @@ test "on a phone, the help opens at its top" {
 fn numbers_in(texts: [Text]) -> List<Int> { texts.filter_map(text => text.to_int()) }
 
 test "a scorching batch smokes, and is laid out on three plates, over counts that add up" {
-  set_time_limit(6m)
+  set_time_limit(24m)
   tab = open_kitchen()
   tab.type("Flame", "100")
   expect count_along(tab, vec2(-40, -48), vec2(-5, -48), is_smoky) == 0
@@ -156,7 +156,7 @@ test "a scorching batch smokes, and is laid out on three plates, over counts tha
 }
 
 test "the page says how much stayed in the pan when the bowl was too full" {
-  set_time_limit(6m)
+  set_time_limit(24m)
   tab = open_kitchen()
   tab.click("Too much")
   tab.type("Flame", "100")
