@@ -1,5 +1,5 @@
 import shading { vec2 }
-import ./batch { Place }
+import ./batch { Place, Tally }
 import ./bowl
 import ./lid { Pose }
 import ./physics/physics { has_kept_corn }
@@ -284,6 +284,57 @@ test "each scoop has kernels of its own" {
   first = copy world.kitchen.batch.kernels
   world.handle(:scoop(:regular))
   expect world.kitchen.batch.kernels != first
+}
+
+// ## Serving a good batch
+
+// A regular scoop, with the flame at 60, the lid on and a shake every three seconds, once it has
+// gone three seconds without a pop.
+fn cooked_by_the_book(seed: Int) -> World {
+  var world = World(seed)
+  for input in [Input.scoop(:regular), :move(:turn_flame(0.6)), :move(:lid_on)] {
+    world.handle(input)
+  }
+
+  while world.kitchen.batch.pops < 20 or world.kitchen.quiet_ticks < 3 * 60 {
+    world.tick()
+    if world.kitchen.ticks % (3 * 60) == 0 { world.handle(:move(:shake)) }
+  }
+
+  world
+}
+
+// Lifts the lid straight up, carries it across, turns it, and lowers it as far as `pose` asks.
+fn with_lid_left(take world: World, pose: Pose) -> World {
+  above = vec2(pose.at.x, -72)
+  for step in [
+    Pose { at: vec2(-16, -72), angle: 0 },
+    Pose { at: above, angle: 0 },
+    Pose { ..pose, at: above },
+    pose,
+  ] {
+    world.handle(:move(:hold_lid(step)))
+    run(edit world, 1)
+  }
+
+  world
+}
+
+// The counts at the tasting.
+fn served(take world: World) -> Tally {
+  world.handle(:serve)
+  while world.phase is not :tasting(_) { world.tick() }
+  world.kitchen.batch.tally()
+}
+
+test "a lid that's left low over the bowl, or beyond it, costs no corn when the batch is served" {
+  set_time_limit(4m)
+  world = cooked_by_the_book(1)
+  from_left = served(with_lid_left(world, Pose { at: vec2(-70, 0), angle: 0 }))
+  for (x, angle) in [(50.0, 0.0), (70.0, 0.0), (50.0, 3.14)] {
+    pose = Pose { at: vec2(F32(x), 0), angle: F32(angle) }
+    expect served(with_lid_left(world, pose)).floor <= from_left.floor + 3
+  }
 }
 
 // ## The cook
