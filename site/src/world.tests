@@ -1,7 +1,8 @@
+import random
 import shading { vec2 }
 import ./batch { Place, Tally }
 import ./bowl
-import ./lid { Pose }
+import ./lid { Lid, Pose }
 import ./physics/physics { has_kept_corn }
 import ./tasting { Score }
 
@@ -334,6 +335,46 @@ test "a lid that's left low over the bowl, or beyond it, costs no corn when the 
   for (x, angle) in [(50.0, 0.0), (70.0, 0.0), (50.0, 3.14)] {
     pose = Pose { at: vec2(F32(x), 0), angle: F32(angle) }
     expect served(with_lid_left(world, pose)).floor <= from_left.floor + 3
+  }
+}
+
+type Pour = by_serving | by_hand | thought_better_of
+
+// Where the corn is a second and a half into a pour, by when the lid has to be out of the way.
+fn corn_during(take world: World, pour: Pour) -> List<Vec2> {
+  if pour == :by_serving {
+    world.handle(:serve)
+  } else {
+    world.handle(:press(vec2(-16, -23)))
+    world.handle(:point(vec2(40, -23)))
+  }
+
+  for tick in 0..90 {
+    if pour == :thought_better_of and tick == 5 { world.handle(:release) }
+    world.tick()
+  }
+
+  expect (world.kitchen.lid.vessel.body.at - lid.aside.at).length() < 1
+  world.kitchen.pieces.map(piece => piece.body.at)
+}
+
+fn expect_lid_to_move_no_corn(world: World) {
+  var already_aside = copy world
+  already_aside.kitchen.lid = Lid()
+  for pour in Pour.all {
+    expect corn_during(world, pour) == corn_during(already_aside, pour)
+  }
+}
+
+test "wherever the lid was left, and at any angle, it moves no corn as it makes way for a pour" {
+  set_time_limit(10m)
+  world = cooked_by_the_book(2)
+  expect_lid_to_move_no_corn(world)
+  var rng = random.new(1)
+  for _ in 0..40 {
+    at = vec2(F32(rng.between(-70, 70)), F32(rng.between(-60, -30)))
+    angle = F32(rng.between(-180, 180)).to_radians()
+    expect_lid_to_move_no_corn(with_lid_left(world, Pose { at, angle }))
   }
 }
 
