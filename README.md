@@ -67,7 +67,8 @@ The tests play the sound, but nothing checks how it sounds.
 - A heap belongs to the pan or the bowl that it stands in, however tall it is. Where the pan overhangs the bowl, what's above the pan hasn't reached the bowl yet.
 - Any kernel that's served unpopped is stubborn, even if it could still have popped. About one in 25 has a cracked hull, and dries out almost at once.
 - The world is flat, so a pile has no holes in it. To make up for that, a shaken kernel may slip behind popped pieces, and a strong pop leaps out in front of them.
-- Only the pan, the lid, the scoop, the bowl and the floor stop the corn. The lid stops nothing while the scoop or the pan is pouring. It won't close until the scoop has gone, and it stands aside when the pan tips.
+- Only the pan, the lid, the scoop, the bowl and the floor stop the corn. The lid stops nothing while the scoop or the pan is pouring. It won't close until the scoop has gone.
+- The lid stands aside as soon as a pour begins, and moves no corn on its way, wherever it was left. Whatever lay on it or in it drops from where it was.
 - While the scoop is pouring, the pan can slide along the stove, but waits to rise or tip.
 - An empty pan ends the batch, and the bowl is scored once the corn has landed. If the bowl is too full to take everything, serving gives up after seven seconds, leaves the rest in the pan, and says so. It waits up to five more for the corn to land.
 

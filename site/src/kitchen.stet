@@ -129,10 +129,11 @@ fn Kitchen.move_everything(edit self) -> List<Touch> {
   touches
 }
 
-// The lid waits for the scoop, and gets out of the way of a pan that's being poured.
+// The lid waits for the scoop, and gets out of the way of a pan that's being poured. It passes in
+// front of the corn as it goes, or it would rake the heap off the pan.
 fn Kitchen.steer_lid(edit self) {
-  if @pan.is_tipped() { @lid.hold(lid.aside) }
-  @lid.vessel.is_solid = not @pan.is_tipped() and not @scoop.is_pouring()
+  if @pan.is_pouring() and not @scoop.is_pouring() { @lid.make_way() }
+  @lid.vessel.is_solid = not @lid.is_making_way and not @scoop.is_pouring()
   @lid.steer(@pan.vessel.body)
 }
 

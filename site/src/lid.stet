@@ -28,8 +28,14 @@ pub data Pose { at: Vec2, angle: F32 }
 pub const aside = Pose { at: vec2(-44, -57), angle: -0.35 }
 
 // `held` is where a hand holds the lid, or none if it's been left on the pan. `grip` eases from 0
-// to 1 as the hand takes it.
-pub type Lid { pub vessel: Vessel, pub readonly held: Pose? = aside, pub readonly grip: F32 = 1 }
+// to 1 as the hand takes it. `is_making_way` lasts from when a pour sends the lid aside until it's
+// there, or a hand has sent it somewhere else.
+pub type Lid {
+  pub vessel: Vessel,
+  pub readonly held: Pose? = aside,
+  pub readonly grip: F32 = 1,
+  pub readonly is_making_way: Bool = false,
+}
 
 pub fn Lid.new() -> Lid {
   body = Body {
@@ -47,9 +53,22 @@ pub fn Lid.hold(edit self, pose: Pose) {
   lowest = min(pan.home.y + seat.y, -30 - brim.x * abs(sin(pose.angle)))
   at = vec2(clamp(pose.at.x, -70, 70), clamp(pose.at.y, -72, lowest))
   @held = Pose { at, angle: shortest_turn(pose.angle) }
+  @is_making_way = false
 }
 
-pub fn Lid.put_on(edit self) { @held = none }
+pub fn Lid.put_on(edit self) {
+  @held = none
+  @is_making_way = false
+}
+
+pub fn Lid.make_way(edit self) {
+  @hold(aside)
+  @is_making_way = true
+}
+
+fn Lid.is_aside(self) -> Bool {
+  (@vessel.body.at - aside.at).length() + abs(@vessel.body.angle - aside.angle) * brim.x < 1
+}
 
 // Where the lid is being held, or else where it lies.
 pub fn Lid.pose(self) -> Pose { @held else Pose { at: @vessel.body.at, angle: 0 } }
@@ -71,6 +90,7 @@ pub fn Lid.has_in_dome(self, point: Vec2) -> Bool {
 // Pulls the lid for the coming tick. The physics then moves it.
 pub fn Lid.steer(edit self, pan_body: Body) {
   @vessel.body.angle = shortest_turn(@vessel.body.angle)
+  if @is_aside() { @is_making_way = false }
   is_resting = @held is none and @is_near_seat(pan_body, 20)
   @grip = mix(@grip, if is_resting { 0 } else { 1 }, 10 * tick_seconds)
 

@@ -49,6 +49,9 @@ pub fn Pan.shake(edit self) {
 
 pub fn Pan.is_tipped(self) -> Bool { @vessel.body.angle > 0.08 }
 
+// A pour begins as soon as the pan is sent far enough to tip, and lasts until it's level again.
+pub fn Pan.is_pouring(self) -> Bool { @wanted_offset.x > tipping_from or @is_tipped() }
+
 // Sets the pan's velocity for the coming tick. The physics then moves it. Neither the pan nor the
 // scoop can push the other, so under the scoop the pan only slides, and doesn't rise or tip.
 pub fn Pan.steer(edit self, is_under_scoop: Bool) {

@@ -110,7 +110,6 @@ fn World.serve(edit self) {
   if not @can_serve() { return }
   @let_go()
   @make(:turn_flame(0))
-  @make(:lid_off)
   @make(:carry_pan(pan.pouring_offset))
   @phase = :serving(longest_serving)
 }
