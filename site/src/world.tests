@@ -1,5 +1,6 @@
+import math { tau }
 import random
-import shading { vec2 }
+import shading { sin, vec2 }
 import ./batch { Place, Tally }
 import ./bowl
 import ./lid { Lid, Pose }
@@ -285,6 +286,57 @@ test "each scoop has kernels of its own" {
   first = copy world.kitchen.batch.kernels
   world.handle(:scoop(:regular))
   expect world.kitchen.batch.kernels != first
+}
+
+// ## Shaking or pouring
+
+const pan_width: F32 = 64
+const on_pan = vec2(-16, -27)
+
+// A cold pan with its lid on, and a hand on it.
+fn held_with_lid_on(portion: Portion) -> World {
+  var world = World(1)
+  for input in [Input.scoop(portion), :move(:turn_flame(0)), :move(:lid_on)] { world.handle(input) }
+  run(edit world, 5)
+  world.handle(:press(on_pan))
+  world
+}
+
+fn expect_closed_and_level(kitchen: Kitchen) {
+  expect kitchen.batch.tally().pan == kitchen.batch.scoop
+  expect kitchen.lid.held is none and kitchen.lid.vessel.is_solid
+  expect kitchen.pan.vessel.body.angle == 0
+}
+
+test "a wide shake by hand doesn't pour the pan, or take its lid off" {
+  var world = held_with_lid_on(:regular)
+  is_jerky = each(false, true)
+  for tick in 0..3 * 60 {
+    swing = sin(F32(tick) / 60 * tau)
+    across = if not is_jerky { swing } else if swing < 0 { -1 } else { 1 }
+    world.handle(:point(on_pan + vec2(across * pan_width / 4, 0)))
+    world.tick()
+  }
+
+  world.handle(:release)
+  run(edit world, 2)
+  expect_closed_and_level(world.kitchen)
+  expect world.kitchen.is_covered()
+}
+
+test "three tenths of the way, the pan is level and covered, and all the way it pours" {
+  var world = held_with_lid_on(:regular)
+  world.handle(:point(on_pan + vec2(0.3 * pan_width, 0)))
+  run(edit world, 3)
+  expect_closed_and_level(world.kitchen)
+  expect world.kitchen.is_covered() and world.kitchen.pan.offset.x > 8.9
+
+  world.handle(:point(vec2(80, on_pan.y)))
+  run(edit world, 5)
+  expect world.kitchen.batch.tally().pan == 0 and world.phase is :cooking
+  world.handle(:release)
+  run(edit world, 5)
+  expect world.phase is :tasting(tasting) and tasting.score.stubborn == 140
 }
 
 // ## Serving a good batch
