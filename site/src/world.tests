@@ -339,6 +339,37 @@ test "three tenths of the way, the pan is level and covered, and all the way it 
   expect world.phase is :tasting(tasting) and tasting.score.stubborn == 140
 }
 
+// From far to the left, up to just short of a third of the pan's width to the right.
+fn short_of_pouring(amount: u8) -> F32 { pan_width * (0.333 - F32(amount) / 255) }
+
+test "however it's swung within a third of its width, the pan stays level and keeps its lid" (
+  swings: [(u8, u8); 8],
+) {
+  set_time_limit(6m)
+  var world = held_with_lid_on(:handful)
+  for (amount, ticks) in swings {
+    world.handle(:point(on_pan + vec2(short_of_pouring(amount), 0)))
+    for _ in 0..=ticks / 8 {
+      checked_tick(edit world)
+      expect_closed_and_level(world.kitchen)
+      expect world.kitchen.pan.vessel.corners().all(corner => not bowl.shape.holds(corner, 0))
+    }
+  }
+}
+
+test "beyond a third of its width, the farther the pan is dragged the more it tips and pours" {
+  var world = held_with_lid_on(:regular), last_angle: F32 = 0, in_pan = List<Int>()
+  for across in 22..=41 {
+    world.handle(:point(on_pan + vec2(F32(across), 0)))
+    run(edit world, 1)
+    expect world.kitchen.pan.vessel.body.angle > last_angle
+    last_angle = world.kitchen.pan.vessel.body.angle
+    in_pan.push(world.kitchen.batch.tally().pan)
+  }
+
+  expect in_pan.first() == 140 and in_pan.any(count => 20 < count < 120) and in_pan.last() == 0
+}
+
 // ## Serving a good batch
 
 // A regular scoop, with the flame at 60, the lid on and a shake every three seconds, once it has
