@@ -4,7 +4,7 @@ A pan of kernels over a flame, in a cabin on a snowy night, written in Stet and 
 
 A cook makes one batch after another, in six different ways, until you take over:
 
-- **Drag the pan** to shake it, which settles the kernels again, or to lift it. Drag it to the bowl to pour.
+- **Drag the pan** to shake it, which settles the kernels again, or to lift it. Drag it to the bowl to pour. Until you've carried it a third of its width toward the bowl, it only slides, as far as the bowl's rim, and the lid stays as it was. Beyond that it tips, more the farther you drag, so you can pour part of a pan or all of it.
 - **Drag the lid** by its middle to move it, or by its edge to turn it. It stays as you leave it, unless you drop it on the pan.
 - **Drag the burner** sideways to move it, or up and down to set the flame.
 - **Tap spilled pieces** to flick them.

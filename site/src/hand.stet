@@ -1,5 +1,5 @@
 // Turns the pointer's presses and drags into moves.
-import shading { Vec2, abs }
+import shading { Vec2, abs, vec2 }
 import ./flame { burner_y }
 import ./kitchen { Kitchen }
 import ./lid { Pose }
@@ -12,8 +12,14 @@ const lid_middle = 21.0
 // Dragging the burner up by this much takes the flame from off to full.
 const flame_drag = 40.0
 
+// A hand that stays within a third of the pan's width toward the bowl is only shaking it.
+const pouring_from = 2 * pan.rim.x / 3
+
+// From there the pan outruns the hand, and has caught up with it when it's tipped right over.
+const pouring_gain = (pan.pouring_offset.x - pan.tipping_from) / (pan.pouring_offset.x - pouring_from)
+
 // What a hand has taken hold of, and how that thing was at the time.
-pub type Hold = pan(offset: Vec2) | lid(Pose) | lid_edge(Pose) | burner(x: F32, strength: F32)
+pub type Hold = pan(reach: Vec2) | lid(Pose) | lid_edge(Pose) | burner(x: F32, strength: F32)
 
 pub data Grip { hold: Hold, from: Vec2 }
 
@@ -30,7 +36,7 @@ fn hold_at(point: Vec2, kitchen: Kitchen) -> Hold? {
   on_pan = kitchen.pan.vessel.body.to_local(point)
   is_on_pan = abs(on_pan.x) < pan.rim.x + 2 and pan.rim.y - 2 < on_pan.y < 2
   is_on_handle = -62 < on_pan.x < -pan.rim.x and -24 < on_pan.y < -9
-  if is_on_pan or is_on_handle { return :pan(kitchen.pan.offset) }
+  if is_on_pan or is_on_handle { return :pan(reach_for(kitchen.pan.offset)) }
 
   flame = kitchen.flame
   is_on_burner = abs(point.x - flame.x) < 11 and abs(point.y - burner_y) < 11
@@ -45,7 +51,7 @@ pub fn Grip.take_hold(self) -> List<Move> {
 pub fn Grip.drag_to(self, point: Vec2) -> List<Move> {
   moved = point - @from
   match @hold {
-    :pan(offset) => [:carry_pan(offset + moved)]
+    :pan(reach) => [:carry_pan(offset_for(reach + moved))]
     :lid(pose) => [:hold_lid(Pose { ..pose, at: pose.at + moved })]
     :lid_edge(pose) => {
       (before, after) = (@from - pose.at, point - pose.at)
@@ -56,6 +62,18 @@ pub fn Grip.drag_to(self, point: Vec2) -> List<Move> {
       :turn_flame(strength - moved.y / flame_drag),
     ]
   }
+}
+
+// How far the pan goes from home, when the hand that holds it has gone as far as `reach`.
+fn offset_for(reach: Vec2) -> Vec2 {
+  beyond = max(reach.x - pouring_from, 0)
+  vec2(min(reach.x, pan.tipping_from) + beyond * pouring_gain, reach.y)
+}
+
+// The shortest reach that takes the pan to this offset.
+fn reach_for(offset: Vec2) -> Vec2 {
+  beyond = offset.x - pan.tipping_from
+  if beyond > 0 { vec2(pouring_from + beyond / pouring_gain, offset.y) } else { offset }
 }
 
 // The pan goes back to the stove. The lid stays where it's left, unless that's nearly on the pan.

@@ -12,6 +12,9 @@ pub const home = vec2(stove_x, -24)
 pub const rim = vec2(32, -15)
 pub const right_half = [vec2(22, 0), vec2(25.5, -1.6), vec2(28, -5.5), rim]
 
+// The pan has room to slide this far toward the bowl. It can only go farther by tipping.
+pub const tipping_from: F32 = 9
+
 // Carried this far toward the bowl, the pan has tipped right over it.
 pub const pouring_offset = vec2(41, 0)
 
@@ -19,7 +22,6 @@ pub const pouring_offset = vec2(41, 0)
 pub const strips = 32
 
 const room_degrees = 20.0
-const tipping_from = 9.0
 const shaking_seconds = 1.5
 
 // `offset` is how far the hand has carried the pan from home. `jolt` is how hard its contents are
@@ -84,7 +86,11 @@ fn Pan.follow(edit self, wanted: Vec2) {
   top_speed = mix(85, 17, care)
   wanted_velocity = limit((wanted - @offset) * 11, top_speed)
   @offset_velocity = @offset_velocity.mix(wanted_velocity, 0.4)
+  is_sliding = max(@offset.x, wanted.x) <= tipping_from
   @offset += @offset_velocity * tick_seconds
+
+  // A quick slide mustn't overshoot into a tip.
+  if is_sliding { @offset.x = min(@offset.x, tipping_from) }
 }
 
 fn shake_offset(seconds_left: F32) -> Vec2 {
