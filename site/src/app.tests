@@ -1,5 +1,5 @@
 import shading { vec2 }
-import test_tabs { css, open_tab, wait }
+import test_tabs { BrowserTab, becomes_true, css, open_tab, wait }
 import ./looking {
   color_at, count_along, drag, is_copper, is_flame, is_golden, is_popcorn, is_red, is_smoky,
   is_steel, let_pass, open_kitchen,
@@ -118,6 +118,59 @@ test "on a phone, the help opens at its top" {
   tab.click("Help")
   wait(1s)
   expect tab.bounding_box(css("dialog h2")).y > 0.0
+}
+
+fn counts(tab: BrowserTab) -> List<Text> { tab.texts(css(".counts dd")) }
+
+test "the batch doesn't cook while the help is open, or catch up afterward" {
+  set_time_limit(12m)
+  tab = open_kitchen()
+  tab.click("Regular")
+  tab.type("Flame", "60")
+  tab.click("Lid on")
+  wait(5s)
+  tab.click("Help")
+  before = counts(tab)
+  wait(1m)
+  expect counts(tab) == before and before[..5] == ["140", "0", "0", "140", "0"]
+  tab.click("Close")
+  wait(100ms)
+  expect counts(tab)[4] == "0"
+  wait(10s)
+  expect numbers_in(counts(tab))[4] > 20
+}
+
+test "a pour waits for the help, and is scored once it has been closed" {
+  set_time_limit(12m)
+  tab = open_kitchen()
+  tab.click("Handful")
+  tab.type("Flame", "0")
+  wait(4s)
+  tab.click("Serve")
+  expect becomes_true(5s, () => counts(tab)[1] != "0")
+  tab.press("?")
+  before = counts(tab)
+  wait(20s)
+  expect counts(tab) == before and before[0] != "0" and tab.count(css(".results")) == 0
+  tab.press("escape")
+  expect becomes_true(12s, () => tab.count(css(".results")) == 1)
+  expect counts(tab)[..3] == ["0", "70", "0"]
+  expect tab.texts(css(".results b")) == ["0", "0", "70"]
+}
+
+test "the cook waits for the help, and isn't sent away by it" {
+  set_time_limit(12m)
+  tab = open_kitchen()
+  wait(9s)
+  tab.click("Help")
+  before = counts(tab)
+  wait(1m)
+  expect counts(tab) == before
+  tab.click("Close")
+  expect tab.attribute("Auto", "aria-pressed") == "true"
+  expect tab.has_text(css(".advice"), "The cook leaves the lid off.")
+  wait(2s)
+  expect numbers_in(counts(tab))[4] > numbers_in(before)[4]
 }
 
 fn numbers_in(texts: [Text]) -> List<Int> { texts.filter_map(text => text.to_int()) }
