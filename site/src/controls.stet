@@ -31,7 +31,6 @@ const commands: List<Command<Action>> = [
 ]
 
 var listener = shortcuts.Listener()
-var shows_help = false
 
 live is_cooking = session.world.phase is :cooking
 live is_tasting = session.world.phase is :tasting(_)
@@ -53,7 +52,7 @@ fn run(action: Action) {
     :flame_right => make(:slide_flame(session.world.kitchen.flame.wanted_x + 4))
     :serve => send(:serve)
     :scoop => send(:scoop(session.world.portion))
-    :help => @shows_help = true
+    :help => send(:pause)
   }
 }
 
@@ -68,7 +67,7 @@ pub view Controls() {
     <Scoops/>
     <Options/>
   </footer>
-  if @shows_help { <Help/> }
+  if session.world.is_paused { <Help/> }
 }
 
 view Sliders() {
@@ -157,7 +156,7 @@ view Scoops() {
 }
 
 view Help() {
-  <Dialog aria-label="How to cook" on.close={@shows_help = false}>
+  <Dialog aria-label="How to cook" on.close={send(:resume)}>
     <h2 tabindex="-1" autofocus>"How to cook"</h2>
     <p>
       "A kernel pops if it gets hot enough before its moisture leaks away. "
@@ -170,6 +169,6 @@ view Help() {
       <li>"Tap a spilled piece to flick it."</li>
     </ul>
     <shortcuts.Sheet commands={commands}/>
-    <footer><button on.click={@shows_help = false}>"Close"</button></footer>
+    <footer><button on.click={send(:resume)}>"Close"</button></footer>
   </Dialog>
 }

@@ -20,6 +20,8 @@ pub type Input =
   | serve
   | scoop(Portion)
   | toggle_cook
+  | pause
+  | resume
 
 // While the pan is being served, the tasting is at most `ticks_left` away.
 pub type Phase = cooking | serving(ticks_left: Int) | tasting(Tasting)
@@ -33,7 +35,8 @@ const longest_serving = longest_pouring + longest_settling
 // The cook looks at the plates for this long before starting again.
 const admiring_seconds = 7.5
 
-// `recipe` is what the cook is making, or none while the person is cooking.
+// `recipe` is what the cook is making, or none while the person is cooking. The world is paused
+// for as long as the help is open.
 pub type World {
   pub readonly kitchen: Kitchen,
   pub readonly puffs: Puffs = Puffs(),
@@ -43,6 +46,7 @@ pub type World {
   pub readonly recipe: Recipe? = :fountain,
   pub readonly grip: Grip? = none,
   pub readonly pointer: Vec2? = none,
+  pub readonly is_paused: Bool = false,
   ticks: Int = 0,
   seed: Int,
 }
@@ -64,6 +68,12 @@ pub fn World.pops(self) -> List<Vec2> {
 }
 
 pub fn World.handle(edit self, input: Input) {
+  // Pausing and resuming change nothing else. In between, a hand can only let go.
+  claim @is_paused == (input is :pause or (old @is_paused and input is not :resume))
+  claim if input is :pause | :resume or (old @is_paused and input is not :release) {
+    identical(self, World { ..old self, is_paused: @is_paused })
+  }
+
   // Only asking for a new scoop, or asking the cook back, does anything to the batch.
   spec starts_batch = input is :scoop(_) or (input is :toggle_cook and old @recipe is none)
   claim starts_batch or identical(@kitchen.batch, old @kitchen.batch)
@@ -87,6 +97,8 @@ pub fn World.handle(edit self, input: Input) {
     :serve => @serve()
     :scoop(portion) => @start_batch(portion)
     :toggle_cook => if @recipe is none { @start_recipe(:overflow) } else { @recipe = none }
+    :pause => @is_paused = true
+    :resume => @is_paused = false
   }
 }
 
@@ -131,6 +143,9 @@ fn World.start_recipe(edit self, recipe: Recipe) {
 }
 
 pub fn World.tick(edit self) {
+  // No time passes in a paused world, and none is owed afterward.
+  claim if old @is_paused { identical(self, old self) }
+
   // The kitchen takes one tick, until the tasting. Then it stands still, unless the cook is in
   // charge and has done admiring the plates.
   claim if old @phase is :tasting(tasting) {

@@ -515,6 +515,50 @@ test "the cook makes all six recipes in turn" {
   expect Set.of(made).size == 6 and made[6] == :fountain
 }
 
+// ## The help
+
+fn read_help(edit world: World, ticks: Int, meanwhile: [Input]) {
+  world.handle(:pause)
+  for input in meanwhile { world.handle(input) }
+  for _ in 0..ticks {
+    world.tick()
+    expect world.pops().is_empty()
+  }
+
+  world.handle(:resume)
+}
+
+test "a batch that's paused after every tick goes just the same, from scoop to tasting" {
+  set_time_limit(2m)
+  var steady = World(1)
+  steady.start_recipe(:forgetful)
+  var interrupted = copy steady
+  while steady.recipe == :forgetful {
+    steady.tick()
+    interrupted.tick()
+    read_help(edit interrupted, 3, [:point(vec2(0, -30)), :move(:shake), :serve, :toggle_cook])
+    expect interrupted.kitchen.pieces == steady.kitchen.pieces
+    expect interrupted.kitchen.batch == steady.kitchen.batch
+    expect interrupted.phase == steady.phase and interrupted.recipe == steady.recipe
+  }
+}
+
+test "a hand can't drag the pan from behind the help, but it can keep hold or let go" {
+  var world = held_with_lid_on(:handful)
+  lets_go = each(false, true)
+  world.handle(:point(on_pan - vec2(8, 0)))
+  run(edit world, 1)
+  before = copy world.kitchen.pan.vessel
+  read_help(
+    edit world,
+    60,
+    if lets_go { [:point(vec2(60, -30)), :release] } else { [:point(vec2(60, -30))] },
+  )
+  expect world.kitchen.pan.vessel == before
+  run(edit world, 2)
+  expect world.kitchen.pan.offset.x.is_near(if lets_go { 0 } else { -8 }, 0.01)
+}
+
 // ## The rules
 
 // No proof says that a piece's position is a number, or that the floor and the vessels stop it.
