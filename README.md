@@ -9,7 +9,7 @@ A cook makes one batch after another, in six different ways, until you take over
 - **Drag the burner** sideways to move it, or up and down to set the flame.
 - **Tap spilled pieces** to flick them.
 
-There are buttons and keys too, which `?` lists, and a switch for sound.
+There are buttons and keys too, which `?` lists, and a switch for sound. The world stands still while that help is open, and goes on from just where it stopped.
 
     stet run      # serves it at http://127.0.0.1:8080
     stet test     # the page's tests need Chromium

@@ -173,6 +173,22 @@ test "the cook waits for the help, and isn't sent away by it" {
   expect numbers_in(counts(tab))[4] > numbers_in(before)[4]
 }
 
+test "a hand that's on the pan keeps hold through the help, unless it lets go there" {
+  set_time_limit(6m)
+  lets_go = each(false, true)
+  tab = open_kitchen()
+  drag(tab, vec2(-16, -30), vec2(-24, -30))
+  tab.press("?")
+  wait(1s)
+  if lets_go { tab.pointer_up() }
+  expect tab.is_visible("How to cook")
+  tab.press("escape")
+  wait(1s)
+  expect tab.count(css("canvas.grabbing")) == (if lets_go { 0 } else { 1 })
+  if not lets_go { tab.pointer_up() }
+  expect tab.count(css("canvas.grabbing")) == 0
+}
+
 fn numbers_in(texts: [Text]) -> List<Int> { texts.filter_map(text => text.to_int()) }
 
 test "a scorching batch smokes, and is laid out on three plates, over counts that add up" {

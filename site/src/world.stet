@@ -62,9 +62,11 @@ pub fn World.new(seed: Int) -> World { World { kitchen: Kitchen(:regular, seed),
 // The time for animations. It starts again each hour, before an F32 gets too coarse for them.
 pub fn World.seconds(self) -> F32 { F32(@ticks % 216_000) * tick_seconds }
 
-// Where the last tick's pops were. The kitchen stands still during a tasting, so it has none then.
+// Where the last tick's pops were. The kitchen stands still during a tasting or a pause, so it has
+// none then.
 pub fn World.pops(self) -> List<Vec2> {
-  if @phase is :tasting(_) { [] } else { @kitchen.bursts.map(id => @kitchen.pieces[id].body.at) }
+  if @is_paused or @phase is :tasting(_) { return [] }
+  @kitchen.bursts.map(id => @kitchen.pieces[id].body.at)
 }
 
 pub fn World.handle(edit self, input: Input) {
@@ -75,16 +77,18 @@ pub fn World.handle(edit self, input: Input) {
   }
 
   // Only asking for a new scoop, or asking the cook back, does anything to the batch.
-  spec starts_batch = input is :scoop(_) or (input is :toggle_cook and old @recipe is none)
+  spec asks_for_batch = input is :scoop(_) or (input is :toggle_cook and old @recipe is none)
+  spec starts_batch = asks_for_batch and not old @is_paused
   claim starts_batch or identical(@kitchen.batch, old @kitchen.batch)
   claim if starts_batch { @kitchen.batch.pops == 0 and @phase is :cooking }
-  claim if input is :scoop(portion) { @kitchen.batch.scoop == portion.kernels }
+  claim if starts_batch and input is :scoop(portion) { @kitchen.batch.scoop == portion.kernels }
 
   // Once serving has begun, no other input reaches the kitchen at all.
   claim if old @phase is not :cooking and not starts_batch {
     identical(@kitchen, old @kitchen) and identical(@phase, old @phase)
   }
 
+  if @is_paused and input is not :resume | :release { return }
   if input is :move(_) | :serve | :scoop(_) { @recipe = none }
   match input {
     :move(move) => @make(move)
@@ -144,22 +148,24 @@ fn World.start_recipe(edit self, recipe: Recipe) {
 
 pub fn World.tick(edit self) {
   // No time passes in a paused world, and none is owed afterward.
+  claim @is_paused == old @is_paused
   claim if old @is_paused { identical(self, old self) }
 
-  // The kitchen takes one tick, until the tasting. Then it stands still, unless the cook is in
-  // charge and has done admiring the plates.
+  // Otherwise the kitchen takes one tick, until the tasting. Then it stands still, unless the cook
+  // is in charge and has done admiring the plates.
   claim if old @phase is :tasting(tasting) {
     (identical(@kitchen, old @kitchen) and @phase is :tasting(_))
       or (old @recipe is not none and tasting.age > admiring_seconds)
   } else {
-    is_one_tick(old @kitchen, @kitchen)
+    old @is_paused or is_one_tick(old @kitchen, @kitchen)
   }
 
   // Serving always comes to an end, even if the pan never empties.
-  claim if old @phase is :serving(before) {
+  claim if not old @is_paused and old @phase is :serving(before) {
     @phase is :tasting(_) or (@phase is :serving(left) and left < before)
   }
 
+  if @is_paused { return }
   @ticks += 1
   @let_cook_work()
   @advance_phase()
