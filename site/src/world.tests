@@ -421,6 +421,19 @@ test "a lid that's left low over the bowl, or beyond it, costs no corn when the 
   }
 }
 
+test "serving 40 good batches spills no more than 20 pieces, and leaves none in the pan" {
+  set_time_limit(15m)
+  var spilled = 0
+  for seed in 0..40 {
+    world = cooked_by_the_book(seed)
+    tally = served(world)
+    expect tally.pan == 0
+    spilled += tally.floor - world.kitchen.batch.tally().floor
+  }
+
+  expect spilled <= 20
+}
+
 type Pour = by_serving | by_hand | thought_better_of
 
 // Where the corn is a second and a half into a pour, by when the lid has to be out of the way.
