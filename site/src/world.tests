@@ -434,6 +434,39 @@ test "serving 40 good batches spills no more than 20 pieces, and leaves none in 
   expect spilled <= 20
 }
 
+type Lately = shaken | carried | uncovered
+
+test "whatever was just being done to a good batch, serving it spills little" {
+  set_time_limit(10m)
+  lately = each(Lately.all)
+  var spilled = 0
+  for seed in 100..104 {
+    var cooked = cooked_by_the_book(seed)
+    cooked.handle(:move(:turn_flame(0)))
+    run(edit cooked, 2)
+    for step in 0..6 {
+      var world = copy cooked
+      match lately {
+        :shaken => world.handle(:move(:shake))
+        :carried => {
+          world.handle(:move(:carry_pan(vec2(F32(step) * 2 - 6, -2))))
+          run(edit world, 1)
+          world.handle(:move(:carry_pan(Vec2.zero())))
+        }
+        :uncovered => world = with_lid_left(world, lid.aside)
+      }
+
+      for _ in 0..2 + step * 13 { world.tick() }
+      tally = served(world)
+      expect tally.pan == 0
+      spilled += tally.floor - world.kitchen.batch.tally().floor
+    }
+  }
+
+  // That's half a piece for each serving, as for a batch that's served at rest.
+  expect spilled <= 12
+}
+
 type Pour = by_serving | by_hand | thought_better_of
 
 // Where the corn is a second and a half into a pour, by when the lid has to be out of the way.
