@@ -70,6 +70,7 @@ The tests play the sound, but nothing checks how it sounds.
 - Only the pan, the lid, the scoop, the bowl and the floor stop the corn. The lid stops nothing while the scoop or the pan is pouring. It won't close until the scoop has gone.
 - The lid stands aside as soon as a pour begins, and moves no corn on its way, wherever it was left. Whatever lay on it or in it drops from where it was.
 - While the scoop is pouring, the pan can slide along the stove, but waits to rise or tip.
+- Serve pours more gently than a hand does, and stops a shake that's under way. Of 40 regular batches that are cooked by the book, it spills no more than 20 pieces in all. Too much still overflows the bowl.
 - An empty pan ends the batch, and the bowl is scored once the corn has landed. If the bowl is too full to take everything, serving gives up after seven seconds, leaves the rest in the pan, and says so. It waits up to five more for the corn to land.
 
 ## The code

@@ -16,7 +16,8 @@ const flame_drag = 40.0
 const pouring_from = 2 * pan.rim.x / 3
 
 // From there the pan outruns the hand, and has caught up with it when it's tipped right over.
-const pouring_gain = (pan.pouring_offset.x - pan.tipping_from) / (pan.pouring_offset.x - pouring_from)
+const pouring_gain =
+  (pan.pouring_offset.x - pan.tipping_from) / (pan.pouring_offset.x - pouring_from)
 
 // What a hand has taken hold of, and how that thing was at the time.
 pub type Hold = pan(reach: Vec2) | lid(Pose) | lid_edge(Pose) | burner(x: F32, strength: F32)

@@ -18,6 +18,10 @@ pub const tipping_from: F32 = 9
 // Carried this far toward the bowl, the pan has tipped right over it.
 pub const pouring_offset = vec2(41, 0)
 
+// Serving goes on beyond where a hand can carry the pan. That last stretch only lifts and tips it a
+// little more, so that the heap in the bowl can't dam the last pieces.
+const serving_offset = pouring_offset + vec2(3, 0)
+
 // The metal is divided into strips from left to right, and each has its own temperature.
 pub const strips = 32
 
@@ -45,6 +49,10 @@ pub fn Pan.carry(edit self, offset: Vec2) {
   @wanted_offset = vec2(clamp(offset.x, -12, pouring_offset.x), clamp(offset.y, -20, 0))
 }
 
+pub fn Pan.serve(edit self) { @wanted_offset = serving_offset }
+
+fn Pan.is_served(self) -> Bool { @wanted_offset == serving_offset }
+
 pub fn Pan.shake(edit self) {
   if @shaking_left == 0 { @shaking_left = shaking_seconds }
 }
@@ -59,14 +67,17 @@ pub fn Pan.is_pouring(self) -> Bool { @wanted_offset.x > tipping_from or @is_tip
 pub fn Pan.steer(edit self, is_under_scoop: Bool) {
   on_stove = vec2(min(@wanted_offset.x, tipping_from), 0)
   @follow(if is_under_scoop { on_stove } else { @wanted_offset })
-  @shaking_left = max(@shaking_left - tick_seconds, 0)
+
+  // Serving stops a shake in mid-swing, since there's no lid to hold the heap in any more.
+  if not @is_served() { @shaking_left = max(@shaking_left - tick_seconds, 0) }
   is_held = @shaking_left > 0 or @offset.length() > 0.2
   @grip = mix(@grip, if is_held { 1 } else { 0 }, 10 * tick_seconds)
 
   // The pan rises as it tips, so that its lip stays just over the bowl.
-  angle = smoothstep(tipping_from, pouring_offset.x, @offset.x) * 1.45
-  lift = max(max(-@offset.y, sin(angle) * 45), 0)
-  goal = home + vec2(@offset.x, -lift) + shake_offset(@shaking_left)
+  last_stretch = max(@offset.x - pouring_offset.x, 0)
+  angle = smoothstep(tipping_from, pouring_offset.x, @offset.x) * 1.45 + last_stretch * 0.025
+  lift = max(max(-@offset.y, sin(angle) * 45), 0) + last_stretch
+  goal = home + vec2(@offset.x - last_stretch, -lift) + shake_offset(@shaking_left)
 
   last_velocity = @vessel.body.velocity
   @vessel.body.aim(goal, angle, tick_seconds)
@@ -83,7 +94,7 @@ fn Pan.follow(edit self, wanted: Vec2) {
     smoothstep(tipping_from - 3, tipping_from + 5, @offset.x)
   }
 
-  top_speed = mix(85, 17, care)
+  top_speed = if @is_served() { @serving_speed() } else { mix(85, 17, care) }
   wanted_velocity = limit((wanted - @offset) * 11, top_speed)
   @offset_velocity = @offset_velocity.mix(wanted_velocity, 0.4)
   is_sliding = max(@offset.x, wanted.x) <= tipping_from
@@ -91,6 +102,12 @@ fn Pan.follow(edit self, wanted: Vec2) {
 
   // A quick slide mustn't overshoot into a tip.
   if is_sliding { @offset.x = min(@offset.x, tipping_from) }
+}
+
+// A served pan gathers speed gently, so that its heap doesn't slide off the back. It slows down as
+// the heap gives way, so that the corn doesn't overshoot the bowl.
+fn Pan.serving_speed(self) -> F32 {
+  min(@offset_velocity.length() + 0.4, mix(20, 8, smoothstep(25, 31, @offset.x)))
 }
 
 fn shake_offset(seconds_left: F32) -> Vec2 {

@@ -6,7 +6,6 @@ import ./cook { Recipe }
 import ./hand { Grip, grip_at }
 import ./kitchen { Kitchen, is_one_tick }
 import ./moves { Move }
-import ./pan
 import ./physics/physics { tick_seconds }
 import ./puffs { Puffs }
 import ./tasting { Tasting, is_tasting_of }
@@ -126,7 +125,7 @@ fn World.serve(edit self) {
   if not @can_serve() { return }
   @let_go()
   @make(:turn_flame(0))
-  @make(:carry_pan(pan.pouring_offset))
+  @kitchen.pan.serve()
   @phase = :serving(longest_serving)
 }
 

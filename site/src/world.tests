@@ -4,6 +4,7 @@ import shading { sin, vec2 }
 import ./batch { Place, Tally }
 import ./bowl
 import ./lid { Lid, Pose }
+import ./pan
 import ./physics/physics { has_kept_corn }
 import ./tasting { Score }
 
