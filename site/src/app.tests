@@ -104,6 +104,20 @@ test "each slider keeps any value that it's set to" {
   }
 }
 
+test "the keys are enough to cook and serve a batch" {
+  set_time_limit(12m)
+  tab = open_kitchen()
+  for key in ["n", "l"] { tab.press(key) }
+  for _ in 0..8 {
+    wait(3s)
+    tab.press("s")
+  }
+
+  tab.press("p")
+  expect becomes_true(13s, () => tab.count(css(".results")) == 1)
+  expect numbers_in(tab.texts(css(".results b")))[0] > 110
+}
+
 test "the help lists the keys" {
   tab = open_tab("/")
   tab.click("Help")
