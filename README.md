@@ -15,13 +15,12 @@ There are buttons and keys too, which `?` lists, and a switch for sound. The wor
     stet test     # the page's tests need Chromium
     stet prove
 
-## Questions for the owner
-
-- Should a batch be harder to throw away? Auto, a size of scoop and the N key each replace it at once, with no warning and no way back. It also goes on cooking while the help is open.
-- Should the keys do all that a pointer can? They can't lift the pan, pour just part of it, move the lid anywhere but on and aside, or flick a piece.
-- Should the lid have a count of its own? Corn that's caught in an upturned lid is counted where it came from, usually the pan, so the pan's count can be more than the pan holds.
-
 ## The rules
+
+- Auto, a size of scoop and N replace a batch at once, with no warning.
+- The keys needn't do all that a pointer can, but they're enough to cook and serve a batch.
+- There are three places: the pan, the bowl and the floor. The lid has no count of its own.
+- A piece is counted by where its middle is, even if it's pinched at a rim.
 
 These are **proved**. Each type's own module is the only one that can write the fields that they're about.
 
@@ -42,9 +41,10 @@ Of the counts, in batch.stet and tasting.stet:
 Of the whole world, in kitchen.stet and world.stet:
 
 - The scoop is the size that was asked for. Each kernel keeps one moving piece of its own, which is open just if the kernel has popped.
-- A tick keeps the same kernels, and leaves a popped one popped. It pops just the whole ones that have reached their bursting heat with moisture left.
+- While the world is paused for the help, a tick changes nothing at all, and nor does any input but a hand that lets go. Pausing and resuming change nothing else, so the cook stays.
+- Any other tick of cooking or serving keeps the same kernels, and leaves a popped one popped. It pops just the whole ones that have reached their bursting heat with moisture left.
 - No input changes a kernel or where it's counted, except to start a new batch, as a new scoop or asking the cook back does. A tick starts one only when the cook has finished with a tasting.
-- Serving always ends, even if the pan never empties. The kitchen then stands still, and the score agrees with the batch until the next one starts.
+- Serving always ends, even if the pan never empties, though it waits for the help. The kitchen then stands still, and the score agrees with the batch until the next one starts.
 
 The proofs stop at the `World` that the page holds, and they say nothing about a call that panics. Indexes and overflow are **checked at run time**, wherever the compiler hasn't ruled them out.
 
@@ -54,6 +54,8 @@ These are **only tested**:
 - Which pieces touch, that each touch passes on heat and how much, and where the air is warm. The proofs would all hold in a kitchen where nothing got hot.
 - How fast a kernel leaks or a piece scorches, and how many hulls are cracked.
 - All motion: piling, kicking, leaping, sifting, pouring and the lid, and that no corn passes through the pan or the bowl.
+- That a drag within a third of the pan's width never tips it, that the lid moves no corn as it makes way, and how little Serve spills.
+- That the help's button and keys pause and resume the world, and that letting go behind the help moves nothing until it's closed.
 - That the corn has landed before it's scored.
 - That each seat is on its own grade's plate, and which batches earn praise.
 - The cook, the cat, the controls, the picture and the page's text.
@@ -68,9 +70,11 @@ The tests play the sound, but nothing checks how it sounds.
 - Any kernel that's served unpopped is stubborn, even if it could still have popped. About one in 25 has a cracked hull, and dries out almost at once.
 - The world is flat, so a pile has no holes in it. To make up for that, a shaken kernel may slip behind popped pieces, and a strong pop leaps out in front of them.
 - Only the pan, the lid, the scoop, the bowl and the floor stop the corn. The lid stops nothing while the scoop or the pan is pouring. It won't close until the scoop has gone.
+- A lid that's held still stops the corn, even when the pan is slid into it. One that's on the pan has only its weight to stay down with, so a hard toss up and down can bounce corn out from under it.
 - The lid stands aside as soon as a pour begins, and moves no corn on its way, wherever it was left. Whatever lay on it or in it drops from where it was.
 - While the scoop is pouring, the pan can slide along the stove, but waits to rise or tip.
 - Serve pours more gently than a hand does, and stops a shake that's under way. Of 40 regular batches that are cooked by the book, it spills no more than 20 pieces in all. Too much still overflows the bowl.
+- A hand that's holding something when the help opens can't move it until the help is closed, but it can let go.
 - An empty pan ends the batch, and the bowl is scored once the corn has landed. If the bowl is too full to take everything, serving gives up after seven seconds, leaves the rest in the pan, and says so. It waits up to five more for the corn to land.
 
 ## The code
