@@ -73,7 +73,7 @@ The tests play the sound, but nothing checks how it sounds.
 - A lid that's held still stops the corn, even when the pan is slid into it. One that's on the pan has only its weight to stay down with, so a hard toss up and down can bounce corn out from under it.
 - The lid stands aside as soon as a pour begins, and moves no corn on its way, wherever it was left. Whatever lay on it or in it drops from where it was.
 - While the scoop is pouring, the pan can slide along the stove, but waits to rise or tip.
-- Serve pours more gently than a hand does, and stops a shake that's under way. Of 40 regular batches that are cooked by the book, it spills no more than 20 pieces in all. Too much still overflows the bowl.
+- Serve pours more gently than a hand does, and stops a shake that's under way. Of 40 regular batches that are cooked by the book, it spills no more than 20 pieces in all. Too much overflows the bowl.
 - A hand that's holding something when the help opens can't move it until the help is closed, but it can let go.
 - An empty pan ends the batch, and the bowl is scored once the corn has landed. If the bowl is too full to take everything, serving gives up after seven seconds, leaves the rest in the pan, and says so. It waits up to five more for the corn to land.
 

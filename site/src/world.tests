@@ -373,11 +373,11 @@ test "beyond a third of its width, the farther the pan is dragged the more it ti
 
 // ## Serving a good batch
 
-// A regular scoop, with the flame at 60, the lid on and a shake every three seconds, once it has
+// A scoop, with the flame at 60, the lid on and a shake every three seconds, once it has
 // gone three seconds without a pop.
-fn cooked_by_the_book(seed: Int) -> World {
+fn cooked_by_the_book(seed: Int, portion: Portion = :regular) -> World {
   var world = World(seed)
-  for input in [Input.scoop(:regular), :move(:turn_flame(0.6)), :move(:lid_on)] {
+  for input in [Input.scoop(portion), :move(:turn_flame(0.6)), :move(:lid_on)] {
     world.handle(input)
   }
 
@@ -433,6 +433,13 @@ test "serving 40 good batches spills no more than 20 pieces, and leaves none in 
   }
 
   expect spilled <= 20
+}
+
+test "too much lifts the lid and overflows the bowl, however gently it's served" {
+  set_time_limit(2m)
+  world = cooked_by_the_book(1, portion: :too_much)
+  expect not world.kitchen.is_covered()
+  expect served(world).floor > world.kitchen.batch.tally().floor + 3
 }
 
 type Lately = shaken | carried | uncovered
