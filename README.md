@@ -17,10 +17,17 @@ There are buttons and keys too, which `?` lists, and a switch for sound. The wor
 
 ## The rules
 
-- Auto, a size of scoop and N replace a batch at once, with no warning.
+- Auto, a kind of corn, a size of scoop and N replace a batch at once, with no warning. A kind keeps the size, and a size, N and Pop another keep the kind.
+- A tap on a jar starts a batch of its kind, but only before the first pop or while the cook is in charge. Whatever is in front of the jar takes the tap.
 - The keys needn't do all that a pointer can, but they're enough to cook and serve a batch.
 - There are three places: the pan, the bowl and the floor. The lid has no count of its own.
 - A piece is counted by where its middle is, even if it's pinched at a rim.
+- A stubborn kernel is "cracked" if its hull was cracked from the start, else "dried out" if it has no moisture left, else "needed longer".
+- A kernel is *wasted* if its hull was sound and it isn't a perfect piece in the bowl. A bowl with none wasted is flawless.
+- A batch's time runs from its start until its plates come, apart from any time that the world stands still.
+- The book keeps the best bowl for each kind and size. Fewer wasted is better, and then the shorter time as shown. A full tie keeps the old best.
+- A batch counts when its plates come, and only if the player started it. One that the cook started never counts, even if it's taken over.
+- The book outlasts a reload, and two tabs don't lose each other's bests. If the browser won't store it, bests last until the page is closed. A stored entry that can't be read counts as empty.
 
 These are **proved**. Each type's own module is the only one that can write the fields that they're about.
 
