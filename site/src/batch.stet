@@ -2,6 +2,7 @@
 // can't add one or take one away.
 import random { Rng }
 import ./kernel { Grade, Kernel, Warmth, degree, follows_rules }
+import ./kind { Kind }
 
 pub table Portion | kernels: Size | label: Str {
   handful         | 70            | "Handful"
@@ -14,6 +15,7 @@ pub type Place = pan | bowl | floor
 pub data Tally { pan: Int, bowl: Int, floor: Int }
 
 pub type Batch {
+  pub readonly kind: Kind,
   pub readonly scoop: Size,
   pub readonly kernels: List<Kernel>,
   pub readonly places: List<Place>,
@@ -23,21 +25,22 @@ pub type Batch {
   claim @kernels.size == @scoop and @places.size == @scoop
   // There has been exactly one pop for each popped kernel.
   claim @pops == @kernels.count(kernel => kernel.is_popped)
-  claim every method { @scoop == old @scoop }
+  claim every method { @kind == old @kind and @scoop == old @scoop }
 
-pub fn Batch.new(scoop: Size, edit rng: Rng) -> Batch {
-  claim result.scoop == scoop and result.pops == 0
+pub fn Batch.new(kind: Kind, scoop: Size, edit rng: Rng) -> Batch {
+  claim result.kind == kind and result.scoop == scoop and result.pops == 0
   claim every place in result.places { place == :pan }
 
   var kernels = List<Kernel>()
-  for _ in 0..scoop { kernels.push(random_kernel(edit rng)) }
-  Batch { scoop, kernels, places: List.filled(scoop, Place.pan) }
+  for _ in 0..scoop { kernels.push(random_kernel(kind, edit rng)) }
+  Batch { kind, scoop, kernels, places: List.filled(scoop, Place.pan) }
 }
 
 // A few kernels have cracked hulls, and have lost most of their moisture in the jar.
-fn random_kernel(edit rng: Rng) -> Kernel {
-  moisture = if rng.chance(0.04) { rng.between(100, 600) } else { rng.between(8000, 16_000) }
-  Kernel(rng.between(160 * degree, 192 * degree), moisture)
+fn random_kernel(kind: Kind, edit rng: Rng) -> Kernel {
+  ((driest, wettest), (coolest, hottest)) = (kind.moistures(), kind.bursting_heats())
+  moisture = if rng.chance(0.04) { rng.between(100, 600) } else { rng.between(driest, wettest) }
+  Kernel(rng.between(coolest, hottest), kind.scorching(), moisture)
 }
 
 // Cooks one piece for a tick, and returns true if that pops it.

@@ -1,6 +1,6 @@
 fn batch_of(scoop: Size) -> Batch {
   var rng = random.new(1)
-  Batch(scoop, edit rng)
+  Batch(:yellow, scoop, edit rng)
 }
 
 test "a new scoop is all in the pan, and its kernels burst at different heats" {

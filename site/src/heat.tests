@@ -1,5 +1,7 @@
+import ./kind { Kind }
+
 fn kernel_at(degrees: Int) -> Kernel {
-  var kernel = Kernel(190 * degree, 1000)
+  var kernel = Kernel(190 * degree, Kind.yellow.scorching(), 1000)
   _ = kernel.cook(degrees * degree - room_heat)
   kernel
 }

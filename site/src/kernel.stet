@@ -5,7 +5,6 @@
 pub const degree = 1000
 pub const room_heat = 20 * degree
 pub const boiling_heat = 100 * degree
-pub const scorching_heat = 200 * degree
 pub const most_heat = 500 * degree
 
 // A piece tastes burnt from `scorched_at`, and is black at `most_scorch`.
@@ -13,16 +12,20 @@ pub const scorched_at = 4000
 pub const most_scorch = 4 * scorched_at
 
 pub type Heat = Int where room_heat <= it <= most_heat
-pub type BurstingHeat = Int where boiling_heat < it <= scorching_heat
+pub type BurstingHeat = Int where boiling_heat < it <= 200 * degree
 pub type Scorch = Int where 0 <= it <= most_scorch
 
 // The heat that's gained in one tick, or lost if it's negative.
 pub type Warmth = Int where -most_heat <= it <= most_heat
 
+// A popped piece darkens above this heat, by `pace` in each tick for each degree that it's over.
+pub data Scorching { heat: Heat, pace: Int } where pace >= 1
+
 pub type Grade = perfect | scorched | stubborn
 
 pub type Kernel {
   pub readonly bursting_heat: BurstingHeat,
+  pub readonly scorching: Scorching,
   pub readonly moisture: Size,
   pub readonly heat: Heat = room_heat,
   pub readonly scorch: Scorch = 0,
@@ -34,8 +37,8 @@ pub type Kernel {
   }
   claim @is_popped or @scorch == 0
 
-pub fn Kernel.new(bursting_heat: BurstingHeat, moisture: Size) -> Kernel {
-  Kernel { bursting_heat, moisture }
+pub fn Kernel.new(bursting_heat: BurstingHeat, scorching: Scorching, moisture: Size) -> Kernel {
+  Kernel { bursting_heat, scorching, moisture }
 }
 
 // Cooks the kernel for one tick, and returns true if that pops it.
@@ -48,13 +51,14 @@ pub fn Kernel.cook(edit self, warmth: Warmth) -> Bool {
     (@moisture < old @moisture) == (@heat > boiling_heat and old @moisture > 0)
   }
 
-  // A piece darkens just when it had already popped, and is a whole degree above scorching.
+  // A piece darkens just when it had already popped, and is a whole degree above its scorching
+  // heat.
   claim (@scorch > old @scorch)
-    == (old @is_popped and @heat >= scorching_heat + degree and old @scorch < most_scorch)
+    == (old @is_popped and @heat >= @scorching.heat + degree and old @scorch < most_scorch)
 
   @heat = (@heat + warmth).clamp(room_heat, most_heat)
   if @is_scorching() {
-    @scorch = min(@scorch + (@heat - scorching_heat) / degree, most_scorch)
+    @scorch = min(@scorch + (@heat - @scorching.heat) / degree * @scorching.pace, most_scorch)
   }
 
   if not @is_leaking() { return false }
@@ -76,6 +80,7 @@ pub spec fn follows_rules(before: Kernel, after: Kernel, pops: Bool) -> Bool {
   pops == (is_ready and not before.is_popped)
     and after.is_popped == (before.is_popped or pops)
     and after.bursting_heat == before.bursting_heat
+    and after.scorching == before.scorching
     and after.moisture <= before.moisture
     and after.scorch >= before.scorch
 }
@@ -84,7 +89,7 @@ pub fn Kernel.can_pop(self) -> Bool { not @is_popped and @moisture > 0 }
 
 pub fn Kernel.is_leaking(self) -> Bool { @can_pop() and @heat > boiling_heat }
 
-pub fn Kernel.is_scorching(self) -> Bool { @is_popped and @heat > scorching_heat }
+pub fn Kernel.is_scorching(self) -> Bool { @is_popped and @heat > @scorching.heat }
 
 pub fn Kernel.grade(self) -> Grade {
   claim (result == :stubborn) == not @is_popped

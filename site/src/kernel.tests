@@ -1,4 +1,6 @@
-fn fresh() -> Kernel { Kernel(180 * degree, 10_000) }
+import ./kind { Kind }
+
+fn fresh() -> Kernel { Kernel(180 * degree, Kind.yellow.scorching(), 10_000) }
 
 fn hold(edit kernel: Kernel, ticks: Int) {
   for _ in 0..ticks { expect not kernel.cook(0) }
@@ -43,4 +45,14 @@ test "a popped piece scorches if it stays too hot" {
   expect kernel.grade() == :perfect
   hold(edit kernel, 1)
   expect kernel.grade() == :scorched
+}
+
+test "a purple piece scorches at a heat that leaves a yellow one perfect" {
+  var purple = Kernel(140 * degree, Kind.purple.scorching(), 10_000), yellow = fresh()
+  expect purple.cook(160 * degree) and yellow.cook(160 * degree)
+  hold(edit purple, 9)
+  expect purple.grade() == :perfect
+  hold(edit purple, 1)
+  hold(edit yellow, 1000)
+  expect purple.grade() == :scorched and yellow.scorch == 0
 }

@@ -6,6 +6,7 @@ import ./bowl
 import ./flame { Flame }
 import ./heat { Exchange }
 import ./kernel { Warmth, degree, follows_rules, room_heat }
+import ./kind { Kind }
 import ./lid { Lid }
 import ./pan { Pan }
 import ./physics/physics { Physics, Touch, tick_seconds }
@@ -61,18 +62,20 @@ pub type Kitchen {
 // What one tick may do to a kitchen. It has the same kernels, each of which has followed the rules,
 // and `bursts` names those that popped, once each.
 pub spec fn is_one_tick(before: Kitchen, after: Kitchen) -> Bool {
-  after.batch.scoop == before.batch.scoop
+  after.batch.kind == before.batch.kind
+    and after.batch.scoop == before.batch.scoop
     and after.batch.pops == before.batch.pops + after.bursts.size
     and every id in 0..after.batch.scoop {
       follows_rules(before.batch.kernels[id], after.batch.kernels[id], after.bursts.has(id))
     }
 }
 
-pub fn Kitchen.new(portion: Portion, seed: Int) -> Kitchen {
+pub fn Kitchen.new(portion: Portion, seed: Int, kind: Kind = :yellow) -> Kitchen {
+  claim result.batch.kind == kind
   claim result.batch.scoop == portion.kernels and result.batch.pops == 0
 
   var rng = random.new(seed)
-  batch = Batch(portion.kernels, edit rng)
+  batch = Batch(kind, portion.kernels, edit rng)
   scoop = Scoop(batch.scoop)
   pieces = List.filled_by(batch.scoop, id => Piece(scoop.slot(id), rng.below(1_000_000)))
   Kitchen { batch, pieces, scoop, rng }
@@ -89,6 +92,7 @@ pub fn Kitchen.tick(edit self) {
   @bursts.clear()
   for id, warmth in @warmths(touches) {
     invariant @batch.scoop == old @batch.scoop and @batch.pops == old @batch.pops + @bursts.size
+    invariant @batch.kind == old @batch.kind
     invariant every burst in @bursts { burst < id }
     invariant every done in 0..id {
       follows_rules((old @batch).kernels[done], @batch.kernels[done], @bursts.has(done))

@@ -6,7 +6,7 @@ test "each piece in the bowl gets one seat, on its own grade's plate" (
   fates: List<(Grade, Place)>,
 ) {
   var rng = random.new(1)
-  var cooked = Batch(fates.size, edit rng)
+  var cooked = Batch(:yellow, fates.size, edit rng)
   for id, (grade, place) in fates {
     cooked.move(id, place)
     if grade != :stubborn { expect cooked.cook(id, 175 * degree) }
@@ -42,7 +42,7 @@ test "no piece on a plate is laid on another" {
 
 test "a piece flies from where it lay to its seat" {
   var rng = random.new(1)
-  var served = Batch(280, edit rng)
+  var served = Batch(:yellow, 280, edit rng)
   for id in 0..280 { served.move(id, :bowl) }
   var tasting = Tasting(served)
   from = vec2(50, -5)

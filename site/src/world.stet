@@ -4,6 +4,7 @@ import ./batch { Portion }
 import ./cat { Cat }
 import ./cook { Recipe }
 import ./hand { Grip, grip_at }
+import ./kind { Kind }
 import ./kitchen { Kitchen, is_one_tick }
 import ./moves { Move }
 import ./physics/physics { tick_seconds }
@@ -18,6 +19,7 @@ pub type Input =
   | release
   | serve
   | scoop(Portion)
+  | choose(Kind)
   | toggle_cook
   | pause
   | resume
@@ -58,6 +60,8 @@ pub type World {
 
 pub fn World.new(seed: Int) -> World { World { kitchen: Kitchen(:regular, seed), seed } }
 
+pub fn World.kind(self) -> Kind { @kitchen.batch.kind }
+
 // The time for animations. It starts again each hour, before an F32 gets too coarse for them.
 pub fn World.seconds(self) -> F32 { F32(@ticks % 216_000) * tick_seconds }
 
@@ -75,12 +79,17 @@ pub fn World.handle(edit self, input: Input) {
     identical(self, World { ..old self, is_paused: @is_paused })
   }
 
-  // Only asking for a new scoop, or asking the cook back, does anything to the batch.
-  spec asks_for_batch = input is :scoop(_) or (input is :toggle_cook and old @recipe is none)
+  // Only asking for a new scoop or a kind, or asking the cook back, does anything to the batch.
+  spec asks_for_batch =
+    input is :scoop(_) | :choose(_) or (input is :toggle_cook and old @recipe is none)
   spec starts_batch = asks_for_batch and not old @is_paused
   claim starts_batch or identical(@kitchen.batch, old @kitchen.batch)
   claim if starts_batch { @kitchen.batch.pops == 0 and @phase is :cooking }
-  claim if starts_batch and input is :scoop(portion) { @kitchen.batch.scoop == portion.kernels }
+  claim if starts_batch and input is :scoop(portion) {
+    @kitchen.batch.scoop == portion.kernels and @kind() == old @kind()
+  }
+
+  claim if starts_batch and input is :choose(kind) { @kind() == kind and @portion == old @portion }
 
   // Once serving has begun, no other input reaches the kitchen at all.
   claim if old @phase is not :cooking and not starts_batch {
@@ -88,7 +97,7 @@ pub fn World.handle(edit self, input: Input) {
   }
 
   if @is_paused and input is not :resume | :release { return }
-  if input is :move(_) | :serve | :scoop(_) { @recipe = none }
+  if input is :move(_) | :serve | :scoop(_) | :choose(_) { @recipe = none }
   match input {
     :move(move) => @make(move)
     :press(at) => @press(at)
@@ -98,7 +107,8 @@ pub fn World.handle(edit self, input: Input) {
     }
     :release => @let_go()
     :serve => @serve()
-    :scoop(portion) => @start_batch(portion)
+    :scoop(portion) => @start_batch(@kind(), portion)
+    :choose(kind) => @start_batch(kind, @portion)
     :toggle_cook => if @recipe is none { @start_recipe(:overflow) } else { @recipe = none }
     :pause => @is_paused = true
     :resume => @is_paused = false
@@ -131,17 +141,17 @@ fn World.serve(edit self) {
 
 pub fn World.can_serve(self) -> Bool { @phase is :cooking and not @kitchen.scoop.is_pouring() }
 
-fn World.start_batch(edit self, portion: Portion) {
+fn World.start_batch(edit self, kind: Kind, portion: Portion) {
   @seed += 1
   @portion = portion
-  @kitchen = Kitchen(portion, @seed)
+  @kitchen = Kitchen(portion, @seed, kind)
   @puffs = Puffs()
   @phase = :cooking
   @grip = none
 }
 
 fn World.start_recipe(edit self, recipe: Recipe) {
-  @start_batch(recipe.portion)
+  @start_batch(:yellow, recipe.portion)
   @recipe = recipe
 }
 

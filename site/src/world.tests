@@ -289,6 +289,16 @@ test "each scoop has kernels of its own" {
   expect world.kitchen.batch.kernels != first
 }
 
+test "a kind keeps the size of scoop, and a size keeps the kind" {
+  var world = World(1)
+  expect world.kind() == :yellow
+  world.handle(:scoop(:too_much))
+  world.handle(:choose(:red))
+  expect world.kind() == :red and world.kitchen.batch.scoop == 280
+  world.handle(:scoop(:handful))
+  expect world.kind() == :red and world.kitchen.batch.scoop == 70
+}
+
 // ## Shaking or pouring
 
 const pan_width: F32 = 64
@@ -559,7 +569,7 @@ test "a kernel that's squeezed by a pop doesn't shoot through the bottom of the 
 
 test "any control takes over from the cook" {
   var world = World(1)
-  world.handle(each(Input.move(:shake), :serve, :scoop(:handful), :toggle_cook))
+  world.handle(each(Input.move(:shake), :serve, :scoop(:handful), :choose(:red), :toggle_cook))
   expect world.recipe is none
 }
 
