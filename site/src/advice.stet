@@ -1,5 +1,6 @@
 // A line that says what's happening in the pan, and what to do about it.
 import ./kernel { Kernel }
+import ./kind { Kind }
 import ./kitchen { Kitchen }
 import ./world { World }
 
@@ -22,16 +23,29 @@ fn cooking_advice(kitchen: Kitchen) -> Text {
     return "It's scorching! Shake the pan, or turn the flame down."
   }
 
-  if kitchen.flame.wanted_strength < 0.4 and is_quiet {
+  if kitchen.flame.wanted_strength < lowest_flame(kitchen.batch.kind) and is_quiet {
     return "The flame is too low. Turn it up before they dry out."
   }
 
-  if not has_started { return "The kernels redden as they store heat. Wait for it…" }
+  if not has_started { return while_waiting(kitchen.batch.kind) }
   if is_quiet {
     return "{could_pop.with_noun("kernel", "kernels")} could still pop. Shake the pan."
   }
 
   "Listen to them go!"
+}
+
+// Below this, much of a scoop dries out before it can pop.
+table lowest_flame(kind: Kind) -> F32 {
+  :yellow => 0.4
+  :red    => 0.7
+  :purple => 0.3
+}
+
+table while_waiting(kind: Kind) -> Str {
+  :yellow => "The kernels redden as they store heat. Wait for it…"
+  :red    => "Red corn glows as it stores heat. Keep the flame high…"
+  :purple => "Purple corn turns pink as it stores heat. Keep the flame low…"
 }
 
 fn count_in_pan(kitchen: Kitchen, test: fn(Kernel) -> Bool) -> Int {

@@ -1,3 +1,4 @@
+import ./kind { cook_steadily }
 import ./pan
 
 // Each different line that's shown to someone who sets the flame and then just watches.
@@ -34,4 +35,35 @@ test "kernels that have left the pan don't hold up the advice to serve" {
   for _ in 0..6 * 60 { kitchen.tick() }
   expect kitchen.batch.tally().floor > 0 and kitchen.batch.tally().bowl > 0
   expect cooking_advice(kitchen) == "Nothing more will pop. Serve it!"
+}
+
+fn says_too_low(world: World) -> Bool { advice(world).contains("too low") }
+
+test "the flame is never said to be too low for purple at 40, yellow at 60 or red at 85" {
+  set_time_limit(2m)
+  (kind, flame) = each((Kind.purple, 40), (Kind.yellow, 60), (Kind.red, 85))
+  world = cook_steadily(kind, flame, 1, world => not says_too_low(world))
+  expect world.phase is :tasting(_)
+}
+
+test "each kind is warned of a flame that's too low for it, before half of it has dried out" {
+  (kind, flame) = each((Kind.red, 45), (Kind.red, 60), (Kind.yellow, 35), (Kind.purple, 25))
+  world = cook_steadily(kind, flame, 1, world => not says_too_low(world))
+  expect says_too_low(world)
+  expect world.kitchen.batch.kernels.count(kernel => kernel.moisture == 0) < 70
+}
+
+test "purple is said to be scorching at a flame that suits yellow" {
+  world = cook_steadily(:purple, 60, 1, world => not advice(world).contains("scorching"))
+  expect world.phase is :cooking
+}
+
+test "before the first pop, the advice is about the kind in the pan" {
+  lines =
+    Kind.all.map(kind => advice(cook_steadily(kind, 75, 1, world => world.kitchen.ticks < 240)))
+  expect lines == [
+    "The kernels redden as they store heat. Wait for it…",
+    "Red corn glows as it stores heat. Keep the flame high…",
+    "Purple corn turns pink as it stores heat. Keep the flame low…",
+  ]
 }

@@ -2,17 +2,18 @@
 import shading { sin, vec2 }
 import ./batch { Portion }
 import ./flame { stove_x }
+import ./kind { Kind }
 import ./kitchen { Kitchen }
 import ./lid { Pose }
 import ./moves { Move }
 
-pub table Recipe | portion: Portion | flame: F32 | shakes: Bool | plan: Str {
-  fountain       | :regular         | 0.74       | true         | "leaves the lid off"
-  overflow       | :too_much        | 0.8        | true         | "hopes the lid will hold"
-  careful        | :regular         | 0.6        | true         | "does it by the book"
-  bank_shot      | :too_much        | 0.85       | true         | "tries a bank shot off the lid"
-  forgetful      | :handful         | 1.0        | false        | "turns it up and wanders off"
-  timid          | :regular         | 0.42       | true         | "is afraid of the flame"
+pub table Recipe | kind: Kind | portion: Portion | flame: F32 | shakes: Bool | plan: Str {
+  fountain | :yellow | :regular         | 0.74       | true         | "leaves the lid off"
+  overflow | :yellow | :too_much        | 0.8        | true         | "hopes the lid will hold"
+  careful | :yellow | :regular         | 0.6        | true         | "does it by the book"
+  bank_shot | :yellow | :too_much        | 0.85       | true         | "tries a bank shot off the lid"
+  forgetful | :purple | :handful         | 1.0        | false        | "turns it up and wanders off"
+  timid | :red | :regular         | 0.58       | true         | "is afraid of the flame"
 }
 
 pub fn Recipe.next(self) -> Recipe { Recipe.all[(Int(self) + 1) % Recipe.all.size] }

@@ -151,7 +151,7 @@ fn World.start_batch(edit self, kind: Kind, portion: Portion) {
 }
 
 fn World.start_recipe(edit self, recipe: Recipe) {
-  @start_batch(:yellow, recipe.portion)
+  @start_batch(recipe.kind, recipe.portion)
   @recipe = recipe
 }
 

@@ -579,6 +579,17 @@ test "the cook makes all six recipes in turn" {
   expect Set.of(made).size == 6 and made[6] == :fountain
 }
 
+test "the cook uses all three kinds, and opens with yellow" {
+  var world = World(1), kinds = List<Kind>()
+  expect world.kind() == world.recipe?.kind
+  for recipe in Recipe.all {
+    world.start_recipe(recipe)
+    kinds.push(world.kind())
+  }
+
+  expect kinds[0] == :yellow and Set.of(kinds).size == 3
+}
+
 // ## The help
 
 fn read_help(edit world: World, ticks: Int, meanwhile: [Input]) {
