@@ -1,8 +1,8 @@
 import shading { vec2 }
 import test_tabs { BrowserTab, becomes_true, css, open_tab, wait }
 import ./looking {
-  color_at, count_along, drag, is_copper, is_flame, is_golden, is_popcorn, is_red, is_smoky,
-  is_steel, let_pass, open_kitchen,
+  color_at, count_along, drag, is_copper, is_flame, is_golden, is_popcorn, is_purple, is_red,
+  is_smoky, is_steel, let_pass, open_kitchen,
 }
 
 with test_tabs
@@ -77,6 +77,38 @@ test "a new scoop is counted, all in the pan" {
   expect tab.texts(css(".counts dd")) == ["280", "0", "0", "280", "0", "20°C"]
 }
 
+// The size and the kind whose buttons are marked.
+fn marked(tab: BrowserTab) -> List<Text> { tab.texts(css(".segmented [aria-pressed=true]")) }
+
+test "a kind's button or key starts a batch of it, and a new scoop keeps the kind" {
+  tab = open_tab("/")
+  expect marked(tab) == ["Regular", "Yellow"]
+  tab.click("Red")
+  expect marked(tab) == ["Regular", "Red"] and tab.attribute("Auto", "aria-pressed") == "false"
+  tab.click("Too much")
+  tab.press("n")
+  expect marked(tab) == ["Too much", "Red"]
+  for (key, kind) in [("3", "Purple"), ("2", "Red"), ("1", "Yellow")] {
+    tab.press(key)
+    expect marked(tab) == ["Too much", kind] and counts(tab)[3] == "280"
+  }
+}
+
+test "red and purple kernels have colors of their own, which brighten as they heat" {
+  set_time_limit(6m)
+  (key, flame, is_own_color) = each(("2", "60", is_red), ("3", "40", is_purple))
+  tab = open_kitchen()
+  tab.press(key)
+  tab.type("Flame", "0")
+  let_pass(tab, 4s)
+  (from, to) = (vec2(-30, -25.4), vec2(-8, -25.4))
+  expect count_along(tab, from, to, color => is_own_color(color)) >= 6
+  expect count_along(tab, from, to, color => color.r > 215 and color.g < 150) == 0
+  tab.type("Flame", flame)
+  let_pass(tab, 8s)
+  expect count_along(tab, from, to, color => color.r > 215 and color.g < 150) >= 3
+}
+
 test "the lid's button, slider and keys agree" {
   tab = open_tab("/")
   tab.click("Lid on")
@@ -124,6 +156,16 @@ test "the help lists the keys" {
   expect tab.is_visible("Shake the pan")
   tab.click("Close")
   expect not tab.is_visible("Shake the pan")
+}
+
+test "the help describes each kind" {
+  tab = open_tab("/")
+  tab.click("Help")
+  expect tab.texts(css(".kinds li")) == [
+    "Yellow is the everyday kind, and likes a medium flame.",
+    "Red bursts hotter and holds less moisture, so it needs a high flame.",
+    "Purple bursts cooler and scorches sooner, so it needs a low flame.",
+  ]
 }
 
 test "on a phone, the help opens at its top" {

@@ -3,6 +3,7 @@ import icons { Icon }
 import widgets/dialog { Dialog }
 import widgets/shortcuts { Command }
 import ./batch { Portion }
+import ./kind { Kind }
 import ./moves { Move }
 import ./session { send }
 import ./sound
@@ -16,6 +17,7 @@ type Action =
   | flame_right
   | serve
   | scoop
+  | choose(Kind)
   | help
 
 const commands: List<Command<Action>> = [
@@ -27,6 +29,9 @@ const commands: List<Command<Action>> = [
   Command { id: :flame_right, label: "Slide the flame right", keys: "d" },
   Command { id: :serve, label: "Pour and serve", keys: "p" },
   Command { id: :scoop, label: "Start a new scoop", keys: "n" },
+  Command { id: :choose(:yellow), label: "Start yellow corn", keys: "1" },
+  Command { id: :choose(:red), label: "Start red corn", keys: "2" },
+  Command { id: :choose(:purple), label: "Start purple corn", keys: "3" },
   Command { id: :help, label: "Show this help", keys: "?" },
 ]
 
@@ -52,6 +57,7 @@ fn run(action: Action) {
     :flame_right => make(:slide_flame(session.world.kitchen.flame.wanted_x + 4))
     :serve => send(:serve)
     :scoop => send(:scoop(session.world.portion))
+    :choose(kind) => send(:choose(kind))
     :help => send(:pause)
   }
 }
@@ -65,6 +71,7 @@ pub view Controls() {
     <Sliders/>
     <PanButtons/>
     <Scoops/>
+    <Kinds/>
     <Options/>
   </footer>
   if session.world.is_paused { <Help/> }
@@ -155,6 +162,29 @@ view Scoops() {
   </div>
 }
 
+view Kinds() {
+  <div class="row" role="group" aria-label="Corn">
+    <small class="muted">"Corn"</small>
+    <div class="segmented">
+      for kind in Kind.all {
+        <button
+          aria-pressed={kind == session.world.kind()}
+          data-tip="Start again with {kind.name} corn"
+          on.click={run(:choose(kind))}
+        >
+          {kind.label}
+        </button>
+      }
+    </div>
+  </div>
+}
+
+table description(kind: Kind) -> Str {
+  :yellow => "is the everyday kind, and likes a medium flame."
+  :red => "bursts hotter and holds less moisture, so it needs a high flame."
+  :purple => "bursts cooler and scorches sooner, so it needs a low flame."
+}
+
 view Help() {
   <Dialog aria-label="How to cook" on.close={send(:resume)}>
     <h2 tabindex="-1" autofocus>"How to cook"</h2>
@@ -162,6 +192,9 @@ view Help() {
       "A kernel pops if it gets hot enough before its moisture leaks away. "
       "A low flame dries it out, and a high one scorches what has popped."
     </p>
+    <ul class="kinds">
+      for kind in Kind.all { <li><b>{kind.label}</b>" {description(kind)}"</li> }
+    </ul>
     <ul>
       <li>"Drag the pan to shake or lift it, or over to the bowl to pour."</li>
       <li>"Drag the lid by its middle to move it, or by its edge to turn it."</li>

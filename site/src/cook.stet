@@ -8,12 +8,12 @@ import ./lid { Pose }
 import ./moves { Move }
 
 pub table Recipe | kind: Kind | portion: Portion | flame: F32 | shakes: Bool | plan: Str {
-  fountain | :yellow | :regular         | 0.74       | true         | "leaves the lid off"
-  overflow | :yellow | :too_much        | 0.8        | true         | "hopes the lid will hold"
-  careful | :yellow | :regular         | 0.6        | true         | "does it by the book"
-  bank_shot | :yellow | :too_much        | 0.85       | true         | "tries a bank shot off the lid"
-  forgetful | :purple | :handful         | 1.0        | false        | "turns it up and wanders off"
-  timid | :red | :regular         | 0.58       | true         | "is afraid of the flame"
+  fountain       | :yellow    | :regular         | 0.74       | true         | "leaves the lid off"
+  overflow       | :yellow    | :too_much        | 0.8        | true         | "hopes the lid will hold"
+  careful        | :yellow    | :regular         | 0.6        | true         | "does it by the book"
+  bank_shot      | :yellow    | :too_much        | 0.85       | true         | "tries a bank shot off the lid"
+  forgetful      | :purple    | :handful         | 1.0        | false        | "turns it up and wanders off"
+  timid          | :red       | :regular         | 0.58       | true         | "is afraid of the flame"
 }
 
 pub fn Recipe.next(self) -> Recipe { Recipe.all[(Int(self) + 1) % Recipe.all.size] }

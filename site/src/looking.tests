@@ -63,6 +63,8 @@ pub fn is_copper(color: TestColor) -> Bool {
 
 pub fn is_red(color: TestColor) -> Bool { color.r > 70 and color.r > 2 * max(color.g, color.b) }
 
+pub fn is_purple(color: TestColor) -> Bool { color.b > color.g + 40 and color.r > color.g + 15 }
+
 pub fn is_steel(color: TestColor) -> Bool { color.b > 130 and (color.r - color.b).abs() < 25 }
 
 pub fn is_flame(color: TestColor) -> Bool { color.r > 240 and color.g > 150 and color.b < 150 }

@@ -5,30 +5,40 @@ import shading {
 import ./paint { Light, Paint }
 import ./shapes { taper }
 import /site/src/kernel { Kernel, most_scorch, room_heat, scorched_at }
+import /site/src/kind { Kind }
 import /site/src/physics/piece { Disc, Piece }
 
 const toward_lamp = vec3(-0.3, -0.62, 0.72)
 
-// `readiness` is how near a kernel is to its bursting heat. That, `dryness`, `scorch` and `puff`
-// all run from 0 to 1.
+// A hull goes from the first color to the second as it heats.
+table hull_colors(kind: Kind) -> (Rgb, Rgb) {
+  :yellow => (rgb(1, 0.56, 0.04), rgb(1.25, 0.24, 0.015))
+  :red => (rgb(0.55, 0.02, 0.02), rgb(1.9, 0.1, 0.06))
+  :purple => (rgb(0.24, 0.07, 0.62), rgb(1.2, 0.2, 1))
+}
+
+// `hull` is the kernel's color at its present heat. `dryness`, `scorch` and `puff` all run from 0
+// to 1.
 pub data Corn {
   at: Vec2,
   angle: F32,
   scale: F32 = 1,
   lobes: [Disc; 3],
   puff: F32,
-  readiness: F32,
+  hull: Rgb,
   dryness: F32,
   scorch: F32,
 }
 
-pub fn Corn.new(piece: Piece, kernel: Kernel) -> Corn {
+pub fn Corn.new(piece: Piece, kernel: Kernel, kind: Kind) -> Corn {
+  (cold, hot) = hull_colors(kind)
+  readiness = saturate(F32(kernel.heat - room_heat) / F32(kernel.bursting_heat - room_heat))
   Corn {
     at: piece.body.at,
     angle: piece.body.angle,
     lobes: [piece.lobe(0), piece.lobe(1), piece.lobe(2)],
     puff: piece.puff,
-    readiness: saturate(F32(kernel.heat - room_heat) / F32(kernel.bursting_heat - room_heat)),
+    hull: cold.mix(hot, readiness.powi(3)),
     dryness: smoothstep(1500, 0, F32(kernel.moisture)),
     scorch: F32(kernel.scorch) / F32(most_scorch),
   }
@@ -47,12 +57,11 @@ pub fn Corn.picture(self, point: Vec2, light: Light) -> Paint {
   paint
 }
 
-// A glossy teardrop, which reddens as it heats and goes dull when it has dried out.
+// A glossy teardrop, which goes dull when it has dried out.
 fn Corn.paint_kernel(self, edit paint: Paint, at: Vec2, lamp: Vec3) {
   distance = taper(at, vec2(-0.1, 0), vec2(0.55, 0), 0.6, 0.24)
   facing = saturate(dome(at / 0.8).dot(lamp))
-  fresh = rgb(1, 0.56, 0.04).mix(rgb(1.25, 0.24, 0.015), @readiness.powi(3))
-  hull = fresh.mix(rgb(0.27, 0.12, 0.04), @dryness)
+  hull = @hull.mix(rgb(0.27, 0.12, 0.04), @dryness)
   tipped = hull.mix(rgb(0.95, 0.8, 0.5), smoothstep(0.35, 0.8, at.x) * 0.8)
   paint.wash(rgb(0.03, 0.01, 0), smoothstep(0.2, -0.1, distance) * 0.7)
   paint.fill(

@@ -95,7 +95,7 @@ fn corn_in_room(world: World) -> List<Corn> {
   var looks = List<Corn>()
   for id, piece in world.kitchen.pieces {
     is_laid_out = world.phase is :tasting(_) and batch.places[id] == :bowl
-    if not is_laid_out { looks.push(Corn(piece, batch.kernels[id])) }
+    if not is_laid_out { looks.push(Corn(piece, batch.kernels[id], batch.kind)) }
   }
 
   looks
@@ -108,7 +108,7 @@ fn draw_tasting(edit pass: RenderPass, tasting: Tasting, kitchen: Kitchen, light
     pixel => plates.picture(pixel.position_2d(), edge_x, light).color,
   )
   looks = tasting.seats.map(seat => {
-    look = Corn(kitchen.pieces[seat.id], kitchen.batch.kernels[seat.id])
+    look = Corn(kitchen.pieces[seat.id], kitchen.batch.kernels[seat.id], kitchen.batch.kind)
     (at, scale) = tasting.flight(seat, look.at)
     Corn { ..look, at, scale }
   })
