@@ -38,6 +38,7 @@ main > footer input { width: clamp(5rem, 9vw, 9rem); }
 .picture > [role="alert"] { position: absolute; inset: 45% 1rem auto; text-align: center; }
 canvas { position: absolute; inset: 0; width: 100%; height: 100%; touch-action: none; }
 canvas.can-grab { cursor: grab; }
+canvas.can-choose { cursor: pointer; }
 canvas.grabbing { cursor: grabbing; }
 
 @media (max-width: 44rem) {

@@ -48,6 +48,7 @@ view Counts() {
 view Picture() {
   live can_grab =
     session.world.pointer is some(at) and grip_at(at, session.world.kitchen) is not none
+  live can_choose = session.world.pointer is some(at) and session.world.jar_at(at) is not none
 
   // Only the latest finger to touch counts, so that two can't fight over the pan.
   var finger: Int? = none
@@ -62,6 +63,7 @@ view Picture() {
     role="img"
     aria-label="A pan of popcorn over a flame, with a glass lid and a bowl"
     class.can-grab={@can_grab}
+    class.can-choose={@can_choose}
     class.grabbing={session.world.grip is not none}
     on.mount={await session.play(element)}
     on.pointerdown={

@@ -2,7 +2,7 @@ import shading { vec2 }
 import test_tabs { BrowserTab, becomes_true, css, open_tab, wait }
 import ./looking {
   color_at, count_along, drag, is_copper, is_flame, is_golden, is_popcorn, is_purple, is_red,
-  is_smoky, is_steel, let_pass, open_kitchen,
+  is_smoky, is_steel, let_pass, open_kitchen, tap,
 }
 
 with test_tabs
@@ -92,6 +92,35 @@ test "a kind's button or key starts a batch of it, and a new scoop keeps the kin
     tab.press(key)
     expect marked(tab) == ["Too much", kind] and counts(tab)[3] == "280"
   }
+}
+
+test "a tap on a jar starts its kind and marks it, until the person's batch has popped" {
+  set_time_limit(12m)
+  tab = open_kitchen()
+  tab.click("Auto")
+  tab.click("Auto")
+  expect becomes_true(12s, () => counts(tab)[4] != "0")
+  let_pass(tab, 0s)
+  (beside_yellow, beside_red) = (vec2(-6.2, -59), vec2(3.7, -59))
+  expect is_popcorn(color_at(tab, beside_yellow.x, beside_yellow.y))
+  expect not is_popcorn(color_at(tab, beside_red.x, beside_red.y))
+  tap(tab, vec2(-0.5, -59))
+  expect tab.attribute("Auto", "aria-pressed") == "false" and marked(tab) == ["Too much", "Red"]
+  expect counts(tab)[..5] == ["280", "0", "0", "280", "0"]
+
+  tab.type("Flame", "90")
+  tab.click("Lid on")
+  expect becomes_true(15s, () => counts(tab)[4] != "0")
+  tap(tab, vec2(11, -58))
+  expect marked(tab) == ["Too much", "Red"] and counts(tab)[4] != "0"
+  let_pass(tab, 0s)
+  expect is_popcorn(color_at(tab, beside_red.x, beside_red.y))
+  expect not is_popcorn(color_at(tab, beside_yellow.x, beside_yellow.y))
+
+  tab.press("3")
+  expect marked(tab) == ["Too much", "Purple"] and counts(tab)[3..5] == ["280", "0"]
+  tab.click("Handful")
+  expect marked(tab) == ["Handful", "Purple"] and counts(tab)[3] == "70"
 }
 
 test "red and purple kernels have colors of their own, which brighten as they heat" {

@@ -199,6 +199,7 @@ view Help() {
       <li>"Drag the pan to shake or lift it, or over to the bowl to pour."</li>
       <li>"Drag the lid by its middle to move it, or by its edge to turn it."</li>
       <li>"Drag the burner sideways to move it, or up and down to set the flame."</li>
+      <li>"Tap a jar before the first pop to change the corn."</li>
       <li>"Tap a spilled piece to flick it."</li>
     </ul>
     <shortcuts.Sheet commands={commands}/>

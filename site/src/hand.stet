@@ -1,10 +1,12 @@
 // Turns the pointer's presses and drags into moves.
 import shading { Vec2, abs, vec2 }
 import ./flame { burner_y }
+import ./kind { Kind }
 import ./kitchen { Kitchen }
 import ./lid { Pose }
 import ./moves { Move }
 import ./pan
+import ./shelf
 
 // A lid that's taken farther than this from its middle turns, and doesn't move.
 const lid_middle = 21.0
@@ -42,6 +44,15 @@ fn hold_at(point: Vec2, kitchen: Kitchen) -> Hold? {
   flame = kitchen.flame
   is_on_burner = abs(point.x - flame.x) < 11 and abs(point.y - burner_y) < 11
   if is_on_burner { :burner(flame.x, flame.wanted_strength) } else { none }
+}
+
+// The jar that's at a point, unless the lid, the pan, the scoop or some corn is in front of it.
+// That goes by what's drawn, since `hold_at` takes in some of the air round the lid and the pan.
+pub fn bare_jar_at(point: Vec2, kitchen: Kitchen) -> Kind? {
+  kind = try shelf.kind_at(point)
+  is_hidden = kitchen.lid.covers(point) or kitchen.pan.covers(point) or kitchen.scoop.covers(point)
+    or kitchen.pieces.any(piece => (piece.body.at - point).length() < piece.reach())
+  if is_hidden { none } else { kind }
 }
 
 // A thing stops where it's caught. A mere tap on the lid's edge doesn't take it off the pan.

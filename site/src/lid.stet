@@ -87,6 +87,16 @@ pub fn Lid.has_in_dome(self, point: Vec2) -> Bool {
   abs(local.x) < brim.x and knob.y < local.y < 0
 }
 
+// Whether the glass, the brim, the knob or the mitt is over a point. The dome is nearly a parabola.
+pub fn Lid.covers(self, point: Vec2) -> Bool {
+  local = @vessel.body.to_local(point)
+  top = min(local.x * local.x / 140 - 6.7, 0) - wall_radius
+  is_on_glass = abs(local.x) < brim.x + wall_radius and top < local.y < wall_radius
+  is_on_knob = abs(local.x) < 3.4 and knob.y - 1.7 < local.y < 0
+  is_on_mitt = @grip > 0.5 and -11.6 < local.x < 3.4 and -5.5 < local.y - knob.y < 3.4
+  is_on_glass or is_on_knob or is_on_mitt
+}
+
 // Pulls the lid for the coming tick. The physics then moves it.
 pub fn Lid.steer(edit self, pan_body: Body) {
   @vessel.body.angle = shortest_turn(@vessel.body.angle)

@@ -42,6 +42,11 @@ pub fn drag(tab: BrowserTab, from: Vec2, to: Vec2) {
   tab.point_at(css("canvas"), end.0, end.1)
 }
 
+pub fn tap(tab: BrowserTab, at: Vec2) {
+  drag(tab, at, at)
+  tab.pointer_up()
+}
+
 // How many of twelve points along a line have a color that passes the test.
 pub fn count_along(tab: BrowserTab, from: Vec2, to: Vec2, test: fn(TestColor) -> Bool) -> Int {
   var count = 0

@@ -3,7 +3,7 @@ import shading { Vec2, clamp, mix, saturate, sin, smoothstep, vec2 }
 import ./flame { Flame, stove_x }
 import ./physics/body { Body, limit }
 import ./physics/physics { tick_seconds }
-import ./physics/vessel { Vessel }
+import ./physics/vessel { Vessel, wall_radius }
 
 // Where the middle of the pan's bottom is when it stands on the stove.
 pub const home = vec2(stove_x, -24)
@@ -58,6 +58,11 @@ pub fn Pan.shake(edit self) {
 }
 
 pub fn Pan.is_tipped(self) -> Bool { @vessel.body.angle > 0.08 }
+
+// Whether the pan, apart from its handle, is over a point.
+pub fn Pan.covers(self, point: Vec2) -> Bool {
+  @vessel.holds(point, 0) or @vessel.walls().any(wall => (wall.nearest(point) - point).length() < wall_radius)
+}
 
 // A pour begins as soon as the pan is sent far enough to tip, and lasts until it's level again.
 pub fn Pan.is_pouring(self) -> Bool { @wanted_offset.x > tipping_from or @is_tipped() }

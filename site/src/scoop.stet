@@ -1,5 +1,5 @@
 // The scoop, which starts each batch by tipping its kernels into the pan, and then goes away.
-import shading { Vec2, smoothstep, sqrt, vec2 }
+import shading { Vec2, abs, smoothstep, sqrt, vec2 }
 import ./physics/body { Body }
 import ./physics/physics { tick_seconds }
 import ./physics/vessel { Vessel, wall_radius }
@@ -27,6 +27,15 @@ pub fn Scoop.slot(self, id: Int) -> Vec2 {
 }
 
 pub fn Scoop.is_pouring(self) -> Bool { @age < pouring_seconds }
+
+// Whether the cup, or its ear and the mitt that holds it, is over a point.
+pub fn Scoop.covers(self, point: Vec2) -> Bool {
+  local = @vessel.body.to_local(point)
+  is_on_cup = max(abs(local.x), abs(local.y)) < @half + wall_radius
+  is_on_ear = 0 < local.x - @half < 6.2 and abs(local.y) < @half / 2 + 0.7
+  is_on_mitt = 1.6 < local.x - @half < 10.4 and -3.3 < local.y < 11.6
+  @is_pouring() and (is_on_cup or is_on_ear or is_on_mitt)
+}
 
 pub fn Scoop.opacity(self) -> F32 { smoothstep(pouring_seconds, pouring_seconds - 0.5, @age) }
 

@@ -3,7 +3,7 @@ import shading { Vec2 }
 import ./batch { Portion }
 import ./cat { Cat }
 import ./cook { Recipe }
-import ./hand { Grip, grip_at }
+import ./hand { Grip, bare_jar_at, grip_at }
 import ./kind { Kind }
 import ./kitchen { Kitchen, is_one_tick }
 import ./moves { Move }
@@ -72,6 +72,12 @@ pub fn World.pops(self) -> List<Vec2> {
   @kitchen.bursts.map(id => @kitchen.pieces[id].body.at)
 }
 
+// The kind that a tap here would start. At the tasting, the cloth is in front of the jars.
+pub fn World.jar_at(self, at: Vec2) -> Kind? {
+  is_free = @kitchen.batch.pops == 0 or @recipe is not none
+  if is_free and @phase is not :tasting(_) { bare_jar_at(at, @kitchen) } else { none }
+}
+
 pub fn World.handle(edit self, input: Input) {
   // Pausing and resuming change nothing else. In between, a hand can only let go.
   claim @is_paused == (input is :pause or (old @is_paused and input is not :resume))
@@ -80,9 +86,10 @@ pub fn World.handle(edit self, input: Input) {
   }
 
   // Only asking for a new scoop or a kind, or asking the cook back, does anything to the batch.
+  spec jar = if input is :press(at) { (old self).jar_at(at) } else { none }
   spec asks_for_batch =
     input is :scoop(_) | :choose(_) or (input is :toggle_cook and old @recipe is none)
-  spec starts_batch = asks_for_batch and not old @is_paused
+  spec starts_batch = (asks_for_batch or jar is not none) and not old @is_paused
   claim starts_batch or identical(@kitchen.batch, old @kitchen.batch)
   claim if starts_batch { @kitchen.batch.pops == 0 and @phase is :cooking }
   claim if starts_batch and input is :scoop(portion) {
@@ -90,6 +97,12 @@ pub fn World.handle(edit self, input: Input) {
   }
 
   claim if starts_batch and input is :choose(kind) { @kind() == kind and @portion == old @portion }
+  claim if starts_batch and jar is some(kind) { @kind() == kind and @portion == old @portion }
+
+  // A stray tap never spoils a person's batch that has begun to pop.
+  claim if input is :press(_) and old @recipe is none and old @kitchen.batch.pops > 0 {
+    identical(@kitchen.batch, old @kitchen.batch)
+  }
 
   // Once serving has begun, no other input reaches the kitchen at all.
   claim if old @phase is not :cooking and not starts_batch {
@@ -120,6 +133,11 @@ fn World.make(edit self, move: Move) {
 }
 
 fn World.press(edit self, at: Vec2) {
+  if @jar_at(at) is some(kind) {
+    @recipe = none
+    return @start_batch(kind, @portion)
+  }
+
   if @phase is not :cooking { return }
   @let_go()
   @grip = grip_at(at, @kitchen)

@@ -6,6 +6,7 @@ import ./bowl
 import ./lid { Lid, Pose }
 import ./pan
 import ./physics/physics { has_kept_corn }
+import ./shelf
 import ./tasting { Score }
 
 pub fn run(edit world: World, seconds: Int) {
@@ -297,6 +298,113 @@ test "a kind keeps the size of scoop, and a size keeps the kind" {
   expect world.kind() == :red and world.kitchen.batch.scoop == 280
   world.handle(:scoop(:handful))
   expect world.kind() == :red and world.kitchen.batch.scoop == 70
+}
+
+// ## The jars
+
+fn middle_of_jar(kind: Kind) -> Vec2 {
+  jar = shelf.jar_of(kind)
+  jar.foot - vec2(0, jar.half.y)
+}
+
+fn tap(edit world: World, at: Vec2) {
+  world.handle(:press(at))
+  world.handle(:release)
+}
+
+// Waits until no piece is near a jar's middle, and taps it.
+fn tap_jar(edit world: World, kind: Kind) {
+  at = middle_of_jar(kind)
+  while world.kitchen.pieces.any(piece => (piece.body.at - at).length() < 3) { world.tick() }
+  tap(edit world, at)
+}
+
+fn is_new_batch(world: World, kind: Kind, kernels: Int) -> Bool {
+  world.kind() == kind and world.kitchen.batch.scoop == kernels and world.kitchen.ticks == 0
+}
+
+test "a jar takes over from the cook, but doesn't spoil a person's batch once it has popped" {
+  var world = World(1)
+  world.start_recipe(:overflow)
+  while world.kitchen.batch.pops < 20 { world.tick() }
+  tap_jar(edit world, :red)
+  expect world.recipe is none and is_new_batch(world, :red, 280)
+
+  world.handle(:move(:turn_flame(0.9)))
+  while world.kitchen.batch.pops == 0 { world.tick() }
+  tap_jar(edit world, :purple)
+  expect world.kind() == :red and world.kitchen.batch.pops > 0
+
+  world.handle(:choose(:purple))
+  expect is_new_batch(world, :purple, 280)
+  world.handle(:scoop(:handful))
+  expect is_new_batch(world, :purple, 70)
+}
+
+test "before the first pop, each jar starts a batch of its kind, and the wall between them doesn't" {
+  var world = idle()
+  tap(edit world, vec2(-5.5, -58))
+  expect world.kitchen.ticks > 0
+  kind = each(Kind.all)
+  tap(edit world, middle_of_jar(kind))
+  expect is_new_batch(world, kind, 70)
+}
+
+test "a jar that shows just above the lid or the pan takes the tap" {
+  var world = idle()
+  world.handle(
+    :move(each(Move.hold_lid(Pose { at: vec2(-16, -48), angle: 0 }), :carry_pan(vec2(0, -18))))
+  )
+  run(edit world, 1)
+  at = vec2(-0.5, -58.5)
+  expect grip_at(at, world.kitchen) is not none
+  tap(edit world, at)
+  expect is_new_batch(world, :red, 70)
+}
+
+type Screen = lid | pan | served_pan | scoop | corn | cloth
+
+test "whatever is in front of a jar takes the tap" {
+  var world = idle(), at = middle_of_jar(:red)
+  screen = each(Screen.all)
+  match screen {
+    :lid => {
+      world.handle(:move(:hold_lid(Pose { at: vec2(0, -56), angle: 0 })))
+      run(edit world, 1)
+    }
+    :pan => {
+      world.handle(:move(:carry_pan(vec2(0, -20))))
+      run(edit world, 1)
+      at = vec2(-0.5, -56)
+    }
+    :served_pan => {
+      world.handle(:serve)
+      while not world.kitchen.pan.vessel.holds(at, 0) { world.tick() }
+    }
+    :scoop => {
+      // By now the cup is empty.
+      world.handle(:scoop(:handful))
+      for _ in 0..150 { world.tick() }
+      at = world.kitchen.scoop.vessel.body.at
+    }
+    :corn => {
+      world.start_recipe(:fountain)
+      run(edit world, 4)
+      while not world.kitchen.pieces.any(piece => (piece.body.at - at).length() < 1) {
+        world.tick()
+      }
+    }
+    :cloth => {
+      world.handle(:serve)
+      while world.phase is not :tasting(_) { world.tick() }
+    }
+  }
+
+  expect shelf.kind_at(at) is not none
+  ticks = world.kitchen.ticks
+  world.handle(:press(at))
+  expect world.kitchen.ticks == ticks > 0
+  expect (world.grip is not none) == (screen is :lid | :pan)
 }
 
 // ## Shaking or pouring

@@ -4,18 +4,20 @@ import shading { Rgb, Vec2, abs, exp, floor, fract, mix, modulo, noise, rgb, sin
 import ./paint { Light, Paint, rounded }
 import ./shapes { box, scatter, taper }
 import ./window
+import /site/src/kind { Kind }
+import /site/src/shelf { Jar, cap_height, jar_of }
 
 // The floor meets the wall a little behind the line where things stand.
 pub const skirting_y: F32 = -6
 
-pub fn color(at: Vec2, light: Light) -> Rgb {
+pub fn color(at: Vec2, chosen: Kind, light: Light) -> Rgb {
   var paint = light.blank()
   paint.wash(if at.y < skirting_y { boards(at) } else { planks(at) }, 1)
   skirting = abs(at.y - skirting_y + 1.5) - 1.8
   paint.fill(skirting, rounded(rgb(0.012, 0.05, 0.06), skirting, 0.6))
   paint_rug(edit paint, at)
   paint_bunting(edit paint, at - vec2(0, -99))
-  paint_shelf(edit paint, at - vec2(1, -54))
+  paint_shelf(edit paint, at, chosen)
   window.paint_frame(edit paint, at)
   paint.shine(light.at(at))
   firelight = light.flame_strength * exp(-(at - light.flame_at).length_squared() / 260)
@@ -64,19 +66,20 @@ fn paint_bunting(edit paint: Paint, at: Vec2) {
   paint.fill(abs(below) - 0.18, rgb(0.5, 0.4, 0.25))
 }
 
-// Jars of yellow, red and blue corn. `at` is measured from the middle of the shelf.
-fn paint_shelf(edit paint: Paint, at: Vec2) {
+fn paint_shelf(edit paint: Paint, point: Vec2, chosen: Kind) {
+  at = point - shelf.home
   if box(at, vec2(0, -4), vec2(24, 12), 0) > 0 { return }
   paint.wash(rgb(0, 0.005, 0.01), smoothstep(2.5, -1, box(at, vec2(0.6, 2), vec2(20, 1), 1)) * 0.55)
-  paint_jar(edit paint, at - vec2(-12, -0.7), vec2(4.2, 5.6), rgb(0.5, 0.26, 0.025))
-  paint_jar(edit paint, at - vec2(-1.5, -0.7), vec2(3.6, 4.2), rgb(0.3, 0.035, 0.02))
-  paint_jar(edit paint, at - vec2(10, -0.7), vec2(5, 3.4), rgb(0.1, 0.075, 0.24))
-  shelf = box(at, Vec2.zero(), vec2(20, 0.8), 0.3)
-  paint.fill(shelf, rounded(rgb(0.26, 0.11, 0.04), shelf, 0.6))
+  paint_jar(edit paint, point, jar_of(:yellow), rgb(0.5, 0.26, 0.025), chosen == :yellow)
+  paint_jar(edit paint, point, jar_of(:red), rgb(0.3, 0.035, 0.02), chosen == :red)
+  paint_jar(edit paint, point, jar_of(:purple), rgb(0.13, 0.06, 0.27), chosen == :purple)
+  board = box(at, Vec2.zero(), vec2(20, 0.8), 0.3)
+  paint.fill(board, rounded(rgb(0.26, 0.11, 0.04), board, 0.6))
 }
 
-// `at` is measured from the middle of the jar's bottom, and `half` is half its size.
-fn paint_jar(edit paint: Paint, at: Vec2, half: Vec2, corn: Rgb) {
+// The jar of the kind that's in the pan has a bright line round it.
+fn paint_jar(edit paint: Paint, point: Vec2, jar: Jar, corn: Rgb, is_chosen: Bool) {
+  (at, half) = (point - jar.foot, jar.half)
   glass = box(at, vec2(0, -half.y), half, 1.6)
   paint.wash(
     rgb(0.25, 0.4, 0.42),
@@ -90,8 +93,9 @@ fn paint_jar(edit paint: Paint, at: Vec2, half: Vec2, corn: Rgb) {
     rgb(1, 1, 1),
     paint.coverage(box(at, vec2(half.x * 0.55, -half.y), vec2(0.3, half.y * 0.6), 0.3)) * 0.16,
   )
-  cap = box(at, vec2(0, -half.y * 2 - 0.6), vec2(half.x * 0.8, 0.8), 0.3)
+  cap = box(at, vec2(0, -half.y * 2 - cap_height + 0.8), vec2(half.x * 0.8, 0.8), 0.3)
   paint.fill(cap, rounded(rgb(0.4, 0.28, 0.1), cap, 0.7))
+  if is_chosen { paint.fill(abs(min(glass, cap) - 0.6) - 0.3, rgb(1.3, 1.05, 0.5)) }
 }
 
 // The wire hangs in swags, with five bulbs to each.

@@ -13,6 +13,7 @@ import ./stove
 import ./tabby
 import ./vapor
 import /site/src/flame { burner_y }
+import /site/src/kind { Kind }
 import /site/src/kitchen { Kitchen }
 import /site/src/puffs { Puff }
 import /site/src/stage
@@ -41,7 +42,7 @@ pub fn draw(world: World, canvas: HTMLCanvasElement) {
 
   frame.render_to_screen(black, (edit pass) => {
     pass.camera = camera
-    draw_room(edit pass, things, light)
+    draw_room(edit pass, things, world.kind(), light)
     draw_puffs(edit pass, world.puffs.all, light)
     if world.phase is :tasting(tasting) { draw_tasting(edit pass, tasting, world.kitchen, light) }
   })
@@ -58,7 +59,7 @@ fn draw_things(edit pass: RenderPass, world: World, light: Light) {
 }
 
 // Draws the room, with `things` in front of it and their shadows on it.
-fn draw_room(edit pass: RenderPass, things: Texture, light: Light) {
+fn draw_room(edit pass: RenderPass, things: Texture, chosen: Kind, light: Light) {
   seen = pass.camera.size
   blur = max(log2(1.1 / light.pixel_size), 0)
   pass.fill(pixel => {
@@ -75,7 +76,7 @@ fn draw_room(edit pass: RenderPass, things: Texture, light: Light) {
     }
 
     thing = pixel.sample(things, pixel.uv)
-    room.color(at, light) * ((1 - 0.58 * shadow) * (1 - thing.a)) + thing.rgb()
+    room.color(at, chosen, light) * ((1 - 0.58 * shadow) * (1 - thing.a)) + thing.rgb()
   })
 }
 
