@@ -20,7 +20,7 @@ view Page() {
     </header>
     <div class="picture">
       <Picture/>
-      if @score is some(score) { <Results score={score}/> }
+      if @score is some(score) { <Results score={score} tenths={session.world.tenths()}/> }
       if session.has_gpu == false {
         <p role="alert">"This page needs a browser with WebGPU."</p>
       }

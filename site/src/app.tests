@@ -241,6 +241,8 @@ test "a pour waits for the help, and is scored once it has been closed" {
   expect becomes_true(12s, () => tab.count(css(".results")) == 1)
   expect counts(tab)[..3] == ["0", "70", "0"]
   expect tab.texts(css(".results b")) == ["0", "0", "70"]
+  expect tab.texts(css(".results .reasons")) == ["4 cracked, 66 needed longer"]
+  expect tab.texts(css(".results .outcome")) == ["66 wasted in 9.5 seconds."]
 }
 
 test "the cook waits for the help, and isn't sent away by it" {
@@ -293,7 +295,7 @@ test "a scorching batch smokes, and is laid out on three plates, over counts tha
   expect scoop - popped - floor <= stubborn <= scoop - popped
   expect tab.texts(css(".results li"))
     == ["{perfect} perfect", "{scorched} scorched", "{stubborn} stubborn"]
-  expect tab.texts(css(".results p"))
+  expect tab.texts(css(".results .summary"))
     == ["Of 140 kernels, {bowl} reached the bowl and {floor} fell on the floor."]
 
   expect count_along(tab, vec2(-63, -35), vec2(-39, -35), is_popcorn) >= 4
@@ -326,7 +328,7 @@ test "the page says how much stayed in the pan when the bowl was too full" {
   [pan, bowl, floor, scoop, _] = numbers_in(tab.texts(css(".counts dd"))) else panic("five")
   expect pan > 0 and bowl > 150 and pan + bowl + floor == scoop == 280
   expect numbers_in(tab.texts(css(".results b"))).sum() == bowl
-  expect tab.texts(css(".results p")) == [
+  expect tab.texts(css(".results .summary")) == [
     "Of 280 kernels, {bowl} reached the bowl, {pan} stayed in the pan and {floor} fell on the floor.",
   ]
 }

@@ -1,7 +1,7 @@
 // One scoop of kernels, and where each of them is. Other modules can cook a piece or move it, but
 // can't add one or take one away.
 import random { Rng }
-import ./kernel { Grade, Kernel, Warmth, degree, follows_rules }
+import ./kernel { Grade, Kernel, Reason, Warmth, degree, follows_rules, scorched_at }
 import ./kind { Kind }
 
 pub table Portion | kernels: Size | label: Str {
@@ -39,8 +39,9 @@ pub fn Batch.new(kind: Kind, scoop: Size, edit rng: Rng) -> Batch {
 // A few kernels have cracked hulls, and have lost most of their moisture in the jar.
 fn random_kernel(kind: Kind, edit rng: Rng) -> Kernel {
   ((driest, wettest), (coolest, hottest)) = (kind.moistures(), kind.bursting_heats())
-  moisture = if rng.chance(0.04) { rng.between(100, 600) } else { rng.between(driest, wettest) }
-  Kernel(rng.between(coolest, hottest), kind.scorching(), moisture)
+  is_cracked = rng.chance(0.04)
+  moisture = if is_cracked { rng.between(100, 600) } else { rng.between(driest, wettest) }
+  Kernel(rng.between(coolest, hottest), kind.scorching(), moisture, is_cracked)
 }
 
 // Cooks one piece for a tick, and returns true if that pops it.
@@ -102,6 +103,40 @@ pub fn Batch.served(self, grade: Grade) -> List<Size> {
   ids
 }
 
+// How many of the kernels in the bowl are stubborn for this reason.
+pub fn Batch.stubborn_for(self, reason: Reason) -> Size {
+  claim result == count_for_reason(self, reason, @scoop)
+
+  var count = 0
+  for id in 0..@scoop {
+    if @places[id] == :bowl and @kernels[id].reason() == reason { count += 1 }
+  }
+
+  count
+}
+
+// How many kernels had a sound hull, and aren't a perfect piece in the bowl.
+pub fn Batch.wasted(self) -> Size {
+  claim result == range_list(0, @scoop).count(id => is_wasted(self, id))
+  claim result <= @scoop
+
+  var count = 0
+  for id, kernel in @kernels {
+    is_enjoyed = @places[id] == :bowl and kernel.grade() == :perfect
+    if not kernel.is_cracked and not is_enjoyed { count += 1 }
+  }
+
+  count
+}
+
+spec fn is_wasted(batch: Batch, id: Int) -> Bool {
+  require 0 <= id < batch.scoop
+
+  kernel = batch.kernels[id]
+  not kernel.is_cracked
+    and (batch.places[id] != :bowl or not kernel.is_popped or kernel.scorch >= scorched_at)
+}
+
 // How many of the pieces before `end` are in the bowl, and have this grade.
 pub spec fn count_in_bowl(batch: Batch, grade: Grade, end: Size) -> Int {
   require end <= batch.scoop
@@ -117,4 +152,21 @@ pub proof fn grades_add_up(batch: Batch, end: Size) {
     == batch.places[..end].count(place => place == :bowl)
 
   if end > 0 { grades_add_up(batch, end - 1) }
+}
+
+// How many of the kernels before `end` are in the bowl, and stubborn for this reason.
+pub spec fn count_for_reason(batch: Batch, reason: Reason, end: Size) -> Int {
+  require end <= batch.scoop
+
+  range_list(0, end).count(id => batch.places[id] == :bowl and batch.kernels[id].reason() == reason)
+}
+
+pub proof fn reasons_add_up(batch: Batch, end: Size) {
+  require end <= batch.scoop
+  claim count_for_reason(batch, :cracked, end)
+      + count_for_reason(batch, :dried_out, end)
+      + count_for_reason(batch, :needed_longer, end)
+    == count_in_bowl(batch, :stubborn, end)
+
+  if end > 0 { reasons_add_up(batch, end - 1) }
 }

@@ -19,6 +19,7 @@ test "about one kernel in 25 is cracked, and is dry after two seconds of simmeri
 
   // Chance alone moves this by about 14 either way.
   expect 160 <= batch.kernels.count(kernel => not kernel.can_pop()) <= 240
+  expect batch.kernels.all(kernel => kernel.is_cracked == (kernel.moisture == 0))
   expect batch.kernels.all(kernel => kernel.moisture == 0 or kernel.moisture > 7000)
 }
 

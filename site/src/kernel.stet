@@ -23,10 +23,14 @@ pub data Scorching { heat: Heat, pace: Int } where pace >= 1
 
 pub type Grade = perfect | scorched | stubborn
 
+// Why a kernel is stubborn.
+pub type Reason = cracked | dried_out | needed_longer
+
 pub type Kernel {
   pub readonly bursting_heat: BurstingHeat,
   pub readonly scorching: Scorching,
   pub readonly moisture: Size,
+  pub readonly is_cracked: Bool,
   pub readonly heat: Heat = room_heat,
   pub readonly scorch: Scorch = 0,
   pub readonly is_popped: Bool = false,
@@ -37,8 +41,13 @@ pub type Kernel {
   }
   claim @is_popped or @scorch == 0
 
-pub fn Kernel.new(bursting_heat: BurstingHeat, scorching: Scorching, moisture: Size) -> Kernel {
-  Kernel { bursting_heat, scorching, moisture }
+pub fn Kernel.new(
+  bursting_heat: BurstingHeat,
+  scorching: Scorching,
+  moisture: Size,
+  is_cracked: Bool = false,
+) -> Kernel {
+  Kernel { bursting_heat, scorching, moisture, is_cracked }
 }
 
 // Cooks the kernel for one tick, and returns true if that pops it.
@@ -81,6 +90,7 @@ pub spec fn follows_rules(before: Kernel, after: Kernel, pops: Bool) -> Bool {
     and after.is_popped == (before.is_popped or pops)
     and after.bursting_heat == before.bursting_heat
     and after.scorching == before.scorching
+    and after.is_cracked == before.is_cracked
     and after.moisture <= before.moisture
     and after.scorch >= before.scorch
 }
@@ -96,6 +106,15 @@ pub fn Kernel.grade(self) -> Grade {
   claim (result == :perfect) == (@is_popped and @scorch < scorched_at)
 
   if not @is_popped { :stubborn } else if @scorch >= scorched_at { :scorched } else { :perfect }
+}
+
+pub fn Kernel.reason(self) -> Reason? {
+  claim (result is none) == @is_popped
+  claim (result == :cracked) == (@is_cracked and not @is_popped)
+  claim (result == :needed_longer) == (@can_pop() and not @is_cracked)
+
+  if @is_popped { return none }
+  if @is_cracked { :cracked } else if @moisture == 0 { :dried_out } else { :needed_longer }
 }
 
 // Over a life of any length, a kernel never pops twice, and never pops once it's dry. `life` has

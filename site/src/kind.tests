@@ -37,11 +37,12 @@ test "cooked steadily, yellow is good at flame 60" {
   expect ten_batches(:yellow, 60).sum(score => score.perfect) >= 10 * 130
 }
 
-test "cooked steadily, red is good at flame 85, and poor at flame 60" {
+test "cooked steadily, red is good at flame 85, and dries out at flame 60" {
   set_time_limit(10m)
   expect ten_batches(:red, 85).sum(score => score.perfect) >= 10 * 119
   low = ten_batches(:red, 60)
   expect low.sum(score => score.perfect) <= 10 * 100
+  expect low.all(score => 2 * score.reasons.dried_out > score.stubborn)
 }
 
 test "cooked steadily, purple is good at flame 40, and scorches at flame 85" {

@@ -1,7 +1,7 @@
 // The end of a batch: the bowl is laid out on three plates, one for each grade.
 import math { pi }
 import shading { Vec2, direction, mix, sin, smoothstep, sqrt, vec2 }
-import ./batch { Batch, Tally, count_in_bowl, grades_add_up }
+import ./batch { Batch, Tally, count_for_reason, count_in_bowl, grades_add_up, reasons_add_up }
 import ./kernel { Grade }
 import ./physics/physics { tick_seconds }
 
@@ -20,16 +20,30 @@ pub table plate_center(grade: Grade) -> Vec2 {
 // Where one piece is going, how large it's shown there, and how long it waits before it flies.
 pub data Seat { id: Size, at: Vec2, scale: F32, delay: F32 }
 
-pub data Score { perfect: Int, scorched: Int, stubborn: Int, tally: Tally, scoop: Int }
+// How many of the stubborn kernels have each reason.
+pub data Reasons { cracked: Int, dried_out: Int, needed_longer: Int }
+
+pub data Score {
+  perfect: Int,
+  scorched: Int,
+  stubborn: Int,
+  reasons: Reasons,
+  wasted: Size,
+  tally: Tally,
+  scoop: Int,
+}
 
 pub type Tasting {
   pub readonly seats: List<Seat>,
   pub readonly score: Score,
   pub readonly age: F32 = 0,
 }
-  // The three figures add up to the bowl, and the three places to the scoop.
+  // The three figures add up to the bowl, the three places to the scoop, and the three reasons to
+  // the stubborn figure.
   claim @score.perfect + @score.scorched + @score.stubborn == @score.tally.bowl
   claim @score.tally.pan + @score.tally.bowl + @score.tally.floor == @score.scoop
+  claim @score.reasons.cracked + @score.reasons.dried_out + @score.reasons.needed_longer
+    == @score.stubborn
   claim @seats.size == @score.tally.bowl
 
 // Whether a tasting is true to a batch: each figure is the batch's own, and just the pieces in the
@@ -40,6 +54,10 @@ pub spec fn is_tasting_of(batch: Batch, score: Score, seats: [Seat]) -> Bool {
     and score.perfect == count_in_bowl(batch, :perfect, batch.scoop)
     and score.scorched == count_in_bowl(batch, :scorched, batch.scoop)
     and score.stubborn == count_in_bowl(batch, :stubborn, batch.scoop)
+    and score.reasons.cracked == count_for_reason(batch, :cracked, batch.scoop)
+    and score.reasons.dried_out == count_for_reason(batch, :dried_out, batch.scoop)
+    and score.reasons.needed_longer == count_for_reason(batch, :needed_longer, batch.scoop)
+    and score.wasted == batch.wasted()
     and every id in 0..batch.scoop {
       seats.any(seat => seat.id == id) == (batch.places[id] == :bowl)
     }
@@ -49,10 +67,17 @@ pub fn Tasting.new(batch: Batch) -> Tasting {
   claim is_tasting_of(batch, result.score, result.seats)
 
   proof grades_add_up(batch, batch.scoop)
+  proof reasons_add_up(batch, batch.scoop)
   score = Score {
     perfect: batch.served(:perfect).size,
     scorched: batch.served(:scorched).size,
     stubborn: batch.served(:stubborn).size,
+    reasons: Reasons {
+      cracked: batch.stubborn_for(:cracked),
+      dried_out: batch.stubborn_for(:dried_out),
+      needed_longer: batch.stubborn_for(:needed_longer),
+    },
+    wasted: batch.wasted(),
     tally: batch.tally(),
     scoop: batch.scoop,
   }
@@ -87,12 +112,13 @@ pub fn Tasting.flight(self, seat: Seat, from: Vec2) -> (Vec2, F32) {
 // Praises a good batch, or else names the largest thing that went wrong with it.
 pub fn Score.verdict(self) -> Str {
   spec worst = max(max(@scorched, @stubborn), max(@tally.floor, @tally.pan))
+  claim (result == "Flawless. Not one wasted!") == (@wasted == 0)
   claim if result == "The floor ate well" { @tally.floor == worst }
   claim if result == "Somebody open a window" { @scorched == worst }
   claim if result == "Mind your teeth" { @stubborn == worst }
   claim if result == "Get a bigger bowl" { @tally.pan == worst }
 
-  if @perfect == @scoop { return "Flawless. Every last kernel!" }
+  if @wasted == 0 { return "Flawless. Not one wasted!" }
   if @perfect * 100 >= @scoop * 85 { return "Ready for movie night" }
 
   spoiled = max(@scorched, @stubborn)

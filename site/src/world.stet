@@ -62,6 +62,9 @@ pub fn World.new(seed: Int) -> World { World { kitchen: Kitchen(:regular, seed),
 
 pub fn World.kind(self) -> Kind { @kitchen.batch.kind }
 
+// The batch's time so far, to the nearest tenth of a second. It stops when the plates come.
+pub fn World.tenths(self) -> Size { (@kitchen.ticks + 3) / 6 }
+
 // The time for animations. It starts again each hour, before an F32 gets too coarse for them.
 pub fn World.seconds(self) -> F32 { F32(@ticks % 216_000) * tick_seconds }
 

@@ -185,6 +185,22 @@ test "serving empties the pan, and lays out what's in the bowl" {
   expect world.kitchen.pieces.all(piece => piece.body.velocity.y < 20)
 }
 
+test "a batch's time runs from its scoop to its plates, to the nearest tenth of a second" {
+  var world = World(1), ticks = 0
+  run(edit world, 2)
+  world.handle(:scoop(:handful))
+  while world.phase is not :tasting(_) {
+    if ticks == 4 * 60 { world.handle(:serve) }
+    world.tick()
+    ticks += 1
+    expect (F64(world.tenths()) / 10.0 - F64(ticks) / 60.0).abs() < 0.0501
+  }
+
+  at_plates = world.tenths()
+  run(edit world, 2)
+  expect world.tenths() == at_plates
+}
+
 test "pouring by hand serves the bowl too, once the pan is let go" {
   var world = dragged(vec2(-16, -30), vec2(40, -30))
   run(edit world, 6)
