@@ -36,8 +36,9 @@ const longest_serving = longest_pouring + longest_settling
 // The cook looks at the plates for this long before starting again.
 const admiring_seconds = 7.5
 
-// `recipe` is what the cook is making, or none while the person is cooking. The world is paused
-// for as long as the help is open.
+// `recipe` is what the cook is making, or none while the person is cooking. A batch that the cook
+// started is still the cook's when it has been taken over. The world is paused for as long as the
+// help is open.
 pub type World {
   pub readonly kitchen: Kitchen,
   pub readonly puffs: Puffs = Puffs(),
@@ -45,6 +46,7 @@ pub type World {
   pub readonly phase: Phase = :cooking,
   pub readonly portion: Portion = :regular,
   pub readonly recipe: Recipe? = :fountain,
+  pub readonly is_cooks_batch: Bool = true,
   pub readonly grip: Grip? = none,
   pub readonly pointer: Vec2? = none,
   pub readonly is_paused: Bool = false,
@@ -52,6 +54,8 @@ pub type World {
   seed: Int,
 }
   claim @kitchen.batch.scoop == @portion.kernels
+  // The cook never has a hand in a batch that the person started.
+  claim @recipe is none or @is_cooks_batch
   // For as long as the plates are out, they agree with the batch.
   claim if @phase is :tasting(tasting) {
     is_tasting_of(@kitchen.batch, tasting.score, tasting.seats)
@@ -102,6 +106,9 @@ pub fn World.handle(edit self, input: Input) {
   claim if starts_batch and input is :choose(kind) { @kind() == kind and @portion == old @portion }
   claim if starts_batch and jar is some(kind) { @kind() == kind and @portion == old @portion }
 
+  // A batch belongs to whoever started it.
+  claim @is_cooks_batch == (if starts_batch { input is :toggle_cook } else { old @is_cooks_batch })
+
   // A stray tap never spoils a person's batch that has begun to pop.
   claim if input is :press(_) and old @recipe is none and old @kitchen.batch.pops > 0 {
     identical(@kitchen.batch, old @kitchen.batch)
@@ -113,7 +120,7 @@ pub fn World.handle(edit self, input: Input) {
   }
 
   if @is_paused and input is not :resume | :release { return }
-  if input is :move(_) | :serve | :scoop(_) | :choose(_) { @recipe = none }
+  if input is :move(_) | :serve { @recipe = none }
   match input {
     :move(move) => @make(move)
     :press(at) => @press(at)
@@ -136,11 +143,7 @@ fn World.make(edit self, move: Move) {
 }
 
 fn World.press(edit self, at: Vec2) {
-  if @jar_at(at) is some(kind) {
-    @recipe = none
-    return @start_batch(kind, @portion)
-  }
-
+  if @jar_at(at) is some(kind) { return @start_batch(kind, @portion) }
   if @phase is not :cooking { return }
   @let_go()
   @grip = grip_at(at, @kitchen)
@@ -169,11 +172,14 @@ fn World.start_batch(edit self, kind: Kind, portion: Portion) {
   @puffs = Puffs()
   @phase = :cooking
   @grip = none
+  @recipe = none
+  @is_cooks_batch = false
 }
 
 fn World.start_recipe(edit self, recipe: Recipe) {
   @start_batch(recipe.kind, recipe.portion)
   @recipe = recipe
+  @is_cooks_batch = true
 }
 
 pub fn World.tick(edit self) {
@@ -189,6 +195,9 @@ pub fn World.tick(edit self) {
   } else {
     old @is_paused or is_one_tick(old @kitchen, @kitchen)
   }
+
+  // A tick never makes a batch the person's, or takes one from them.
+  claim @is_cooks_batch == old @is_cooks_batch
 
   // Serving always comes to an end, even if the pan never empties.
   claim if not old @is_paused and old @phase is :serving(before) {
