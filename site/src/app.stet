@@ -20,7 +20,9 @@ view Page() {
     </header>
     <div class="picture">
       <Picture/>
-      if @score is some(score) { <Results score={score} tenths={session.world.tenths()}/> }
+      if @score is some(score) and session.standing is some(standing) {
+        <Results score={score} tenths={session.world.tenths()} standing={standing}/>
+      }
       if session.has_gpu == false {
         <p role="alert">"This page needs a browser with WebGPU."</p>
       }

@@ -242,7 +242,7 @@ test "a pour waits for the help, and is scored once it has been closed" {
   expect counts(tab)[..3] == ["0", "70", "0"]
   expect tab.texts(css(".results b")) == ["0", "0", "70"]
   expect tab.texts(css(".results .reasons")) == ["4 cracked, 66 needed longer"]
-  expect tab.texts(css(".results .outcome")) == ["66 wasted in 9.5 seconds."]
+  expect tab.texts(css(".results .figures")) == ["66 wasted in 9.5 seconds."]
 }
 
 test "the cook waits for the help, and isn't sent away by it" {

@@ -3,6 +3,7 @@ import icons { Icon }
 import widgets/dialog { Dialog }
 import widgets/shortcuts { Command }
 import ./batch { Portion }
+import ./best_bowls { BestBowls }
 import ./kind { Kind }
 import ./moves { Move }
 import ./session { send }
@@ -18,6 +19,7 @@ type Action =
   | serve
   | scoop
   | choose(Kind)
+  | best_bowls
   | help
 
 const commands: List<Command<Action>> = [
@@ -32,10 +34,15 @@ const commands: List<Command<Action>> = [
   Command { id: :choose(:yellow), label: "Start yellow corn", keys: "1" },
   Command { id: :choose(:red), label: "Start red corn", keys: "2" },
   Command { id: :choose(:purple), label: "Start purple corn", keys: "3" },
+  Command { id: :best_bowls, label: "Show the best bowls", keys: "b" },
   Command { id: :help, label: "Show this help", keys: "?" },
 ]
 
 var listener = shortcuts.Listener()
+
+// What's open while the world is paused.
+type Reading = help | best_bowls
+var reading = Reading.help
 
 live is_cooking = session.world.phase is :cooking
 live is_tasting = session.world.phase is :tasting(_)
@@ -58,8 +65,18 @@ fn run(action: Action) {
     :serve => send(:serve)
     :scoop => send(:scoop(session.world.portion))
     :choose(kind) => send(:choose(kind))
-    :help => send(:pause)
+    :best_bowls => {
+      // A tab that was frozen hasn't heard what the others saved.
+      session.catch_up()
+      open(:best_bowls)
+    }
+    :help => open(:help)
   }
+}
+
+fn open(what: Reading) {
+  @reading = what
+  send(:pause)
 }
 
 fn make(move: Move) { send(:move(move)) }
@@ -74,7 +91,12 @@ pub view Controls() {
     <Kinds/>
     <Options/>
   </footer>
-  if session.world.is_paused { <Help/> }
+  if session.world.is_paused {
+    match @reading {
+      :help => <Help/>
+      :best_bowls => <BestBowls book={session.book} on.close={send(:resume)}/>
+    }
+  }
 }
 
 view Sliders() {
@@ -130,6 +152,7 @@ view Options() {
     >
       <Icon name={icons.chef_hat}/>"Auto"
     </button>
+    <button class="ghost" on.click={run(:best_bowls)}><Icon name={icons.trophy}/>"Best bowls"</button>
     <button
       class="ghost icon"
       aria-label="Sound"

@@ -19,6 +19,8 @@ hgroup { position: absolute; inset: auto 0 79%; }
 h2 { margin: 0; font: 600 max(1.4rem, 3.5cqw) / 1.15 var(--font-heading); color: var(--butter); }
 p { margin: 0; font-size: max(0.8rem, 1.3cqw); line-height: 1.25; color: inherit; }
 .outcome { font-size: max(0.85rem, 1.7cqw); font-weight: 600; }
+.outcome span { display: inline-block; }
+.new-best { color: var(--butter); }
 .reasons { position: absolute; inset: calc(81% + max(1.8rem, 4.2cqw)) 2.2% auto 66%; }
 
 ul {

@@ -1,12 +1,16 @@
 // The words that go over the three plates.
+import ./book { Mark, Standing }
 import ./tasting { Reasons, Score }
 
-pub view Results(score: Score, tenths: Size) {
+pub view Results(score: Score, tenths: Size, standing: Standing) {
   <section class="results" aria-label="The bowl, laid out">
     <hgroup>
       <h2>{score.verdict()}</h2>
       <p class="summary">{summary(score)}</p>
-      <p class="outcome">"{score.wasted} wasted in {seconds(tenths)} seconds."</p>
+      <p class="outcome">
+        <span class="figures">"{figures(Mark { wasted: score.wasted, tenths })}."</span>" "
+        <span class="standing" class.new-best={standing == :new_best}>{remark(standing)}</span>
+      </p>
     </hgroup>
     <ul>
       <li><b>{score.perfect}</b>" perfect"</li>
@@ -32,4 +36,14 @@ fn reasons_for(reasons: Reasons) -> Text {
   counts.filter(((count, _)) => count > 0).map(((count, words)) => "{count} {words}").join(", ")
 }
 
-fn seconds(tenths: Size) -> Text { "{tenths / 10}.{tenths % 10}" }
+pub fn figures(mark: Mark) -> Text {
+  "{mark.wasted} wasted in {mark.tenths / 10}.{mark.tenths % 10} seconds"
+}
+
+fn remark(standing: Standing) -> Text {
+  match standing {
+    :new_best => "New best!"
+    :to_beat(best) => "Best to beat: {figures(best)}."
+    :cooks_batch => "This was the cook's batch."
+  }
+}

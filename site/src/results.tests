@@ -29,3 +29,10 @@ test reasons_of {
   1, 2, 3   => "1 cracked, 2 dried out, 3 needed longer"
   0, 0, 0   => ""
 }
+
+test "the plates say how the bowl stands against the book" {
+  expect remark(:new_best) == "New best!" and remark(:cooks_batch) == "This was the cook's batch."
+  expect remark(:to_beat(Mark { wasted: 5, tenths: 364 }))
+    == "Best to beat: 5 wasted in 36.4 seconds."
+  expect figures(Mark { wasted: 0, tenths: 450 }) == "0 wasted in 45.0 seconds"
+}

@@ -1,9 +1,12 @@
-// The page's one world, and the loop that ticks and draws it.
+// The page's one world and its book, and the loop that ticks and draws it.
 import browser
 import gpu
 import graphics
+import storage
+import ./book { Standing }
 import ./draw/scene
 import ./physics/physics
+import ./saved_book
 import ./sound
 import ./world { Input, World }
 
@@ -11,8 +14,23 @@ const tick_seconds = F64(physics.tick_seconds)
 
 pub var world = World(Random.below(1_000_000))
 pub var has_gpu: Bool? = none
+pub var book = saved_book.open()
+
+// How the batch whose plates came last stood against the book at the time.
+pub var standing: Standing? = none
+
+live other_tabs = storage.watch(saved_book.key_prefix, on.outside_change: catch_up())
 
 pub fn send(input: Input) { @world.handle(input) }
+
+pub fn catch_up() { saved_book.catch_up(edit @book) }
+
+fn tick() {
+  had_plates = @world.phase is :tasting(_)
+  @world.tick()
+  if not had_plates and @world.phase is :tasting(_) { @standing = saved_book.record(edit @book, @world) }
+  for at in @world.pops() { sound.play_pop(at.x) }
+}
 
 // A browser may take its GPU away, as after a long sleep, and then have none for a while.
 task find_gpu {
@@ -39,8 +57,7 @@ pub fn play(canvas: HTMLCanvasElement) {
     // Ticks are all the same length. A hidden tab gets no frames, so the gap is limited.
     unspent = min(unspent + elapsed, 4.25 * tick_seconds)
     while unspent >= tick_seconds {
-      @world.tick()
-      for at in @world.pops() { sound.play_pop(at.x) }
+      tick()
       unspent -= tick_seconds
     }
 

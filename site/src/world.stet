@@ -38,7 +38,7 @@ const admiring_seconds = 7.5
 
 // `recipe` is what the cook is making, or none while the person is cooking. A batch that the cook
 // started is still the cook's when it has been taken over. The world is paused for as long as the
-// help is open.
+// help or the book is open.
 pub type World {
   pub readonly kitchen: Kitchen,
   pub readonly puffs: Puffs = Puffs(),
