@@ -7,7 +7,6 @@ import ./controls { Controls }
 import ./hand { grip_at }
 import ./results { Results }
 import ./session { send }
-import ./stage
 
 view Page() {
   live score = if session.world.phase is :tasting(tasting) { some(tasting.score) } else { none }
@@ -81,6 +80,6 @@ view Picture() {
 
 fn on_stage(event: PointerEvent) -> Vec2 {
   size = vec2(F32(max(event.width, 1.0)), F32(max(event.height, 1.0)))
-  camera = stage.camera(size.x / size.y)
+  camera = session.world.camera(size.x / size.y)
   camera.top_left + vec2(F32(event.x), F32(event.y)) / size * camera.size
 }

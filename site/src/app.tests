@@ -245,6 +245,24 @@ test "a pour waits for the help, and is scored once it has been closed" {
   expect tab.texts(css(".results .figures")) == ["66 wasted in 9.5 seconds."]
 }
 
+// Whether a row of the canvas crosses the pan, as it stands over the bowl at 960 by 640.
+fn crosses_pan(tab: BrowserTab, row: F64) -> Bool {
+  List
+    .filled_by(40, k => tab.color_at(css("canvas"), 540.0 + 3.0 * F64(k), row))
+    .any(color => color.r > 100 and color.r > color.g + 40)
+}
+
+test "the picture pulls back to show all of a served pan" {
+  set_time_limit(6m)
+  tab = open_kitchen(width: 960, height: 640)
+  tab.click("Handful")
+  tab.type("Flame", "0")
+  wait(4s)
+  tab.click("Serve")
+  let_pass(tab, 4s)
+  expect crosses_pan(tab, 200.0) and not crosses_pan(tab, 2.0)
+}
+
 test "the cook waits for the help, and isn't sent away by it" {
   set_time_limit(12m)
   tab = open_kitchen()

@@ -3,10 +3,10 @@ import shading { Vec2, vec2 }
 import test_tabs { BrowserTab, TestColor, css, open_blank_tab, wait }
 import ./stage
 
-pub fn open_kitchen() -> BrowserTab {
+pub fn open_kitchen(width: Int = 800, height: Int = 580) -> BrowserTab {
   tab = open_blank_tab()
   tab.add_gpu()
-  tab.resize(800, 580)
+  tab.resize(width, height)
   tab.visit("/")
   tab.set_frame_rate(15)
   let_pass(tab, 0s)

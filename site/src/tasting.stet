@@ -104,9 +104,9 @@ pub fn Tasting.tick(edit self) { @age += tick_seconds }
 pub fn Tasting.cloth(self) -> F32 { smoothstep(0, 0.9, @age) }
 
 // Where a piece that started at `from` has got to, and its scale there.
-pub fn Tasting.flight(self, seat: Seat, from: Vec2) -> (Vec2, F32) {
+pub fn Tasting.flight(self, seat: Seat, from: Vec2, from_scale: F32) -> (Vec2, F32) {
   along = smoothstep(seat.delay, seat.delay + 0.9, @age)
-  (from.mix(seat.at, along) - vec2(0, sin(along * F32(pi)) * 22), mix(1, seat.scale, along))
+  (from.mix(seat.at, along) - vec2(0, sin(along * F32(pi)) * 22), mix(from_scale, seat.scale, along))
 }
 
 // Praises a good batch, or else names the largest thing that went wrong with it.

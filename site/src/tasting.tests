@@ -46,9 +46,9 @@ test "a piece flies from where it lay to its seat" {
   for id in 0..280 { served.move(id, :bowl) }
   var tasting = Tasting(served)
   from = vec2(50, -5)
-  expect tasting.seats.all(seat => tasting.flight(seat, from) == (from, 1))
+  expect tasting.seats.all(seat => tasting.flight(seat, from, 0.6) == (from, 0.6))
   for _ in 0..3 * 60 { tasting.tick() }
-  expect tasting.seats.all(seat => (tasting.flight(seat, from).0 - seat.at).length() < 0.01)
+  expect tasting.seats.all(seat => (tasting.flight(seat, from, 0.6).0 - seat.at).length() < 0.01)
 }
 
 fn verdict_on(perfect: Int, scorched: Int, stubborn: Int) -> Text {

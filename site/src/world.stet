@@ -1,5 +1,5 @@
 // The whole world: a kitchen, and the person or the cook who's using it.
-import shading { Vec2 }
+import shading { Camera2d, Vec2, smoothstep }
 import ./batch { Portion }
 import ./cat { Cat }
 import ./cook { Recipe }
@@ -9,6 +9,7 @@ import ./kitchen { Kitchen, is_one_tick }
 import ./moves { Move }
 import ./physics/physics { tick_seconds }
 import ./puffs { Puffs }
+import ./stage
 import ./tasting { Tasting, is_tasting_of }
 
 // What the person can do. The pointer's places are on the stage.
@@ -33,6 +34,8 @@ const longest_pouring = 7 * 60
 const longest_settling = 5 * 60
 const longest_serving = longest_pouring + longest_settling
 
+const pulling_back_ticks = 60.0
+
 // The cook looks at the plates for this long before starting again.
 const admiring_seconds = 7.5
 
@@ -51,6 +54,7 @@ pub type World {
   pub readonly pointer: Vec2? = none,
   pub readonly is_paused: Bool = false,
   ticks: Int = 0,
+  serving_ticks: Int = 0,
   seed: Int,
 }
   claim @kitchen.batch.scoop == @portion.kernels
@@ -71,6 +75,12 @@ pub fn World.tenths(self) -> Size { (@kitchen.ticks + 3) / 6 }
 
 // The time for animations. It starts again each hour, before an F32 gets too coarse for them.
 pub fn World.seconds(self) -> F32 { F32(@ticks % 216_000) * tick_seconds }
+
+// The picture pulls back as the pan is served, and stays there until the next batch. `aspect` is
+// its width over its height.
+pub fn World.camera(self, aspect: F32) -> Camera2d {
+  stage.pulled_back(aspect, smoothstep(0, pulling_back_ticks, F32(@serving_ticks)))
+}
 
 // Where the last tick's pops were. The kitchen stands still during a tasting or a pause, so it has
 // none then.
@@ -171,6 +181,7 @@ fn World.start_batch(edit self, kind: Kind, portion: Portion) {
   @kitchen = Kitchen(portion, @seed, kind)
   @puffs = Puffs()
   @phase = :cooking
+  @serving_ticks = 0
   @grip = none
   @recipe = none
   @is_cooks_batch = false
@@ -234,6 +245,7 @@ fn World.advance_phase(edit self) {
   match @phase {
     :cooking if is_pan_empty and @grip is none => @serve()
     :serving(left) => {
+      @serving_ticks += 1
       has_poured = is_pan_empty or left <= longest_settling
       is_over = left == 0 or (has_poured and @kitchen.has_settled())
       @phase = if is_over { :tasting(Tasting(@kitchen.batch)) } else { :serving(left - 1) }

@@ -576,6 +576,29 @@ test "too much lifts the lid and overflows the bowl, however gently it's served"
   expect served(world).floor > world.kitchen.batch.tally().floor + 3
 }
 
+test "the whole pan stays in the picture all through Serve, wherever it was over the stove" {
+  set_time_limit(2m)
+  var world = idle()
+  world.handle(:move(:carry_pan(each(Vec2.zero(), vec2(9, 0), vec2(9, -20), vec2(-12, -20)))))
+  run(edit world, 1)
+  world.handle(:serve)
+  while world.phase is not :tasting(_) {
+    world.tick()
+    for aspect in [F32(0.8), 1.4, 1.9, 2.1, 4] {
+      camera = world.camera(aspect)
+
+      // These are the two rims, and the end of the handle.
+      for corner in [vec2(-33, -16), vec2(33, -16), vec2(-59, -21)] {
+        seen = (world.kitchen.pan.vessel.body.to_world(corner) - camera.top_left) / camera.size
+        expect 0 < seen.y < 1 and (0 < seen.x < 1 or corner.x == -59)
+      }
+    }
+  }
+
+  world.handle(:scoop(:handful))
+  expect world.camera(1.9) == stage.camera(1.9)
+}
+
 type Lately = shaken | carried | uncovered
 
 test "whatever was just being done to a good batch, serving it spills little" {

@@ -24,7 +24,7 @@ const blurrable = Sampler { repeats: false, most_mipmaps: 6 }
 
 pub fn draw(world: World, canvas: HTMLCanvasElement) {
   var frame = Frame.new(canvas)
-  camera = stage.camera(F32(frame.width) / F32(frame.height))
+  camera = world.camera(F32(frame.width) / F32(frame.height))
   light = Light {
     time: world.seconds(),
     pixel_size: camera.size.y / F32(frame.height),
@@ -102,7 +102,13 @@ fn corn_in_room(world: World) -> List<Corn> {
   looks
 }
 
-fn draw_tasting(edit pass: RenderPass, tasting: Tasting, kitchen: Kitchen, light: Light) {
+// The plates have a camera of their own, so that they're the same size however far the room's has
+// pulled back.
+fn draw_tasting(edit pass: RenderPass, tasting: Tasting, kitchen: Kitchen, room_light: Light) {
+  room_view = copy pass.camera
+  pass.camera = stage.camera(room_view.size.x / room_view.size.y)
+  zoom = pass.camera.size.y / room_view.size.y
+  light = Light { ..room_light, pixel_size: room_light.pixel_size * zoom }
   edge_x = pass.camera.top_left.x - 10 + (pass.camera.size.x + 20) * tasting.cloth()
   pass.fill_with_alpha(
     :premultiplied,
@@ -110,7 +116,8 @@ fn draw_tasting(edit pass: RenderPass, tasting: Tasting, kitchen: Kitchen, light
   )
   looks = tasting.seats.map(seat => {
     look = Corn(kitchen.pieces[seat.id], kitchen.batch.kernels[seat.id], kitchen.batch.kind)
-    (at, scale) = tasting.flight(seat, look.at)
+    from = pass.camera.top_left + (look.at - room_view.top_left) * zoom
+    (at, scale) = tasting.flight(seat, from, zoom)
     Corn { ..look, at, scale }
   })
 
