@@ -41,6 +41,10 @@ canvas.can-grab { cursor: grab; }
 canvas.can-choose { cursor: pointer; }
 canvas.grabbing { cursor: grabbing; }
 
+@media (max-width: 58rem) {
+  main > footer { column-gap: 0.75rem; padding-inline: 0.5rem; }
+}
+
 @media (max-width: 44rem) {
   main > header, main > footer { justify-content: center; column-gap: 1rem; padding-inline: 0.5rem; }
   .advice { flex-basis: 100%; order: 1; }

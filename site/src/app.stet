@@ -20,7 +20,12 @@ view Page() {
     <div class="picture">
       <Picture/>
       if @score is some(score) and session.standing is some(standing) {
-        <Results score={score} tenths={session.world.tenths()} standing={standing}/>
+        <Results
+          score={score}
+          tenths={session.world.tenths()}
+          standing={standing}
+          layout={session.layout}
+        />
       }
       if session.has_gpu == false {
         <p role="alert">"This page needs a browser with WebGPU."</p>

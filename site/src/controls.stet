@@ -152,7 +152,9 @@ view Options() {
     >
       <Icon name={icons.chef_hat}/>"Auto"
     </button>
-    <button class="ghost" on.click={run(:best_bowls)}><Icon name={icons.trophy}/>"Best bowls"</button>
+    <button class="ghost" on.click={run(:best_bowls)}>
+      <Icon name={icons.trophy}/>"Best bowls"
+    </button>
     <button
       class="ghost icon"
       aria-label="Sound"
@@ -204,7 +206,7 @@ view Kinds() {
 
 table description(kind: Kind) -> Str {
   :yellow => "is the everyday kind, and likes a medium flame."
-  :red => "bursts hotter and holds less moisture, so it needs a high flame."
+  :red    => "bursts hotter and holds less moisture, so it needs a high flame."
   :purple => "bursts cooler and scorches sooner, so it needs a low flame."
 }
 

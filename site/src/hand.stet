@@ -50,7 +50,9 @@ fn hold_at(point: Vec2, kitchen: Kitchen) -> Hold? {
 // That goes by what's drawn, since `hold_at` takes in some of the air round the lid and the pan.
 pub fn bare_jar_at(point: Vec2, kitchen: Kitchen) -> Kind? {
   kind = try shelf.kind_at(point)
-  is_hidden = kitchen.lid.covers(point) or kitchen.pan.covers(point) or kitchen.scoop.covers(point)
+  is_hidden = kitchen.lid.covers(point)
+    or kitchen.pan.covers(point)
+    or kitchen.scoop.covers(point)
     or kitchen.pieces.any(piece => (piece.body.at - point).length() < piece.reach())
   if is_hidden { none } else { kind }
 }

@@ -23,7 +23,7 @@ pub fn let_pass(tab: BrowserTab, time: Duration) {
 }
 
 // The pixel of the canvas that shows a point of the stage.
-fn pixel_of(tab: BrowserTab, x: F32, y: F32) -> (F64, F64) {
+pub fn pixel_of(tab: BrowserTab, x: F32, y: F32) -> (F64, F64) {
   canvas = tab.bounding_box(css("canvas"))
   camera = stage.camera(F32(canvas.width / canvas.height))
   share = (vec2(x, y) - camera.top_left) / camera.size

@@ -61,7 +61,8 @@ pub fn Pan.is_tipped(self) -> Bool { @vessel.body.angle > 0.08 }
 
 // Whether the pan, apart from its handle, is over a point.
 pub fn Pan.covers(self, point: Vec2) -> Bool {
-  @vessel.holds(point, 0) or @vessel.walls().any(wall => (wall.nearest(point) - point).length() < wall_radius)
+  @vessel.holds(point, 0)
+    or @vessel.walls().any(wall => (wall.nearest(point) - point).length() < wall_radius)
 }
 
 // A pour begins as soon as the pan is sent far enough to tip, and lasts until it's level again.

@@ -15,13 +15,15 @@
 
 @keyframes appear { from { opacity: 0; } }
 
-hgroup { position: absolute; inset: auto 0 79%; }
+hgroup { position: absolute; inset: auto calc(50% - 49vw) 79%; }
 h2 { margin: 0; font: 600 max(1.4rem, 3.5cqw) / 1.15 var(--font-heading); color: var(--butter); }
 p { margin: 0; font-size: max(0.8rem, 1.3cqw); line-height: 1.25; color: inherit; }
 .outcome { font-size: max(0.85rem, 1.7cqw); font-weight: 600; }
 .outcome span { display: inline-block; }
 .new-best { color: var(--butter); }
-.reasons { position: absolute; inset: calc(81% + max(1.8rem, 4.2cqw)) 2.2% auto 66%; }
+
+/* It's centered under the stubborn plate, and runs on to the left if it's longer. */
+.reasons { position: absolute; top: calc(81% + max(1.8rem, 4.2cqw)); right: 2.2%; min-width: 31.8%; white-space: nowrap; }
 
 ul {
   position: absolute;
@@ -36,3 +38,20 @@ ul {
 
 li { margin: 0; }
 b { font-size: 1.6em; }
+
+@media (max-height: 28rem) {
+  h2 { font-size: 1.1rem; }
+  p { line-height: 1.15; }
+}
+
+/* This is the upright layout of layout.stet, where a unit of the cloth is 100cqw / 160. */
+.upright { top: 50%; translate: -50% -50%; width: min(100cqw, 100cqh * 160 / 192); aspect-ratio: 160 / 192; }
+.upright h2 { font-size: 6cqw; }
+.upright p { font-size: min(3.3cqw, 1.1rem); }
+.upright .outcome { font-size: min(3.6cqw, 1.3rem); }
+.upright ul { inset: 0; display: block; font-size: 3.8cqw; line-height: 1.15; }
+.upright li { position: absolute; left: 62%; width: 36%; }
+.upright li:nth-child(1) { top: 79%; left: 2.5%; width: 57.5%; font-size: 5cqw; }
+.upright li:nth-child(2) { top: 50.3%; }
+.upright li:nth-child(3) { top: 84.7%; }
+.upright .reasons { top: 92%; min-width: 35.6%; }

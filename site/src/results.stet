@@ -1,9 +1,10 @@
 // The words that go over the three plates.
 import ./book { Mark, Standing }
+import ./layout { Layout }
 import ./tasting { Reasons, Score }
 
-pub view Results(score: Score, tenths: Size, standing: Standing) {
-  <section class="results" aria-label="The bowl, laid out">
+pub view Results(score: Score, tenths: Size, standing: Standing, layout: Layout) {
+  <section class="results" class.upright={layout == :upright} aria-label="The bowl, laid out">
     <hgroup>
       <h2>{score.verdict()}</h2>
       <p class="summary">{summary(score)}</p>

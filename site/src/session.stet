@@ -5,6 +5,7 @@ import graphics
 import storage
 import ./book { Standing }
 import ./draw/scene
+import ./layout { Layout }
 import ./physics/physics
 import ./saved_book
 import ./sound
@@ -14,6 +15,7 @@ const tick_seconds = F64(physics.tick_seconds)
 
 pub var world = World(Random.below(1_000_000))
 pub var has_gpu: Bool? = none
+pub var layout = Layout.row
 pub var book = saved_book.open()
 
 // How the batch whose plates came last stood against the book at the time.
@@ -28,7 +30,10 @@ pub fn catch_up() { saved_book.catch_up(edit @book) }
 fn tick() {
   had_plates = @world.phase is :tasting(_)
   @world.tick()
-  if not had_plates and @world.phase is :tasting(_) { @standing = saved_book.record(edit @book, @world) }
+  if not had_plates and @world.phase is :tasting(_) {
+    @standing = saved_book.record(edit @book, @world)
+  }
+
   for at in @world.pops() { sound.play_pop(at.x) }
 }
 
@@ -62,6 +67,7 @@ pub fn play(canvas: HTMLCanvasElement) {
     }
 
     graphics.resize_to_display(canvas)
-    scene.draw(@world, canvas)
+    @layout = Layout(F32(canvas.width) / F32(canvas.height))
+    scene.draw(@world, @layout, canvas)
   }
 }

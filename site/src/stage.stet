@@ -17,7 +17,10 @@ const serving_top = -134.0
 pub fn pulled_back(aspect: F32, share: F32) -> Camera2d {
   near = camera(aspect)
   rise = max(near.top_left.y - serving_top, 0) * share
-  Camera2d { top_left: near.top_left - vec2(aspect / 2, 1) * rise, size: near.size + vec2(aspect, 1) * rise }
+  Camera2d {
+    top_left: near.top_left - vec2(aspect / 2, 1) * rise,
+    size: near.size + vec2(aspect, 1) * rise,
+  }
 }
 
 expect camera(4) == Camera2d { top_left: vec2(-168, -77), size: vec2(336, 84) }

@@ -3,22 +3,16 @@ import math { pi }
 import shading { Vec2, direction, mix, sin, smoothstep, sqrt, vec2 }
 import ./batch { Batch, Tally, count_for_reason, count_in_bowl, grades_add_up, reasons_add_up }
 import ./kernel { Grade }
+import ./layout { Layout, plate_for, plate_radius }
 import ./physics/physics { tick_seconds }
-
-pub const plate_radius: F32 = 23
 
 // Pieces are set out like a sunflower's seeds, each a golden angle on from the last.
 const golden_angle = 2.39996
 const spacing = 1.95
 
-pub table plate_center(grade: Grade) -> Vec2 {
-  :perfect  => vec2(-51, -35)
-  :scorched => vec2(0, -35)
-  :stubborn => vec2(51, -35)
-}
-
-// Where one piece is going, how large it's shown there, and how long it waits before it flies.
-pub data Seat { id: Size, at: Vec2, scale: F32, delay: F32 }
+// Which plate a piece is going to and where from its center, how large it's shown there, and how
+// long it waits before it flies.
+pub data Seat { id: Size, grade: Grade, offset: Vec2, scale: F32, delay: F32 }
 
 // How many of the stubborn kernels have each reason.
 pub data Reasons { cracked: Int, dried_out: Int, needed_longer: Int }
@@ -94,7 +88,7 @@ fn lay_out(ids: [Size], grade: Grade) -> List<Seat> {
   scale = min((plate_radius - 4.5) / (spacing * sqrt(count)), 1.7) / size
   List.filled_by(ids.size, k => {
     offset = direction(F32(k) * golden_angle) * (spacing * size * scale * sqrt(F32(k) + 0.4))
-    Seat { id: ids[k], at: plate_center(grade) + offset, scale, delay: 0.3 + 1.5 * F32(k) / count }
+    Seat { id: ids[k], grade, offset, scale, delay: 0.3 + 1.5 * F32(k) / count }
   })
 }
 
@@ -104,9 +98,20 @@ pub fn Tasting.tick(edit self) { @age += tick_seconds }
 pub fn Tasting.cloth(self) -> F32 { smoothstep(0, 0.9, @age) }
 
 // Where a piece that started at `from` has got to, and its scale there.
-pub fn Tasting.flight(self, seat: Seat, from: Vec2, from_scale: F32) -> (Vec2, F32) {
+pub fn Tasting.flight(
+  self,
+  layout: Layout,
+  seat: Seat,
+  from: Vec2,
+  from_scale: F32,
+) -> (Vec2, F32) {
   along = smoothstep(seat.delay, seat.delay + 0.9, @age)
-  (from.mix(seat.at, along) - vec2(0, sin(along * F32(pi)) * 22), mix(from_scale, seat.scale, along))
+  plate = plate_for(layout, seat.grade)
+  to = plate.center + seat.offset * plate.scale
+  (
+    from.mix(to, along) - vec2(0, sin(along * F32(pi)) * 22),
+    mix(from_scale, seat.scale * plate.scale, along),
+  )
 }
 
 // Praises a good batch, or else names the largest thing that went wrong with it.

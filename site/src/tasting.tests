@@ -19,7 +19,7 @@ test "each piece in the bowl gets one seat, on its own grade's plate" (
   for id, (grade, place) in fates {
     seats = tasting.seats.filter(seat => seat.id == id)
     expect seats.size == (if place == :bowl { 1 } else { 0 })
-    expect seats.all(seat => (seat.at - plate_center(grade)).length() < plate_radius - 4)
+    expect seats.all(seat => seat.grade == grade and seat.offset.length() < plate_radius - 4)
   }
 
   expect tasting.score.perfect == fates.count(fate => fate == (:perfect, :bowl))
@@ -30,13 +30,13 @@ test "each piece in the bowl gets one seat, on its own grade's plate" (
 test "the largest scoop fits on one plate" {
   grade = each(Grade.all)
   seats = lay_out(List.filled(280, Size(0)), grade)
-  expect seats.all(seat => (seat.at - plate_center(grade)).length() < plate_radius - 4)
+  expect seats.all(seat => seat.offset.length() < plate_radius - 4)
 }
 
 test "no piece on a plate is laid on another" {
   seats = lay_out(List.filled_by(each(2, 30, 280), id => id), :perfect)
   for k, seat in seats {
-    expect seats[..k].all(other => (other.at - seat.at).length() > 3 * seat.scale)
+    expect seats[..k].all(other => (other.offset - seat.offset).length() > 3 * seat.scale)
   }
 }
 
@@ -46,9 +46,14 @@ test "a piece flies from where it lay to its seat" {
   for id in 0..280 { served.move(id, :bowl) }
   var tasting = Tasting(served)
   from = vec2(50, -5)
-  expect tasting.seats.all(seat => tasting.flight(seat, from, 0.6) == (from, 0.6))
+  (layout, center, scale) =
+    each((Layout.row, vec2(51, -35), F32(1)), (Layout.upright, vec2(48, 5), F32(1.1)))
+  expect tasting.seats.all(seat => tasting.flight(layout, seat, from, 0.6) == (from, 0.6))
   for _ in 0..3 * 60 { tasting.tick() }
-  expect tasting.seats.all(seat => (tasting.flight(seat, from, 0.6).0 - seat.at).length() < 0.01)
+  expect tasting.seats.all(
+    seat => (tasting.flight(layout, seat, from, 0.6).0 - center - seat.offset * scale).length()
+      < 0.01
+  )
 }
 
 fn verdict_on(perfect: Int, scorched: Int, stubborn: Int) -> Text {

@@ -13,7 +13,7 @@ const toward_lamp = vec3(-0.3, -0.62, 0.72)
 // A hull goes from the first color to the second as it heats.
 table hull_colors(kind: Kind) -> (Rgb, Rgb) {
   :yellow => (rgb(1, 0.56, 0.04), rgb(1.25, 0.24, 0.015))
-  :red => (rgb(0.55, 0.02, 0.02), rgb(1.9, 0.1, 0.06))
+  :red    => (rgb(0.55, 0.02, 0.02), rgb(1.9, 0.1, 0.06))
   :purple => (rgb(0.24, 0.07, 0.62), rgb(1.2, 0.2, 1))
 }
 

@@ -95,7 +95,9 @@ fn paint_jar(edit paint: Paint, point: Vec2, jar: Jar, corn: Rgb, is_chosen: Boo
   )
   cap = box(at, vec2(0, -half.y * 2 - cap_height + 0.8), vec2(half.x * 0.8, 0.8), 0.3)
   paint.fill(cap, rounded(rgb(0.4, 0.28, 0.1), cap, 0.7))
-  if is_chosen { paint.fill(abs(min(glass, cap) - 0.6) - 0.3, rgb(1.3, 1.05, 0.5)) }
+  if is_chosen {
+    paint.fill(abs(min(glass, cap) - 0.6) - 0.3, rgb(1.3, 1.05, 0.5))
+  }
 }
 
 // The wire hangs in swags, with five bulbs to each.

@@ -7,7 +7,7 @@ import ./cookware { PanLook, ScoopLook }
 import ./corn { Corn }
 import ./glass_lid { LidLook }
 import ./paint { Light, draw_picture }
-import ./plates
+import ./plates { Plates }
 import ./room
 import ./stove
 import ./tabby
@@ -15,14 +15,14 @@ import ./vapor
 import /site/src/flame { burner_y }
 import /site/src/kind { Kind }
 import /site/src/kitchen { Kitchen }
+import /site/src/layout { Layout, plate_for }
 import /site/src/puffs { Puff }
-import /site/src/stage
 import /site/src/tasting { Tasting }
 import /site/src/world { World }
 
 const blurrable = Sampler { repeats: false, most_mipmaps: 6 }
 
-pub fn draw(world: World, canvas: HTMLCanvasElement) {
+pub fn draw(world: World, layout: Layout, canvas: HTMLCanvasElement) {
   var frame = Frame.new(canvas)
   camera = world.camera(F32(frame.width) / F32(frame.height))
   light = Light {
@@ -44,7 +44,9 @@ pub fn draw(world: World, canvas: HTMLCanvasElement) {
     pass.camera = camera
     draw_room(edit pass, things, world.kind(), light)
     draw_puffs(edit pass, world.puffs.all, light)
-    if world.phase is :tasting(tasting) { draw_tasting(edit pass, tasting, world.kitchen, light) }
+    if world.phase is :tasting(tasting) {
+      draw_tasting(edit pass, tasting, layout, world.kitchen, light)
+    }
   })
 }
 
@@ -104,20 +106,32 @@ fn corn_in_room(world: World) -> List<Corn> {
 
 // The plates have a camera of their own, so that they're the same size however far the room's has
 // pulled back.
-fn draw_tasting(edit pass: RenderPass, tasting: Tasting, kitchen: Kitchen, room_light: Light) {
+fn draw_tasting(
+  edit pass: RenderPass,
+  tasting: Tasting,
+  layout: Layout,
+  kitchen: Kitchen,
+  room_light: Light,
+) {
   room_view = copy pass.camera
-  pass.camera = stage.camera(room_view.size.x / room_view.size.y)
+  pass.camera = layout.camera(room_view.size.x / room_view.size.y)
   zoom = pass.camera.size.y / room_view.size.y
   light = Light { ..room_light, pixel_size: room_light.pixel_size * zoom }
   edge_x = pass.camera.top_left.x - 10 + (pass.camera.size.x + 20) * tasting.cloth()
+  laid = Plates {
+    perfect: plate_for(layout, :perfect),
+    scorched: plate_for(layout, :scorched),
+    stubborn: plate_for(layout, :stubborn),
+  }
+
   pass.fill_with_alpha(
     :premultiplied,
-    pixel => plates.picture(pixel.position_2d(), edge_x, light).color,
+    pixel => plates.picture(pixel.position_2d(), laid, edge_x, light).color,
   )
   looks = tasting.seats.map(seat => {
     look = Corn(kitchen.pieces[seat.id], kitchen.batch.kernels[seat.id], kitchen.batch.kind)
     from = pass.camera.top_left + (look.at - room_view.top_left) * zoom
-    (at, scale) = tasting.flight(seat, from, zoom)
+    (at, scale) = tasting.flight(layout, seat, from, zoom)
     Corn { ..look, at, scale }
   })
 
