@@ -41,11 +41,21 @@ canvas.can-grab { cursor: grab; }
 canvas.can-choose { cursor: pointer; }
 canvas.grabbing { cursor: grabbing; }
 
+/* However long a dialog is, its Close button stays in view. */
+dialog:has(> footer) { padding-bottom: 0; }
+dialog > footer { position: sticky; bottom: 0; margin: 0; padding-block: 0.75rem 1rem; background: inherit; }
+
+dialog.help { width: 46rem; }
+.help .shortcuts { display: block; columns: 17rem; column-gap: 2rem; }
+.best-bowls td small { display: block; }
+
 @media (max-width: 58rem) {
   main > footer { column-gap: 0.75rem; padding-inline: 0.5rem; }
 }
 
 @media (max-width: 44rem) {
   main > header, main > footer { justify-content: center; column-gap: 1rem; padding-inline: 0.5rem; }
+  .best-bowls :is(th, td):not(:first-child) { padding-inline: 0.15rem; }
+  .best-bowls td { font-size: 0.8rem; }
   .advice { flex-basis: 100%; order: 1; }
 }

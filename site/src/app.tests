@@ -207,6 +207,16 @@ test "on a phone, the help opens at its top" {
   expect tab.bounding_box(css("dialog h2")).y > 0.0
 }
 
+test "the help's Close button can be seen whole as soon as it opens" {
+  (width, height) = each((960, 640), (390, 800), (844, 390))
+  tab = open_tab("/")
+  tab.resize(width, height)
+  tab.click("Help")
+  wait(1s)
+  (close, dialog) = (tab.bounding_box("Close"), tab.bounding_box(css("dialog")))
+  expect is_within(close, dialog) and dialog.y + dialog.height <= F64(height)
+}
+
 fn counts(tab: BrowserTab) -> List<Text> { tab.texts(css(".counts dd")) }
 
 test "the batch doesn't cook while the help is open, or catch up afterward" {

@@ -5,15 +5,14 @@ import widgets/dialog { Dialog }
 import ./batch { Portion }
 import ./book { Book, Entry }
 import ./kind { Kind }
-import ./results { figures }
+import ./results { seconds }
 
 data Row { kind: Kind }
 Row is fields.Fields
 
 pub view BestBowls(book: Book, on.close) {
-  live columns = [data_table.column("kind", "Corn", sortable: false)] + Portion.all.map(
-    portion => data_table.column(portion.name, portion.label, cell_class: "wrap", has_data: false)
-  )
+  live columns = [data_table.column("kind", "Corn", sortable: false)]
+    + Portion.all.map(portion => data_table.column(portion.name, portion.label, has_data: false))
   live table = data_table.table(Kind.all.map(kind => Row { kind }), row => row.kind.name, @columns)
 
   <Dialog aria-label="Best bowls" class="best-bowls" on.close={on.close()}>
@@ -25,8 +24,9 @@ pub view BestBowls(book: Book, on.close) {
       view cell(row, field) {
         match Portion.from_name(field) {
           none => <b>{row.kind.label}</b>
-          some(portion)
-            if book.best(Entry { kind: row.kind, portion }) is some(best) => "{figures(best)}"
+          some(portion) if book.best(Entry { kind: row.kind, portion }) is some(best) => <span>
+            "{best.wasted} wasted " <small>"in {seconds(best.tenths)} s"</small>
+          </span>
           else => <span class="muted">"None yet"</span>
         }
       }

@@ -1,5 +1,7 @@
+import json
 import shading { vec2 }
 import test_tabs { BrowserTab, becomes_true, css, open_blank_tab, open_tab, wait }
+import ./book { Mark }
 import ./looking { drag, open_kitchen }
 
 with test_tabs
@@ -22,15 +24,12 @@ fn only(bests: [(Int, Text)]) -> List<Text> {
   all
 }
 
-// Serves the batch, and gives its figures and how it stands.
+// Serves the batch, and gives its figures as the book words them, and how it stands.
 fn serve(tab: BrowserTab) -> (Text, Text) {
   expect becomes_true(4s, () => tab.is_enabled("Serve"))
   tab.click("Serve")
   expect becomes_true(13s, () => tab.count(css(".results")) == 1)
-  (
-    tab.texts(css(".figures"))[0].strip_suffix(".") else panic("a sentence"),
-    tab.texts(css(".standing"))[0],
-  )
+  (tab.texts(css(".figures"))[0].replace(" seconds.", " s"), tab.texts(css(".standing"))[0])
 }
 
 test "the book has a row for each kind and a column for each size, and starts empty" {
@@ -41,7 +40,7 @@ test "the book has a row for each kind and a column for each size, and starts em
   expect tab.texts(css("dialog th")) == ["Corn", "Handful", "Regular", "Too much"]
   expect tab.texts(css("dialog tbody tr")) == [
     "Yellow None yet None yet None yet",
-    "Red None yet None yet 12 wasted in 36.4 seconds",
+    "Red None yet None yet 12 wasted in 36.4 s",
     "Purple None yet None yet None yet",
   ]
 }
@@ -66,7 +65,7 @@ test "a tab puts back its best if another tab saves a worse bowl over it" {
   tab.store(:local, regular_yellow, `{"wasted":5,"tenths":300}`)
   wait(100ms)
   tab.reload()
-  expect entries(tab) == only([(1, "2 wasted in 45.0 seconds")])
+  expect entries(tab) == only([(1, "2 wasted in 45.0 s")])
 }
 
 test "the cook's batch doesn't count, nor one that's replaced, and reading takes none of a batch's time" {
@@ -110,7 +109,8 @@ test "two tabs that cook at the same time keep each other's bests" {
   wait(14s)
   second.press("n")
   (best, first_standing) = serve(first)
-  expect first_standing == "New best!" and serve(second).1 == "Best to beat: {best}."
+  expect first_standing == "New best!"
+    and serve(second).1 == "Best to beat: {best.replace(" s", " seconds")}."
 
   second.click("Handful")
   second.press("3")
@@ -137,4 +137,21 @@ test "where the browser won't store the book, or holds nonsense for it, a batch 
   tab.click("Handful")
   (best, standing) = serve(tab)
   expect standing == "New best!" and entries(tab) == only([(0, best)])
+}
+
+test "all nine entries can be seen on a phone" {
+  tab = open_tab("/")
+  for portion in Portion.all {
+    tab.store(:local, "best-bowl/purple/{portion.name}", json.encode(Mark {
+      wasted: portion.kernels,
+      tenths: 1364,
+    }))
+  }
+
+  tab.resize(each(360, 390, 960), 640)
+  tab.press("b")
+  wait(1s)
+  heading = tab.bounding_box(css("dialog h2"))
+  cells = tab.bounding_boxes(css("dialog td span"))
+  expect cells.size == 9 and cells.all(cell => cell.x + cell.width <= heading.x + heading.width)
 }

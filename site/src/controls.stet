@@ -211,7 +211,7 @@ table description(kind: Kind) -> Str {
 }
 
 view Help() {
-  <Dialog aria-label="How to cook" on.close={send(:resume)}>
+  <Dialog aria-label="How to cook" class="help" on.close={send(:resume)}>
     <h2 tabindex="-1" autofocus>"How to cook"</h2>
     <p>
       "A kernel pops if it gets hot enough before its moisture leaks away. "

@@ -37,9 +37,9 @@ fn reasons_for(reasons: Reasons) -> Text {
   counts.filter(((count, _)) => count > 0).map(((count, words)) => "{count} {words}").join(", ")
 }
 
-pub fn figures(mark: Mark) -> Text {
-  "{mark.wasted} wasted in {mark.tenths / 10}.{mark.tenths % 10} seconds"
-}
+pub fn seconds(tenths: Size) -> Text { "{tenths / 10}.{tenths % 10}" }
+
+fn figures(mark: Mark) -> Text { "{mark.wasted} wasted in {seconds(mark.tenths)} seconds" }
 
 fn remark(standing: Standing) -> Text {
   match standing {
