@@ -6,7 +6,11 @@ import ./advice { advice }
 import ./controls { Controls }
 import ./hand { grip_at }
 import ./results { Results }
+import ./saved_book
 import ./session { send }
+
+// Nothing else on the page can write over a best.
+claim never uses Storage.set except [saved_book.save]
 
 view Page() {
   live score = if session.world.phase is :tasting(tasting) { some(tasting.score) } else { none }

@@ -43,6 +43,9 @@ fn stored(entry: Entry) -> Mark? {
 }
 
 // If the browser refuses, the best is still in the book until the page is closed.
-fn save(entry: Entry, best: Mark) {
+pub fn save(entry: Entry, best: Mark) {
+  // It never writes over a bowl that it found to be as good.
+  claim before Storage.set(_, _, _) { last stored(entry) returned found and best.beats(found) }
+
   if best.beats(stored(entry)) { _ = Storage.set(:local, key_for(entry), json.encode(best)) }
 }
