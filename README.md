@@ -1,19 +1,30 @@
 # Lid Off the Popcorn
 
-A pan of kernels over a flame, in a cabin on a snowy night, written in Stet and drawn by WebGPU. Each kernel warms by what it touches, and bursts at a heat of its own into a lumpy piece that kicks its neighbors and lifts them away from the pan. A low flame dries kernels out, a high one scorches what has popped, and too much corn lifts the lid off and buries the cat. At the end, the bowl is laid out as perfect, scorched and stubborn pieces.
+A pan of kernels over a flame, in a cabin on a snowy night, written in Stet and drawn by WebGPU. Each kernel warms by what it touches, and bursts at a heat of its own into a lumpy piece that kicks its neighbors and lifts them away from the pan. A low flame dries kernels out, a high one scorches what has popped, and too much corn lifts the lid off and buries the cat. At the end, the bowl is laid out as perfect, scorched and stubborn pieces, and a book keeps your best bowl of each kind and size.
 
-A cook makes one batch after another, in six different ways, until you take over:
+A cook makes one batch after another, in six different ways and with all three kinds of corn, until you take over:
 
 - **Drag the pan** to shake it, which settles the kernels again, or to lift it. Drag it to the bowl to pour. Until you've carried it a third of its width toward the bowl, it only slides, as far as the bowl's rim, and the lid stays as it was. Beyond that it tips, more the farther you drag, so you can pour part of a pan or all of it.
 - **Drag the lid** by its middle to move it, or by its edge to turn it. It stays as you leave it, unless you drop it on the pan.
 - **Drag the burner** sideways to move it, or up and down to set the flame.
+- **Tap a jar** to start a batch of its kind.
 - **Tap spilled pieces** to flick them.
 
-There are buttons and keys too, which `?` lists, and a switch for sound. The world stands still while that help is open, and goes on from just where it stopped.
+There are buttons and keys too, which `?` lists, and a switch for sound. The world stands still while that help or Best bowls is open, and goes on from just where it stopped.
 
     stet run      # serves it at http://127.0.0.1:8080
     stet test     # the page's tests need Chromium
     stet prove
+
+## The corn
+
+| | Bursts at | Moisture | Scorches above | How fast | Too low a flame | Perfect, of 140 cooked steadily |
+|-|-|-|-|-|-|-|
+| Yellow | 160 to 192°C | 8,000 to 16,000 | 200°C | 1 | under 40 | about 133 at flame 60 |
+| Red | 185 to 200°C | 3,000 to 6,000 | 200°C | 1 | under 70 | about 124 at flame 85, and 85 at 60 |
+| Purple | 135 to 142°C | 8,000 to 16,000 | 140°C | 10 | under 30 | about 131 at flame 40, and 106 at 85 |
+
+There are 60 ticks to a second. In each, a kernel that's above boiling loses 1 of moisture for every 20°C of its heat. A popped piece darkens by "how fast" for each degree that it's too hot, and is scorched at 4,000. About one hull in 25 of any kind is cracked, and starts with 100 to 600 of moisture. To cook *steadily* is to keep the lid on, shake every two seconds from the first pop, and serve after three seconds with no pop.
 
 ## The rules
 
@@ -33,9 +44,9 @@ These are **proved**. Each type's own module is the only one that can write the 
 
 Of a kernel, in kernel.stet and heat.stet:
 
-- A kernel pops at most once, however it's heated and cooled.
+- A kernel of any kind pops at most once, however it's heated and cooled.
 - A kernel pops exactly when it reaches its bursting heat with moisture left. Until then it leaks whenever it's above boiling. Moisture never comes back, so a dry kernel never pops.
-- Only a popped piece scorches. It darkens just when it's at 201°C or more, until it's black.
+- Only a popped piece scorches. It darkens just when it's a whole degree or more above its own scorching heat, until it's black.
 - A touch between two pieces makes no heat and loses none, and never moves heat from the cooler to the hotter.
 
 Of the counts, in batch.stet and tasting.stet:
@@ -43,29 +54,43 @@ Of the counts, in batch.stet and tasting.stet:
 - Each piece is counted in just one of the pan, the bowl and the floor, and the three counts add up to the scoop.
 - The count of pops is the number of popped kernels.
 - The score's three figures are the numbers of perfect, scorched and stubborn pieces that are counted in the bowl, and they add up to the bowl. Each of those pieces has one seat at the tasting, and no other piece has any.
+- The three reasons are the numbers of stubborn kernels in the bowl that have each, and they add up to the stubborn figure.
+- The wasted figure is the number of sound kernels that aren't perfect pieces in the bowl, and the verdict is Flawless just when it's 0.
 - A verdict that finds fault names the largest one: scorched, stubborn, on the floor or left in the pan.
 
 Of the whole world, in kitchen.stet and world.stet:
 
-- The scoop is the size that was asked for. Each kernel keeps one moving piece of its own, which is open just if the kernel has popped.
-- While the world is paused for the help, a tick changes nothing at all, and nor does any input but a hand that lets go. Pausing and resuming change nothing else, so the cook stays.
+- The scoop is the size and the kind that were asked for. A new size keeps the kind, and a new kind keeps the size. Each kernel keeps one moving piece of its own, which is open just if the kernel has popped.
+- While the world is paused, a tick changes nothing at all, and nor does any input but a hand that lets go. Pausing and resuming change nothing else, so the cook stays.
 - Any other tick of cooking or serving keeps the same kernels, and leaves a popped one popped. It pops just the whole ones that have reached their bursting heat with moisture left.
-- No input changes a kernel or where it's counted, except to start a new batch, as a new scoop or asking the cook back does. A tick starts one only when the cook has finished with a tasting.
-- Serving always ends, even if the pan never empties, though it waits for the help. The kitchen then stands still, and the score agrees with the batch until the next one starts.
+- No input changes a kernel or where it's counted, except to start a new batch, as a new scoop, a kind, a jar or asking the cook back does. A tick starts one only when the cook has finished with a tasting.
+- Once a kernel has popped, no tap replaces the batch unless the cook is in charge.
+- A batch belongs to whoever started it, and the cook is never in charge of one that the player started.
+- Serving always ends, even if the pan never empties, though it waits out a pause. The kitchen then stands still, and the score agrees with the batch until the next one starts.
 
-The proofs stop at the `World` that the page holds, and they say nothing about a call that panics. Indexes and overflow are **checked at run time**, wherever the compiler hasn't ruled them out.
+Of the book, in book.stet and saved_book.stet:
+
+- A best in the open page's book is never lost, and never gets worse.
+- Judging a batch changes no entry but that of its own kind and size, and that only if its plates have come and the player started it. Its bowl then becomes the best just if it beats the old one, and otherwise the old one is given as the best to beat.
+- The page stores a bowl only if that beats what it has just read for the entry. Reading it, and which key it goes under, are only tested. The book also takes in whatever readable bests are stored, and can't tell whether someone typed them in.
+
+The proofs stop at the `World` and the `Book` that the page holds, and they say nothing about a call that panics. Indexes and overflow are **checked at run time**, wherever the compiler hasn't ruled them out.
 
 These are **only tested**:
 
 - That a piece is counted in the place where it lies. There are examples for the air, the scoop, the lid, a tilted pan and a full bowl, and random rough play with each size of scoop.
 - Which pieces touch, that each touch passes on heat and how much, and where the air is warm. The proofs would all hold in a kitchen where nothing got hot.
 - How fast a kernel leaks or a piece scorches, and how many hulls are cracked.
+- That each kind's kernels get its numbers, how it turns out at each flame, and the advice for it.
+- Where the jars are, and what's in front of them.
+- That a batch's time is right, and that the page judges each batch once, as its plates come.
+- That the book outlasts a reload, several tabs, refused storage and nonsense.
 - All motion: piling, kicking, leaping, sifting, pouring and the lid, and that no corn passes through the pan or the bowl.
 - That a drag within a third of the pan's width never tips it, that the lid moves no corn as it makes way, and how little Serve spills.
-- That the help's button and keys pause and resume the world, and that letting go behind the help moves nothing until it's closed.
+- That the buttons and keys of the help and Best bowls pause and resume the world, and that letting go behind the help moves nothing until it's closed.
 - That the corn has landed before it's scored.
-- That each seat is on its own grade's plate, and which batches earn praise.
-- The cook, the cat, the controls, the picture and the page's text.
+- That each seat is on its own grade's plate, and which batches are ready for movie night.
+- The cook, the cat, the controls, the picture and the page's text, and that they fit the window.
 
 The tests play the sound, but nothing checks how it sounds.
 
@@ -74,7 +99,15 @@ The tests play the sound, but nothing checks how it sounds.
 - A piece in the air counts toward the last place where it touched something, and kernels that are still in the scoop count toward the pan.
 - The lid isn't a place. A piece that's on it, or over it, keeps the place that it had until it lands somewhere else, whatever the lid is held over.
 - A heap belongs to the pan or the bowl that it stands in, however tall it is. Where the pan overhangs the bowl, what's above the pan hasn't reached the bowl yet.
-- Any kernel that's served unpopped is stubborn, even if it could still have popped. About one in 25 has a cracked hull, and dries out almost at once.
+- Any kernel that's served unpopped is stubborn, even if it could still have popped. One with a cracked hull dries out almost at once. If it does pop first, it's graded like any other piece, but is never wasted.
+- A jar goes by what's drawn. The lid, the pan, the scoop, a piece of corn or the tasting's cloth takes the tap if it's over that very point, and steam doesn't. A tap that starts nothing does what it would do anywhere else.
+- A batch that's served before its first pop can still be replaced by a jar, until its plates come.
+- A new batch of any kind starts with the flame at 60, so the advice tells you at once that it's too low for red.
+- A time is rounded to the nearest tenth. It's the world's own time, so a hidden tab adds nothing to it.
+- A stored entry that no batch could have earned, with more wasted than its scoop or no time at all, counts as unreadable.
+- If two tabs save the same entry at the same moment, the one with the better bowl puts it back when it hears of the other.
+- The picture pulls back in the first second of Serve, to show the whole pan. It stays still while a hand pours, so a pan that's tipped by hand can leave the top.
+- The plates stand upright, with the perfect one nearly twice as wide as the others, whenever the picture is taller than it's wide.
 - The world is flat, so a pile has no holes in it. To make up for that, a shaken kernel may slip behind popped pieces, and a strong pop leaps out in front of them.
 - Only the pan, the lid, the scoop, the bowl and the floor stop the corn. The lid stops nothing while the scoop or the pan is pouring. It won't close until the scoop has gone.
 - A lid that's held still stops the corn, even when the pan is slid into it. One that's on the pan has only its weight to stay down with, so a hard toss up and down can bounce corn out from under it.
@@ -90,11 +123,13 @@ It's all in site/src.
 
 | | |
 |-|-|
-| kernel, batch | The proved rules, in whole numbers |
+| kernel, kind, batch | The proved rules, in whole numbers |
 | physics/ | Rigid bodies: pieces made of discs, and vessels made of lines |
 | kitchen | One tick of cooking, with pan, lid, flame, scoop, bowl and heat |
 | world | A batch from scoop to tasting, and who's in charge: the hand or the cook, who both make moves |
+| tasting, layout | The score, and where its plates stand |
+| book, saved_book | The best bowls, and how the browser keeps them |
 | draw/ | The shaders, starting from scene. There are no images, as every shape is a formula |
-| app, session, controls, results, advice, sound | The page |
+| app, session, controls, results, best_bowls, advice, sound | The page |
 
-The page uses Stet's look, icons, dialog, tooltips and shortcuts. It leaves out toasts, because the advice describes the pan as it is now and shouldn't pile up or time out, and data_table, because the counts are one line of figures with nothing to sort.
+The page uses Stet's look, icons, dialog, tooltips and shortcuts, and data_table for Best bowls. It leaves out toasts, because the advice describes the pan as it is now and shouldn't pile up or time out. The counts aren't a data_table, because they're one line of figures with nothing to sort.
