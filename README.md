@@ -102,7 +102,7 @@ The tests play the sound, but nothing checks how it sounds.
 - Any kernel that's served unpopped is stubborn, even if it could still have popped. One with a cracked hull dries out almost at once. If it does pop first, it's graded like any other piece, but is never wasted.
 - A jar goes by what's drawn. The lid, the pan, the scoop, a piece of corn or the tasting's cloth takes the tap if it's over that very point, and steam doesn't. A tap that starts nothing does what it would do anywhere else.
 - A batch that's served before its first pop can still be replaced by a jar, until its plates come.
-- A new batch of any kind starts with the flame at 60, so the advice tells you at once that it's too low for red.
+- A new batch of any kind starts with the flame at 60, which the advice says is too low for red.
 - A time is rounded to the nearest tenth. It's the world's own time, so a hidden tab adds nothing to it.
 - A stored entry that no batch could have earned, with more wasted than its scoop or no time at all, counts as unreadable.
 - If two tabs save the same entry at the same moment, the one with the better bowl puts it back when it hears of the other.

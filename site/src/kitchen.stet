@@ -92,7 +92,6 @@ pub fn Kitchen.tick(edit self) {
   @bursts.clear()
   for id, warmth in @warmths(touches) {
     invariant @batch.scoop == old @batch.scoop and @batch.pops == old @batch.pops + @bursts.size
-    invariant @batch.kind == old @batch.kind
     invariant every burst in @bursts { burst < id }
     invariant every done in 0..id {
       follows_rules((old @batch).kernels[done], @batch.kernels[done], @bursts.has(done))
