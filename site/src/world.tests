@@ -688,7 +688,7 @@ fn score_of(recipe: Recipe) -> Score {
 
 test "each of the cook's recipes turns out in its own way" {
   set_time_limit(2m)
-  expect score_of(:careful).verdict() == "Ready for movie night"
+  expect score_of(:careful).verdict() == "Flawless. Not one wasted!"
   expect score_of(:overflow).verdict() == "The floor ate well"
   expect score_of(:forgetful).verdict() == "Somebody open a window"
   expect score_of(:timid).verdict() == "Mind your teeth"
