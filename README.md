@@ -10,6 +10,8 @@ A cook makes one batch after another, in six different ways and with all three k
 - **Tap a jar** to start a batch of its kind.
 - **Tap spilled pieces** to flick them.
 
+If you have to step away, **Finish for me** hands your batch to the cook, who cooks it as its kind should be done, and serves it.
+
 There are buttons and keys too, which `?` lists, and a switch for sound. The world stands still while that help or Best bowls is open, and goes on from just where it stopped.
 
     stet run      # serves it at http://127.0.0.1:8080
@@ -29,7 +31,11 @@ There are 60 ticks to a second. In each, a kernel that's above boiling loses 1 o
 ## The rules
 
 - Auto, a kind of corn, a size of scoop and N replace a batch at once, with no warning. A kind keeps the size, and a size, N and Pop another keep the kind.
-- A tap on a jar starts a batch of its kind, but only before the first pop or while the cook is in charge. Whatever is in front of the jar takes the tap.
+- A tap on a jar starts a batch of its kind, but only before the first pop or while Auto is on. Whatever is in front of the jar takes the tap.
+- Finish for me, or F, hands the batch to the cook just as it stands, and a hand that's holding something lets go. It can't be asked for while Auto is on, while the pan is being served, or at the plates.
+- The cook then puts the lid on, brings the burner to the middle, and sets the flame to 60 for yellow, 85 for red or 40 for purple. Once anything has popped, it shakes every two seconds.
+- It serves as soon as no kernel in the pan can still pop, or 45 seconds after it was asked, but never while the scoop is pouring. Time while the world stands still doesn't count. A batch that's left with the cook always gets served. Auto stays off, so the plates stay.
+- The button, F, or anything that takes over from Auto takes the batch back, with the flame and the lid as the cook had them. Asking again gives a fresh 45 seconds. Neither handing over nor taking back changes a kernel.
 - The keys needn't do all that a pointer can, but they're enough to cook and serve a batch.
 - There are three places: the pan, the bowl and the floor. The lid has no count of its own.
 - A piece is counted by where its middle is, even if it's pinched at a rim.
@@ -37,7 +43,7 @@ There are 60 ticks to a second. In each, a kernel that's above boiling loses 1 o
 - A kernel is *wasted* if its hull was sound and it isn't a perfect piece in the bowl. A bowl with none wasted is flawless.
 - A batch's time runs from its start until its plates come, apart from any time that the world stands still.
 - The book keeps the best bowl for each kind and size. Fewer wasted is better, and then the shorter time as shown. A full tie keeps the old best.
-- A batch counts when its plates come, and only if the player started it. One that the cook started never counts, even if it's taken over.
+- A best always comes from a batch that the player cooked alone, and it counts when its plates come. One that the cook started never counts, even if it's taken over. Nor does one that was handed to the cook, even if it's taken back. The plates call either the cook's batch.
 - The book outlasts a reload, and two tabs don't lose each other's bests. If the browser won't store it, bests last until the page is closed. A stored entry that can't be read counts as empty.
 
 These are **proved**. Each type's own module is the only one that can write the fields that they're about.
