@@ -8,7 +8,7 @@ pub fn advice(world: World) -> Text {
   match world.phase {
     :serving(_) => "Into the bowl it goes."
     :tasting(_) => "Here's how it turned out."
-    :cooking if world.recipe is some(recipe) =>
+    :cooking if world.charge is :auto(recipe) =>
       "The cook {recipe.plan}. Drag the pan, the lid or the flame to take over."
     :cooking => cooking_advice(world.kitchen)
   }

@@ -74,7 +74,7 @@ pub fn Book.judge(edit self, world: World) -> Standing? {
     @best(entry) == (old self).best(entry)
       or (world.phase is :tasting(_)
         and not world.is_cooks_batch
-        and world.recipe is none
+        and world.charge is :person
         and entry.kind == world.kitchen.batch.kind
         and entry.portion.kernels == world.kitchen.batch.scoop)
   }

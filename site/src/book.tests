@@ -62,7 +62,7 @@ test "a batch that the cook started never counts, even if it's taken over" {
     world.handle(input)
   }
 
-  expect world.recipe is none
+  expect world.charge is :person
   finish(edit world)
   expect book.judge(world) == :cooks_batch and contents(book).is_empty()
 }

@@ -146,7 +146,7 @@ view Options() {
   <div class="row">
     <button
       class="ghost"
-      aria-pressed={session.world.recipe is not none}
+      aria-pressed={session.world.charge is :auto(_)}
       data-tip="Sit back and watch"
       on.click={send(:toggle_cook)}
     >

@@ -25,6 +25,9 @@ pub type Input =
   | pause
   | resume
 
+// Who is in charge of the batch. While Auto is on, the cook is making a recipe.
+pub type Charge = person | auto(Recipe)
+
 // While the pan is being served, the tasting is at most `ticks_left` away.
 pub type Phase = cooking | serving(ticks_left: Int) | tasting(Tasting)
 
@@ -39,16 +42,15 @@ const pulling_back_ticks = 60.0
 // The cook looks at the plates for this long before starting again.
 const admiring_seconds = 7.5
 
-// `recipe` is what the cook is making, or none while the person is cooking. A batch that the cook
-// started is still the cook's when it has been taken over. The world is paused for as long as the
-// help or the book is open.
+// A batch that the cook started is still the cook's when it has been taken over. The world is
+// paused for as long as the help or the book is open.
 pub type World {
   pub readonly kitchen: Kitchen,
   pub readonly puffs: Puffs = Puffs(),
   pub readonly cat: Cat = Cat {},
   pub readonly phase: Phase = :cooking,
   pub readonly portion: Portion = :regular,
-  pub readonly recipe: Recipe? = :fountain,
+  pub readonly charge: Charge = :auto(:fountain),
   pub readonly is_cooks_batch: Bool = true,
   pub readonly grip: Grip? = none,
   pub readonly pointer: Vec2? = none,
@@ -59,7 +61,7 @@ pub type World {
 }
   claim @kitchen.batch.scoop == @portion.kernels
   // The cook never has a hand in a batch that the person started.
-  claim @recipe is none or @is_cooks_batch
+  claim @charge is :person or @is_cooks_batch
   // For as long as the plates are out, they agree with the batch.
   claim if @phase is :tasting(tasting) {
     is_tasting_of(@kitchen.batch, tasting.score, tasting.seats)
@@ -91,7 +93,7 @@ pub fn World.pops(self) -> List<Vec2> {
 
 // The kind that a tap here would start. At the tasting, the cloth is in front of the jars.
 pub fn World.jar_at(self, at: Vec2) -> Kind? {
-  is_free = @kitchen.batch.pops == 0 or @recipe is not none
+  is_free = @kitchen.batch.pops == 0 or @charge is :auto(_)
   if is_free and @phase is not :tasting(_) { bare_jar_at(at, @kitchen) } else { none }
 }
 
@@ -105,7 +107,7 @@ pub fn World.handle(edit self, input: Input) {
   // Only asking for a new scoop or a kind, or asking the cook back, does anything to the batch.
   spec jar = if input is :press(at) { (old self).jar_at(at) } else { none }
   spec asks_for_batch =
-    input is :scoop(_) | :choose(_) or (input is :toggle_cook and old @recipe is none)
+    input is :scoop(_) | :choose(_) or (input is :toggle_cook and old @charge is not :auto(_))
   spec starts_batch = (asks_for_batch or jar is not none) and not old @is_paused
   claim starts_batch or identical(@kitchen.batch, old @kitchen.batch)
   claim if starts_batch { @kitchen.batch.pops == 0 and @phase is :cooking }
@@ -120,7 +122,7 @@ pub fn World.handle(edit self, input: Input) {
   claim @is_cooks_batch == (if starts_batch { input is :toggle_cook } else { old @is_cooks_batch })
 
   // A stray tap never spoils a person's batch that has begun to pop.
-  claim if input is :press(_) and old @recipe is none and old @kitchen.batch.pops > 0 {
+  claim if input is :press(_) and old @charge is not :auto(_) and old @kitchen.batch.pops > 0 {
     identical(@kitchen.batch, old @kitchen.batch)
   }
 
@@ -130,7 +132,7 @@ pub fn World.handle(edit self, input: Input) {
   }
 
   if @is_paused and input is not :resume | :release { return }
-  if input is :move(_) | :serve { @recipe = none }
+  if input is :move(_) | :serve { @charge = :person }
   match input {
     :move(move) => @make(move)
     :press(at) => @press(at)
@@ -142,7 +144,7 @@ pub fn World.handle(edit self, input: Input) {
     :serve => @serve()
     :scoop(portion) => @start_batch(@kind(), portion)
     :choose(kind) => @start_batch(kind, @portion)
-    :toggle_cook => if @recipe is none { @start_recipe(:overflow) } else { @recipe = none }
+    :toggle_cook => if @charge is :auto(_) { @charge = :person } else { @start_recipe(:overflow) }
     :pause => @is_paused = true
     :resume => @is_paused = false
   }
@@ -157,7 +159,7 @@ fn World.press(edit self, at: Vec2) {
   if @phase is not :cooking { return }
   @let_go()
   @grip = grip_at(at, @kitchen)
-  if @grip is none { @kitchen.flick(at) } else { @recipe = none }
+  if @grip is none { @kitchen.flick(at) } else { @charge = :person }
   for move in @grip?.take_hold() else [] { @make(move) }
 }
 
@@ -183,13 +185,13 @@ fn World.start_batch(edit self, kind: Kind, portion: Portion) {
   @phase = :cooking
   @serving_ticks = 0
   @grip = none
-  @recipe = none
+  @charge = :person
   @is_cooks_batch = false
 }
 
 fn World.start_recipe(edit self, recipe: Recipe) {
   @start_batch(recipe.kind, recipe.portion)
-  @recipe = recipe
+  @charge = :auto(recipe)
   @is_cooks_batch = true
 }
 
@@ -202,7 +204,7 @@ pub fn World.tick(edit self) {
   // is in charge and has done admiring the plates.
   claim if old @phase is :tasting(tasting) {
     (identical(@kitchen, old @kitchen) and @phase is :tasting(_))
-      or (old @recipe is not none and tasting.age > admiring_seconds)
+      or (old @charge is :auto(_) and tasting.age > admiring_seconds)
   } else {
     old @is_paused or is_one_tick(old @kitchen, @kitchen)
   }
@@ -222,11 +224,11 @@ pub fn World.tick(edit self) {
 }
 
 fn World.let_cook_work(edit self) {
-  if @recipe is some(last) and @phase is :tasting(tasting) and tasting.age > admiring_seconds {
+  if @charge is :auto(last) and @phase is :tasting(tasting) and tasting.age > admiring_seconds {
     @start_recipe(last.next())
   }
 
-  recipe = @recipe else return
+  :auto(recipe) = @charge else return
   for move in recipe.moves(@kitchen) { @make(move) }
   if cook.is_done(@kitchen) { @serve() }
 }

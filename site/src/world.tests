@@ -344,7 +344,7 @@ test "a jar takes over from the cook, but doesn't spoil a person's batch once it
   world.start_recipe(:overflow)
   while world.kitchen.batch.pops < 20 { world.tick() }
   tap_jar(edit world, :red)
-  expect world.recipe is none and is_new_batch(world, :red, 280)
+  expect world.charge is :person and is_new_batch(world, :red, 280)
 
   world.handle(:move(:turn_flame(0.9)))
   while world.kitchen.batch.pops == 0 { world.tick() }
@@ -697,11 +697,11 @@ test "each of the cook's recipes turns out in its own way" {
 test "the cook goes on to the next recipe, until a person takes hold of something" {
   var world = World(1)
   run(edit world, 50)
-  expect world.recipe == :overflow and world.kitchen.batch.scoop == 280
+  expect world.charge == :auto(:overflow) and world.kitchen.batch.scoop == 280
   world.handle(:point(vec2(-16, -30)))
-  expect world.recipe is not none
+  expect world.charge is :auto(_)
   world.handle(:press(vec2(-16, -30)))
-  expect world.recipe is none
+  expect world.charge is :person
 }
 
 test "a kernel that's squeezed by a pop doesn't shoot through the bottom of the pan" {
@@ -717,7 +717,7 @@ test "a kernel that's squeezed by a pop doesn't shoot through the bottom of the 
 test "any control takes over from the cook" {
   var world = World(1)
   world.handle(each(Input.move(:shake), :serve, :scoop(:handful), :choose(:red), :toggle_cook))
-  expect world.recipe is none
+  expect world.charge is :person
 }
 
 test "the cook makes all six recipes in turn" {
@@ -728,7 +728,7 @@ test "the cook makes all six recipes in turn" {
 
 test "the cook uses all three kinds, and opens with yellow" {
   var world = World(1), kinds = List<Kind>()
-  expect world.kind() == world.recipe?.kind
+  expect world.charge is :auto(first) and world.kind() == first.kind
   for recipe in Recipe.all {
     world.start_recipe(recipe)
     kinds.push(world.kind())
@@ -755,13 +755,13 @@ test "a batch that's paused after every tick goes just the same, from scoop to t
   var steady = World(1)
   steady.start_recipe(:forgetful)
   var interrupted = copy steady
-  while steady.recipe == :forgetful {
+  while steady.charge == :auto(:forgetful) {
     steady.tick()
     interrupted.tick()
     read_help(edit interrupted, 3, [:point(vec2(0, -30)), :move(:shake), :serve, :toggle_cook])
     expect interrupted.kitchen.pieces == steady.kitchen.pieces
     expect interrupted.kitchen.batch == steady.kitchen.batch
-    expect interrupted.phase == steady.phase and interrupted.recipe == steady.recipe
+    expect interrupted.phase == steady.phase and interrupted.charge == steady.charge
   }
 }
 
