@@ -84,6 +84,14 @@ pub fn Batch.tally(self) -> Tally {
   tally
 }
 
+pub fn Batch.can_pop_in_pan(self) -> Bool {
+  for id, kernel in @kernels {
+    if @places[id] == :pan and kernel.can_pop() { return true }
+  }
+
+  false
+}
+
 // The pieces in the bowl that have this grade. A piece has one grade, so the three lists share out
 // the bowl with nothing left over and nothing twice.
 pub fn Batch.served(self, grade: Grade) -> List<Size> {

@@ -53,7 +53,7 @@ pub fn Book.offer(edit self, entry: Entry, mark: Mark) -> Standing {
 
 pub fn entry_for(world: World) -> Entry { Entry { kind: world.kind(), portion: world.portion } }
 
-// Counts the world's batch, if its plates have come and the person started it.
+// Counts the world's batch, if its plates have come and the person cooked it alone.
 pub fn Book.judge(edit self, world: World) -> Standing? {
   claim (result is none) == (world.phase is not :tasting(_))
   claim (result == :cooks_batch) == (world.phase is :tasting(_) and world.is_cooks_batch)

@@ -67,6 +67,27 @@ test "a batch that the cook started never counts, even if it's taken over" {
   expect book.judge(world) == :cooks_batch and contents(book).is_empty()
 }
 
+test "a batch that was handed to the cook never counts, even if it's taken back, but the next does" {
+  var book = Book(), world = World(1)
+  world.handle(:scoop(:handful))
+  world.handle(:toggle_finishing)
+  if each(false, true) {
+    world.handle(:toggle_finishing)
+    finish(edit world)
+  }
+
+  while world.phase is not :tasting(_) { world.tick() }
+  expect book.judge(world) == :cooks_batch and contents(book).is_empty()
+
+  // Asking too late hands nothing over.
+  world.handle(:scoop(:handful))
+  run(edit world, 4)
+  for input in [Input.serve, :toggle_finishing] { world.handle(input) }
+  while world.phase is not :tasting(_) { world.tick() }
+  world.handle(:toggle_finishing)
+  expect book.judge(world) == :new_best
+}
+
 test "a batch that the person starts while the cook is in charge is their own" {
   var book = Book(), world = World(1)
   run(edit world, 4)

@@ -3,6 +3,7 @@ import shading { Camera2d, Vec2, smoothstep }
 import ./batch { Portion }
 import ./cat { Cat }
 import ./cook { Recipe }
+import ./finishing { Finishing, first_moves }
 import ./hand { Grip, bare_jar_at, grip_at }
 import ./kind { Kind }
 import ./kitchen { Kitchen, is_one_tick }
@@ -22,11 +23,13 @@ pub type Input =
   | scoop(Portion)
   | choose(Kind)
   | toggle_cook
+  | toggle_finishing
   | pause
   | resume
 
-// Who is in charge of the batch. While Auto is on, the cook is making a recipe.
-pub type Charge = person | auto(Recipe)
+// Who is in charge of the batch. While Auto is on, the cook is making a recipe. A batch that has
+// been handed over is being finished until it's taken back or serving begins.
+pub type Charge = person | auto(Recipe) | finishing(Finishing)
 
 // While the pan is being served, the tasting is at most `ticks_left` away.
 pub type Phase = cooking | serving(ticks_left: Int) | tasting(Tasting)
@@ -42,8 +45,8 @@ const pulling_back_ticks = 60.0
 // The cook looks at the plates for this long before starting again.
 const admiring_seconds = 7.5
 
-// A batch that the cook started is still the cook's when it has been taken over. The world is
-// paused for as long as the help or the book is open.
+// A batch that the cook started, or was handed, is still the cook's when the person has taken it.
+// The world is paused for as long as the help or the book is open.
 pub type World {
   pub readonly kitchen: Kitchen,
   pub readonly puffs: Puffs = Puffs(),
@@ -60,7 +63,7 @@ pub type World {
   seed: Int,
 }
   claim @kitchen.batch.scoop == @portion.kernels
-  // The cook never has a hand in a batch that the person started.
+  // The cook never has a hand in a batch that counts as the person's.
   claim @charge is :person or @is_cooks_batch
   // For as long as the plates are out, they agree with the batch.
   claim if @phase is :tasting(tasting) {
@@ -118,8 +121,12 @@ pub fn World.handle(edit self, input: Input) {
   claim if starts_batch and input is :choose(kind) { @kind() == kind and @portion == old @portion }
   claim if starts_batch and jar is some(kind) { @kind() == kind and @portion == old @portion }
 
-  // A batch belongs to whoever started it.
-  claim @is_cooks_batch == (if starts_batch { input is :toggle_cook } else { old @is_cooks_batch })
+  // A batch belongs to whoever started it, until it's handed to the cook.
+  spec hands_over =
+    input is :toggle_finishing and old @charge is :person and old @phase is :cooking
+      and not old @is_paused
+  claim @is_cooks_batch
+    == (if starts_batch { input is :toggle_cook } else { old @is_cooks_batch or hands_over })
 
   // A stray tap never spoils a person's batch that has begun to pop.
   claim if input is :press(_) and old @charge is not :auto(_) and old @kitchen.batch.pops > 0 {
@@ -145,6 +152,7 @@ pub fn World.handle(edit self, input: Input) {
     :scoop(portion) => @start_batch(@kind(), portion)
     :choose(kind) => @start_batch(kind, @portion)
     :toggle_cook => if @charge is :auto(_) { @charge = :person } else { @start_recipe(:overflow) }
+    :toggle_finishing => if @charge is :finishing(_) { @charge = :person } else { @hand_over() }
     :pause => @is_paused = true
     :resume => @is_paused = false
   }
@@ -169,6 +177,7 @@ fn World.let_go(edit self) {
 
 fn World.serve(edit self) {
   if not @can_serve() { return }
+  if @charge is :finishing(_) { @charge = :person }
   @let_go()
   @make(:turn_flame(0))
   @kitchen.pan.serve()
@@ -176,6 +185,16 @@ fn World.serve(edit self) {
 }
 
 pub fn World.can_serve(self) -> Bool { @phase is :cooking and not @kitchen.scoop.is_pouring() }
+
+fn World.hand_over(edit self) {
+  if not @can_toggle_finishing() { return }
+  @let_go()
+  for move in first_moves(@kind()) { @make(move) }
+  @charge = :finishing(Finishing())
+  @is_cooks_batch = true
+}
+
+pub fn World.can_toggle_finishing(self) -> Bool { @phase is :cooking and @charge is not :auto(_) }
 
 fn World.start_batch(edit self, kind: Kind, portion: Portion) {
   @seed += 1
@@ -200,8 +219,8 @@ pub fn World.tick(edit self) {
   claim @is_paused == old @is_paused
   claim if old @is_paused { identical(self, old self) }
 
-  // Otherwise the kitchen takes one tick, until the tasting. Then it stands still, unless the cook
-  // is in charge and has done admiring the plates.
+  // Otherwise the kitchen takes one tick, until the tasting. Then it stands still, unless Auto is
+  // on and the cook has done admiring the plates.
   claim if old @phase is :tasting(tasting) {
     (identical(@kitchen, old @kitchen) and @phase is :tasting(_))
       or (old @charge is :auto(_) and tasting.age > admiring_seconds)
@@ -228,9 +247,13 @@ fn World.let_cook_work(edit self) {
     @start_recipe(last.next())
   }
 
-  :auto(recipe) = @charge else return
-  for move in recipe.moves(@kitchen) { @make(move) }
-  if cook.is_done(@kitchen) { @serve() }
+  if @charge is :auto(recipe) {
+    for move in recipe.moves(@kitchen) { @make(move) }
+    if cook.is_done(@kitchen) { @serve() }
+  } else if edit @charge is :finishing(finishing) {
+    finishing.tick(edit @kitchen)
+    if finishing.is_done(@kitchen) { @serve() }
+  }
 }
 
 fn World.advance_phase(edit self) {

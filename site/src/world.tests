@@ -765,6 +765,32 @@ test "a batch that's paused after every tick goes just the same, from scoop to t
   }
 }
 
+// The cook's flame leaves nothing to pop well within 45 seconds, so this turns it off unseen.
+fn hand_over_without_gas(edit world: World) {
+  world.handle(:toggle_finishing)
+  world.kitchen.flame.turn_to(0)
+}
+
+test "the cook serves 45 seconds after it was last asked, apart from any time in the help" {
+  set_time_limit(2m)
+  var world = idle()
+  hand_over_without_gas(edit world)
+  if each(false, true) {
+    run(edit world, 10)
+    world.handle(:toggle_finishing)
+    hand_over_without_gas(edit world)
+  }
+
+  run(edit world, 20)
+  read_help(edit world, 60 * 60, [:toggle_finishing])
+  for _ in 0..25 * 60 {
+    expect world.phase is :cooking and world.charge is :finishing(_)
+    world.tick()
+  }
+
+  expect world.phase is :serving(_) and world.charge is :person
+}
+
 test "a hand can't drag the pan from behind the help, but it can keep hold or let go" {
   var world = held_with_lid_on(:handful)
   lets_go = each(false, true)
@@ -893,6 +919,28 @@ test "with any scoop, a piece is counted where it lies unless it's on the lid" (
     is_pinched = place == :pan and at.y < -39 and (at.x + 16).abs() < 35
     expect is_pinched or place == place_by_eye(at)
   }
+}
+
+test "however roughly it was played with, the cook closes the pan on the stove, and serves" (
+  antics: [Antic; 6],
+) {
+  set_time_limit(10m)
+  var world = idle()
+  for antic in antics {
+    for input in inputs_for(antic) { world.handle(input) }
+    for _ in 0..30 { world.tick() }
+  }
+
+  world.handle(:toggle_finishing)
+  for tick in 0..45 * 60 {
+    if world.phase is not :cooking { break }
+    checked_tick(edit world)
+    if tick == 5 * 60 and world.kitchen.batch.pops == 0 and world.phase is :cooking {
+      expect world.kitchen.is_covered() and world.kitchen.pan.offset.length() < 0.1
+    }
+  }
+
+  expect world.phase is not :cooking
 }
 
 // Whether a plumb line from a point passes within `slack` of the lid, taken as a smooth dome.

@@ -1,0 +1,39 @@
+// How the cook finishes a batch that the person has handed over.
+import ./flame { stove_x }
+import ./kind { Kind }
+import ./kitchen { Kitchen }
+import ./moves { Move }
+
+pub const longest_finishing = 45 * 60
+const ticks_between_shakes = 2 * 60
+
+// `ticks` counts from when the cook was asked, and `popping_ticks` has just those after a pop.
+pub type Finishing { pub readonly ticks: Int = 0, popping_ticks: Int = 0 }
+
+pub fn Finishing.new() -> Finishing { Finishing {} }
+
+table best_flame(kind: Kind) -> F32 {
+  :yellow => 0.6
+  :red    => 0.85
+  :purple => 0.4
+}
+
+// What the cook does on being asked.
+pub fn first_moves(kind: Kind) -> List<Move> {
+  [:lid_on, :slide_flame(stove_x), :turn_flame(best_flame(kind))]
+}
+
+// The lid is put on again in each tick, because a pan that was handed over in mid-pour keeps
+// sending it aside until the pan is level.
+pub fn Finishing.tick(edit self, edit kitchen: Kitchen) {
+  @ticks += 1
+  Move.lid_on.make(edit kitchen)
+  if kitchen.batch.pops == 0 { return }
+  if @popping_ticks % ticks_between_shakes == 0 { Move.shake.make(edit kitchen) }
+  @popping_ticks += 1
+}
+
+// Unlike Auto, this doesn't go by ear, since a pan that's heating again is quiet too.
+pub fn Finishing.is_done(self, kitchen: Kitchen) -> Bool {
+  @ticks >= longest_finishing or not kitchen.batch.can_pop_in_pan()
+}
