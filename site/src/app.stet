@@ -4,7 +4,6 @@ import shading { Vec2, vec2 }
 import widgets/tooltips { Tooltips }
 import ./advice { advice }
 import ./controls { Controls }
-import ./hand { grip_at }
 import ./results { Results }
 import ./saved_book
 import ./session { send }
@@ -57,7 +56,7 @@ view Counts() {
 
 view Picture() {
   live can_grab =
-    session.world.pointer is some(at) and grip_at(at, session.world.kitchen) is not none
+    session.world.pointer is some(at) and session.world.grip_for(at) is not none
   live can_choose = session.world.pointer is some(at) and session.world.jar_at(at) is not none
 
   // Only the latest finger to touch counts, so that two can't fight over the pan.

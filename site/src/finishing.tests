@@ -201,3 +201,22 @@ test "the cook can't be asked while Auto is on, and leaves the plates of a batch
 
   expect world.phase is :tasting(tasting) and tasting.age > 60
 }
+
+// The foot of the red jar is within reach of a closed lid's knob, though the lid doesn't hide it.
+test "a tap on a bare jar replaces the batch before the first pop, and after it the cook goes on" {
+  var world = handed_over(:purple)
+  at = each(vec2(-0.5, -59), vec2(-0.5, -55.2))
+  run(edit world, 5)
+  var early = copy world
+  early.handle(:press(at))
+  expect early.kind() == :red and early.charge is :person and not early.is_cooks_batch
+
+  run_to_first_pop(edit world)
+  before = copy world
+  for input in [Input.press(at), :release] { world.handle(input) }
+  expect world.charge == before.charge and world.kitchen.batch == before.kitchen.batch
+
+  // For a person who's cooking, the tap does what it would do anywhere else.
+  for input in [Input.toggle_finishing, :press(at)] { world.handle(input) }
+  expect (world.grip is not none) == (at.y > -56)
+}

@@ -100,6 +100,13 @@ pub fn World.jar_at(self, at: Vec2) -> Kind? {
   if is_free and @phase is not :tasting(_) { bare_jar_at(at, @kitchen) } else { none }
 }
 
+// What a press here would take hold of. The lid can be caught by the air in front of a jar, but a
+// stray tap on a jar mustn't stop the cook from finishing.
+pub fn World.grip_for(self, at: Vec2) -> Grip? {
+  if @charge is :finishing(_) and bare_jar_at(at, @kitchen) is not none { return none }
+  grip_at(at, @kitchen)
+}
+
 pub fn World.handle(edit self, input: Input) {
   // Pausing and resuming change nothing else. In between, a hand can only let go.
   claim @is_paused == (input is :pause or (old @is_paused and input is not :resume))
@@ -122,9 +129,10 @@ pub fn World.handle(edit self, input: Input) {
   claim if starts_batch and jar is some(kind) { @kind() == kind and @portion == old @portion }
 
   // A batch belongs to whoever started it, until it's handed to the cook.
-  spec hands_over =
-    input is :toggle_finishing and old @charge is :person and old @phase is :cooking
-      and not old @is_paused
+  spec hands_over = input is :toggle_finishing
+    and old @charge is :person
+    and old @phase is :cooking
+    and not old @is_paused
   claim @is_cooks_batch
     == (if starts_batch { input is :toggle_cook } else { old @is_cooks_batch or hands_over })
 
@@ -166,7 +174,7 @@ fn World.press(edit self, at: Vec2) {
   if @jar_at(at) is some(kind) { return @start_batch(kind, @portion) }
   if @phase is not :cooking { return }
   @let_go()
-  @grip = grip_at(at, @kitchen)
+  @grip = @grip_for(at)
   if @grip is none { @kitchen.flick(at) } else { @charge = :person }
   for move in @grip?.take_hold() else [] { @make(move) }
 }
