@@ -25,6 +25,8 @@ h1 { margin: 0; font-size: 1.5rem; color: var(--butter); }
 main > footer label { display: flex; margin-inline: 0.25rem; align-items: center; gap: 0.5rem; white-space: nowrap; }
 main > footer input { width: clamp(5rem, 9vw, 9rem); }
 
+.finish[aria-pressed="true"] { color: var(--butter); box-shadow: inset 0 0 0 2px var(--butter); }
+
 .counts { display: flex; gap: 0.75rem; margin: 0; line-height: 1.15; text-align: center; }
 .counts div { position: relative; display: flex; flex-direction: column-reverse; min-width: 2.5rem; }
 .counts dt { font-size: 0.7rem; color: var(--muted-foreground); }
@@ -57,5 +59,6 @@ dialog.help { width: 46rem; }
   main > header, main > footer { justify-content: center; column-gap: 1rem; padding-inline: 0.5rem; }
   .best-bowls :is(th, td):not(:first-child) { padding-inline: 0.15rem; }
   .best-bowls td { font-size: 0.8rem; }
+  .pan-buttons button { padding-inline: 0.5rem; }
   .advice { flex-basis: 100%; order: 1; }
 }

@@ -10,6 +10,7 @@ pub fn advice(world: World) -> Text {
     :tasting(_) => "Here's how it turned out."
     :cooking if world.charge is :auto(recipe) =>
       "The cook {recipe.plan}. Drag the pan, the lid or the flame to take over."
+    :cooking if world.charge is :finishing(_) => "The cook is finishing your batch."
     :cooking => cooking_advice(world.kitchen)
   }
 }

@@ -55,8 +55,7 @@ view Counts() {
 }
 
 view Picture() {
-  live can_grab =
-    session.world.pointer is some(at) and session.world.grip_for(at) is not none
+  live can_grab = session.world.pointer is some(at) and session.world.grip_for(at) is not none
   live can_choose = session.world.pointer is some(at) and session.world.jar_at(at) is not none
 
   // Only the latest finger to touch counts, so that two can't fight over the pan.

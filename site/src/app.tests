@@ -184,7 +184,7 @@ test "the keys are enough to cook and serve a batch" {
 test "the help lists the keys" {
   tab = open_tab("/")
   tab.click("Help")
-  expect tab.is_visible("Shake the pan")
+  expect tab.is_visible("Shake the pan") and tab.is_visible("Finish for me, or take it back")
   tab.click("Close")
   expect not tab.is_visible("Shake the pan")
 }
@@ -372,6 +372,122 @@ test "the cook works until a control is touched, and can be asked back" {
   expect tab.has_text(css(".advice"), "The cook hopes the lid will hold.")
 }
 
+const finish = "Finish for me"
+
+// The button and the advice have to agree.
+fn is_finishing(tab: BrowserTab) -> Bool {
+  is_marked = tab.attribute(finish, "aria-pressed") == "true"
+  expect is_marked == (tab.texts(css(".advice")) == ["The cook is finishing your batch."])
+  is_marked
+}
+
+test "once Auto is off the cook can be asked to finish, and its plates stay" {
+  set_time_limit(24m)
+  tab = open_kitchen()
+  tab.press("f")
+  expect tab.is_disabled(finish) and not is_finishing(tab)
+  expect tab.attribute("Auto", "aria-pressed") == "true"
+  drag(tab, vec2(-46, -64), vec2(-40, -64))
+  tab.pointer_up()
+  tab.press("f")
+  expect is_finishing(tab) and tab.attribute("Auto", "aria-pressed") == "false"
+
+  expect becomes_true(45s, () => not is_finishing(tab))
+  expect tab.is_disabled(finish) and tab.texts(css(".advice")) == ["Into the bowl it goes."]
+  expect becomes_true(13s, () => tab.count(css(".results")) == 1)
+  tab.press("f")
+  wait(1m)
+  expect tab.count(css(".results")) == 1 and tab.is_disabled(finish) and not is_finishing(tab)
+}
+
+test "a batch that the cook finishes for the person doesn't go in the book" {
+  set_time_limit(12m)
+  tab = open_kitchen()
+  for button in ["Handful", "Red", finish] { tab.click(button) }
+  expect becomes_true(58s, () => tab.count(css(".results")) == 1)
+  expect tab.texts(css(".standing")) == ["This was the cook's batch."]
+  expect tab.stored(:local, "best-bowl/red/handful") is none
+
+  // The keys still work, though the button that had the focus is disabled.
+  tab.press("n")
+  expect tab.is_enabled(finish) and not is_finishing(tab) and tab.value("Flame") == "60"
+}
+
+test "Shake, F, the button and the burner each take the batch back as the cook had it" {
+  set_time_limit(12m)
+  tab = open_kitchen()
+  for key in ["2", "f"] { tab.press(key) }
+  expect becomes_true(15s, () => counts(tab)[4] != "0")
+  for way in ["Shake", "f", finish, "burner"] {
+    expect is_finishing(tab)
+    match way {
+      "f" => tab.press("f")
+      "burner" => {
+        drag(tab, vec2(-16, -5), vec2(-12, -5))
+        tab.pointer_up()
+      }
+      else => tab.click(way)
+    }
+
+    wait(500ms)
+    expect not is_finishing(tab) and tab.value("Flame") == "85" and tab.is_visible("Lid off")
+    tab.press("f")
+  }
+}
+
+test "the cook finishes through a tap on a jar and a minute in the help, but not a new kind" {
+  set_time_limit(12m)
+  tab = open_kitchen()
+  for key in ["3", "f"] { tab.press(key) }
+  expect becomes_true(20s, () => counts(tab)[4] != "0")
+  tap(tab, vec2(-0.5, -59))
+  expect is_finishing(tab) and marked(tab) == ["Regular", "Purple"] and tab.value("Flame") == "40"
+
+  tab.click("Help")
+  before = counts(tab)
+  wait(1m)
+  tab.press("f")
+  expect counts(tab) == before
+  tab.click("Close")
+  wait(2s)
+  expect is_finishing(tab) and numbers_in(counts(tab))[4] > numbers_in(before)[4]
+
+  tab.press("2")
+  wait(1s)
+  expect marked(tab) == ["Regular", "Red"] and counts(tab)[..5] == ["140", "0", "0", "140", "0"]
+  expect not is_finishing(tab) and tab.value("Flame") == "60" and tab.is_visible("Lid on")
+}
+
+test "F takes the pan out of a hand, which can't then move it or take the batch back" {
+  set_time_limit(6m)
+  tab = open_kitchen()
+  drag(tab, vec2(-16, -30), vec2(-26, -30))
+  let_pass(tab, 1s)
+  expect not is_copper(color_at(tab, 16, -39))
+  tab.press("f")
+  (x, y) = pixel_of(tab, -40, -30)
+  tab.point_at(css("canvas"), x, y)
+  let_pass(tab, 1s)
+  tab.pointer_up()
+  expect is_copper(color_at(tab, 16, -39)) and is_finishing(tab)
+}
+
+test "F works straight after a slider has been used" {
+  tab = open_tab("/")
+  tab.type("Flame", "100")
+  tab.press_in("Flame", "f")
+  expect is_finishing(tab) and tab.value("Flame") == "60"
+}
+
+test "holding F down asks just once" {
+  tab = open_tab("/")
+  tab.press("n")
+  tab.key_down("f")
+  tab.key_repeat("f")
+  tab.key_up("f")
+  expect is_finishing(tab)
+}
+
 test "the pan is taken by the main button, and not by the one that opens a menu" {
   tab = open_tab("/")
   tab.right_click(css("canvas"))
@@ -433,7 +549,11 @@ fn expect_all_in_view(tab: BrowserTab, width: Int, height: Int) {
   on_cloth = plate_boxes(tab) + tab.bounding_boxes(css(".results :is(h2, p, li)"))
   picture = tab.bounding_box(css("canvas"))
   expect on_cloth.size == 10 and on_cloth.all(box => is_within(box, picture))
-  boxes = on_cloth + tab.bounding_boxes(css("main > footer :is(button, label)"))
+  expect_clear_of_controls(tab, on_cloth, width, height)
+}
+
+fn expect_clear_of_controls(tab: BrowserTab, others: List<BoundingBox>, width: Int, height: Int) {
+  boxes = others + tab.bounding_boxes(css("main > footer :is(button, label)"))
   window = BoundingBox { x: 0.0, y: 0.0, width: F64(width), height: F64(height) }
   for k, box in boxes {
     expect is_within(box, window)
@@ -442,6 +562,14 @@ fn expect_all_in_view(tab: BrowserTab, width: Int, height: Int) {
 
   expect is_within(tab.bounding_box(css("html")), window)
     and not tab.overflows_horizontally(css("html"))
+}
+
+test "while the cook is finishing, every control is in view and clear of the picture" {
+  (width, height) = each((390, 800), (960, 640))
+  tab = open_tab("/")
+  tab.resize(width, height)
+  for button in ["Regular", finish] { tab.click(button) }
+  expect_clear_of_controls(tab, [tab.bounding_box(css("canvas"))], width, height)
 }
 
 // This batch has long words, with corn left in the pan and a best to beat.

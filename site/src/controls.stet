@@ -17,6 +17,7 @@ type Action =
   | flame_left
   | flame_right
   | serve
+  | finish
   | scoop
   | choose(Kind)
   | best_bowls
@@ -30,6 +31,7 @@ const commands: List<Command<Action>> = [
   Command { id: :flame_left, label: "Slide the flame left", keys: "a" },
   Command { id: :flame_right, label: "Slide the flame right", keys: "d" },
   Command { id: :serve, label: "Pour and serve", keys: "p" },
+  Command { id: :finish, label: "Finish for me, or take it back", keys: "f" },
   Command { id: :scoop, label: "Start a new scoop", keys: "n" },
   Command { id: :choose(:yellow), label: "Start yellow corn", keys: "1" },
   Command { id: :choose(:red), label: "Start red corn", keys: "2" },
@@ -51,7 +53,10 @@ live lid_degrees = session.world.kitchen.lid.pose().angle.to_degrees().round().t
 live flame_percent = (session.world.kitchen.flame.wanted_strength * 100).round().to_int_clamped()
 
 pub fn press_key(event: KeyEvent) {
-  if @listener.press(event, commands) is some(action) { run(action) }
+  action = @listener.press(event, commands) else return
+
+  // An F that's held a moment too long mustn't take the batch straight back.
+  if action is not :finish or not event.repeat { run(action) }
 }
 
 fn run(action: Action) {
@@ -63,6 +68,7 @@ fn run(action: Action) {
     :flame_left => make(:slide_flame(session.world.kitchen.flame.wanted_x - 4))
     :flame_right => make(:slide_flame(session.world.kitchen.flame.wanted_x + 4))
     :serve => send(:serve)
+    :finish => send(:toggle_finishing)
     :scoop => send(:scoop(session.world.portion))
     :choose(kind) => send(:choose(kind))
     :best_bowls => {
@@ -127,7 +133,7 @@ view Sliders() {
 }
 
 view PanButtons() {
-  <div class="row">
+  <div class="row pan-buttons">
     <button disabled={not @is_cooking} on.click={run(:toggle_lid)}>
       if @is_lid_on { "Lid off" } else { "Lid on" }
     </button>
@@ -138,6 +144,15 @@ view PanButtons() {
       on.click={run(if @is_tasting { :scoop } else { :serve })}
     >
       if @is_tasting { "Pop another" } else { "Serve" }
+    </button>
+    <button
+      class="finish"
+      disabled={not session.world.can_toggle_finishing()}
+      aria-pressed={session.world.charge is :finishing(_)}
+      data-tip="Hand this batch to the cook. It won't count as a best"
+      on.click={run(:finish)}
+    >
+      "Finish for me"
     </button>
   </div>
 }
@@ -226,6 +241,7 @@ view Help() {
       <li>"Drag the burner sideways to move it, or up and down to set the flame."</li>
       <li>"Tap a jar before the first pop to change the corn."</li>
       <li>"Tap a spilled piece to flick it."</li>
+      <li>"Finish for me hands your batch to the cook, and then it can't be a best bowl."</li>
     </ul>
     <shortcuts.Sheet commands={commands}/>
     <footer><button on.click={send(:resume)}>"Close"</button></footer>
