@@ -85,6 +85,10 @@ pub fn Batch.tally(self) -> Tally {
 }
 
 pub fn Batch.can_pop_in_pan(self) -> Bool {
+  claim result == any id in 0..@scoop {
+    @places[id] == :pan and not @kernels[id].is_popped and @kernels[id].moisture > 0
+  }
+
   for id, kernel in @kernels {
     if @places[id] == :pan and kernel.can_pop() { return true }
   }

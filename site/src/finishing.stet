@@ -4,13 +4,14 @@ import ./kind { Kind }
 import ./kitchen { Kitchen }
 import ./moves { Move }
 
-pub const longest_finishing = 45 * 60
+const longest_finishing = 45 * 60
 const ticks_between_shakes = 2 * 60
 
-// `ticks` counts from when the cook was asked, and `popping_ticks` has just those after a pop.
-pub type Finishing { pub readonly ticks: Int = 0, popping_ticks: Int = 0 }
+// `asked_at` is by the kitchen's clock, which stops while the world stands still. `popping_ticks`
+// counts the ticks since then in which something had popped.
+pub type Finishing { pub readonly asked_at: Int, popping_ticks: Int = 0 }
 
-pub fn Finishing.new() -> Finishing { Finishing {} }
+pub fn Finishing.new(asked_at: Int) -> Finishing { Finishing { asked_at } }
 
 table best_flame(kind: Kind) -> F32 {
   :yellow => 0.6
@@ -26,7 +27,6 @@ pub fn first_moves(kind: Kind) -> List<Move> {
 // The lid is put on again in each tick, because a pan that was handed over in mid-pour keeps
 // sending it aside until the pan is level.
 pub fn Finishing.tick(edit self, edit kitchen: Kitchen) {
-  @ticks += 1
   Move.lid_on.make(edit kitchen)
   if kitchen.batch.pops == 0 { return }
   if @popping_ticks % ticks_between_shakes == 0 { Move.shake.make(edit kitchen) }
@@ -35,5 +35,6 @@ pub fn Finishing.tick(edit self, edit kitchen: Kitchen) {
 
 // Unlike Auto, this doesn't go by ear, since a pan that's heating again is quiet too.
 pub fn Finishing.is_done(self, kitchen: Kitchen) -> Bool {
-  @ticks >= longest_finishing or not kitchen.batch.can_pop_in_pan()
+  is_last_tick = kitchen.ticks - @asked_at >= longest_finishing - 1
+  is_last_tick or not kitchen.batch.can_pop_in_pan()
 }

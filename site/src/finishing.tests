@@ -220,3 +220,11 @@ test "a tap on a bare jar replaces the batch before the first pop, and after it 
   for input in [Input.toggle_finishing, :press(at)] { world.handle(input) }
   expect (world.grip is not none) == (at.y > -56)
 }
+
+test "the cook gets even too much to the plates" {
+  set_time_limit(3m)
+  var world = handed_over(each(Kind.all), portion: :too_much)
+  _ = leave_with_cook(edit world)
+  run(edit world, 13)
+  expect world.phase is :tasting(tasting) and tasting.score.tally.bowl > 140
+}

@@ -52,6 +52,8 @@ pub type Kitchen {
   claim @pieces.size == @batch.scoop
   claim every id in 0..@pieces.size { @pieces[id].is_open() == @batch.kernels[id].is_popped }
   claim every id in @bursts { id < @batch.scoop }
+  // The scoop has gone within four seconds.
+  claim @ticks >= 0 and @scoop.has_kept_pace(@ticks)
   // A kernel keeps its own piece, which is known by the seed of its shape.
   claim every pub method {
     every id in 0..@pieces.size { (old @pieces).get(id)?.seed == @pieces[id].seed }
@@ -62,7 +64,8 @@ pub type Kitchen {
 // What one tick may do to a kitchen. It has the same kernels, each of which has followed the rules,
 // and `bursts` names those that popped, once each.
 pub spec fn is_one_tick(before: Kitchen, after: Kitchen) -> Bool {
-  after.batch.kind == before.batch.kind
+  after.ticks == before.ticks + 1
+    and after.batch.kind == before.batch.kind
     and after.batch.scoop == before.batch.scoop
     and after.batch.pops == before.batch.pops + after.bursts.size
     and every id in 0..after.batch.scoop {

@@ -28,6 +28,11 @@ pub fn Scoop.slot(self, id: Int) -> Vec2 {
 
 pub fn Scoop.is_pouring(self) -> Bool { @age < pouring_seconds }
 
+// Whether the scoop has kept pace with so many ticks, give or take the rounding of its age.
+pub spec fn Scoop.has_kept_pace(self, ticks: Int) -> Bool {
+  not @is_pouring() or (0 <= ticks < 4 * 60 and @age >= F32(ticks) / 64)
+}
+
 // Whether the cup, or its ear and the mitt that holds it, is over a point.
 pub fn Scoop.covers(self, point: Vec2) -> Bool {
   local = @vessel.body.to_local(point)
@@ -41,6 +46,10 @@ pub fn Scoop.opacity(self) -> F32 { smoothstep(pouring_seconds, pouring_seconds 
 
 // Sets the scoop's velocity for the coming tick. The physics then moves it.
 pub fn Scoop.steer(edit self) {
+  claim every ticks in 0..4 * 60 {
+    if (old self).has_kept_pace(ticks) { @has_kept_pace(ticks + 1) }
+  }
+
   @age = min(@age + tick_seconds, pouring_seconds)
   @vessel.is_solid = @is_pouring()
   sweep = vec2(-17, 0) * smoothstep(0.5, 2.6, @age)

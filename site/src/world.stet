@@ -65,6 +65,10 @@ pub type World {
   claim @kitchen.batch.scoop == @portion.kernels
   // The cook never has a hand in a batch that counts as the person's.
   claim @charge is :person or @is_cooks_batch
+  // While the cook is finishing, the batch hasn't been served and no hand holds anything.
+  claim if @charge is :finishing(finishing) {
+    @phase is :cooking and @grip is none and finishing.asked_at >= 0
+  }
   // For as long as the plates are out, they agree with the batch.
   claim if @phase is :tasting(tasting) {
     is_tasting_of(@kitchen.batch, tasting.score, tasting.seats)
@@ -136,6 +140,26 @@ pub fn World.handle(edit self, input: Input) {
   claim @is_cooks_batch
     == (if starts_batch { input is :toggle_cook } else { old @is_cooks_batch or hands_over })
 
+  // Handing a batch over starts the cook's time afresh, and nothing else starts it.
+  claim if hands_over {
+    @charge is :finishing(finishing) and finishing.asked_at == @kitchen.ticks
+  } else {
+    @charge is not :finishing(_) or (@charge == old @charge and not starts_batch)
+  }
+
+  // Handing over moves no piece. Otherwise the button only takes the batch back, or does nothing.
+  claim if input is :toggle_finishing {
+    identical(@kitchen.pieces, old @kitchen.pieces)
+      and (hands_over or identical(self, World { ..old self, charge: @charge }))
+      and (old @charge is not :auto(_) or @charge == old @charge)
+  }
+
+  // The cook stops finishing just for a control, a hand that takes hold, or a new batch.
+  claim if old @charge is :finishing(_) and not old @is_paused {
+    (@charge is not :finishing(_))
+      == (input is :move(_) | :serve | :toggle_finishing or @grip is not none or starts_batch)
+  }
+
   // A stray tap never spoils a person's batch that has begun to pop.
   claim if input is :press(_) and old @charge is not :auto(_) and old @kitchen.batch.pops > 0 {
     identical(@kitchen.batch, old @kitchen.batch)
@@ -198,7 +222,7 @@ fn World.hand_over(edit self) {
   if not @can_toggle_finishing() { return }
   @let_go()
   for move in first_moves(@kind()) { @make(move) }
-  @charge = :finishing(Finishing())
+  @charge = :finishing(Finishing(@kitchen.ticks))
   @is_cooks_batch = true
 }
 
@@ -238,6 +262,23 @@ pub fn World.tick(edit self) {
 
   // A tick never makes a batch the person's, or takes one from them.
   claim @is_cooks_batch == old @is_cooks_batch
+
+  // A tick never turns Auto on or off, or hands a batch over.
+  claim (@charge is :auto(_)) == (old @charge is :auto(_))
+  claim old @charge is not :person or @charge is :person
+
+  // A batch that's left with the cook is always served within 45 seconds. It's served sooner just
+  // if the pan has nothing left that can pop, and the scoop has gone.
+  claim if not old @is_paused and old @charge is :finishing(before) {
+    is_time_up = @kitchen.ticks >= before.asked_at + 45 * 60
+    is_spent = not old @kitchen.batch.can_pop_in_pan() and not old @kitchen.scoop.is_pouring()
+    is_empty = @kitchen.batch.tally().pan == 0 and not @kitchen.scoop.is_pouring()
+    if is_time_up or is_spent or is_empty {
+      @phase is not :cooking
+    } else {
+      @charge is :finishing(after) and after.asked_at == before.asked_at
+    }
+  }
 
   // Serving always comes to an end, even if the pan never empties.
   claim if not old @is_paused and old @phase is :serving(before) {
