@@ -26,7 +26,7 @@ There are buttons and keys too, which `?` lists, and a switch for sound. The wor
 | Red | 185 to 200°C | 3,000 to 6,000 | 200°C | 1 | under 70 | about 124 at flame 85, and 85 at 60 |
 | Purple | 135 to 142°C | 8,000 to 16,000 | 140°C | 10 | under 30 | about 131 at flame 40, and 106 at 85 |
 
-There are 60 ticks to a second. In each, a kernel that's above boiling loses 1 of moisture for every 20°C of its heat. A popped piece darkens by "how fast" for each degree that it's too hot, and is scorched at 4,000. About one hull in 25 of any kind is cracked, and starts with 100 to 600 of moisture. To cook *steadily* is to keep the lid on, shake every two seconds from the first pop, and serve after three seconds with no pop.
+There are 60 ticks to a second. In each, a kernel that's above boiling loses 1 of moisture for every 20°C of its heat. A popped piece darkens by "how fast" for each degree that it's too hot, and is scorched at 4,000. About one hull in 25 of any kind is cracked, and starts with 100 to 600 of moisture. To cook *steadily* is to keep the lid on, shake every two seconds from the first pop, and serve after three seconds with no pop. Asked to finish a Regular batch from its start, the cook has about 134 yellow, 131 red or 132 purple pieces perfect in the pan as it begins to serve.
 
 ## The rules
 
@@ -69,15 +69,18 @@ Of the whole world, in kitchen.stet and world.stet:
 - The scoop is the size and the kind that were asked for. A new size keeps the kind, and a new kind keeps the size. Each kernel keeps one moving piece of its own, which is open just if the kernel has popped.
 - While the world is paused, a tick changes nothing at all, and nor does any input but a hand that lets go. Pausing and resuming change nothing else, so the cook stays.
 - Any other tick of cooking or serving keeps the same kernels, and leaves a popped one popped. It pops just the whole ones that have reached their bursting heat with moisture left.
-- No input changes a kernel or where it's counted, except to start a new batch, as a new scoop, a kind, a jar or asking the cook back does. A tick starts one only when the cook has finished with a tasting.
-- Once a kernel has popped, no tap replaces the batch unless the cook is in charge.
-- A batch belongs to whoever started it, and the cook is never in charge of one that the player started.
+- No input changes a kernel or where it's counted, except to start a new batch, as a new scoop, a kind, a jar or turning Auto on does. So handing a batch over or taking it back changes none. A tick starts one only when Auto is on and the cook has finished with a tasting, and it never turns Auto on.
+- Once a kernel has popped, no tap replaces the batch unless Auto is on.
+- A batch is the cook's from when Auto starts it or it's handed over, until it's replaced. The cook is never in charge of any other.
+- Finish for me hands over just a batch that's cooking, with Auto off and the world not paused. That moves no piece, leaves no hand holding anything, and starts a fresh 45 seconds, which nothing else does. Pressing it again changes only who's in charge.
+- Until it serves, the cook stops finishing just for that button, a control of the pan, lid or flame, Serve, a hand that takes hold, or a new batch.
+- A batch that's left with the cook begins to be served within 45 seconds of the world's time. It's served sooner just when the scoop has gone and the pan has no kernel that can still pop.
 - Serving always ends, even if the pan never empties, though it waits out a pause. The kitchen then stands still, and the score agrees with the batch until the next one starts.
 
 Of the book, in book.stet and saved_book.stet:
 
 - A best in the open page's book is never lost, and never gets worse.
-- Judging a batch changes no entry but that of its own kind and size, and that only if its plates have come and the player started it. Its bowl then becomes the best just if it beats the old one, and otherwise the old one is given as the best to beat.
+- Judging a batch changes no entry but that of its own kind and size, and that only if its plates have come and it isn't the cook's batch. Its bowl then becomes the best just if it beats the old one, and otherwise the old one is given as the best to beat.
 - The page stores a bowl only if that beats what it has just read for the entry. Reading it, and which key it goes under, are only tested. The book also takes in whatever readable bests are stored, and can't tell whether someone typed them in.
 
 The proofs stop at the `World` and the `Book` that the page holds, and they say nothing about a call that panics. Indexes and overflow are **checked at run time**, wherever the compiler hasn't ruled them out.
@@ -88,6 +91,7 @@ These are **only tested**:
 - Which pieces touch, that each touch passes on heat and how much, and where the air is warm. The proofs would all hold in a kitchen where nothing got hot.
 - How fast a kernel leaks or a piece scorches, and how many hulls are cracked.
 - That each kind's kernels get its numbers, how it turns out at each flame, and the advice for it.
+- What the cook does with the lid, the burner and the shaking as it finishes a batch, and how well that turns out.
 - Where the jars are, and what's in front of them.
 - That a batch's time is right, and that the page judges each batch once, as its plates come.
 - That the book outlasts a reload, several tabs, refused storage and nonsense.
@@ -106,7 +110,9 @@ The tests play the sound, but nothing checks how it sounds.
 - The lid isn't a place. A piece that's on it, or over it, keeps the place that it had until it lands somewhere else, whatever the lid is held over.
 - A heap belongs to the pan or the bowl that it stands in, however tall it is. Where the pan overhangs the bowl, what's above the pan hasn't reached the bowl yet.
 - Any kernel that's served unpopped is stubborn, even if it could still have popped. One with a cracked hull dries out almost at once. If it does pop first, it's graded like any other piece, but is never wasted.
-- A jar goes by what's drawn. The lid, the pan, the scoop, a piece of corn or the tasting's cloth takes the tap if it's over that very point, and steam doesn't. A tap that starts nothing does what it would do anywhere else.
+- A jar goes by what's drawn. The lid, the pan, the scoop, a piece of corn or the tasting's cloth takes the tap if it's over that very point, and steam doesn't. A tap that starts nothing does what it would do anywhere else, except that while the cook is finishing, a tap on a bare jar takes hold of nothing, even if the lid is near.
+- The cook's first shake comes with the first pop, or at once if something has already popped. A pan that's handed over in mid-pour gets its lid when it's level again.
+- Finishing ends as serving begins, so the button loses its mark then. Holding F down counts as one press.
 - A batch that's served before its first pop can still be replaced by a jar, until its plates come.
 - A new batch of any kind starts with the flame at 60, which the advice says is too low for red.
 - A time is rounded to the nearest tenth. It's the world's own time, so a hidden tab adds nothing to it.
