@@ -46,7 +46,7 @@ There are 60 ticks to a second. In each, a kernel that's above boiling loses 1 o
 - A best always comes from a batch that the player cooked alone, and it counts when its plates come. One that the cook started never counts, even if it's taken over. Nor does one that was handed to the cook, even if it's taken back. The plates call either the cook's batch.
 - The book outlasts a reload, and two tabs don't lose each other's bests. If the browser won't store it, bests last until the page is closed. A stored entry that can't be read counts as empty.
 
-These are **proved**. Each type's own module is the only one that can write the fields that they're about.
+These are **proved**. They go by where a piece is counted. How the corn, the pan and the lid move is only tested, so no proof keeps corn off the floor or gets it into the bowl.
 
 Of a kernel, in kernel.stet and heat.stet:
 
@@ -68,12 +68,14 @@ Of the whole world, in kitchen.stet and world.stet:
 
 - The scoop is the size and the kind that were asked for. A new size keeps the kind, and a new kind keeps the size. Each kernel keeps one moving piece of its own, which is open just if the kernel has popped.
 - While the world is paused, a tick changes nothing at all, and nor does any input but a hand that lets go. Pausing and resuming change nothing else, so the cook stays.
-- Any other tick of cooking or serving keeps the same kernels, and leaves a popped one popped. It pops just the whole ones that have reached their bursting heat with moisture left.
-- No input changes a kernel or where it's counted, except to start a new batch, as a new scoop, a kind, a jar or turning Auto on does. So handing a batch over or taking it back changes none. A tick starts one only when Auto is on and the cook has finished with a tasting, and it never turns Auto on.
+- Each tick of cooking or serving that isn't paused keeps the same kernels, and leaves a popped one popped. It pops just the whole ones that have reached their bursting heat with moisture left.
+- No input itself changes a kernel or where it's counted, unless it starts a new batch. Only a new scoop, a kind, a jar or turning Auto on does that.
+- A new batch starts by itself only when Auto is on and the cook has finished looking at the plates. Auto never turns itself on.
 - Once a kernel has popped, no tap replaces the batch unless Auto is on.
 - A batch is the cook's from when Auto starts it or it's handed over, until it's replaced. The cook is never in charge of any other.
-- Finish for me hands over just a batch that's cooking, with Auto off and the world not paused. That moves no piece, leaves no hand holding anything, and starts a fresh 45 seconds, which nothing else does. Pressing it again changes only who's in charge.
-- Until it serves, the cook stops finishing just for that button, a control of the pan, lid or flame, Serve, a hand that takes hold, or a new batch.
+- Finish for me hands a batch over just when it's cooking, Auto is off and the world isn't paused. That starts a fresh 45 seconds, which nothing else does. Pressing it again changes only who's in charge.
+- At the moment of handing over, no kernel changes or moves, and a hand lets go of the pan, the lid or the burner. That doesn't cover a held slider, or the corn that the lid can sweep out as the cook then puts it on. REVIEWS.md lists both as bugs.
+- The cook goes on finishing until it serves, unless you press Finish for me or Serve, start a new batch, or work the pan, the lid or the flame. Any of those stops it.
 - A batch that's left with the cook begins to be served within 45 seconds of the world's time. It's served sooner just when the scoop has gone and the pan has no kernel that can still pop.
 - Serving always ends, even if the pan never empties, though it waits out a pause. The kitchen then stands still, and the score agrees with the batch until the next one starts.
 
@@ -81,9 +83,9 @@ Of the book, in book.stet and saved_book.stet:
 
 - A best in the open page's book is never lost, and never gets worse.
 - Judging a batch changes no entry but that of its own kind and size, and that only if its plates have come and it isn't the cook's batch. Its bowl then becomes the best just if it beats the old one, and otherwise the old one is given as the best to beat.
-- The page stores a bowl only if that beats what it has just read for the entry. Reading it, and which key it goes under, are only tested. The book also takes in whatever readable bests are stored, and can't tell whether someone typed them in.
+- The page writes over a stored entry only when it has a bowl that beats what it has just read there. That the right bowl does get stored, under the right key, and is read back is only tested. The book can't tell whether someone typed a stored best in.
 
-The proofs stop at the `World` and the `Book` that the page holds, and they say nothing about a call that panics. Indexes and overflow are **checked at run time**, wherever the compiler hasn't ruled them out.
+The proofs don't cover how the page passes on keys and taps or shows the results, and they say nothing about a call that panics. Indexes and overflow are **checked at run time**, wherever the compiler hasn't ruled them out.
 
 These are **only tested**:
 
@@ -100,7 +102,7 @@ These are **only tested**:
 - That the buttons and keys of the help and Best bowls pause and resume the world, and that letting go behind the help moves nothing until it's closed.
 - That the corn has landed before it's scored.
 - That each seat is on its own grade's plate, and which batches are ready for movie night.
-- The cook, the cat, the controls, the picture and the page's text, and that they fit the window.
+- The cook, the cat, the controls, the picture and the page's text, and that they fit a few sizes of window.
 
 The tests play the sound, but nothing checks how it sounds.
 
