@@ -34,3 +34,21 @@ Counts are pan/bowl/floor.
 - **Should the cook's serving spill as little as a player's?** From when it began to serve, 40 Regular batches lost 33 yellow, 46 red or 26 purple pieces to the floor, and 9 from one batch. The limit for 40 batches by the book is 20, and six fresh sets of those lost 1 to 10. Red averages 131 perfect in the pan, but 127 on the plate.
 - **Should P take the batch back while Serve is disabled?** Press N, F and then P while the scoop is pouring. The cook stops finishing, and nothing is served.
 - **Should a stored best that nobody could reach be thrown out?** An entry of 0 wasted in 0.1 seconds is shown as the best, though the scoop alone takes 3.4. It can't be beaten, and the page has no way to clear it. It takes edited or damaged storage.
+
+## 2027-01-08, at 9ba4279 (a second look, away from Finish for me)
+
+**I found no new bug.** The code hasn't changed since the review above, so its three bugs and four questions are still open. I didn't try them again.
+
+**Tried on the world:** pouring by hand, fast, slowly and in part; Serve with the pan lifted or slid aside; taking the lid off a cooked heap, turning it and putting it back; taps on the heap; working the pan and the lid under the scoop; every kind and size cooked steadily; the advice at 14 flames; README.md's table on fresh seeds; and all of Auto's recipes. In 120 spells of rough play with a cooked Regular or Too much, no corn went through the pan, the bowl or the floor. At the plates it had all landed, and what lay below the stove's top was counted where it lay.
+
+**On the page:** two fingers, a cancelled touch, a drag that ends off the picture, a held key, sliders across N, P and the help, a tap outside a dialog, double clicks and taps on Close and Pop another, storage that's full and then isn't, a full book on a phone, six minutes of Auto with sound, and the plates in 11 windows from 375 to 2560 pixels wide. I saw no panic and no proved rule broken.
+
+One false alarm: the help's Close lies over buttons that replace the batch, and two separate test clicks there do replace it. A double click or tap doesn't, because Stet drops its second half.
+
+### For the owner to decide
+
+- **Should the advice warn of yellow at flame 40?** Cooked steadily there until nothing more could pop, ten Regular batches had 44 to 66 kernels dry out, and 56 on average. The advice never said that the flame was too low, and told the player to shake. README.md puts "too low" at under 40. At their own limits, red lost 18 and purple 26 on average.
+- **Should the advice stay up long enough to be read?** Cook purple steadily at its own flame of 40, and it flickers between "Listen to them go!" and "It's scorching! Shake the pan, or turn the flame down." In ten batches the warning came up 112 times, and 97 of those lasted under half a second. Only 1 to 4 pieces of a batch scorched.
+- **Should the plates stand upright on a shorter phone too?** At 390 by 664, 375 by 635 and 430 by 740, they're in a row, 108 to 124 pixels across, with bare cloth above and below. That's what d58ad56 asked to mend, though its case names only 390 by 800, where the perfect plate is 224. It follows README.md's rule, since the picture there is a little wider than it's tall.
+- **Should a second finger take the pan out of the first?** Hold the pan with one finger, and touch the burner or the bare wall with another. The pan goes back to the stove, even in mid-pour, and the first finger does nothing until it's lifted. So nobody can shake and set the flame on the picture at once. A comment in app.stet means it to, but README.md and the help don't say so.
+- **Should holding L count as one press, as holding F does?** Each repeat of the key sends the lid on or off again, so where it ends up is luck. It cost no corn in four batches.
