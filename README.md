@@ -35,15 +35,16 @@ There are 60 ticks to a second. In each, a kernel that's above boiling loses 1 o
 - Finish for me, or F, hands the batch to the cook just as it stands, and a hand that's holding something lets go. It can't be asked for while Auto is on, while the pan is being served, or at the plates.
 - The cook then puts the lid on, brings the burner to the middle, and sets the flame to 60 for yellow, 85 for red or 40 for purple. Once anything has popped, it shakes every two seconds.
 - It serves as soon as no kernel in the pan can still pop, or 45 seconds after it was asked, but never while the scoop is pouring. Time while the world stands still doesn't count. A batch that's left with the cook always gets served. Auto stays off, so the plates stay.
-- The button, F, or anything that takes over from Auto takes the batch back, with the flame and the lid as the cook had them. Asking again gives a fresh 45 seconds. Neither handing over nor taking back changes a kernel.
-- The keys needn't do all that a pointer can, but they're enough to cook and serve a batch.
+- The button, F, or anything that takes over from Auto takes the batch back, with the flame and the lid as the cook had them. P does so even while the scoop is pouring, when it serves nothing. Asking again gives a fresh 45 seconds. Neither handing over nor taking back changes a kernel.
+- The keys needn't do all that a pointer can, but they're enough to cook and serve a batch. Each repeat of a held L is a press.
+- Only the latest finger on the picture counts. An earlier one lets go of what it held.
 - There are three places: the pan, the bowl and the floor. The lid has no count of its own.
 - A piece is counted by where its middle is, even if it's pinched at a rim.
 - A stubborn kernel is "cracked" if its hull was cracked from the start, else "dried out" if it has no moisture left, else "needed longer".
 - A kernel is *wasted* if its hull was sound and it isn't a perfect piece in the bowl. A bowl with none wasted is flawless.
 - A batch's time runs from its start until its plates come, apart from any time that the world stands still.
 - The book keeps the best bowl for each kind and size. Fewer wasted is better, and then the shorter time as shown. A full tie keeps the old best.
-- A best always comes from a batch that the player cooked alone, and it counts when its plates come. One that the cook started never counts, even if it's taken over. Nor does one that was handed to the cook, even if it's taken back. The plates call either the cook's batch.
+- A best always comes from a batch that the player cooked alone, and it counts when its plates come. One that the cook started never counts, even if it's taken over. Nor does one that was handed to the cook, however soon it's taken back. The plates call either the cook's batch.
 - The book outlasts a reload, and two tabs don't lose each other's bests. If the browser won't store it, bests last until the page is closed. A stored entry that can't be read counts as empty.
 
 These are **proved**. They go by where a piece is counted. How the corn, the pan and the lid move is only tested, so no proof keeps corn off the floor or gets it into the bowl.
@@ -118,16 +119,16 @@ The tests play the sound, but nothing checks how it sounds.
 - A batch that's served before its first pop can still be replaced by a jar, until its plates come.
 - A new batch of any kind starts with the flame at 60, which the advice says is too low for red.
 - A time is rounded to the nearest tenth. It's the world's own time, so a hidden tab adds nothing to it.
-- A stored entry that no batch could have earned, with more wasted than its scoop or no time at all, counts as unreadable.
+- A stored entry that no batch could have earned, with more wasted than its scoop or no time at all, counts as unreadable. Any other is believed, however short its time, if that's above zero.
 - If two tabs save the same entry at the same moment, the one with the better bowl puts it back when it hears of the other.
 - The picture pulls back in the first second of Serve, to show the whole pan. It stays still while a hand pours, so a pan that's tipped by hand can leave the top.
-- The plates stand upright, with the perfect one nearly twice as wide as the others, whenever the picture is taller than it's wide.
+- The plates stand upright, with the perfect one nearly twice as wide as the others, when the picture is taller than it's wide, and only then.
 - The world is flat, so a pile has no holes in it. To make up for that, a shaken kernel may slip behind popped pieces, and a strong pop leaps out in front of them.
 - Only the pan, the lid, the scoop, the bowl and the floor stop the corn. The lid stops nothing while the scoop or the pan is pouring. It won't close until the scoop has gone.
 - A lid that's held still stops the corn, even when the pan is slid into it. One that's on the pan has only its weight to stay down with, so a hard toss up and down can bounce corn out from under it.
 - The lid stands aside as soon as a pour begins, and moves no corn on its way, wherever it was left. Whatever lay on it or in it drops from where it was.
 - While the scoop is pouring, the pan can slide along the stove, but waits to rise or tip.
-- Serve pours more gently than a hand does, and stops a shake that's under way. Of 40 regular batches that are cooked by the book, it spills no more than 20 pieces in all. Too much overflows the bowl.
+- Serve pours more gently than a hand does, and stops a shake that's under way. Of 40 regular batches that are cooked by the book, it spills no more than 20 pieces in all. That limit isn't for the cook's batches. Too much overflows the bowl.
 - A hand that's holding something when the help opens can't move it until the help is closed, but it can let go.
 - An empty pan ends the batch, and the bowl is scored once the corn has landed. If the bowl is too full to take everything, serving gives up after seven seconds, leaves the rest in the pan, and says so. It waits up to five more for the corn to land.
 
