@@ -524,7 +524,7 @@ fn cooked_by_the_book(seed: Int, portion: Portion = :regular) -> World {
 }
 
 // Lifts the lid straight up, carries it across, turns it, and lowers it as far as `pose` asks.
-fn with_lid_left(take world: World, pose: Pose) -> World {
+pub fn with_lid_left(take world: World, pose: Pose) -> World {
   above = vec2(pose.at.x, -72)
   for step in [
     Pose { at: vec2(-16, -72), angle: 0 },
