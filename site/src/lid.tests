@@ -1,5 +1,6 @@
+import random
 import ./kind { cook_steadily }
-import ./world { World, run, with_lid_left }
+import ./world { Input, World, run, with_lid_left }
 
 // Each is as low as the lid goes: level on the far right, upside down there, and on the far left.
 const low_places = [
@@ -13,13 +14,18 @@ fn at_100_pops(seed: Int) -> World {
 }
 
 // How many pieces leave the pan in the three seconds after Lid on. The heap may hold the lid a
-// little way off the rim.
+// little way off the rim, and a late pop may toss it up for a moment.
 fn spill_from_lid_on(take world: World) -> Int {
   before = world.kitchen.batch.tally().pan
   world.handle(:move(:lid_on))
-  run(edit world, 3)
-  lid = world.kitchen.lid
-  expect lid.vessel.is_solid and lid.is_near_seat(world.kitchen.pan.vessel.body, 5)
+  var ticks_on = 0
+  for _ in 0..3 * 60 {
+    world.tick()
+    lid = world.kitchen.lid
+    if lid.vessel.is_solid and lid.is_near_seat(world.kitchen.pan.vessel.body, 5) { ticks_on += 1 }
+  }
+
+  expect ticks_on >= 60 and world.kitchen.lid.vessel.is_solid and world.kitchen.lid.held is none
   before - world.kitchen.batch.tally().pan
 }
 
@@ -43,4 +49,55 @@ test "with the lid low on either side, ten batches that the cook finishes put at
   for pose in low_places {
     expect batches.sum(world => floor_after_cook(with_lid_left(world, pose))) <= 60
   }
+}
+
+// Nothing pops any more, so only the lid can spill this.
+fn cold_heap(seed: Int) -> World {
+  var world = at_100_pops(seed)
+  world.handle(:move(:turn_flame(0)))
+  run(edit world, 8)
+  world
+}
+
+// Whether a piece is outside the rim, and counts toward the pan just because the lid holds it up.
+fn is_propped_up(world: World, id: Size) -> Bool {
+  is_outside = abs(world.kitchen.pieces[id].body.at.x - pan.home.x) > pan.rim.x - 1
+  is_outside and world.kitchen.batch.places[id] == :pan
+}
+
+test "wherever the lid was left, and at any angle, it spills no more than from straight above" {
+  set_time_limit(10m)
+  seed = each(1, 2)
+  heap = cold_heap(seed)
+  from_above = spill_from_lid_on(with_lid_left(heap, Pose { at: vec2(-16, -72), angle: 0 }))
+  var rng = random.new(seed)
+  for _ in 0..30 {
+    at = vec2(F32(rng.between(-70, 70)), F32(rng.between(-60, -30)))
+    angle = F32(rng.between(-180, 180)).to_radians()
+    var world = with_lid_left(heap, Pose { at, angle })
+
+    // What the hand has knocked off the heap is given time to land.
+    run(edit world, 2)
+    propped_up = List.filled_by(140, id => id).count(id => is_propped_up(world, id))
+    expect spill_from_lid_on(world) <= from_above + propped_up
+  }
+}
+
+test "a lid that's dragged through the heap pushes corn, even if it was caught on its way on" {
+  set_time_limit(2m)
+  var world = with_lid_left(cold_heap(1), low_places[0])
+  if each(false, true) {
+    world.handle(:move(:lid_on))
+    world.tick()
+  }
+
+  before = world.kitchen.batch.tally().pan
+  hand = world.kitchen.lid.vessel.body.to_world(knob)
+  for input in [Input.press(hand), :point(vec2(-70, 0))] { world.handle(input) }
+  for _ in 0..3 * 60 {
+    world.tick()
+    expect world.kitchen.lid.vessel.is_solid
+  }
+
+  expect world.kitchen.batch.tally().pan < before
 }
