@@ -36,6 +36,7 @@ There are 60 ticks to a second. In each, a kernel that's above boiling loses 1 o
 - The cook then puts the lid on, brings the burner to the middle, and sets the flame to 60 for yellow, 85 for red or 40 for purple. Once anything has popped, it shakes every two seconds.
 - It serves as soon as no kernel in the pan can still pop, or 45 seconds after it was asked, but never while the scoop is pouring. Time while the world stands still doesn't count. A batch that's left with the cook always gets served. Auto stays off, so the plates stay.
 - The button, F, or anything that takes over from Auto takes the batch back, with the flame and the lid as the cook had them. P does so even while the scoop is pouring, when it serves nothing. Asking again gives a fresh 45 seconds. Neither handing over nor taking back changes a kernel.
+- Wherever the lid was left, it goes on without sweeping the pan, and spills no more than it does from straight above. A lid that's dragged pushes corn.
 - The keys needn't do all that a pointer can, but they're enough to cook and serve a batch. Each repeat of a held L is a press.
 - Only the latest finger on the picture counts. An earlier one lets go of what it held.
 - There are three places: the pan, the bowl and the floor. The lid has no count of its own.
@@ -75,7 +76,7 @@ Of the whole world, in kitchen.stet and world.stet:
 - Once a kernel has popped, no tap replaces the batch unless Auto is on.
 - A batch is the cook's from when Auto starts it or it's handed over, until it's replaced. The cook is never in charge of any other.
 - Finish for me hands a batch over just when it's cooking, Auto is off and the world isn't paused. That starts a fresh 45 seconds, which nothing else does. Pressing it again changes only who's in charge.
-- At the moment of handing over, no kernel changes or moves, and a hand lets go of the pan, the lid or the burner. That doesn't cover a held slider, or the corn that the lid can sweep out as the cook then puts it on. REVIEWS.md lists both as bugs.
+- At the moment of handing over, no kernel changes or moves, and a hand lets go of the pan, the lid or the burner. That doesn't cover a held slider.
 - The cook goes on finishing until it serves, unless you press Finish for me or Serve, start a new batch, or work the pan, the lid or the flame. Any of those stops it.
 - A batch that's left with the cook begins to be served within 45 seconds of the world's time. It's served sooner just when the scoop has gone and the pan has no kernel that can still pop.
 - Serving always ends, even if the pan never empties, though it waits out a pause. The kitchen then stands still, and the score agrees with the batch until the next one starts.
@@ -99,7 +100,7 @@ These are **only tested**:
 - That a batch's time is right, and that the page judges each batch once, as its plates come.
 - That the book outlasts a reload, several tabs, refused storage and nonsense.
 - All motion: piling, kicking, leaping, sifting, pouring and the lid, and that no corn passes through the pan or the bowl.
-- That a drag within a third of the pan's width never tips it, that the lid moves no corn as it makes way, and how little Serve spills.
+- That a drag within a third of the pan's width never tips it, that the lid moves no corn as it makes way, and how little is spilled by Serve or by putting the lid on.
 - That the buttons and keys of the help and Best bowls pause and resume the world, and that letting go behind the help moves nothing until it's closed.
 - That the corn has landed before it's scored.
 - That each seat is on its own grade's plate, and which batches are ready for movie night.
@@ -127,6 +128,7 @@ The tests play the sound, but nothing checks how it sounds.
 - Only the pan, the lid, the scoop, the bowl and the floor stop the corn. The lid stops nothing while the scoop or the pan is pouring. It won't close until the scoop has gone.
 - A lid that's held still stops the corn, even when the pan is slid into it. One that's on the pan has only its weight to stay down with, so a hard toss up and down can bounce corn out from under it.
 - The lid stands aside as soon as a pour begins, and moves no corn on its way, wherever it was left. Whatever lay on it or in it drops from where it was.
+- A lid that's put on passes in front of the corn in the same way, until it's level and straight above the heap. Corn that pops in that moment can still leap out.
 - While the scoop is pouring, the pan can slide along the stove, but waits to rise or tip.
 - Serve pours more gently than a hand does, and stops a shake that's under way. Of 40 regular batches that are cooked by the book, it spills no more than 20 pieces in all. That limit isn't for the cook's batches. Too much overflows the bowl.
 - A hand that's holding something when the help opens can't move it until the help is closed, but it can let go.

@@ -34,6 +34,7 @@ const settling_ticks = 30
 // `batch` has what the rules say about each piece, and `pieces` has its motion, in the same order.
 // `bursts` has the pieces that popped in the last tick, and `quiet_ticks` counts from the last pop.
 // `resting_ticks` counts from when a piece last rose or fell faster than `resting_speed`.
+// `heap` is how far the corn stands above the pan's rim.
 pub type Kitchen {
   pub readonly batch: Batch,
   pub readonly pieces: List<Piece>,
@@ -45,6 +46,7 @@ pub type Kitchen {
   pub lid: Lid = Lid(),
   pub flame: Flame = Flame(),
   resting_ticks: Int = 0,
+  heap: F32 = 0,
   physics: Physics = Physics(),
   rng: Rng,
 }
@@ -91,6 +93,7 @@ pub fn Kitchen.tick(edit self) {
   @pan.warm(@flame)
   touches = @move_everything()
   @sort_into_places(touches)
+  @heap = @measure_heap(touches)
 
   @bursts.clear()
   for id, warmth in @warmths(touches) {
@@ -135,12 +138,21 @@ fn Kitchen.move_everything(edit self) -> List<Touch> {
   touches
 }
 
-// The lid waits for the scoop, and gets out of the way of a pan that's being poured. It passes in
-// front of the corn as it goes, or it would rake the heap off the pan.
+// The lid waits for the scoop, and gets out of the way of a pan that's being poured.
 fn Kitchen.steer_lid(edit self) {
   if @pan.is_pouring() and not @scoop.is_pouring() { @lid.make_way() }
-  @lid.vessel.is_solid = not @lid.is_making_way and not @scoop.is_pouring()
-  @lid.steer(@pan.vessel.body)
+  @lid.steer(@pan.vessel.body, @heap, @scoop.is_pouring())
+}
+
+// A piece that's flying over the pan is no part of its heap.
+fn Kitchen.measure_heap(self, touches: [Touch]) -> F32 {
+  var heap: F32 = 0
+  for touch in touches {
+    at = @pan.vessel.body.to_local(@pieces[touch.piece].body.at)
+    if at.x.abs() < pan.rim.x { heap = max(heap, pan.rim.y - at.y) }
+  }
+
+  heap
 }
 
 pub fn Kitchen.is_covered(self) -> Bool { @lid.is_near_seat(@pan.vessel.body, 2) }

@@ -27,14 +27,24 @@ pub data Pose { at: Vec2, angle: F32 }
 
 pub const aside = Pose { at: vec2(-44, -57), angle: -0.35 }
 
+// A lid whose ends are both about this near to being over their places can come straight down.
+const lined_up = 6.0
+
+// The dome has room for the top of a heap that stands this far above the brim.
+const headroom = 3.0
+
+// A lid that's sent aside by a pour, or sent to the pan, passes in front of the corn on its way, or
+// it would rake the heap off the pan.
+type Errand = making_way | going_on
+
 // `held` is where a hand holds the lid, or none if it's been left on the pan. `grip` eases from 0
-// to 1 as the hand takes it. `is_making_way` lasts from when a pour sends the lid aside until it's
-// there, or a hand has sent it somewhere else.
+// to 1 as the hand takes it. An errand lasts until the lid is aside or straight above the heap, or
+// a hand has sent it somewhere else.
 pub type Lid {
   pub vessel: Vessel,
   pub readonly held: Pose? = aside,
   pub readonly grip: F32 = 1,
-  pub readonly is_making_way: Bool = false,
+  errand: Errand? = none,
 }
 
 pub fn Lid.new() -> Lid {
@@ -53,21 +63,34 @@ pub fn Lid.hold(edit self, pose: Pose) {
   lowest = min(pan.home.y + seat.y, -30 - brim.x * abs(sin(pose.angle)))
   at = vec2(clamp(pose.at.x, -70, 70), clamp(pose.at.y, -72, lowest))
   @held = Pose { at, angle: shortest_turn(pose.angle) }
-  @is_making_way = false
+  @errand = none
 }
 
 pub fn Lid.put_on(edit self) {
+  if @held is not none { @errand = :going_on }
   @held = none
-  @is_making_way = false
+}
+
+// A lid that hadn't yet reached the pan may still have the heap to cross.
+pub fn Lid.take_off(edit self) {
+  if @errand is none { @hold(aside) } else { @make_way() }
 }
 
 pub fn Lid.make_way(edit self) {
   @hold(aside)
-  @is_making_way = true
+  @errand = :making_way
 }
 
 fn Lid.is_aside(self) -> Bool {
   (@vessel.body.at - aside.at).length() + abs(@vessel.body.angle - aside.angle) * brim.x < 1
+}
+
+// Whether the lid can come straight down on a heap of this height. One that's still solid has no
+// corn through it, however low it is.
+fn Lid.is_over_heap(self, pan_body: Body, heap: F32) -> Bool {
+  offset = pan_body.to_local(@vessel.body.at) - seat
+  is_lined_up = abs(offset.x) < lined_up and abs(@vessel.body.angle) * brim.x < lined_up
+  is_lined_up and (@vessel.is_solid or offset.y + heap < headroom)
 }
 
 // Where the lid is being held, or else where it lies.
@@ -97,15 +120,21 @@ pub fn Lid.covers(self, point: Vec2) -> Bool {
   is_on_glass or is_on_knob or is_on_mitt
 }
 
-// Pulls the lid for the coming tick. The physics then moves it.
-pub fn Lid.steer(edit self, pan_body: Body) {
+// Pulls the lid for the coming tick. The physics then moves it. `heap` is how far the corn stands
+// above the pan's rim. While the scoop pours, the lid stops nothing, and waits to go on.
+pub fn Lid.steer(edit self, pan_body: Body, heap: F32, is_scoop_pouring: Bool) {
   @vessel.body.angle = shortest_turn(@vessel.body.angle)
-  if @is_aside() { @is_making_way = false }
+  if @errand == :going_on and @is_over_heap(pan_body, heap) { @errand = none }
+  @vessel.is_solid = @errand is none and not is_scoop_pouring
+
+  // This comes second, since a pour that's still going on sends the lid aside again in each tick.
+  if @errand == :making_way and @is_aside() { @errand = none }
+
   is_resting = @held is none and @is_near_seat(pan_body, 20)
   @grip = mix(@grip, if is_resting { 0 } else { 1 }, 10 * tick_seconds)
 
   // The lid stays high while it has far to turn, or the rim would be in its way.
-  var goal = @goal(pan_body)
+  var goal = @goal(pan_body, heap, is_scoop_pouring)
   turn = shortest_turn(goal.angle - @vessel.body.angle)
   if not is_resting {
     goal.at.y = min(goal.at.y, mix(goal.at.y, -76, min(abs(turn), 1)))
@@ -123,11 +152,13 @@ pub fn Lid.steer(edit self, pan_body: Body) {
   body.spin += clamp(twist, -most_twist, most_twist)
 }
 
-// A lid that's put on aims a little below its seat, so that it bears down on the rim.
-fn Lid.goal(self, pan_body: Body) -> Pose {
+// A lid that's put on makes for the top of the heap. Then it aims a little below its seat, so that
+// it bears down on the rim.
+fn Lid.goal(self, pan_body: Body, heap: F32, is_scoop_pouring: Bool) -> Pose {
   if @held is some(pose) { return pose }
-  if not @vessel.is_solid { return aside }
-  Pose { at: pan_body.to_world(seat + vec2(0, 1)), angle: pan_body.angle }
+  if is_scoop_pouring { return aside }
+  rise = if @errand == :going_on { heap } else { 0 }
+  Pose { at: pan_body.to_world(seat + vec2(0, 1 - rise)), angle: pan_body.angle }
 }
 
 // The same angle, from -pi to pi. A half turn keeps its sign.

@@ -101,3 +101,15 @@ test "a lid that's dragged through the heap pushes corn, even if it was caught o
 
   expect world.kitchen.batch.tally().pan < before
 }
+
+test "a lid that's sent on, and at once sent off again, doesn't sweep the pan either" {
+  set_time_limit(2m)
+  var world = with_lid_left(cold_heap(1), low_places[0])
+  before = world.kitchen.batch.tally().pan
+  world.handle(:move(:lid_on))
+  for _ in 0..each(0, 10, 25) { world.tick() }
+  world.handle(:move(:lid_off))
+  run(edit world, 3)
+  expect world.kitchen.batch.tally().pan == before
+  expect world.kitchen.lid.is_aside() and world.kitchen.lid.vessel.is_solid
+}

@@ -20,7 +20,7 @@ pub fn Move.make(self, edit kitchen: Kitchen) {
     :hold_lid(pose) => kitchen.lid.hold(pose)
     :turn_lid(angle) => kitchen.lid.hold(Pose { ..kitchen.lid.pose(), angle })
     :lid_on => kitchen.lid.put_on()
-    :lid_off => kitchen.lid.hold(lid.aside)
+    :lid_off => kitchen.lid.take_off()
     :slide_flame(x) => kitchen.flame.slide_to(x)
     :turn_flame(strength) => kitchen.flame.turn_to(strength)
   }
