@@ -375,7 +375,7 @@ test "the cook works until a control is touched, and can be asked back" {
 const finish = "Finish for me"
 
 // The button and the advice have to agree.
-fn is_finishing(tab: BrowserTab) -> Bool {
+pub fn is_finishing(tab: BrowserTab) -> Bool {
   is_marked = tab.attribute(finish, "aria-pressed") == "true"
   expect is_marked == (tab.texts(css(".advice")) == ["The cook is finishing your batch."])
   is_marked
