@@ -1,3 +1,4 @@
+import random
 import test_tabs { BrowserTab, becomes_true, css, open_blank_tab, open_tab, wait }
 import ./app { is_finishing }
 import ./looking { open_kitchen }
@@ -32,4 +33,67 @@ test "a slider that's held through F shows the cook's setting, and the cook serv
   expect is_finishing(tab) and tab.value(slider) == setting and tab.is_visible("Lid off")
   expect becomes_true(42s, () => not is_finishing(tab))
   expect tab.texts(css(".advice")) == ["Into the bowl it goes."]
+}
+
+type Pointer = mouse | finger
+
+fn Pointer.press(self, tab: BrowserTab, slider: Str, share: F64) {
+  if self == :mouse { return press_on(tab, slider, share) }
+  (x, y) = along(tab, slider, share)
+  tab.finger_down(slider, x, y)
+}
+
+fn Pointer.move(self, tab: BrowserTab, slider: Str, share: F64) {
+  (x, y) = along(tab, slider, share)
+  if self == :mouse { tab.point_at(slider, x, y) } else { tab.finger_move(slider, x, y) }
+}
+
+fn Pointer.lift(self, tab: BrowserTab) {
+  if self == :mouse { tab.pointer_up() } else { tab.finger_up() }
+}
+
+fn settings(tab: BrowserTab) -> List<Text> { [tab.value("Flame"), tab.value("Lid angle")] }
+
+test "however a slider is held through F, it does nothing until it's let go, and then works as ever" {
+  set_time_limit(6m)
+  (slider, pointer) = (each("Flame", "Lid angle"), each(Pointer.all))
+  tab = open_blank_tab()
+  tab.add_touch_screen()
+  tab.visit("/")
+  expect tab.count(css("input")) == 2
+  var rng = random.new(1)
+  for (key, flame) in [("1", "60"), ("2", "85"), ("3", "40")] {
+    for moves_first in [false, true] {
+      tab.press(key)
+      pointer.press(tab, slider, rng.float())
+      if moves_first { pointer.move(tab, slider, rng.float()) }
+      tab.press("f")
+      for _ in 0..3 {
+        pointer.move(tab, slider, rng.float())
+        expect is_finishing(tab) and settings(tab) == [flame, "0"]
+      }
+
+      pointer.lift(tab)
+      expect is_finishing(tab) and settings(tab) == [flame, "0"]
+
+      // Taking the batch back mustn't end the drag that took it.
+      pointer.press(tab, slider, 0.2)
+      pointer.move(tab, slider, 0.1)
+      expect not is_finishing(tab)
+      pointer.move(tab, slider, 0.99)
+      pointer.lift(tab)
+      expect tab.value(slider) == (if slider == "Flame" { "100" } else { "180" })
+    }
+  }
+}
+
+test "after a slider was held through F, an arrow key takes the batch back from the cook's setting" {
+  (slider, one_up) = each(("Flame", "86"), ("Lid angle", "1"))
+  tab = open_tab("/")
+  tab.press("2")
+  press_on(tab, slider, 0.25)
+  tab.press("f")
+  if each(true, false) { tab.pointer_up() }
+  tab.press("right")
+  expect not is_finishing(tab) and tab.value(slider) == one_up
 }
