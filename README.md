@@ -33,6 +33,7 @@ There are 60 ticks to a second. In each, a kernel that's above boiling loses 1 o
 - Auto, a kind of corn, a size of scoop and N replace a batch at once, with no warning. A kind keeps the size, and a size, N and Pop another keep the kind.
 - A tap on a jar starts a batch of its kind, but only before the first pop or while Auto is on. Whatever is in front of the jar takes the tap.
 - Finish for me, or F, hands the batch to the cook just as it stands, and a hand that's holding something lets go. It can't be asked for while Auto is on, while the pan is being served, or at the plates.
+- A slider that's held then shows the cook's setting, and does nothing until it's let go. A fresh press that moves it, or an arrow key, takes the batch back.
 - The cook then puts the lid on, brings the burner to the middle, and sets the flame to 60 for yellow, 85 for red or 40 for purple. Once anything has popped, it shakes every two seconds.
 - It serves as soon as no kernel in the pan can still pop, or 45 seconds after it was asked, but never while the scoop is pouring. Time while the world stands still doesn't count. A batch that's left with the cook always gets served. Auto stays off, so the plates stay.
 - The button, F, or anything that takes over from Auto takes the batch back, with the flame and the lid as the cook had them. P does so even while the scoop is pouring, when it serves nothing. Asking again gives a fresh 45 seconds. Neither handing over nor taking back changes a kernel.
@@ -76,7 +77,7 @@ Of the whole world, in kitchen.stet and world.stet:
 - Once a kernel has popped, no tap replaces the batch unless Auto is on.
 - A batch is the cook's from when Auto starts it or it's handed over, until it's replaced. The cook is never in charge of any other.
 - Finish for me hands a batch over just when it's cooking, Auto is off and the world isn't paused. That starts a fresh 45 seconds, which nothing else does. Pressing it again changes only who's in charge.
-- At the moment of handing over, no kernel changes or moves, and a hand lets go of the pan, the lid or the burner. That doesn't cover a held slider.
+- At the moment of handing over, no kernel changes or moves, and a hand lets go of the pan, the lid or the burner. That a held slider lets go too is only tested.
 - The cook goes on finishing until it serves, unless you press Finish for me or Serve, start a new batch, or work the pan, the lid or the flame. Any of those stops it.
 - A batch that's left with the cook begins to be served within 45 seconds of the world's time. It's served sooner just when the scoop has gone and the pan has no kernel that can still pop.
 - Serving always ends, even if the pan never empties, though it waits out a pause. The kitchen then stands still, and the score agrees with the batch until the next one starts.

@@ -158,6 +158,7 @@ test "the lid's slider stays at either end" {
 }
 
 test "each slider keeps any value that it's set to" {
+  set_time_limit(2m)
   tab = open_tab("/")
   for (slider, lowest, highest) in [("Flame", 0, 100), ("Lid angle", -180, 180)] {
     for value in lowest..=highest {

@@ -46,6 +46,8 @@ var listener = shortcuts.Listener()
 type Reading = help | best_bowls
 var reading = Reading.help
 
+var hand_overs = 0
+
 live is_cooking = session.world.phase is :cooking
 live is_tasting = session.world.phase is :tasting(_)
 live is_lid_on = session.world.kitchen.lid.held is none
@@ -68,7 +70,10 @@ fn run(action: Action) {
     :flame_left => make(:slide_flame(session.world.kitchen.flame.wanted_x - 4))
     :flame_right => make(:slide_flame(session.world.kitchen.flame.wanted_x + 4))
     :serve => send(:serve)
-    :finish => send(:toggle_finishing)
+    :finish => {
+      send(:toggle_finishing)
+      if session.world.charge is :finishing(_) { @hand_overs += 1 }
+    }
     :scoop => send(:scoop(session.world.portion))
     :choose(kind) => send(:choose(kind))
     :best_bowls => {
@@ -107,29 +112,43 @@ pub view Controls() {
 
 view Sliders() {
   <div class="row">
-    <label>
-      "Flame"
-      <input
-        type="range"
-        disabled={not @is_cooking}
-        min="0"
-        max="100"
-        value={@flame_percent}
-        on.input={make(:turn_flame(F32(value) / 100))}
-      />
-    </label>
-    <label>
-      "Lid angle"
-      <input
-        type="range"
-        disabled={not @is_cooking}
-        min="-180"
-        max="180"
-        value={@lid_degrees}
-        on.input={turn_lid(value)}
-      />
-    </label>
+    <Slider
+      label="Flame"
+      lowest={0}
+      highest={100}
+      setting={@flame_percent}
+      on.slide={make(:turn_flame(F32(value) / 100))}
+    />
+    <Slider
+      label="Lid angle"
+      lowest={-180}
+      highest={180}
+      setting={@lid_degrees}
+      on.slide={turn_lid(value)}
+    />
   </div>
+}
+
+// A page can't end the browser's drag of a slider, except by replacing the slider. So each
+// hand-over gets a new one, which no hand is holding. It keeps the focus, for the arrow keys.
+view Slider(label: Str, lowest: Int, highest: Int, setting: Int, on.slide: Int) {
+  var has_focus = false
+
+  <label>
+    {label}
+    <input
+      key={@hand_overs}
+      type="range"
+      disabled={not @is_cooking}
+      autofocus={@has_focus}
+      min={lowest}
+      max={highest}
+      value={setting}
+      on.input={on.slide(value)}
+      on.focus={@has_focus = true}
+      on.blur={@has_focus = false}
+    />
+  </label>
 }
 
 view PanButtons() {

@@ -97,3 +97,16 @@ test "after a slider was held through F, an arrow key takes the batch back from 
   tab.press("right")
   expect not is_finishing(tab) and tab.value(slider) == one_up
 }
+
+test "handing over doesn't give the focus to a slider that lost it when it was disabled" {
+  set_time_limit(6m)
+  tab = open_kitchen()
+  tab.click("Handful")
+  wait(4s)
+  tab.press_in("Flame", "p")
+  wait(1s)
+  expect tab.is_disabled("Flame")
+  tab.press("n")
+  tab.click("Finish for me")
+  expect is_finishing(tab) and tab.is_focused("Finish for me")
+}
