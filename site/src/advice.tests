@@ -67,3 +67,35 @@ test "before the first pop, the advice is about the kind in the pan" {
     "Purple corn turns pink as it stores heat. Keep the flame low…",
   ]
 }
+
+// ## Time to read it
+
+// What's shown at each tick of a batch that's cooked steadily, until its plates.
+fn shown_steadily(kind: Kind, flame: Int, seed: Int) -> List<Text> {
+  var shown = List<Text>()
+  _ = cook_steadily(kind, flame, seed, world => {
+    shown.push(advice(world))
+    true
+  })
+
+  shown
+}
+
+fn without_count(text: Str) -> Str {
+  if text.contains("could still pop") { "Some could still pop." } else { text }
+}
+
+test "cooked steadily at its own flame, no kind has a line that gives way in under two seconds" {
+  set_time_limit(10m)
+  (kind, flame) = each((Kind.purple, 40), (Kind.yellow, 60), (Kind.red, 85))
+  for seed in 0..10 {
+    var since = 0
+    shown = shown_steadily(kind, flame, seed)
+    for tick in 1..shown.size {
+      if without_count(shown[tick]) == without_count(shown[tick - 1]) { continue }
+      cannot_wait = shown[tick] is "Nothing more will pop. Serve it!" | "Into the bowl it goes."
+      expect cannot_wait or tick - since >= 2 * 60
+      since = tick
+    }
+  }
+}
