@@ -1,13 +1,17 @@
+import random
 import ./kind { cook_steadily }
 import ./pan
+import ./world { Input }
 
 // Each different line that's shown to someone who sets the flame and then just watches.
 fn lines_at(strength: F32) -> Set<Text> {
   var world = World(1), lines = Set<Text>()
   world.handle(:move(:turn_flame(strength)))
+  var advice = Advice(world)
   for _ in 0..35 * 60 {
     world.tick()
-    _ = lines.add(advice(world))
+    advice.tick(world)
+    _ = lines.add(advice.text(world))
   }
 
   lines
@@ -29,15 +33,18 @@ test "kernels that have left the pan don't hold up the advice to serve" {
   var kitchen = Kitchen(:handful, 1)
   kitchen.flame.turn_to(0)
   for _ in 0..4 * 60 { kitchen.tick() }
-  expect cooking_advice(kitchen) == "The flame is too low. Turn it up before they dry out."
+  expect cooking_line(kitchen) == :tip(:too_low)
   kitchen.flick(pan.home)
   kitchen.pan.carry(pan.pouring_offset)
   for _ in 0..6 * 60 { kitchen.tick() }
   expect kitchen.batch.tally().floor > 0 and kitchen.batch.tally().bowl > 0
-  expect cooking_advice(kitchen) == "Nothing more will pop. Serve it!"
+  expect cooking_line(kitchen) == :spent
 }
 
-fn says_too_low(world: World) -> Bool { advice(world).contains("too low") }
+// What the advice would say, if no earlier line were waiting to be read.
+fn true_now(world: World) -> Text { Advice(world).text(world) }
+
+fn says_too_low(world: World) -> Bool { true_now(world).contains("too low") }
 
 test "the flame is never said to be too low for purple at 40, yellow at 60 or red at 85" {
   set_time_limit(2m)
@@ -54,13 +61,13 @@ test "each kind is warned of a flame that's too low for it, before half of it ha
 }
 
 test "purple is said to be scorching at a flame that suits yellow" {
-  world = cook_steadily(:purple, 60, 1, world => not advice(world).contains("scorching"))
+  world = cook_steadily(:purple, 60, 1, world => not true_now(world).contains("scorching"))
   expect world.phase is :cooking
 }
 
 test "before the first pop, the advice is about the kind in the pan" {
   lines =
-    Kind.all.map(kind => advice(cook_steadily(kind, 75, 1, world => world.kitchen.ticks < 240)))
+    Kind.all.map(kind => true_now(cook_steadily(kind, 75, 1, world => world.kitchen.ticks < 240)))
   expect lines == [
     "The kernels redden as they store heat. Wait for it…",
     "Red corn glows as it stores heat. Keep the flame high…",
@@ -72,9 +79,10 @@ test "before the first pop, the advice is about the kind in the pan" {
 
 // What's shown at each tick of a batch that's cooked steadily, until its plates.
 fn shown_steadily(kind: Kind, flame: Int, seed: Int) -> List<Text> {
-  var shown = List<Text>()
+  var advice = Advice(World(seed)), shown = List<Text>()
   _ = cook_steadily(kind, flame, seed, world => {
-    shown.push(advice(world))
+    advice.tick(world)
+    shown.push(advice.text(world))
     true
   })
 
@@ -97,5 +105,71 @@ test "cooked steadily at its own flame, no kind has a line that gives way in und
       expect cannot_wait or tick - since >= 2 * 60
       since = tick
     }
+  }
+}
+
+// The flame is the likeliest, since it's what makes the advice change its mind.
+fn random_input(edit rng: random.Rng) -> Input {
+  match rng.below(40) {
+    0 => :choose(Kind.all[rng.below(3)])
+    1 => :serve
+    2 => :toggle_cook
+    3..=5 => :toggle_finishing
+    6..=7 => :pause
+    8..=15 => :resume
+    16..=19 => :move(:shake)
+    else => :move(:turn_flame(F32(rng.below(101)) / 100))
+  }
+}
+
+fn who_is_in_charge(world: World) -> (Bool, Bool) {
+  (world.charge is :auto(_), world.charge is :person)
+}
+
+// This goes by what happened to the world, where the code goes by the lines.
+test "whatever is done, a line has its two seconds unless it mustn't wait, and no more" {
+  set_time_limit(5m)
+  seed = each(0..4)
+  var rng = random.new(seed), world = World(seed)
+  world.handle(:scoop(:handful))
+  var advice = Advice(world), expected = true_now(world), ticks_shown = 0
+  for _ in 0..90 * 60 {
+    (ticks, in_charge) = (world.kitchen.ticks, who_is_in_charge(world))
+    if rng.chance(0.025) {
+      world.handle(random_input(edit rng))
+      advice.follow(world)
+    } else {
+      world.tick()
+      advice.tick(world)
+      if not world.is_paused { ticks_shown += 1 }
+    }
+
+    truth = true_now(world)
+    cannot_wait = world.kitchen.ticks < ticks
+      or who_is_in_charge(world) != in_charge
+      or world.phase is not :cooking
+      or truth == "Nothing more will pop. Serve it!"
+    if without_count(truth) == without_count(expected) {
+      expect advice.text(world) == truth
+    } else if cannot_wait or ticks_shown >= 2 * 60 {
+      expected = truth
+      ticks_shown = 0
+    }
+
+    expect without_count(advice.text(world)) == without_count(expected)
+  }
+}
+
+test "the scorching advice still comes up for yellow at full flame under the lid" {
+  var world = World(1)
+  for input in [Input.choose(:yellow), :move(:turn_flame(1)), :move(:lid_on)] {
+    world.handle(input)
+  }
+
+  var advice = Advice(world)
+  while advice.text(world) != "It's scorching! Shake the pan, or turn the flame down." {
+    world.tick()
+    advice.tick(world)
+    expect world.kitchen.ticks < 30 * 60
   }
 }

@@ -2,7 +2,6 @@
 import browser
 import shading { Vec2, vec2 }
 import widgets/tooltips { Tooltips }
-import ./advice { advice }
 import ./controls { Controls }
 import ./results { Results }
 import ./saved_book
@@ -17,7 +16,7 @@ view Page() {
   <main class="dark" on.keydown={controls.press_key(event)}>
     <header>
       <h1>"Lid Off the Popcorn"</h1>
-      <p class="advice">{advice(session.world)}</p>
+      <p class="advice">{session.advice.text(session.world)}</p>
       <Counts/>
     </header>
     <div class="picture">

@@ -373,6 +373,37 @@ test "the cook works until a control is touched, and can be asked back" {
   expect tab.has_text(css(".advice"), "The cook hopes the lid will hold.")
 }
 
+fn advice(tab: BrowserTab) -> Text { tab.texts(css(".advice")).join("") }
+
+test "the advice doesn't wait to tell of a new batch, or of who's in charge" {
+  set_time_limit(6m)
+  tab = open_kitchen()
+  tab.press("n")
+  wait(500ms)
+  tab.press("f")
+  expect advice(tab) == "The cook is finishing your batch."
+  wait(500ms)
+  tab.press("n")
+  expect advice(tab) == "In they go."
+}
+
+test "a line that comes up just before the help still has its two seconds afterward" {
+  set_time_limit(12m)
+  too_low = "The flame is too low. Turn it up before they dry out."
+  tab = open_kitchen()
+  tab.press("n")
+  tab.type("Flame", "10")
+  expect becomes_true(4s, () => advice(tab) == too_low)
+  tab.type("Flame", "50")
+  tab.click("Help")
+  wait(1m)
+  tab.click("Close")
+  wait(1700ms)
+  expect advice(tab) == too_low
+  wait(400ms)
+  expect advice(tab) == "The kernels redden as they store heat. Wait for it…"
+}
+
 const finish = "Finish for me"
 
 // The button and the advice have to agree.

@@ -1,5 +1,5 @@
 import shading { vec2 }
-import ./advice { advice }
+import ./advice { Advice }
 import ./batch { Portion }
 import ./world { Input, World, run }
 
@@ -107,7 +107,7 @@ test "the cook serves at once when nothing more will pop" {
   set_time_limit(2m)
   var world = started(:red)
   world.handle(:move(:turn_flame(0.45)))
-  while advice(world) != "Nothing more will pop. Serve it!" { world.tick() }
+  while Advice(world).text(world) != "Nothing more will pop. Serve it!" { world.tick() }
   world.handle(:toggle_finishing)
   expect leave_with_cook(edit world) == 1
 }

@@ -3,6 +3,7 @@ import browser
 import gpu
 import graphics
 import storage
+import ./advice { Advice }
 import ./book { Standing }
 import ./draw/scene
 import ./layout { Layout }
@@ -14,6 +15,7 @@ import ./world { Input, World }
 const tick_seconds = F64(physics.tick_seconds)
 
 pub var world = World(Random.below(1_000_000))
+pub var advice = Advice(@world)
 pub var has_gpu: Bool? = none
 pub var layout = Layout.row
 pub var book = saved_book.open()
@@ -23,13 +25,17 @@ pub var standing: Standing? = none
 
 live other_tabs = storage.watch(saved_book.key_prefix, on.outside_change: catch_up())
 
-pub fn send(input: Input) { @world.handle(input) }
+pub fn send(input: Input) {
+  @world.handle(input)
+  @advice.follow(@world)
+}
 
 pub fn catch_up() { saved_book.catch_up(edit @book) }
 
 fn tick() {
   had_plates = @world.phase is :tasting(_)
   @world.tick()
+  @advice.tick(@world)
   if not had_plates and @world.phase is :tasting(_) {
     @standing = saved_book.record(edit @book, @world)
   }
