@@ -38,6 +38,7 @@ There are 60 ticks to a second. In each, a kernel that's above boiling loses 1 o
 - It serves as soon as no kernel in the pan can still pop, or 45 seconds after it was asked, but never while the scoop is pouring. Time while the world stands still doesn't count. A batch that's left with the cook always gets served. Auto stays off, so the plates stay.
 - The button, F, or anything that takes over from Auto takes the batch back, with the flame and the lid as the cook had them. P does so even while the scoop is pouring, when it serves nothing. Asking again gives a fresh 45 seconds. Neither handing over nor taking back changes a kernel.
 - Wherever the lid was left, it goes on without sweeping the pan, and spills no more than it does from straight above. A lid that's dragged pushes corn.
+- Each line of advice stays for at least two seconds of the world's time, and then gives way at once to what's true by then. A changing number of kernels is still the same line. These don't wait: a new batch, a change of who's in charge, serving, the plates, and "Nothing more will pop. Serve it!"
 - The keys needn't do all that a pointer can, but they're enough to cook and serve a batch. Each repeat of a held L is a press.
 - Only the latest finger on the picture counts. An earlier one lets go of what it held.
 - There are three places: the pan, the bowl and the floor. The lid has no count of its own.
@@ -81,6 +82,11 @@ Of the whole world, in kitchen.stet and world.stet:
 - The cook goes on finishing until it serves, unless you press Finish for me or Serve, start a new batch, or work the pan, the lid or the flame. Any of those stops it.
 - A batch that's left with the cook begins to be served within 45 seconds of the world's time. It's served sooner just when the scoop has gone and the pan has no kernel that can still pop.
 - Serving always ends, even if the pan never empties, though it waits out a pause. The kitchen then stands still, and the score agrees with the batch until the next one starts.
+
+Of the advice, in advice.stet:
+
+- Each time that it looks at the world, it keeps a line that has had less than two seconds, unless one that doesn't wait is due. Otherwise it shows the line for that moment. Paused time doesn't count. Which line suits a moment is only tested, and so is that the page has it look after each tick and input.
+- It can only read the world, so it never changes how a batch cooks.
 
 Of the book, in book.stet and saved_book.stet:
 

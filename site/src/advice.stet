@@ -6,7 +6,10 @@ import ./kind { Kind }
 import ./kitchen { Kitchen }
 import ./world { World }
 
-// A line holds no number of kernels, since it's the same line however that changes.
+const reading_ticks = 2 * 60
+
+// A tip waits for the line before it to be read. It holds no number of kernels, since it's the same
+// line however that changes.
 type Line = auto(Recipe) | finishing | pouring | tip(Tip) | spent | serving | tasting
 type Tip = scorching | too_low | waiting | stalled | popping
 
@@ -29,7 +32,9 @@ pub fn Advice.follow(edit self, world: World) {
   claim has_followed(old @line, old @age, world, @line, @age)
 
   line = line_for(world)
-  if line != @line { self = Advice { line } }
+  is_from_cook = @line is :auto(_) | :finishing
+  must_wait = line is :tip(_) and not is_from_cook and @age < reading_ticks
+  if line != @line and not must_wait { self = Advice { line } }
 }
 
 // A line stays for two seconds, and then gives way at once to what's true. A new batch, a change of
