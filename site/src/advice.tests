@@ -46,9 +46,10 @@ fn true_now(world: World) -> Text { Advice(world).text(world) }
 
 fn says_too_low(world: World) -> Bool { true_now(world).contains("too low") }
 
-test "the flame is never said to be too low for purple at 40, yellow at 60 or red at 85" {
+test "the flame is never said to be too low for purple at 40, yellow at 45 or 60, or red at 70 or 85" {
   set_time_limit(2m)
-  (kind, flame) = each((Kind.purple, 40), (Kind.yellow, 60), (Kind.red, 85))
+  (kind, flame) =
+    each((Kind.purple, 40), (Kind.yellow, 45), (Kind.yellow, 60), (Kind.red, 70), (Kind.red, 85))
   world = cook_steadily(kind, flame, 1, world => not says_too_low(world))
   expect world.phase is :tasting(_)
 }
@@ -58,6 +59,17 @@ test "each kind is warned of a flame that's too low for it, before half of it ha
   world = cook_steadily(kind, flame, 1, world => not says_too_low(world))
   expect says_too_low(world)
   expect world.kitchen.batch.kernels.count(kernel => kernel.moisture == 0) < 70
+}
+
+test "yellow is warned of a flame under 45 as the scoop goes, and before any pop" {
+  var advice = Advice(World(1))
+  world = cook_steadily(:yellow, each(40, 44), 1, world => {
+    advice.tick(world)
+    advice.text(world) != "The flame is too low. Turn it up before they dry out."
+  })
+
+  scoop_gone_at = 204
+  expect world.kitchen.ticks <= scoop_gone_at + 2 * 60 and world.kitchen.batch.pops == 0
 }
 
 test "purple is said to be scorching at a flame that suits yellow" {
