@@ -72,6 +72,29 @@ test "yellow is warned of a flame under 45 as the scoop goes, and before any pop
   expect world.kitchen.ticks <= scoop_gone_at + 2 * 60 and world.kitchen.batch.pops == 0
 }
 
+// This goes on until nothing can pop, since a steady player might serve before they've dried out.
+fn dried_out_at(kind: Kind, flame: Int, seed: Int) -> Int {
+  var world = cook_steadily(kind, flame, seed, world => world.kitchen.batch.pops == 0)
+  for tick in 0..60 * 60 {
+    if not world.kitchen.batch.can_pop_in_pan() { break }
+    if tick % (2 * 60) == 0 { world.handle(:move(:shake)) }
+    world.tick()
+  }
+
+  world.kitchen.batch.kernels.count(kernel => not kernel.is_popped and kernel.moisture == 0)
+}
+
+test "no flame that passes without a warning dries out as much as a quarter of any kind" {
+  set_time_limit(10m)
+  kind = each(Kind.all)
+  var flame = 0
+  while says_too_low(cook_steadily(kind, flame, 1, world => world.kitchen.scoop.is_pouring())) {
+    flame += 1
+  }
+
+  expect [1, 2, 3].sum(seed => dried_out_at(kind, flame, seed)) < 3 * 140 / 4
+}
+
 test "purple is said to be scorching at a flame that suits yellow" {
   world = cook_steadily(:purple, 60, 1, world => not true_now(world).contains("scorching"))
   expect world.phase is :cooking
