@@ -22,7 +22,7 @@ There are buttons and keys too, which `?` lists, and a switch for sound. The wor
 
 | | Bursts at | Moisture | Scorches above | How fast | Too low a flame | Perfect, of 140 cooked steadily |
 |-|-|-|-|-|-|-|
-| Yellow | 160 to 192°C | 8,000 to 16,000 | 200°C | 1 | under 40 | about 133 at flame 60 |
+| Yellow | 160 to 192°C | 8,000 to 16,000 | 200°C | 1 | under 45 | about 133 at flame 60 |
 | Red | 185 to 200°C | 3,000 to 6,000 | 200°C | 1 | under 70 | about 124 at flame 85, and 85 at 60 |
 | Purple | 135 to 142°C | 8,000 to 16,000 | 140°C | 10 | under 30 | about 131 at flame 40, and 106 at 85 |
 

@@ -97,7 +97,7 @@ fn tip_for(kitchen: Kitchen) -> Tip {
 
 // Below this, much of a scoop dries out before it can pop.
 table lowest_flame(kind: Kind) -> F32 {
-  :yellow => 0.4
+  :yellow => 0.45
   :red    => 0.7
   :purple => 0.3
 }
