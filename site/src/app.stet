@@ -16,7 +16,7 @@ view Page() {
   <main class="dark" on.keydown={controls.press_key(event)}>
     <header>
       <h1>"Lid Off the Popcorn"</h1>
-      <p class="advice">{session.advice.text(session.world)}</p>
+      <p class="advice"><span>{session.advice.text(session.world)}</span></p>
       <Counts/>
     </header>
     <div class="picture">

@@ -550,7 +550,7 @@ test "the page fits a phone" {
   expect tab.bounding_box(css("canvas")).height > 300.0
 }
 
-fn is_within(inner: BoundingBox, outer: BoundingBox) -> Bool {
+pub fn is_within(inner: BoundingBox, outer: BoundingBox) -> Bool {
   outer.x <= inner.x
     and inner.x + inner.width <= outer.x + outer.width + 0.5
     and outer.y <= inner.y
@@ -558,7 +558,7 @@ fn is_within(inner: BoundingBox, outer: BoundingBox) -> Bool {
 }
 
 // The square round each plate, in the window.
-fn plate_boxes(tab: BrowserTab) -> List<BoundingBox> {
+pub fn plate_boxes(tab: BrowserTab) -> List<BoundingBox> {
   canvas = tab.bounding_box(css("canvas"))
   aspect = F32(canvas.width / canvas.height)
   camera = Layout(aspect).camera(aspect)

@@ -1,0 +1,85 @@
+import test_tabs { BoundingBox, BrowserTab, becomes_true, css, open_tab, wait }
+import ./app { is_within, plate_boxes }
+import ./looking { let_pass, open_kitchen }
+
+with test_tabs
+
+// The words of the header, the picture and every control are in the window, and clear of each
+// other. So is whatever is on the cloth, within the picture.
+fn is_all_whole(tab: BrowserTab, width: Int, height: Int) -> Bool {
+  around = tab.bounding_boxes(css("h1, .advice span, .counts :is(dt, dd), canvas"))
+  controls = tab.bounding_boxes(css("main > footer :is(button, label, small)"))
+  expect around.size == 15 and controls.size == 18
+  window = BoundingBox { x: 0.0, y: 0.0, width: F64(width), height: F64(height) }
+  are_apart_within(around + controls, window)
+    and is_within(tab.bounding_box(css("html")), window)
+    and not tab.overflows_horizontally(css("html, .counts div, main > footer button"))
+    and (tab.count(css(".results")) == 0 or is_cloth_whole(tab))
+}
+
+fn is_cloth_whole(tab: BrowserTab) -> Bool {
+  on_cloth = plate_boxes(tab) + tab.bounding_boxes(css(".results :is(h2, p, li)"))
+  expect on_cloth.size == 10
+  are_apart_within(on_cloth, tab.bounding_box(css("canvas")))
+    and not tab.overflows_horizontally(css(".results :is(h2, p, li)"))
+}
+
+fn are_apart_within(boxes: [BoundingBox], outer: BoundingBox) -> Bool {
+  for k, box in boxes {
+    if not is_within(box, outer) or boxes[..k].any(other => other.overlaps(box)) { return false }
+  }
+
+  true
+}
+
+// The sizes of window at which something is cut off or overlaps.
+fn misfits(tab: BrowserTab, sizes: [(Int, Int)]) -> List<(Int, Int)> {
+  var found = List<(Int, Int)>()
+  for (width, height) in sizes {
+    tab.resize(width, height)
+
+    // The plates are laid out again at the next frame.
+    if tab.count(css(".results")) > 0 { wait(140ms) }
+    if not is_all_whole(tab, width, height) { found.push((width, height)) }
+  }
+
+  found
+}
+
+test "on a tablet or a small phone, the advice and counts are whole, and the picture keeps its size" {
+  size = each((720, 900), (768, 1024), (320, 568))
+  tab = open_tab("/")
+  expect tab.texts(css(".advice"))
+    == ["The cook leaves the lid off. Drag the pan, the lid or the flame to take over."]
+  expect misfits(tab, [size]) == []
+  picture = tab.bounding_box(css("canvas"))
+  tab.press("n")
+  expect tab.texts(css(".advice")) == ["In they go."] and tab.bounding_box(css("canvas")) == picture
+}
+
+// This batch has all three reasons, corn left in the pan and a best to beat.
+fn open_wordy_plates(has_touch: Bool) -> BrowserTab {
+  tab = open_kitchen(width: 390, height: 800, has_touch: has_touch)
+  tab.store(:local, "best-bowl/red/too_much", `{"wasted":10,"tenths":1000}`)
+  for button in ["Too much", "Red", "Lid on"] { tab.click(button) }
+  tab.type("Flame", "100")
+  wait(8s)
+  for _ in 0..4 {
+    tab.click("Shake")
+    wait(3s)
+  }
+
+  tab.click("Serve")
+  let_pass(tab, 15s)
+  expect tab.has_text(css(".summary"), "stayed in the pan")
+  expect tab.has_text(css(".standing"), "to beat")
+  expect tab.texts(css(".reasons"))[0].split(',').list().size == 3
+  tab
+}
+
+test "on a small phone, either way up, every word at the plates is whole" {
+  set_time_limit(24m)
+  tab = open_wordy_plates(false)
+  expect plate_boxes(tab)[0].width >= 160.0
+  expect misfits(tab, [(667, 375), (667, 360), (740, 360), (320, 568), (390, 664)]) == []
+}
