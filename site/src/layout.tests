@@ -1,4 +1,5 @@
-import test_tabs { BoundingBox, BrowserTab, becomes_true, css, open_tab, wait }
+import random
+import test_tabs { BoundingBox, BrowserTab, css, open_blank_tab, open_tab, wait }
 import ./app { is_within, plate_boxes }
 import ./looking { let_pass, open_kitchen }
 
@@ -82,4 +83,42 @@ test "on a small phone, either way up, every word at the plates is whole" {
   tab = open_wordy_plates(false)
   expect plate_boxes(tab)[0].width >= 160.0
   expect misfits(tab, [(667, 375), (667, 360), (740, 360), (320, 568), (390, 664)]) == []
+}
+
+// Windows of at least 320 by 568 or 667 by 360. The tightest are on those limits, or just beyond
+// where a style sheet changes its mind, which is at a whole number of rems.
+fn drawn_sizes() -> List<(Int, Int)> {
+  var rng = random.new(1), sizes: List<(Int, Int)> = [(667, 360), (2560, 360), (320, 1400)]
+  for rems in 20..=64 {
+    width = rems * 16 + 1
+    sizes.push((width, if width < 667 { 568 } else { 360 }))
+  }
+
+  for rems in 23..=56 {
+    height = rems * 16 + 1
+    sizes.push((if height < 568 { 667 } else { 320 }, height))
+  }
+
+  while sizes.size < 160 {
+    (width, height) = (rng.between(20, 64) * 16 + 1, rng.between(23, 56) * 16 + 1)
+    if width >= 667 or height >= 568 { sizes.push((width, height)) }
+  }
+
+  sizes
+}
+
+// A touch screen has larger words and controls.
+test "in any window within the limit, everything at the plates is whole" {
+  set_time_limit(24m)
+  expect misfits(open_wordy_plates(each(false, true)), drawn_sizes()) == []
+}
+
+test "in any window within the limit, the cook's advice is whole" {
+  set_time_limit(12m)
+  tab = open_blank_tab()
+  if each(false, true) { tab.add_touch_screen() }
+  tab.visit("/")
+  for _ in 0..2 { tab.click("Auto") }
+  expect tab.has_text(css(".advice"), "The cook hopes the lid will hold.")
+  expect misfits(tab, drawn_sizes()) == []
 }
