@@ -39,6 +39,7 @@ There are 60 ticks to a second. In each, a kernel that's above boiling loses 1 o
 - The button, F, or anything that takes over from Auto takes the batch back, with the flame and the lid as the cook had them. P does so even while the scoop is pouring, when it serves nothing. Asking again gives a fresh 45 seconds. Neither handing over nor taking back changes a kernel.
 - Wherever the lid was left, it goes on without sweeping the pan, and spills no more than it does from straight above. A lid that's dragged pushes corn.
 - Each line of advice stays for at least two seconds of the world's time, and then gives way at once to what's true by then. A changing number of kernels is still the same line. These don't wait: a new batch, a change of who's in charge, serving, the plates, and "Nothing more will pop. Serve it!"
+- In any window of at least 320 by 568 or 667 by 360, the advice, the counts, every word at the plates and every control are whole, with no scrolling or overlap. The picture keeps its size when the advice changes.
 - The keys needn't do all that a pointer can, but they're enough to cook and serve a batch. Each repeat of a held L is a press.
 - Only the latest finger on the picture counts. An earlier one lets go of what it held.
 - There are three places: the pan, the bowl and the floor. The lid has no count of its own.
@@ -111,7 +112,7 @@ These are **only tested**:
 - That the buttons and keys of the help and Best bowls pause and resume the world, and that letting go behind the help moves nothing until it's closed.
 - That the corn has landed before it's scored.
 - That each seat is on its own grade's plate, and which batches are ready for movie night.
-- The cook, the cat, the controls, the picture and the page's text, and that they fit a few sizes of window.
+- The cook, the cat, the controls, the picture and the page's text, and that they fit 160 sizes of window, with a mouse and with a touch screen, in one browser's fonts.
 
 The tests play the sound, but nothing checks how it sounds.
 
@@ -131,6 +132,7 @@ The tests play the sound, but nothing checks how it sounds.
 - If two tabs save the same entry at the same moment, the one with the better bowl puts it back when it hears of the other.
 - The picture pulls back in the first second of Serve, to show the whole pan. It stays still while a hand pours, so a pan that's tipped by hand can leave the top.
 - The plates stand upright, with the perfect one nearly twice as wide as the others, when the picture is taller than it's wide, and only then.
+- In a small window the buttons are smaller, even on a touch screen, to leave the picture room. The help and Best bowls may have to scroll, but their Close stays in view.
 - The world is flat, so a pile has no holes in it. To make up for that, a shaken kernel may slip behind popped pieces, and a strong pop leaps out in front of them.
 - Only the pan, the lid, the scoop, the bowl and the floor stop the corn. The lid stops nothing while the scoop or the pan is pouring. It won't close until the scoop has gone.
 - A lid that's held still stops the corn, even when the pan is slid into it. One that's on the pan has only its weight to stay down with, so a hard toss up and down can bounce corn out from under it.

@@ -55,10 +55,42 @@ dialog.help { width: 46rem; }
   main > footer { column-gap: 0.75rem; padding-inline: 0.5rem; }
 }
 
+/* The advice has a row to itself unless it fits in two lines. A touch screen has larger words. */
+@media (max-width: 58rem), (max-width: 64rem) and (pointer: coarse) {
+  .advice { flex-basis: 100%; order: 1; }
+}
+
 @media (max-width: 44rem) {
   main > header, main > footer { justify-content: center; column-gap: 1rem; padding-inline: 0.5rem; }
   .best-bowls :is(th, td):not(:first-child) { padding-inline: 0.15rem; }
   .best-bowls td { font-size: 0.8rem; }
   .pan-buttons button { padding-inline: 0.5rem; }
-  .advice { flex-basis: 100%; order: 1; }
+}
+
+/* In a narrow window or a low one, the words are smaller and closer, so that no row has to wrap. */
+@media (max-width: 24rem), (max-height: 34rem) {
+  main > header, main > footer, main > footer :is(button, label) { font-size: 0.8125rem; }
+  main > footer { column-gap: 0.5rem; }
+  main > footer small { font-size: 0.75rem; }
+  main > footer .row { --gap: 0.25rem; }
+  main > footer button:not(.icon) { padding-inline: 0.4rem; }
+  .counts div { min-width: 2.25rem; }
+  .counts .gauge { min-width: 3.25rem; }
+  .counts dd { font-size: 1rem; }
+}
+
+/* The picture needs height for the words at the plates, so even a touch screen's buttons give way. */
+@media (max-width: 44rem) and (max-height: 44rem), (max-height: 34rem) {
+  main > header, main > footer { row-gap: 0.25rem; padding-block: 0.25rem; }
+  main > footer button { height: 2rem; min-height: 0; }
+  main > footer button.icon { width: 2rem; min-width: 0; }
+  main > footer .segmented { height: 2rem; }
+  main > footer .segmented button { height: auto; }
+  h1 { font-size: 1.25rem; }
+}
+
+/* On a phone that's on its side, the advice needs just one line, and the controls two. */
+@media (max-height: 34rem) and (min-width: 41rem) and (max-width: 58rem) {
+  .advice { height: 1.15em; }
+  main > footer button:not(.icon) svg { display: none; }
 }

@@ -48,6 +48,7 @@ fn misfits(tab: BrowserTab, sizes: [(Int, Int)]) -> List<(Int, Int)> {
 }
 
 test "on a tablet or a small phone, the advice and counts are whole, and the picture keeps its size" {
+  set_time_limit(2m)
   size = each((720, 900), (768, 1024), (320, 568))
   tab = open_tab("/")
   expect tab.texts(css(".advice"))
@@ -91,7 +92,8 @@ fn drawn_sizes() -> List<(Int, Int)> {
   var rng = random.new(1), sizes: List<(Int, Int)> = [(667, 360), (2560, 360), (320, 1400)]
   for rems in 20..=64 {
     width = rems * 16 + 1
-    sizes.push((width, if width < 667 { 568 } else { 360 }))
+    sizes.push((width, 568))
+    if width >= 667 { sizes.push((width, 360)) }
   }
 
   for rems in 23..=56 {

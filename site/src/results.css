@@ -36,20 +36,31 @@ ul {
   font: max(0.9rem, 2.1cqw) var(--font-heading);
 }
 
-li { margin: 0; }
+li { margin: 0; white-space: nowrap; }
 b { font-size: 1.6em; }
 
-@media (max-height: 28rem) {
+/* Small plates leave less room above and below them. */
+@container (max-height: 20rem) {
   h2 { font-size: 1.1rem; }
-  p { line-height: 1.15; }
+  p, ul { line-height: 1.15; }
+  ul, .outcome { font-size: 0.8rem; }
+  .reasons { top: calc(81% + 1.5rem); }
+
+  /* In a low window there's no spare cloth, so the words have just a fifth of this box each way. */
+  @media (max-height: 34rem) {
+    h2 { font-size: min(1.1rem, 7.4cqh); }
+    p, ul, .outcome { font-size: min(0.8rem, 5.3cqh); }
+    .reasons { top: calc(81% + min(1.5rem, 10cqh)); }
+  }
 }
 
 /* This is the upright layout of layout.stet, where a unit of the cloth is 100cqw / 160. */
 .upright { top: 50%; translate: -50% -50%; width: min(100cqw, 100cqh * 160 / 192); aspect-ratio: 160 / 192; }
+.upright hgroup { bottom: 78%; }
 .upright h2 { font-size: 6cqw; }
-.upright p { font-size: min(3.3cqw, 1.1rem); }
-.upright .outcome { font-size: min(3.6cqw, 1.3rem); }
-.upright ul { inset: 0; display: block; font-size: 3.8cqw; line-height: 1.15; }
+.upright p { font-size: clamp(0.68rem, 3.3cqw, 1.1rem); line-height: 1.15; }
+.upright .outcome { font-size: clamp(0.68rem, 3.6cqw, 1.3rem); }
+.upright ul { inset: 0; display: block; font-size: max(0.68rem, 3.8cqw); line-height: 1.15; }
 .upright li { position: absolute; left: 62%; width: 36%; }
 .upright li:nth-child(1) { top: 79%; left: 2.5%; width: 57.5%; font-size: 5cqw; }
 .upright li:nth-child(2) { top: 50.3%; }
