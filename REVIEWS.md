@@ -1,5 +1,7 @@
 # Reviews
 
+The bugs of the first two reviews have been fixed, and the owner has settled their questions. README.md says what holds now.
+
 ## 2027-01-08, at b144ba1 (Finish for me)
 
 Counts are pan/bowl/floor.
