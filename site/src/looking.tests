@@ -3,7 +3,7 @@ import shading { Vec2, vec2 }
 import test_tabs { BrowserTab, TestColor, css, open_blank_tab, wait }
 import ./stage
 
-pub fn open_kitchen(width: Int = 800, height: Int = 580, has_touch: Bool = false) -> BrowserTab {
+pub fn open_kitchen(width: Int = 800, height: Int = 620, has_touch: Bool = false) -> BrowserTab {
   tab = open_blank_tab()
   if has_touch { tab.add_touch_screen() }
   tab.add_gpu()
