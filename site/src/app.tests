@@ -3,8 +3,9 @@ import test_tabs { BoundingBox, BrowserTab, becomes_true, css, open_tab, wait }
 import ./kernel { Grade }
 import ./layout { Layout, plate_for, plate_radius }
 import ./looking {
-  color_at, count_along, drag, is_copper, is_flame, is_golden, is_popcorn, is_purple, is_red,
-  is_smoky, is_steel, let_pass, open_kitchen, pixel_of, tap,
+  advice, color_at, count_along, counts, drag, finish_for_me, has_plates, is_copper, is_finishing,
+  is_flame, is_golden, is_popcorn, is_purple, is_red, is_smoky, is_steel, let_pass, marked,
+  numbers_in, open_kitchen, pixel_of, serve_overfull_bowl, tap,
 }
 
 with test_tabs
@@ -74,13 +75,10 @@ test "the flame, the lid and the pan are drawn where they're dragged" {
 test "a new scoop is counted, all in the pan" {
   tab = open_tab("/")
   expect tab.texts(css(".counts dt")) == ["Pan", "Bowl", "Floor", "Scoop", "Popped", "Heat"]
-  expect tab.texts(css(".counts dd")) == ["140", "0", "0", "140", "0", "20°C"]
+  expect counts(tab) == ["140", "0", "0", "140", "0", "20°C"]
   tab.click("Too much")
-  expect tab.texts(css(".counts dd")) == ["280", "0", "0", "280", "0", "20°C"]
+  expect counts(tab) == ["280", "0", "0", "280", "0", "20°C"]
 }
-
-// The size and the kind whose buttons are marked.
-fn marked(tab: BrowserTab) -> List<Text> { tab.texts(css(".segmented [aria-pressed=true]")) }
 
 test "a kind's button or key starts a batch of it, and a new scoop keeps the kind" {
   tab = open_tab("/")
@@ -178,7 +176,7 @@ test "the keys are enough to cook and serve a batch" {
   }
 
   tab.press("p")
-  expect becomes_true(13s, () => tab.count(css(".results")) == 1)
+  expect becomes_true(13s, () => has_plates(tab))
   expect numbers_in(tab.texts(css(".results b")))[0] > 110
 }
 
@@ -218,8 +216,6 @@ test "the help's Close button can be seen whole as soon as it opens" {
   expect is_within(close, dialog) and dialog.y + dialog.height <= F64(height)
 }
 
-fn counts(tab: BrowserTab) -> List<Text> { tab.texts(css(".counts dd")) }
-
 test "the batch doesn't cook while the help is open, or catch up afterward" {
   set_time_limit(12m)
   tab = open_kitchen()
@@ -249,9 +245,9 @@ test "a pour waits for the help, and is scored once it has been closed" {
   tab.press("?")
   before = counts(tab)
   wait(20s)
-  expect counts(tab) == before and before[0] != "0" and tab.count(css(".results")) == 0
+  expect counts(tab) == before and before[0] != "0" and not has_plates(tab)
   tab.press("escape")
-  expect becomes_true(12s, () => tab.count(css(".results")) == 1)
+  expect becomes_true(12s, () => has_plates(tab))
   expect counts(tab)[..3] == ["0", "70", "0"]
   expect tab.texts(css(".results b")) == ["0", "0", "70"]
   expect tab.texts(css(".results .reasons")) == ["4 cracked, 66 needed longer"]
@@ -286,7 +282,7 @@ test "the cook waits for the help, and isn't sent away by it" {
   expect counts(tab) == before
   tab.click("Close")
   expect tab.attribute("Auto", "aria-pressed") == "true"
-  expect tab.has_text(css(".advice"), "The cook leaves the lid off.")
+  expect advice(tab).contains("The cook leaves the lid off.")
   wait(2s)
   expect numbers_in(counts(tab))[4] > numbers_in(before)[4]
 }
@@ -307,8 +303,6 @@ test "a hand that's on the pan keeps hold through the help, unless it lets go th
   expect tab.count(css("canvas.grabbing")) == 0
 }
 
-fn numbers_in(texts: [Text]) -> List<Int> { texts.filter_map(text => text.to_int()) }
-
 test "a scorching batch smokes, and is laid out on three plates, over counts that add up" {
   set_time_limit(24m)
   tab = open_kitchen()
@@ -319,7 +313,7 @@ test "a scorching batch smokes, and is laid out on three plates, over counts tha
   tab.click("Serve")
   let_pass(tab, 15s)
 
-  [pan, bowl, floor, scoop, popped] = numbers_in(tab.texts(css(".counts dd"))) else panic("five")
+  [pan, bowl, floor, scoop, popped] = numbers_in(counts(tab)) else panic("five")
   [perfect, scorched, stubborn] = numbers_in(tab.texts(css(".results b"))) else panic("three")
   expect pan == 0 and bowl + floor == scoop == 140 and bowl > floor > 0
   expect perfect + scorched + stubborn == bowl and perfect + scorched <= popped
@@ -339,24 +333,14 @@ test "a scorching batch smokes, and is laid out on three plates, over counts tha
   }
 
   tab.click("Pop another")
-  expect tab.count(css(".results")) == 0
+  expect not has_plates(tab)
 }
 
 test "the page says how much stayed in the pan when the bowl was too full" {
   set_time_limit(24m)
   tab = open_kitchen()
-  tab.click("Too much")
-  tab.type("Flame", "100")
-  tab.click("Lid on")
-  wait(8s)
-  for _ in 0..4 {
-    tab.click("Shake")
-    wait(3s)
-  }
-
-  tab.click("Serve")
-  wait(13s)
-  [pan, bowl, floor, scoop, _] = numbers_in(tab.texts(css(".counts dd"))) else panic("five")
+  serve_overfull_bowl(tab)
+  [pan, bowl, floor, scoop, _] = numbers_in(counts(tab)) else panic("five")
   expect pan > 0 and bowl > 150 and pan + bowl + floor == scoop == 280
   expect numbers_in(tab.texts(css(".results b"))).sum() == bowl
   expect tab.texts(css(".results .summary")) == [
@@ -366,14 +350,12 @@ test "the page says how much stayed in the pan when the bowl was too full" {
 
 test "the cook works until a control is touched, and can be asked back" {
   tab = open_tab("/")
-  expect tab.has_text(css(".advice"), "The cook leaves the lid off.")
+  expect advice(tab).contains("The cook leaves the lid off.")
   tab.click("Shake")
-  expect tab.texts(css(".advice")) == ["In they go."]
+  expect advice(tab) == "In they go."
   tab.click("Auto")
-  expect tab.has_text(css(".advice"), "The cook hopes the lid will hold.")
+  expect advice(tab).contains("The cook hopes the lid will hold.")
 }
-
-fn advice(tab: BrowserTab) -> Text { tab.texts(css(".advice")).join("") }
 
 test "the advice doesn't wait to tell of a new batch, or of who's in charge" {
   set_time_limit(6m)
@@ -404,20 +386,11 @@ test "a line that comes up just before the help still has its two seconds afterw
   expect advice(tab) == "The kernels redden as they store heat. Wait for it…"
 }
 
-const finish = "Finish for me"
-
-// The button and the advice have to agree.
-pub fn is_finishing(tab: BrowserTab) -> Bool {
-  is_marked = tab.attribute(finish, "aria-pressed") == "true"
-  expect is_marked == (tab.texts(css(".advice")) == ["The cook is finishing your batch."])
-  is_marked
-}
-
 test "once Auto is off the cook can be asked to finish, and its plates stay" {
   set_time_limit(24m)
   tab = open_kitchen()
   tab.press("f")
-  expect tab.is_disabled(finish) and not is_finishing(tab)
+  expect tab.is_disabled(finish_for_me) and not is_finishing(tab)
   expect tab.attribute("Auto", "aria-pressed") == "true"
   drag(tab, vec2(-46, -64), vec2(-40, -64))
   tab.pointer_up()
@@ -425,24 +398,24 @@ test "once Auto is off the cook can be asked to finish, and its plates stay" {
   expect is_finishing(tab) and tab.attribute("Auto", "aria-pressed") == "false"
 
   expect becomes_true(45s, () => not is_finishing(tab))
-  expect tab.is_disabled(finish) and tab.texts(css(".advice")) == ["Into the bowl it goes."]
-  expect becomes_true(13s, () => tab.count(css(".results")) == 1)
+  expect tab.is_disabled(finish_for_me) and advice(tab) == "Into the bowl it goes."
+  expect becomes_true(13s, () => has_plates(tab))
   tab.press("f")
   wait(1m)
-  expect tab.count(css(".results")) == 1 and tab.is_disabled(finish) and not is_finishing(tab)
+  expect has_plates(tab) and tab.is_disabled(finish_for_me) and not is_finishing(tab)
 }
 
 test "a batch that the cook finishes for the person doesn't go in the book" {
   set_time_limit(12m)
   tab = open_kitchen()
-  for button in ["Handful", "Red", finish] { tab.click(button) }
-  expect becomes_true(58s, () => tab.count(css(".results")) == 1)
+  for button in ["Handful", "Red", finish_for_me] { tab.click(button) }
+  expect becomes_true(58s, () => has_plates(tab))
   expect tab.texts(css(".standing")) == ["This was the cook's batch."]
   expect tab.stored(:local, "best-bowl/red/handful") is none
 
   // The keys still work, though the button that had the focus is disabled.
   tab.press("n")
-  expect tab.is_enabled(finish) and not is_finishing(tab) and tab.value("Flame") == "60"
+  expect tab.is_enabled(finish_for_me) and not is_finishing(tab) and tab.value("Flame") == "60"
 }
 
 test "Shake, F, the button and the burner each take the batch back as the cook had it" {
@@ -450,7 +423,7 @@ test "Shake, F, the button and the burner each take the batch back as the cook h
   tab = open_kitchen()
   for key in ["2", "f"] { tab.press(key) }
   expect becomes_true(15s, () => counts(tab)[4] != "0")
-  for way in ["Shake", "f", finish, "burner"] {
+  for way in ["Shake", "f", finish_for_me, "burner"] {
     expect is_finishing(tab)
     match way {
       "f" => tab.press("f")
@@ -535,11 +508,11 @@ test "a batch waits while the GPU is lost, and is drawn again when it's back" {
   let_pass(tab, 3s)
   tab.lose_gpu(missing_for: 3s)
   wait(500ms)
-  counts = tab.texts(css(".counts dd"))
+  before = counts(tab)
   wait(1s)
-  expect tab.texts(css(".counts dd")) == counts
+  expect counts(tab) == before
   let_pass(tab, 3s)
-  expect tab.texts(css(".counts dd"))[3] == "70"
+  expect counts(tab)[3] == "70"
   expect is_red(color_at(tab, 48, -18))
 }
 
@@ -600,7 +573,7 @@ test "while the cook is finishing, every control is in view and clear of the pic
   (width, height) = each((390, 800), (960, 640))
   tab = open_tab("/")
   tab.resize(width, height)
-  for button in ["Regular", finish] { tab.click(button) }
+  for button in ["Regular", finish_for_me] { tab.click(button) }
   expect_clear_of_controls(tab, [tab.bounding_box(css("canvas"))], width, height)
 }
 
@@ -609,17 +582,8 @@ test "on an upright phone the perfect plate is large, and at any size nothing is
   set_time_limit(24m)
   tab = open_kitchen(width: 390, height: 800)
   tab.store(:local, "best-bowl/yellow/too_much", `{"wasted":10,"tenths":1000}`)
-  tab.click("Too much")
-  tab.type("Flame", "100")
-  tab.click("Lid on")
-  wait(8s)
-  for _ in 0..4 {
-    tab.click("Shake")
-    wait(3s)
-  }
-
-  tab.click("Serve")
-  let_pass(tab, 15s)
+  serve_overfull_bowl(tab)
+  let_pass(tab, 2s)
   expect tab.has_text(css(".summary"), "stayed in the pan")
     and tab.has_text(css(".standing"), "to beat")
   expect_all_in_view(tab, 390, 800)

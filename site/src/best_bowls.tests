@@ -2,7 +2,7 @@ import json
 import shading { vec2 }
 import test_tabs { BrowserTab, becomes_true, css, open_blank_tab, open_tab, wait }
 import ./book { Mark }
-import ./looking { drag, open_kitchen }
+import ./looking { counts, drag, has_plates, marked, open_kitchen }
 
 with test_tabs
 
@@ -28,7 +28,7 @@ fn only(bests: [(Int, Text)]) -> List<Text> {
 fn serve(tab: BrowserTab) -> (Text, Text) {
   expect becomes_true(4s, () => tab.is_enabled("Serve"))
   tab.click("Serve")
-  expect becomes_true(13s, () => tab.count(css(".results")) == 1)
+  expect becomes_true(13s, () => has_plates(tab))
   (tab.texts(css(".figures"))[0].replace(" seconds.", " s"), tab.texts(css(".standing"))[0])
 }
 
@@ -53,7 +53,7 @@ test "a key does nothing while the book is open" {
   for key in ["1", "n", "?"] { tab.press(key) }
   expect not tab.is_visible("How to cook")
   tab.press("escape")
-  expect tab.texts(css(".segmented [aria-pressed=true]")) == ["Handful", "Purple"]
+  expect marked(tab) == ["Handful", "Purple"]
   tab.press("?")
   expect tab.is_visible("How to cook")
 }
@@ -85,9 +85,9 @@ test "the cook's batch doesn't count, nor one that's replaced, and reading takes
   for sheet in ["Best bowls", "Help"] {
     wait(2s)
     tab.click(sheet)
-    before = tab.texts(css(".counts dd"))
+    before = counts(tab)
     wait(1m)
-    expect tab.texts(css(".counts dd")) == before
+    expect counts(tab) == before
     tab.click("Close")
   }
 

@@ -1,7 +1,6 @@
 import random
 import test_tabs { BrowserTab, becomes_true, css, open_blank_tab, open_tab, wait }
-import ./app { is_finishing }
-import ./looking { open_kitchen }
+import ./looking { advice, is_finishing, open_kitchen }
 
 with test_tabs
 
@@ -32,7 +31,7 @@ test "a slider that's held through F shows the cook's setting, and the cook serv
   wait(3s)
   expect is_finishing(tab) and tab.value(slider) == setting and tab.is_visible("Lid off")
   expect becomes_true(42s, () => not is_finishing(tab))
-  expect tab.texts(css(".advice")) == ["Into the bowl it goes."]
+  expect advice(tab) == "Into the bowl it goes."
 }
 
 type Pointer = mouse | finger

@@ -1,7 +1,7 @@
 import random
 import test_tabs { BoundingBox, BrowserTab, css, open_blank_tab, open_tab, wait }
 import ./app { is_within, plate_boxes }
-import ./looking { let_pass, open_kitchen }
+import ./looking { advice, has_plates, let_pass, open_kitchen, serve_overfull_bowl }
 
 with test_tabs
 
@@ -15,7 +15,7 @@ fn is_all_whole(tab: BrowserTab, width: Int, height: Int) -> Bool {
   are_apart_within(around + controls, window)
     and is_within(tab.bounding_box(css("html")), window)
     and not tab.overflows_horizontally(css("html, .counts div, main > footer button"))
-    and (tab.count(css(".results")) == 0 or is_cloth_whole(tab))
+    and (not has_plates(tab) or is_cloth_whole(tab))
 }
 
 fn is_cloth_whole(tab: BrowserTab) -> Bool {
@@ -40,7 +40,7 @@ fn misfits(tab: BrowserTab, sizes: [(Int, Int)]) -> List<(Int, Int)> {
     tab.resize(width, height)
 
     // The plates are laid out again at the next frame.
-    if tab.count(css(".results")) > 0 { wait(140ms) }
+    if has_plates(tab) { wait(140ms) }
     if not is_all_whole(tab, width, height) { found.push((width, height)) }
   }
 
@@ -51,28 +51,21 @@ test "on a tablet or a small phone, the advice and counts are whole, and the pic
   set_time_limit(2m)
   size = each((720, 900), (768, 1024), (320, 568))
   tab = open_tab("/")
-  expect tab.texts(css(".advice"))
-    == ["The cook leaves the lid off. Drag the pan, the lid or the flame to take over."]
+  expect advice(tab)
+    == "The cook leaves the lid off. Drag the pan, the lid or the flame to take over."
   expect misfits(tab, [size]) == []
   picture = tab.bounding_box(css("canvas"))
   tab.press("n")
-  expect tab.texts(css(".advice")) == ["In they go."] and tab.bounding_box(css("canvas")) == picture
+  expect advice(tab) == "In they go." and tab.bounding_box(css("canvas")) == picture
 }
 
 // This batch has all three reasons, corn left in the pan and a best to beat.
 fn open_wordy_plates(has_touch: Bool) -> BrowserTab {
   tab = open_kitchen(width: 390, height: 800, has_touch: has_touch)
   tab.store(:local, "best-bowl/red/too_much", `{"wasted":10,"tenths":1000}`)
-  for button in ["Too much", "Red", "Lid on"] { tab.click(button) }
-  tab.type("Flame", "100")
-  wait(8s)
-  for _ in 0..4 {
-    tab.click("Shake")
-    wait(3s)
-  }
-
-  tab.click("Serve")
-  let_pass(tab, 15s)
+  tab.click("Red")
+  serve_overfull_bowl(tab)
+  let_pass(tab, 2s)
   expect tab.has_text(css(".summary"), "stayed in the pan")
   expect tab.has_text(css(".standing"), "to beat")
   expect tab.texts(css(".reasons"))[0].split(',').list().size == 3
@@ -121,6 +114,6 @@ test "in any window within the limit, the cook's advice is whole" {
   if each(false, true) { tab.add_touch_screen() }
   tab.visit("/")
   for _ in 0..2 { tab.click("Auto") }
-  expect tab.has_text(css(".advice"), "The cook hopes the lid will hold.")
+  expect advice(tab).contains("The cook hopes the lid will hold.")
   expect misfits(tab, drawn_sizes()) == []
 }

@@ -1,4 +1,4 @@
-// Helpers for the tests that open the page and look at its picture.
+// Helpers for the tests that open the page, read its words and look at its picture.
 import shading { Vec2, vec2 }
 import test_tabs { BrowserTab, TestColor, css, open_blank_tab, wait }
 import ./stage
@@ -22,6 +22,51 @@ pub fn let_pass(tab: BrowserTab, time: Duration) {
   wait(140ms)
   tab.set_gpu_drawing(false)
 }
+
+// Cooks more than the bowl can take, of the kind that's chosen, and waits for its plates.
+pub fn serve_overfull_bowl(tab: BrowserTab) {
+  tab.click("Too much")
+  tab.type("Flame", "100")
+  tab.click("Lid on")
+  wait(8s)
+  for _ in 0..4 {
+    tab.click("Shake")
+    wait(3s)
+  }
+
+  tab.click("Serve")
+  wait(13s)
+  expect has_plates(tab)
+}
+
+// ## The words
+
+// The figures for Pan, Bowl, Floor, Scoop, Popped and Heat.
+pub fn counts(tab: BrowserTab) -> List<Text> { tab.texts(css(".counts dd")) }
+
+pub fn numbers_in(texts: [Text]) -> List<Int> { texts.filter_map(text => text.to_int()) }
+
+pub fn advice(tab: BrowserTab) -> Text { tab.texts(css(".advice")).join("") }
+
+// The size and the kind whose buttons are marked.
+pub fn marked(tab: BrowserTab) -> List<Text> { tab.texts(css(".segmented [aria-pressed=true]")) }
+
+pub fn has_plates(tab: BrowserTab) -> Bool {
+  shown = tab.count(css(".results"))
+  expect shown <= 1
+  shown == 1
+}
+
+pub const finish_for_me = "Finish for me"
+
+// The button and the advice have to agree.
+pub fn is_finishing(tab: BrowserTab) -> Bool {
+  is_marked = tab.attribute(finish_for_me, "aria-pressed") == "true"
+  expect is_marked == (advice(tab) == "The cook is finishing your batch.")
+  is_marked
+}
+
+// ## The picture
 
 // The pixel of the canvas that shows a point of the stage.
 pub fn pixel_of(tab: BrowserTab, x: F32, y: F32) -> (F64, F64) {
