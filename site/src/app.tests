@@ -1,11 +1,9 @@
 import shading { vec2 }
-import test_tabs { BoundingBox, BrowserTab, becomes_true, css, open_tab, wait }
-import ./kernel { Grade }
-import ./layout { Layout, plate_for, plate_radius }
+import test_tabs { BrowserTab, becomes_true, css, open_tab, wait }
 import ./looking {
   advice, color_at, count_along, counts, drag, finish_for_me, has_plates, is_copper, is_finishing,
-  is_flame, is_golden, is_popcorn, is_purple, is_red, is_smoky, is_steel, let_pass, marked,
-  numbers_in, open_kitchen, pixel_of, serve_overfull_bowl, tap,
+  is_flame, is_golden, is_popcorn, is_purple, is_red, is_smoky, is_steel, is_within, let_pass,
+  marked, numbers_in, open_kitchen, pixel_of, serve_overfull_bowl, tap,
 }
 
 with test_tabs
@@ -514,92 +512,6 @@ test "a batch waits while the GPU is lost, and is drawn again when it's back" {
   let_pass(tab, 3s)
   expect counts(tab)[3] == "70"
   expect is_red(color_at(tab, 48, -18))
-}
-
-test "the page fits a phone" {
-  tab = open_tab("/")
-  tab.resize(360, 700)
-  expect not tab.overflows_horizontally(css("html"))
-  expect tab.bounding_box(css("canvas")).height > 300.0
-}
-
-pub fn is_within(inner: BoundingBox, outer: BoundingBox) -> Bool {
-  outer.x <= inner.x
-    and inner.x + inner.width <= outer.x + outer.width + 0.5
-    and outer.y <= inner.y
-    and inner.y + inner.height <= outer.y + outer.height + 0.5
-}
-
-// The square round each plate, in the window.
-pub fn plate_boxes(tab: BrowserTab) -> List<BoundingBox> {
-  canvas = tab.bounding_box(css("canvas"))
-  aspect = F32(canvas.width / canvas.height)
-  camera = Layout(aspect).camera(aspect)
-  pixels = F32(canvas.width) / camera.size.x
-  Grade.all.map(grade => {
-    plate = plate_for(Layout(aspect), grade)
-    radius = plate_radius * plate.scale
-    (corner, across) =
-      ((plate.center - radius - camera.top_left) * pixels, F64(2 * radius * pixels))
-    BoundingBox {
-      x: canvas.x + F64(corner.x),
-      y: canvas.y + F64(corner.y),
-      width: across,
-      height: across,
-    }
-  })
-}
-
-fn expect_all_in_view(tab: BrowserTab, width: Int, height: Int) {
-  on_cloth = plate_boxes(tab) + tab.bounding_boxes(css(".results :is(h2, p, li)"))
-  picture = tab.bounding_box(css("canvas"))
-  expect on_cloth.size == 10 and on_cloth.all(box => is_within(box, picture))
-  expect_clear_of_controls(tab, on_cloth, width, height)
-}
-
-fn expect_clear_of_controls(tab: BrowserTab, others: List<BoundingBox>, width: Int, height: Int) {
-  boxes = others + tab.bounding_boxes(css("main > footer :is(button, label)"))
-  window = BoundingBox { x: 0.0, y: 0.0, width: F64(width), height: F64(height) }
-  for k, box in boxes {
-    expect is_within(box, window)
-    expect boxes[..k].filter(other => other.overlaps(box)) == []
-  }
-
-  expect is_within(tab.bounding_box(css("html")), window)
-    and not tab.overflows_horizontally(css("html"))
-}
-
-test "while the cook is finishing, every control is in view and clear of the picture" {
-  (width, height) = each((390, 800), (960, 640))
-  tab = open_tab("/")
-  tab.resize(width, height)
-  for button in ["Regular", finish_for_me] { tab.click(button) }
-  expect_clear_of_controls(tab, [tab.bounding_box(css("canvas"))], width, height)
-}
-
-// This batch has long words, with corn left in the pan and a best to beat.
-test "on an upright phone the perfect plate is large, and at any size nothing is cut off or overlaps" {
-  set_time_limit(24m)
-  tab = open_kitchen(width: 390, height: 800)
-  tab.store(:local, "best-bowl/yellow/too_much", `{"wasted":10,"tenths":1000}`)
-  serve_overfull_bowl(tab)
-  let_pass(tab, 2s)
-  expect tab.has_text(css(".summary"), "stayed in the pan")
-    and tab.has_text(css(".standing"), "to beat")
-  expect_all_in_view(tab, 390, 800)
-
-  // The perfect plate's red glaze is drawn just inside both sides of its box.
-  (plate, top) = (plate_boxes(tab)[0], tab.bounding_box(css("canvas")).y)
-  expect plate.width - 20.0 >= 160.0
-  for x in [plate.x + 10.0, plate.x + plate.width - 10.0] {
-    expect is_red(tab.color_at(css("canvas"), x, plate.y - top + plate.height / 2.0))
-  }
-
-  for (width, height) in [(360, 700), (360, 640), (844, 390), (960, 640), (768, 1024)] {
-    tab.resize(width, height)
-    wait(140ms)
-    expect_all_in_view(tab, width, height)
-  }
 }
 
 test "no order of clicks and keys upsets the page" { open_tab("/").run_random_steps(60) }

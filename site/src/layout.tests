@@ -1,7 +1,9 @@
 import random
 import test_tabs { BoundingBox, BrowserTab, css, open_blank_tab, open_tab, wait }
-import ./app { is_within, plate_boxes }
-import ./looking { advice, has_plates, let_pass, open_kitchen, serve_overfull_bowl }
+import ./looking {
+  advice, finish_for_me, has_plates, is_red, is_within, let_pass, open_kitchen, plate_boxes,
+  serve_overfull_bowl,
+}
 
 with test_tabs
 
@@ -47,6 +49,21 @@ fn misfits(tab: BrowserTab, sizes: [(Int, Int)]) -> List<(Int, Int)> {
   found
 }
 
+test "the page fits a phone" {
+  tab = open_tab("/")
+  tab.resize(360, 700)
+  expect not tab.overflows_horizontally(css("html"))
+  expect tab.bounding_box(css("canvas")).height > 300.0
+}
+
+test "while the cook is finishing, every control is in view and clear of the picture" {
+  (width, height) = each((390, 800), (960, 640))
+  tab = open_tab("/")
+  tab.resize(width, height)
+  for button in ["Regular", finish_for_me] { tab.click(button) }
+  expect is_all_whole(tab, width, height)
+}
+
 test "on a tablet or a small phone, the advice and counts are whole, and the picture keeps its size" {
   set_time_limit(2m)
   size = each((720, 900), (768, 1024), (320, 568))
@@ -57,6 +74,27 @@ test "on a tablet or a small phone, the advice and counts are whole, and the pic
   picture = tab.bounding_box(css("canvas"))
   tab.press("n")
   expect advice(tab) == "In they go." and tab.bounding_box(css("canvas")) == picture
+}
+
+// This batch has long words, with corn left in the pan and a best to beat.
+test "on an upright phone the perfect plate is large, and at any size nothing is cut off or overlaps" {
+  set_time_limit(24m)
+  tab = open_kitchen(width: 390, height: 800)
+  tab.store(:local, "best-bowl/yellow/too_much", `{"wasted":10,"tenths":1000}`)
+  serve_overfull_bowl(tab)
+  let_pass(tab, 2s)
+  expect tab.has_text(css(".summary"), "stayed in the pan")
+    and tab.has_text(css(".standing"), "to beat")
+  expect is_all_whole(tab, 390, 800)
+
+  // The perfect plate's red glaze is drawn just inside both sides of its box.
+  (plate, top) = (plate_boxes(tab)[0], tab.bounding_box(css("canvas")).y)
+  expect plate.width - 20.0 >= 160.0
+  for x in [plate.x + 10.0, plate.x + plate.width - 10.0] {
+    expect is_red(tab.color_at(css("canvas"), x, plate.y - top + plate.height / 2.0))
+  }
+
+  expect misfits(tab, [(360, 700), (360, 640), (844, 390), (960, 640), (768, 1024)]) == []
 }
 
 // This batch has all three reasons, corn left in the pan and a best to beat.

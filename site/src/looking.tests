@@ -1,6 +1,8 @@
 // Helpers for the tests that open the page, read its words and look at its picture.
 import shading { Vec2, vec2 }
-import test_tabs { BrowserTab, TestColor, css, open_blank_tab, wait }
+import test_tabs { BoundingBox, BrowserTab, TestColor, css, open_blank_tab, wait }
+import ./kernel { Grade }
+import ./layout { Layout, plate_for, plate_radius }
 import ./stage
 
 pub fn open_kitchen(width: Int = 800, height: Int = 620, has_touch: Bool = false) -> BrowserTab {
@@ -121,3 +123,32 @@ pub fn is_steel(color: TestColor) -> Bool { color.b > 130 and (color.r - color.b
 pub fn is_flame(color: TestColor) -> Bool { color.r > 240 and color.g > 150 and color.b < 150 }
 
 pub fn is_smoky(color: TestColor) -> Bool { 70 < color.r < 160 and (color.r - color.b).abs() < 25 }
+
+// ## Where things are in the window
+
+pub fn is_within(inner: BoundingBox, outer: BoundingBox) -> Bool {
+  outer.x <= inner.x
+    and inner.x + inner.width <= outer.x + outer.width + 0.5
+    and outer.y <= inner.y
+    and inner.y + inner.height <= outer.y + outer.height + 0.5
+}
+
+// The square round each plate, in the window.
+pub fn plate_boxes(tab: BrowserTab) -> List<BoundingBox> {
+  canvas = tab.bounding_box(css("canvas"))
+  aspect = F32(canvas.width / canvas.height)
+  camera = Layout(aspect).camera(aspect)
+  pixels = F32(canvas.width) / camera.size.x
+  Grade.all.map(grade => {
+    plate = plate_for(Layout(aspect), grade)
+    radius = plate_radius * plate.scale
+    (corner, across) =
+      ((plate.center - radius - camera.top_left) * pixels, F64(2 * radius * pixels))
+    BoundingBox {
+      x: canvas.x + F64(corner.x),
+      y: canvas.y + F64(corner.y),
+      width: across,
+      height: across,
+    }
+  })
+}
