@@ -1,9 +1,9 @@
-import shading { vec2 }
+import shading { Vec2, vec2 }
 import test_tabs { BrowserTab, becomes_true, css, open_tab, wait }
 import ./looking {
   advice, color_at, count_along, counts, drag, finish_for_me, has_plates, is_copper, is_finishing,
   is_flame, is_golden, is_popcorn, is_purple, is_red, is_smoky, is_steel, is_within, let_pass,
-  marked, numbers_in, open_kitchen, pixel_of, serve_overfull_bowl, tap,
+  marked, numbers_in, open_kitchen, pixel_of, serve_overfull_bowl, start_cold_handful, tap,
 }
 
 with test_tabs
@@ -121,6 +121,21 @@ test "a tap on a jar starts its kind and marks it, until the person's batch has 
   expect marked(tab) == ["Handful", "Purple"] and counts(tab)[3] == "70"
 }
 
+test "a jar takes a tap where it's drawn, as the picture pulls back" {
+  set_time_limit(6m)
+  tab = open_kitchen()
+  start_cold_handful(tab)
+  tab.press("p")
+  wait(500ms)
+  expect advice(tab) == "Into the bowl it goes." and marked(tab) == ["Handful", "Yellow"]
+  (x, y) = pixel_of(tab, 11, -58, pulled_back: 0.5)
+  tab.point_at(css("canvas"), x, y)
+  tab.pointer_down()
+  tab.pointer_up()
+  expect marked(tab) == ["Handful", "Purple"] and counts(tab)[0] == "70"
+  expect tab.value("Flame") == "60"
+}
+
 test "red and purple kernels have colors of their own, which brighten as they heat" {
   set_time_limit(6m)
   (key, flame, is_own_color) = each(("2", "60", is_red), ("3", "40", is_purple))
@@ -235,9 +250,7 @@ test "the batch doesn't cook while the help is open, or catch up afterward" {
 test "a pour waits for the help, and is scored once it has been closed" {
   set_time_limit(12m)
   tab = open_kitchen()
-  tab.click("Handful")
-  tab.type("Flame", "0")
-  wait(4s)
+  start_cold_handful(tab)
   tab.click("Serve")
   expect becomes_true(5s, () => counts(tab)[1] != "0")
   tab.press("?")
@@ -262,9 +275,7 @@ fn crosses_pan(tab: BrowserTab, row: F64) -> Bool {
 test "the picture pulls back to show all of a served pan" {
   set_time_limit(6m)
   tab = open_kitchen(width: 960, height: 640)
-  tab.click("Handful")
-  tab.type("Flame", "0")
-  wait(4s)
+  start_cold_handful(tab)
   tab.click("Serve")
   let_pass(tab, 4s)
   expect crosses_pan(tab, 200.0) and not crosses_pan(tab, 2.0)
@@ -497,6 +508,69 @@ test "the pan is taken by the main button, and not by the one that opens a menu"
   expect tab.attribute("Auto", "aria-pressed") == "true"
   tab.click(css("canvas"))
   expect tab.attribute("Auto", "aria-pressed") == "false"
+}
+
+fn put_finger(tab: BrowserTab, finger: Int, at: Vec2) {
+  (x, y) = pixel_of(tab, at.x, at.y)
+  tab.finger_down(css("canvas"), x, y, finger: finger)
+}
+
+fn move_finger(tab: BrowserTab, finger: Int, to: Vec2) {
+  (x, y) = pixel_of(tab, to.x, to.y)
+  tab.finger_move(css("canvas"), x, y, finger: finger)
+}
+
+// Whether the right end of the pan's rim is drawn this far from its place on the stove.
+fn is_pan_at(tab: BrowserTab, offset: F32) -> Bool {
+  is_copper(color_at(tab, 16 + offset, -39)) and not is_copper(color_at(tab, 18 + offset, -39))
+}
+
+// A new batch on a touch screen, with a first finger holding the pan 10 units to the left.
+fn open_with_finger_on_pan() -> BrowserTab {
+  tab = open_kitchen(has_touch: true)
+  tab.press("n")
+  wait(4s)
+  put_finger(tab, 1, vec2(-16, -30))
+  move_finger(tab, 1, vec2(-26, -30))
+  let_pass(tab, 1s)
+  expect is_pan_at(tab, -10)
+  tab
+}
+
+test "only the latest finger counts, and the one before it lets go of the pan" {
+  set_time_limit(6m)
+  tab = open_with_finger_on_pan()
+  put_finger(tab, 2, vec2(-16, -5))
+  move_finger(tab, 1, vec2(-32, -36))
+  let_pass(tab, 1s)
+  expect is_pan_at(tab, 0) and tab.value("Flame") == "60"
+  tab.finger_up(finger: 1)
+  move_finger(tab, 2, vec2(-16, -13))
+  expect tab.value("Flame") == "80"
+}
+
+test "a touch that's cancelled lets go of the pan" {
+  set_time_limit(6m)
+  tab = open_with_finger_on_pan()
+  tab.cancel_touch()
+  let_pass(tab, 1s)
+  expect is_pan_at(tab, 0) and counts(tab)[0] == "140"
+}
+
+test "a minute in a hidden tab neither cooks the batch nor adds to its time" {
+  set_time_limit(12m)
+  tab = open_kitchen()
+  for key in ["n", "l"] { tab.press(key) }
+  wait(5s)
+  tab.hide()
+  wait(1m)
+  tab.show()
+  wait(100ms)
+  expect counts(tab)[..5] == ["140", "0", "0", "140", "0"]
+  tab.press("p")
+  expect becomes_true(13s, () => has_plates(tab))
+  figures = tab.texts(css(".figures"))[0]
+  expect figures.words().list()[3].to_float() is some(seconds) and 5.0 < seconds < 18.0
 }
 
 test "a batch waits while the GPU is lost, and is drawn again when it's back" {

@@ -2,7 +2,7 @@ import json
 import shading { vec2 }
 import test_tabs { BrowserTab, becomes_true, css, open_blank_tab, open_tab, wait }
 import ./book { Mark }
-import ./looking { counts, drag, has_plates, marked, open_kitchen }
+import ./looking { counts, drag, has_plates, marked, open_kitchen, start_cold_handful }
 
 with test_tabs
 
@@ -99,6 +99,16 @@ test "the cook's batch doesn't count, nor one that's replaced, and reading takes
   expect entries(tab) == only([(1, best)])
   tab.reload()
   expect entries(tab) == only([(1, best)])
+}
+
+test "a stored best is believed, however short its time" {
+  set_time_limit(12m)
+  tab = open_kitchen()
+  tab.store(:local, "best-bowl/yellow/handful", `{"wasted":0,"tenths":1}`)
+  tab.reload()
+  tab.set_gpu_drawing(false)
+  start_cold_handful(tab)
+  expect serve(tab).1 == "Best to beat: 0 wasted in 0.1 seconds."
 }
 
 test "two tabs that cook at the same time keep each other's bests" {

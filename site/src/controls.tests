@@ -1,8 +1,47 @@
 import random
 import test_tabs { BrowserTab, becomes_true, css, open_blank_tab, open_tab, wait }
-import ./looking { advice, is_finishing, open_kitchen }
+import ./looking { advice, color_at, is_finishing, let_pass, open_kitchen }
 
 with test_tabs
+
+// ## The keys
+
+// How far to the right of the rail's middle the burner is drawn, going by its flame's blue root.
+fn burner_offset(tab: BrowserTab) -> F32 {
+  let_pass(tab, 1s)
+  blue = List.filled_by(121, k => F32(k - 60) / 2).filter(offset => {
+    color = color_at(tab, -16 + offset, -12)
+    color.b > 200 and color.b > color.r + 50
+  })
+
+  (blue[0] + blue[blue.size - 1]) / 2
+}
+
+test "Q turns the lid a step, and A and D slide the burner as far as the end of its rail" {
+  set_time_limit(6m)
+  tab = open_kitchen()
+  tab.press("n")
+  expect tab.value("Lid angle") == "-20"
+  tab.press("q")
+  expect tab.value("Lid angle") == "-30"
+  for _ in 0..6 { tab.press("a") }
+  expect burner_offset(tab).is_near(-19, 0.4)
+  for _ in 0..5 { tab.press("d") }
+  expect burner_offset(tab).is_near(1, 0.4) and tab.value("Flame") == "60"
+}
+
+test "each repeat of a held L is a press" {
+  tab = open_tab("/")
+  tab.press("n")
+  tab.key_down("l")
+  expect tab.is_visible("Lid off")
+  tab.key_repeat("l")
+  expect tab.is_visible("Lid on")
+  tab.key_repeat("l")
+  expect tab.is_visible("Lid off")
+}
+
+// ## The sliders
 
 // The point that's a share of the way along a slider.
 fn along(tab: BrowserTab, slider: Str, share: F64) -> (F64, F64) {

@@ -1,8 +1,8 @@
 import random
-import test_tabs { BoundingBox, BrowserTab, css, open_blank_tab, open_tab, wait }
+import test_tabs { BoundingBox, BrowserTab, becomes_true, css, open_blank_tab, open_tab, wait }
 import ./looking {
   advice, finish_for_me, has_plates, is_red, is_within, let_pass, open_kitchen, plate_boxes,
-  serve_overfull_bowl,
+  serve_overfull_bowl, start_cold_handful,
 }
 
 with test_tabs
@@ -74,6 +74,28 @@ test "on a tablet or a small phone, the advice and counts are whole, and the pic
   picture = tab.bounding_box(css("canvas"))
   tab.press("n")
   expect advice(tab) == "In they go." and tab.bounding_box(css("canvas")) == picture
+}
+
+test "the plates stand upright just where the picture is taller than it's wide" {
+  set_time_limit(12m)
+  tab = open_kitchen()
+  start_cold_handful(tab)
+  tab.click("Serve")
+  expect becomes_true(13s, () => has_plates(tab))
+  wait(1s)
+  for (width, height, is_upright) in [
+    (390, 800, true), (390, 664, false), (768, 1024, true), (960, 640, false),
+  ] {
+    tab.resize(width, height)
+    let_pass(tab, 0s)
+    expect (tab.count(css(".results.upright")) == 1) == is_upright
+
+    // The perfect plate, which has a red glaze, is drawn larger just when they're upright.
+    [perfect, scorched, _] = plate_boxes(tab) else panic("three")
+    expect (perfect.width > scorched.width) == is_upright
+    row = perfect.y + perfect.height / 2.0 - tab.bounding_box(css("canvas")).y
+    expect is_red(tab.color_at(css("canvas"), perfect.x + perfect.width * 0.96, row))
+  }
 }
 
 // This batch has long words, with corn left in the pan and a best to beat.

@@ -25,6 +25,13 @@ pub fn let_pass(tab: BrowserTab, time: Duration) {
   tab.set_gpu_drawing(false)
 }
 
+// Starts a handful with the flame off, and waits for the scoop to go.
+pub fn start_cold_handful(tab: BrowserTab) {
+  tab.click("Handful")
+  tab.type("Flame", "0")
+  wait(4s)
+}
+
 // Cooks more than the bowl can take, of the kind that's chosen, and waits for its plates.
 pub fn serve_overfull_bowl(tab: BrowserTab) {
   tab.click("Too much")
@@ -70,10 +77,11 @@ pub fn is_finishing(tab: BrowserTab) -> Bool {
 
 // ## The picture
 
-// The pixel of the canvas that shows a point of the stage.
-pub fn pixel_of(tab: BrowserTab, x: F32, y: F32) -> (F64, F64) {
+// The pixel of the canvas that shows a point of the stage. `pulled_back` is how far the picture has
+// pulled back for Serve, from 0 to 1.
+pub fn pixel_of(tab: BrowserTab, x: F32, y: F32, pulled_back: F32 = 0) -> (F64, F64) {
   canvas = tab.bounding_box(css("canvas"))
-  camera = stage.camera(F32(canvas.width / canvas.height))
+  camera = stage.pulled_back(F32(canvas.width / canvas.height), pulled_back)
   share = (vec2(x, y) - camera.top_left) / camera.size
   (F64(share.x) * canvas.width, F64(share.y) * canvas.height)
 }
