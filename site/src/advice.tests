@@ -1,12 +1,11 @@
 import random
-import ./kind { cook_steadily }
+import ./cooking { cook_steadily, run_kitchen, started }
 import ./pan
 import ./world { Input }
 
 // Each different line that's shown to someone who sets the flame and then just watches.
 fn lines_at(strength: F32) -> Set<Text> {
-  var world = World(1), lines = Set<Text>()
-  world.handle(:move(:turn_flame(strength)))
+  var world = started([:move(:turn_flame(strength))]), lines = Set<Text>()
   var advice = Advice(world)
   for _ in 0..35 * 60 {
     world.tick()
@@ -32,11 +31,11 @@ test "when the pops stall, the advice is to shake" {
 test "kernels that have left the pan don't hold up the advice to serve" {
   var kitchen = Kitchen(:handful, 1)
   kitchen.flame.turn_to(0)
-  for _ in 0..4 * 60 { kitchen.tick() }
+  run_kitchen(edit kitchen, 4)
   expect cooking_line(kitchen) == :tip(:too_low)
   kitchen.flick(pan.home)
   kitchen.pan.carry(pan.pouring_offset)
-  for _ in 0..6 * 60 { kitchen.tick() }
+  run_kitchen(edit kitchen, 6)
   expect kitchen.batch.tally().floor > 0 and kitchen.batch.tally().bowl > 0
   expect cooking_line(kitchen) == :spent
 }
@@ -165,8 +164,7 @@ fn who_is_in_charge(world: World) -> (Bool, Bool) {
 test "whatever is done, a line has its two seconds unless it mustn't wait, and no more" {
   set_time_limit(5m)
   seed = each(0..4)
-  var rng = random.new(seed), world = World(seed)
-  world.handle(:scoop(:handful))
+  var rng = random.new(seed), world = started([:scoop(:handful)], seed: seed)
   var advice = Advice(world), expected = true_now(world), ticks_shown = 0
   for _ in 0..90 * 60 {
     (ticks, in_charge) = (world.kitchen.ticks, who_is_in_charge(world))
@@ -196,11 +194,7 @@ test "whatever is done, a line has its two seconds unless it mustn't wait, and n
 }
 
 test "the scorching advice still comes up for yellow at full flame under the lid" {
-  var world = World(1)
-  for input in [Input.choose(:yellow), :move(:turn_flame(1)), :move(:lid_on)] {
-    world.handle(input)
-  }
-
+  var world = started([:choose(:yellow), :move(:turn_flame(1)), :move(:lid_on)])
   var advice = Advice(world)
   while advice.text(world) != "It's scorching! Shake the pan, or turn the flame down." {
     world.tick()

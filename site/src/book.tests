@@ -1,5 +1,6 @@
 import shading { vec2 }
-import ./world { Input, run }
+import ./cooking { run, run_to_plates, serve, started }
+import ./world { Input }
 
 pub const regular_yellow = Entry { kind: :yellow, portion: :regular }
 
@@ -8,13 +9,6 @@ pub fn mark(wasted: Size, tenths: Size) -> Mark { Mark { wasted, tenths } }
 // The entries that aren't empty.
 pub fn contents(book: Book) -> List<(Entry, Mark)> {
   book.bests.map((entry, best) => (entry, best))
-}
-
-// Serves the batch as soon as its scoop has gone, and waits for the plates.
-pub fn finish(edit world: World) {
-  while not world.can_serve() { world.tick() }
-  world.handle(:serve)
-  while world.phase is not :tasting(_) { world.tick() }
 }
 
 test "fewer wasted is better, then the shorter time, and a tie keeps the old best" {
@@ -37,16 +31,14 @@ test "each entry has the least of the marks that it was offered" (offers: List<(
 }
 
 test "a batch counts under its own kind and size, and only when its plates come" {
-  var book = Book(), world = World(1)
-  world.handle(:choose(:red))
-  run(edit world, 4)
+  var book = Book(), world = started([:choose(:red)], seconds: 4)
   world.handle(:serve)
   run(edit world, 3)
   expect world.phase is :serving(_) and book.judge(world) is none
 
   world.handle(:scoop(:handful))
   expect book.judge(world) is none and contents(book).is_empty()
-  finish(edit world)
+  serve(edit world)
   expect book.judge(world) == :new_best
   sound = world.kitchen.batch.kernels.count(kernel => not kernel.is_cracked)
   expect contents(book) == [(Entry { kind: :red, portion: :handful }, mark(sound, world.tenths()))]
@@ -63,27 +55,26 @@ test "a batch that the cook started never counts, even if it's taken over" {
   }
 
   expect world.charge is :person
-  finish(edit world)
+  serve(edit world)
   expect book.judge(world) == :cooks_batch and contents(book).is_empty()
 }
 
 test "a batch that was handed to the cook never counts, even if it's taken back, but the next does" {
-  var book = Book(), world = World(1)
-  world.handle(:scoop(:handful))
+  var book = Book(), world = started([:scoop(:handful)])
   world.handle(:toggle_finishing)
   if each(false, true) {
     world.handle(:toggle_finishing)
-    finish(edit world)
+    serve(edit world)
   }
 
-  while world.phase is not :tasting(_) { world.tick() }
+  run_to_plates(edit world)
   expect book.judge(world) == :cooks_batch and contents(book).is_empty()
 
   // Asking too late hands nothing over.
   world.handle(:scoop(:handful))
   run(edit world, 4)
   for input in [Input.serve, :toggle_finishing] { world.handle(input) }
-  while world.phase is not :tasting(_) { world.tick() }
+  run_to_plates(edit world)
   world.handle(:toggle_finishing)
   expect book.judge(world) == :new_best
 }
@@ -92,14 +83,13 @@ test "a batch that the person starts while the cook is in charge is their own" {
   var book = Book(), world = World(1)
   run(edit world, 4)
   world.handle(each(Input.scoop(:handful), :choose(:red), :press(vec2(11, -58))))
-  finish(edit world)
+  serve(edit world)
   expect book.judge(world) == :new_best
 }
 
 test "two minutes of standing still change neither a batch's time nor its figures" {
   set_time_limit(2m)
-  var steady = World(1)
-  steady.handle(:scoop(:handful))
+  var steady = started([:scoop(:handful)])
   var interrupted = copy steady
   for _ in 0..2 {
     run(edit steady, 7)
@@ -109,8 +99,8 @@ test "two minutes of standing still change neither a batch's time nor its figure
     interrupted.handle(:resume)
   }
 
-  finish(edit steady)
-  finish(edit interrupted)
+  serve(edit steady)
+  serve(edit interrupted)
   expect interrupted.phase == steady.phase and interrupted.tenths() == steady.tenths()
   var book = Book()
   expect book.judge(interrupted) == :new_best

@@ -1,22 +1,11 @@
 import shading { vec2 }
 import ./advice { Advice }
 import ./batch { Portion }
-import ./world { Input, World, run }
-
-fn started(kind: Kind, seed: Int = 1, portion: Portion = :regular) -> World {
-  var world = World(seed)
-  for input in [Input.choose(kind), :scoop(portion)] { world.handle(input) }
-  world
-}
+import ./cooking { on_pan, run, run_to_first_pop, started }
+import ./world { Input, World }
 
 fn handed_over(kind: Kind, seed: Int = 1, portion: Portion = :regular) -> World {
-  var world = started(kind, seed: seed, portion: portion)
-  world.handle(:toggle_finishing)
-  world
-}
-
-fn run_to_first_pop(edit world: World) {
-  while world.kitchen.batch.pops == 0 { world.tick() }
+  started([:choose(kind), :scoop(portion), :toggle_finishing], seed: seed)
 }
 
 // Returns how many ticks it took for serving to begin.
@@ -63,8 +52,7 @@ test "the cook takes a batch that has gone cold just as it stands, and heats it 
   set_time_limit(10m)
   var popped = 0
   for seed in 0..10 {
-    var world = started(:yellow, seed: seed)
-    world.handle(:move(:lid_on))
+    var world = started([:choose(:yellow), :scoop(:regular), :move(:lid_on)], seed: seed)
     while world.kitchen.batch.pops < 30 { world.tick() }
     for move in [Move.turn_flame(0), :slide_flame(-100)] { world.handle(:move(move)) }
     run(edit world, 20)
@@ -105,8 +93,7 @@ test "the cook shakes at the first pop, and then every two seconds" {
 
 test "the cook serves at once when nothing more will pop" {
   set_time_limit(2m)
-  var world = started(:red)
-  world.handle(:move(:turn_flame(0.45)))
+  var world = started([:choose(:red), :scoop(:regular), :move(:turn_flame(0.45))])
   while Advice(world).text(world) != "Nothing more will pop. Serve it!" { world.tick() }
   world.handle(:toggle_finishing)
   expect leave_with_cook(edit world) == 1
@@ -114,10 +101,8 @@ test "the cook serves at once when nothing more will pop" {
 
 test "a pan that's handed over in mid-pour gets its lid, and what was poured doesn't hold it up" {
   set_time_limit(2m)
-  var world = started(:red)
-  world.handle(:move(:turn_flame(0)))
-  run(edit world, 4)
-  for input in [Input.press(vec2(-16, -27)), :point(vec2(40, -27))] { world.handle(input) }
+  var world = started([:choose(:red), :scoop(:regular), :move(:turn_flame(0))], seconds: 4)
+  for input in [Input.press(on_pan), :point(vec2(40, -27))] { world.handle(input) }
   while world.kitchen.batch.tally().pan > 125 { world.tick() }
   world.handle(:toggle_finishing)
   run(edit world, 4)
@@ -150,10 +135,10 @@ test "whatever takes over from Auto takes the batch back, and nothing else does"
   (input, takes_over) = each(
     (Input.move(:lid_off), true),
     (Input.serve, true),
-    (Input.press(vec2(-16, -27)), true),
+    (Input.press(on_pan), true),
     (Input.press(vec2(-46, -64)), true),
     (Input.press(vec2(50, -4)), false),
-    (Input.point(vec2(-16, -27)), false),
+    (Input.point(on_pan), false),
     (Input.release, false),
     (Input.pause, false),
   )
@@ -175,9 +160,8 @@ test "a size, a kind and Auto replace the batch, and the cook stops finishing" {
 }
 
 test "a hand lets go of the pan as it's handed over" {
-  var world = started(:yellow, portion: :handful)
-  run(edit world, 4)
-  for input in [Input.press(vec2(-16, -27)), :point(vec2(-26, -35))] { world.handle(input) }
+  var world = started([:choose(:yellow), :scoop(:handful)], seconds: 4)
+  for input in [Input.press(on_pan), :point(vec2(-26, -35))] { world.handle(input) }
   run(edit world, 1)
   expect world.kitchen.pan.offset.x < -9
   for input in [Input.toggle_finishing, :point(vec2(40, -27))] { world.handle(input) }

@@ -1,15 +1,12 @@
+import ./cooking { cold_kitchen, run_kitchen }
 import ./kernel { Grade }
-
-pub fn run(edit kitchen: Kitchen, seconds: Int) {
-  for _ in 0..seconds * 60 { kitchen.tick() }
-}
 
 // A kitchen after 40 seconds over a flame.
 fn cooked(strength: F32, is_shaken: Bool, portion: Portion = :regular) -> Kitchen {
   var kitchen = Kitchen(portion, 1)
   kitchen.flame.turn_to(strength)
   for _ in 0..10 {
-    run(edit kitchen, 4)
+    run_kitchen(edit kitchen, 4)
     if is_shaken { kitchen.pan.shake() }
   }
 
@@ -24,7 +21,7 @@ test "the scoop pours every kernel into the pan, even if the lid is asked for at
   portion = each(Portion.all)
   var kitchen = Kitchen(portion, 1)
   kitchen.lid.put_on()
-  run(edit kitchen, 5)
+  run_kitchen(edit kitchen, 5)
   expect kitchen.pieces.all(piece => kitchen.pan.vessel.holds(piece.body.at, 0))
   expect kitchen.batch.tally().pan == portion.kernels
   expect kitchen.is_covered()
@@ -36,7 +33,7 @@ test "a medium flame and some shaking make nine pieces in ten perfect" {
 
 test "a low flame dries the kernels out, and a high one scorches them" {
   var gentle = cooked(0.28, true, portion: :handful)
-  run(edit gentle, 8)
+  run_kitchen(edit gentle, 8)
   expect gentle.batch.pops == 0
   expect gentle.batch.kernels.count(kernel => kernel.moisture == 0) > 20
   expect count(cooked(1, true, portion: :too_much), :scorched) > 30
@@ -45,10 +42,10 @@ test "a low flame dries the kernels out, and a high one scorches them" {
 test "popped pieces strand kernels above the heat, until a shake settles them" {
   var kitchen = cooked(0.7, false, portion: :too_much)
   pops_before = kitchen.batch.pops
-  run(edit kitchen, 4)
+  run_kitchen(edit kitchen, 4)
   expect kitchen.batch.pops <= pops_before + 2
   kitchen.pan.shake()
-  run(edit kitchen, 4)
+  run_kitchen(edit kitchen, 4)
   expect kitchen.batch.pops >= pops_before + 20
 }
 
@@ -75,7 +72,7 @@ test "a pop kicks its neighbors away, and leaves far pieces alone" {
 }
 
 test "the stronger half of the pops are the ones that leap" {
-  var kitchen = cold(), leaping = List<F32>(), others = List<F32>()
+  var kitchen = cold_kitchen(), leaping = List<F32>(), others = List<F32>()
   for id in 0..70 {
     drop(edit kitchen, id, vec2(F32(id) * 10, -60))
     kitchen.burst(id)
@@ -89,14 +86,14 @@ test "the stronger half of the pops are the ones that leap" {
 }
 
 test "a pan that's lifted off the flame hardly warms" {
-  var kitchen = cold()
+  var kitchen = cold_kitchen()
   kitchen.pan.carry(vec2(0, -20))
-  run(edit kitchen, 1)
+  run_kitchen(edit kitchen, 1)
   kitchen.flame.turn_to(1)
-  run(edit kitchen, 3)
+  run_kitchen(edit kitchen, 3)
   expect kitchen.pan.hottest() < 25
   kitchen.pan.carry(Vec2.zero())
-  run(edit kitchen, 3)
+  run_kitchen(edit kitchen, 3)
   expect kitchen.pan.hottest() > 150
 }
 
@@ -104,7 +101,7 @@ test "carrying the pan to the bowl pours everything out, and spills little" {
   var kitchen = cooked(0.6, true)
   before = kitchen.batch.tally()
   kitchen.pan.carry(pan.pouring_offset)
-  run(edit kitchen, 6)
+  run_kitchen(edit kitchen, 6)
   after = kitchen.batch.tally()
   expect after.pan == 0
   expect after.floor <= before.floor + 12
@@ -115,12 +112,12 @@ test "carrying the pan to the bowl pours everything out, and spills little" {
 fn covered(portion: Portion) -> Kitchen {
   var kitchen = Kitchen(portion, 1)
   kitchen.flame.turn_to(0.7)
-  run(edit kitchen, 4)
+  run_kitchen(edit kitchen, 4)
   kitchen.lid.put_on()
   for _ in 0..9 {
-    run(edit kitchen, 2)
+    run_kitchen(edit kitchen, 2)
     kitchen.pan.shake()
-    run(edit kitchen, 2)
+    run_kitchen(edit kitchen, 2)
   }
 
   kitchen
@@ -142,31 +139,21 @@ test "the lid can be held at any angle, and goes back on from anywhere" {
   angle = F32(each(-3..=3))
   var kitchen = Kitchen(:handful, 1)
   kitchen.flame.turn_to(0)
-  run(edit kitchen, 4)
+  run_kitchen(edit kitchen, 4)
   x: F32 = each(-70, -16, 50)
   kitchen.lid.hold(lid.Pose { at: vec2(x, -72), angle })
-  run(edit kitchen, 2)
+  run_kitchen(edit kitchen, 2)
   expect kitchen.lid.vessel.body.angle.is_near(angle, 0.01)
 
   // This presses it as low as it will go, against the rim if that's in the way.
   kitchen.lid.hold(lid.Pose { at: vec2(x, 0), angle })
-  run(edit kitchen, 2)
+  run_kitchen(edit kitchen, 2)
   kitchen.lid.put_on()
-  run(edit kitchen, 3)
+  run_kitchen(edit kitchen, 3)
   expect kitchen.is_covered()
 }
 
 // ## Where a piece is counted
-
-// A handful in a cold pan, once the scoop has gone. The flame dies down before it can warm
-// anything.
-fn cold() -> Kitchen {
-  var kitchen = Kitchen(:handful, 1)
-  kitchen.flame.turn_to(0)
-  for _ in 0..3 * 60 { kitchen.flame.tick() }
-  run(edit kitchen, 4)
-  kitchen
-}
 
 // Lets go of a piece at a point.
 fn drop(edit kitchen: Kitchen, id: Size, at: Vec2) {
@@ -189,7 +176,7 @@ fn places_within(kitchen: Kitchen, top_left: Vec2, bottom_right: Vec2) -> List<P
 
 test "a piece in the air keeps its place until it lands" {
   (below, x) = each((Place.bowl, F32(50)), (Place.floor, F32(-70)))
-  var kitchen = cold()
+  var kitchen = cold_kitchen()
   drop(edit kitchen, 0, vec2(x, -45))
   for _ in 0..35 {
     kitchen.tick()
@@ -198,7 +185,7 @@ test "a piece in the air keeps its place until it lands" {
 
   // By now it's well below the bowl's rim.
   expect kitchen.pieces[0].body.at.y > -15
-  run(edit kitchen, 1)
+  run_kitchen(edit kitchen, 1)
   expect kitchen.batch.places[0] == below and kitchen.batch.tally().pan == 69
 }
 
@@ -217,7 +204,7 @@ test "kernels in the scoop count toward the pan, whatever it's over" {
 test "the heap on a tilted pan is still the pan's, even where it's over the bowl" {
   var kitchen = cooked(0.7, true, portion: :too_much)
   kitchen.pan.carry(vec2(17, 0))
-  run(edit kitchen, 4)
+  run_kitchen(edit kitchen, 4)
   heap = places_within(kitchen, vec2(22, -80), vec2(33, -42))
   expect kitchen.pan.is_tipped() and heap.size >= 3
   expect heap == List.filled(heap.size, Place.pan)
@@ -233,7 +220,7 @@ test "corn that pops into a lid that's held over the bowl isn't counted in the b
   var kitchen = Kitchen(:too_much, 1)
   kitchen.flame.turn_to(1)
   kitchen.lid.hold(lid.Pose { at: vec2(50, -40), angle: 3.14 })
-  run(edit kitchen, 20)
+  run_kitchen(edit kitchen, 20)
   caught = places_within(kitchen, vec2(25, -80), vec2(75, -34))
   expect caught.size >= 3
   expect caught == List.filled(caught.size, Place.pan)
@@ -242,19 +229,19 @@ test "corn that pops into a lid that's held over the bowl isn't counted in the b
 test "a piece on the lid keeps its place wherever the lid is, until it lands somewhere else" {
   spots: List<(Place, F32)> = [(:pan, -16), (:bowl, 50), (:floor, -70)]
   ((from, from_x), (below, lid_x)) = (each(spots), each(spots))
-  var kitchen = cold()
+  var kitchen = cold_kitchen()
   drop(edit kitchen, 0, vec2(from_x, -30))
   kitchen.lid.hold(lid.Pose { at: vec2(lid_x, -44), angle: 3.14 })
-  run(edit kitchen, 3)
+  run_kitchen(edit kitchen, 3)
   expect kitchen.batch.places[0] == from
 
   drop(edit kitchen, 0, vec2(lid_x, -48))
-  run(edit kitchen, 2)
+  run_kitchen(edit kitchen, 2)
   expect kitchen.lid.has_in_dome(kitchen.pieces[0].body.at)
   expect kitchen.batch.places[0] == from
 
   drop(edit kitchen, 0, vec2(lid_x, -30))
-  run(edit kitchen, 1)
+  run_kitchen(edit kitchen, 1)
   expect kitchen.batch.places[0] == below
 }
 
@@ -274,21 +261,21 @@ fn is_lid_aside(kitchen: Kitchen) -> Bool {
 test "the lid waits aside and stops nothing until the scoop has poured" {
   var kitchen = Kitchen(:handful, 1)
   kitchen.lid.put_on()
-  run(edit kitchen, 2)
+  run_kitchen(edit kitchen, 2)
   expect is_lid_aside(kitchen) and not does_lid_stop_corn(kitchen)
-  run(edit kitchen, 3)
+  run_kitchen(edit kitchen, 3)
   expect kitchen.is_covered() and does_lid_stop_corn(kitchen)
 }
 
 test "the lid stands aside and stops nothing while the pan pours" {
-  var kitchen = cold()
+  var kitchen = cold_kitchen()
   kitchen.lid.put_on()
-  run(edit kitchen, 2)
+  run_kitchen(edit kitchen, 2)
   kitchen.pan.carry(pan.pouring_offset)
-  run(edit kitchen, 2)
+  run_kitchen(edit kitchen, 2)
   expect is_lid_aside(kitchen) and not does_lid_stop_corn(kitchen)
   kitchen.pan.carry(Vec2.zero())
-  run(edit kitchen, 3)
+  run_kitchen(edit kitchen, 3)
   expect is_lid_aside(kitchen) and does_lid_stop_corn(kitchen)
 }
 
@@ -298,7 +285,7 @@ fn heats(kitchen: Kitchen) -> List<Int> { kitchen.batch.kernels.map(kernel => In
 
 test "a hot kernel warms the one that it touches, and no other" {
   (hot, neighbor): (Size, Size) = each((0, 1), (1, 0))
-  var kitchen = cold()
+  var kitchen = cold_kitchen()
   drop(edit kitchen, hot, vec2(-70, -0.6))
   drop(edit kitchen, neighbor, vec2(-68.8, -0.6))
   drop(edit kitchen, 2, vec2(-71.5, -0.6))
@@ -311,20 +298,20 @@ test "a hot kernel warms the one that it touches, and no other" {
 }
 
 test "the air is warm only in the pan, and only while it's covered" {
-  var kitchen = cold()
+  var kitchen = cold_kitchen()
   drop(edit kitchen, 0, vec2(50, -5))
   drop(edit kitchen, 1, vec2(-70, -5))
-  run(edit kitchen, 1)
+  run_kitchen(edit kitchen, 1)
   expect heats(kitchen).all(heat => heat == room_heat)
 
   kitchen.lid.put_on()
-  run(edit kitchen, 5)
+  run_kitchen(edit kitchen, 5)
   expect heats(kitchen)[..2] == [room_heat, room_heat]
   expect heats(kitchen)[2..].all(heat => heat > room_heat + degree / 2)
 }
 
 test "a hot pan warms a kernel that's on it, but not one that's over it or anywhere else" {
-  var kitchen = cold()
+  var kitchen = cold_kitchen()
   kitchen.flame = Flame()
   for _ in 0..60 { kitchen.pan.warm(kitchen.flame) }
   on_lid = kitchen.lid.vessel.body.to_world(vec2(0, -7.9))
@@ -345,7 +332,7 @@ fn gain_from_pan(kitchen: Kitchen) -> Int {
 test "a popped piece takes a quarter of the pan's heat while it tumbles" {
   var kitchen = Kitchen(:handful, 1)
   kitchen.flame.turn_to(1)
-  run(edit kitchen, 15)
+  run_kitchen(edit kitchen, 15)
   _ = kitchen.batch.cook(0, -400 * degree)
   expect kitchen.batch.kernels[0].is_popped
 
@@ -356,13 +343,13 @@ test "a popped piece takes a quarter of the pan's heat while it tumbles" {
 }
 
 test "a shake tumbles just what's in the pan, which then settles" {
-  var kitchen = cold()
+  var kitchen = cold_kitchen()
   drop(edit kitchen, 0, vec2(50, -5))
-  run(edit kitchen, 1)
+  run_kitchen(edit kitchen, 1)
   kitchen.pan.shake()
-  run(edit kitchen, 1)
+  run_kitchen(edit kitchen, 1)
   expect kitchen.pieces[0].looseness == 0
   expect kitchen.pieces[1..].all(piece => piece.looseness > 0.9)
-  run(edit kitchen, 2)
+  run_kitchen(edit kitchen, 2)
   expect kitchen.pieces.all(piece => piece.looseness == 0)
 }

@@ -1,6 +1,6 @@
 import random
-import ./kind { cook_steadily }
-import ./world { Input, World, run, with_lid_left }
+import ./cooking { cook_steadily, run, run_to_plates, with_lid_left }
+import ./world { Input, World }
 
 // Each is as low as the lid goes: level on the far right, upside down there, and on the far left.
 const low_places = [
@@ -39,7 +39,7 @@ test "from low on either side, Lid on spills no more than 40 pieces in ten batch
 
 fn floor_after_cook(take world: World) -> Int {
   world.handle(:toggle_finishing)
-  while world.phase is not :tasting(_) { world.tick() }
+  run_to_plates(edit world)
   world.kitchen.batch.tally().floor
 }
 

@@ -1,5 +1,6 @@
 import page
-import ./book { contents, finish, mark, regular_yellow }
+import ./book { contents, mark, regular_yellow }
+import ./cooking { serve, started }
 
 with Storage = page.FakeStorage.new()
 
@@ -7,10 +8,8 @@ const purple_handful = Entry { kind: :purple, portion: :handful }
 
 // A handful of purple that's served at once, and so is nearly all wasted.
 fn finished() -> World {
-  var world = World(1)
-  world.handle(:scoop(:handful))
-  world.handle(:choose(:purple))
-  finish(edit world)
+  var world = started([:scoop(:handful), :choose(:purple)])
+  serve(edit world)
   world
 }
 
@@ -91,6 +90,6 @@ test "while the browser refuses to store it, a best lasts in the book" {
 
 test "the cook's batch saves nothing" {
   var book = open(), world = World(1)
-  finish(edit world)
+  serve(edit world)
   expect record(edit book, world) == :cooks_batch and Storage.keys(:local).is_empty()
 }

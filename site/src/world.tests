@@ -1,28 +1,15 @@
 import math { tau }
 import random
 import shading { sin, vec2 }
-import ./batch { Place, Tally }
 import ./bowl
+import ./cooking {
+  checked_tick, cooked_by_the_book, dragged, held_with_lid_on, idle, on_pan, place_by_eye, run,
+  run_to_first_pop, run_to_plates, served, started, with_lid_left,
+}
 import ./lid { Lid, Pose }
 import ./pan
-import ./physics/physics { has_kept_corn }
 import ./shelf
 import ./tasting { Score }
-
-pub fn run(edit world: World, seconds: Int) {
-  for _ in 0..seconds * 60 { world.tick() }
-}
-
-// Once the scoop has gone, presses at one point and drags to another.
-fn dragged(from: Vec2, to: Vec2) -> World {
-  var world = World(1)
-  world.handle(:scoop(:handful))
-  run(edit world, 4)
-  world.handle(:press(from))
-  world.handle(:point(to))
-  run(edit world, 1)
-  world
-}
 
 test "the pan follows a hand on its handle, and goes home when it's let go" {
   var world = dragged(vec2(-68, -42), vec2(-73, -45))
@@ -40,15 +27,6 @@ test "a pan that's caught on its way back from the bowl stays in the hand" {
   world.handle(:press(caught.to_world(vec2(0, -5))))
   run(edit world, 1)
   expect caught.at.x > -5 and (world.kitchen.pan.vessel.body.at - caught.at).length() < 0.1
-}
-
-// A handful in a pan that isn't being heated, once the scoop has gone.
-fn idle() -> World {
-  var world = World(1)
-  world.handle(:scoop(:handful))
-  world.handle(:move(:turn_flame(0)))
-  run(edit world, 4)
-  world
 }
 
 type Thing = pan | lid | burner
@@ -86,9 +64,8 @@ test "whatever is taken hold of stays under the hand, wherever it was bound" (
 }
 
 test "lifting the pan toward the scoop spills nothing" {
-  var world = World(1)
-  world.handle(:scoop(:too_much))
-  world.handle(:press(vec2(-16, -27)))
+  var world = started([:scoop(:too_much)])
+  world.handle(:press(on_pan))
   world.handle(:point(vec2(-28, -50)))
   run(edit world, 5)
   expect world.kitchen.batch.tally().pan == 280
@@ -212,12 +189,10 @@ test "pouring by hand serves the bowl too, once the pan is let go" {
 
 // Cooks a handful for a while, pours it out, and waits for the tasting.
 fn served_after(ticks: Int, seed: Int, is_by_hand: Bool) -> World {
-  var world = World(seed)
-  world.handle(:scoop(:handful))
-  world.handle(:move(:turn_flame(0.9)))
+  var world = started([:scoop(:handful), :move(:turn_flame(0.9))], seed: seed)
   for _ in 0..ticks { world.tick() }
   if is_by_hand {
-    world.handle(:press(vec2(-16, -27)))
+    world.handle(:press(on_pan))
     world.handle(:point(vec2(40, -27)))
     while world.kitchen.batch.tally().pan > 0 { world.tick() }
     world.handle(:release)
@@ -286,9 +261,7 @@ test "once it's being served, the flame is off and no tap can flick the corn" {
 }
 
 test "each pop is announced once" {
-  var world = World(1), announced = 0
-  world.handle(:scoop(:handful))
-  world.handle(:move(:turn_flame(1)))
+  var world = started([:scoop(:handful), :move(:turn_flame(1))]), announced = 0
   for tick in 0..16 * 60 {
     // It's still popping as it's carried to the bowl.
     if tick == 7 * 60 { world.handle(:serve) }
@@ -347,7 +320,7 @@ test "a jar takes over from the cook, but doesn't spoil a person's batch once it
   expect world.charge is :person and is_new_batch(world, :red, 280)
 
   world.handle(:move(:turn_flame(0.9)))
-  while world.kitchen.batch.pops == 0 { world.tick() }
+  run_to_first_pop(edit world)
   tap_jar(edit world, :purple)
   expect world.kind() == :red and world.kitchen.batch.pops > 0
 
@@ -412,7 +385,7 @@ test "whatever is in front of a jar takes the tap" {
     }
     :cloth => {
       world.handle(:serve)
-      while world.phase is not :tasting(_) { world.tick() }
+      run_to_plates(edit world)
     }
   }
 
@@ -426,16 +399,6 @@ test "whatever is in front of a jar takes the tap" {
 // ## Shaking or pouring
 
 const pan_width: F32 = 64
-const on_pan = vec2(-16, -27)
-
-// A cold pan with its lid on, and a hand on it.
-fn held_with_lid_on(portion: Portion) -> World {
-  var world = World(1)
-  for input in [Input.scoop(portion), :move(:turn_flame(0)), :move(:lid_on)] { world.handle(input) }
-  run(edit world, 5)
-  world.handle(:press(on_pan))
-  world
-}
 
 fn expect_closed_and_level(kitchen: Kitchen) {
   expect kitchen.batch.tally().pan == kitchen.batch.scoop
@@ -506,45 +469,6 @@ test "beyond a third of its width, the farther the pan is dragged the more it ti
 }
 
 // ## Serving a good batch
-
-// A scoop, with the flame at 60, the lid on and a shake every three seconds, once it has
-// gone three seconds without a pop.
-fn cooked_by_the_book(seed: Int, portion: Portion = :regular) -> World {
-  var world = World(seed)
-  for input in [Input.scoop(portion), :move(:turn_flame(0.6)), :move(:lid_on)] {
-    world.handle(input)
-  }
-
-  while world.kitchen.batch.pops < 20 or world.kitchen.quiet_ticks < 3 * 60 {
-    world.tick()
-    if world.kitchen.ticks % (3 * 60) == 0 { world.handle(:move(:shake)) }
-  }
-
-  world
-}
-
-// Lifts the lid straight up, carries it across, turns it, and lowers it as far as `pose` asks.
-pub fn with_lid_left(take world: World, pose: Pose) -> World {
-  above = vec2(pose.at.x, -72)
-  for step in [
-    Pose { at: vec2(-16, -72), angle: 0 },
-    Pose { at: above, angle: 0 },
-    Pose { ..pose, at: above },
-    pose,
-  ] {
-    world.handle(:move(:hold_lid(step)))
-    run(edit world, 1)
-  }
-
-  world
-}
-
-// The counts at the tasting.
-fn served(take world: World) -> Tally {
-  world.handle(:serve)
-  while world.phase is not :tasting(_) { world.tick() }
-  world.kitchen.batch.tally()
-}
 
 test "a lid that's left low over the bowl, or beyond it, costs no corn when the batch is served" {
   set_time_limit(4m)
@@ -809,20 +733,6 @@ test "a hand can't drag the pan from behind the help, but it can keep hold or le
 
 // ## The rules
 
-// No proof says that a piece's position is a number, or that the floor and the vessels stop it.
-fn checked_tick(edit world: World) {
-  (before, last_pan) = (copy world.kitchen.pieces, copy world.kitchen.pan.vessel)
-  world.tick()
-  (pieces, batch) = (world.kitchen.pieces, world.kitchen.batch)
-  expect has_kept_corn(last_pan, before, world.kitchen.pan.vessel, pieces)
-  expect has_kept_corn(bowl.shape, before, bowl.shape, pieces)
-  expect pieces.size == batch.scoop == world.portion.kernels
-  for id, piece in pieces {
-    expect piece.is_open() == batch.kernels[id].is_popped
-    expect piece.body.at.is_finite() and piece.body.at.y < 1
-  }
-}
-
 type Antic =
   | drag(i8, i8, i8, i8)
   | yank_pan(i8, i8)
@@ -850,10 +760,7 @@ test "however roughly it's played with, each piece ends up counted where it lies
   antics: [Antic; 8],
 ) {
   set_time_limit(6m)
-  var world = World(1)
-  world.handle(:scoop(:handful))
-  world.handle(:move(:turn_flame(1)))
-  run(edit world, 5)
+  var world = started([:scoop(:handful), :move(:turn_flame(1))], seconds: 5)
   for antic in antics {
     for input in inputs_for(antic) { world.handle(input) }
     for _ in 0..30 { checked_tick(edit world) }
@@ -876,8 +783,7 @@ test "wherever the pan is dragged, it never meets the scoop or lets corn through
   drags: [(i8, i8); 3],
 ) {
   set_time_limit(6m)
-  var world = World(1)
-  world.handle(:scoop(portion))
+  var world = started([:scoop(portion)])
   world.handle(:press(vec2(-16, -28)))
   for (x, y) in drags {
     world.handle(:point(point(x, y)))
@@ -898,10 +804,7 @@ test "with any scoop, a piece is counted where it lies unless it's on the lid" (
   antics: [Antic; 6],
 ) {
   set_time_limit(15m)
-  var world = World(seed)
-  world.handle(:scoop(portion))
-  world.handle(:move(:turn_flame(1)))
-  run(edit world, 7)
+  var world = started([:scoop(portion), :move(:turn_flame(1))], seconds: 7, seed: seed)
   for antic in antics {
     for input in inputs_for(antic) { world.handle(input) }
     for _ in 0..30 { checked_tick(edit world) }
@@ -952,11 +855,4 @@ fn is_over_lid_by_eye(kitchen: Kitchen, at: Vec2, slack: F32) -> Bool {
   }
 
   false
-}
-
-// Where a piece that's at rest is, judged without the kitchen's own geometry.
-fn place_by_eye(at: Vec2) -> Place {
-  from_bowl = (at - vec2(50, -28)) / vec2(28, 26.3)
-  if -49 < at.x < 17 and at.y < -24 { return :pan }
-  if from_bowl.x.abs().pow(3.2) + max(from_bowl.y, 0).pow(3.2) < 1 { :bowl } else { :floor }
 }
