@@ -107,56 +107,10 @@ test "carrying the pan to the bowl pours everything out, and spills little" {
   expect after.floor <= before.floor + 12
 }
 
-// ## The lid
-
-fn covered(portion: Portion) -> Kitchen {
-  var kitchen = Kitchen(portion, 1)
-  kitchen.flame.turn_to(0.7)
-  run_kitchen(edit kitchen, 4)
-  kitchen.lid.put_on()
-  for _ in 0..9 {
-    run_kitchen(edit kitchen, 2)
-    kitchen.pan.shake()
-    run_kitchen(edit kitchen, 2)
-  }
-
-  kitchen
-}
-
-test "the lid keeps a handful in the pan" {
-  kitchen = covered(:handful)
-  expect kitchen.is_covered() and kitchen.batch.pops > 60
-  expect kitchen.batch.tally().pan == 70
-}
-
-test "too much corn lifts the lid off" {
-  kitchen = covered(:too_much)
-  expect kitchen.lid.vessel.body.at.y < -44
-  expect kitchen.batch.tally().floor > 0
-}
-
-test "the lid can be held at any angle, and goes back on from anywhere" {
-  angle = F32(each(-3..=3))
-  var kitchen = Kitchen(:handful, 1)
-  kitchen.flame.turn_to(0)
-  run_kitchen(edit kitchen, 4)
-  x: F32 = each(-70, -16, 50)
-  kitchen.lid.hold(lid.Pose { at: vec2(x, -72), angle })
-  run_kitchen(edit kitchen, 2)
-  expect kitchen.lid.vessel.body.angle.is_near(angle, 0.01)
-
-  // This presses it as low as it will go, against the rim if that's in the way.
-  kitchen.lid.hold(lid.Pose { at: vec2(x, 0), angle })
-  run_kitchen(edit kitchen, 2)
-  kitchen.lid.put_on()
-  run_kitchen(edit kitchen, 3)
-  expect kitchen.is_covered()
-}
-
 // ## Where a piece is counted
 
-// Lets go of a piece at a point.
-fn drop(edit kitchen: Kitchen, id: Size, at: Vec2) {
+// Lets go of a piece at a point. It's here because no other file's tests may move one.
+pub fn drop(edit kitchen: Kitchen, id: Size, at: Vec2) {
   kitchen.pieces[id].body.at = at
   kitchen.pieces[id].body.velocity = Vec2.zero()
 }
@@ -243,40 +197,6 @@ test "a piece on the lid keeps its place wherever the lid is, until it lands som
   drop(edit kitchen, 0, vec2(lid_x, -30))
   run_kitchen(edit kitchen, 1)
   expect kitchen.batch.places[0] == below
-}
-
-// ## What stops the corn
-
-// Drops a piece onto the middle of the lid, which has to be roughly level.
-fn does_lid_stop_corn(take kitchen: Kitchen) -> Bool {
-  drop(edit kitchen, 0, kitchen.lid.vessel.body.to_world(vec2(0, -9)))
-  for _ in 0..15 { kitchen.tick() }
-  kitchen.lid.vessel.body.to_local(kitchen.pieces[0].body.at).y < -6.5
-}
-
-fn is_lid_aside(kitchen: Kitchen) -> Bool {
-  (kitchen.lid.vessel.body.at - lid.aside.at).length() < 1
-}
-
-test "the lid waits aside and stops nothing until the scoop has poured" {
-  var kitchen = Kitchen(:handful, 1)
-  kitchen.lid.put_on()
-  run_kitchen(edit kitchen, 2)
-  expect is_lid_aside(kitchen) and not does_lid_stop_corn(kitchen)
-  run_kitchen(edit kitchen, 3)
-  expect kitchen.is_covered() and does_lid_stop_corn(kitchen)
-}
-
-test "the lid stands aside and stops nothing while the pan pours" {
-  var kitchen = cold_kitchen()
-  kitchen.lid.put_on()
-  run_kitchen(edit kitchen, 2)
-  kitchen.pan.carry(pan.pouring_offset)
-  run_kitchen(edit kitchen, 2)
-  expect is_lid_aside(kitchen) and not does_lid_stop_corn(kitchen)
-  kitchen.pan.carry(Vec2.zero())
-  run_kitchen(edit kitchen, 3)
-  expect is_lid_aside(kitchen) and does_lid_stop_corn(kitchen)
 }
 
 // ## Heat

@@ -1,15 +1,17 @@
 import math { tau }
-import random
 import shading { sin, vec2 }
 import ./bowl
 import ./cooking {
   checked_tick, cooked_by_the_book, dragged, held_with_lid_on, idle, on_pan, place_by_eye, run,
   run_to_first_pop, run_to_plates, served, started, with_lid_left,
 }
-import ./lid { Lid, Pose }
+import ./lid { Pose }
 import ./pan
 import ./shelf
 import ./tasting { Score }
+
+// Changes the kitchen with no input. It's here because no other file's tests may do that.
+pub fn tamper(edit world: World, change: fn(edit Kitchen)) { change(edit world.kitchen) }
 
 test "the pan follows a hand on its handle, and goes home when it's let go" {
   var world = dragged(vec2(-68, -42), vec2(-73, -45))
@@ -75,66 +77,6 @@ test "lifting the pan toward the scoop spills nothing" {
 test "dragging the burner slides it, and turns the flame up" {
   flame = dragged(vec2(-16, -5), vec2(-6, -13)).kitchen.flame
   expect flame.x.is_near(-6, 0.01) and flame.strength.is_near(0.8, 0.01)
-}
-
-test "the lid turns by its edge, and stays as it's left" {
-  var world = dragged(vec2(-14, -68), vec2(-14, -57))
-  world.handle(:release)
-  run(edit world, 1)
-  expect world.kitchen.lid.vessel.body.angle.is_near(0, 0.01)
-  expect (world.kitchen.lid.vessel.body.at - vec2(-44, -57)).length() < 0.1
-}
-
-test "a lid that's let go over the pan closes it" {
-  var world = dragged(vec2(-46, -64), vec2(-18, -50))
-  world.handle(:release)
-  run(edit world, 1)
-  expect world.kitchen.is_covered()
-}
-
-test "a lid that's let go anywhere else stays there" {
-  var world = dragged(vec2(-46, -64), vec2(44, -64))
-  world.handle(:release)
-  run(edit world, 2)
-  expect (world.kitchen.lid.vessel.body.at - vec2(46, -57)).length() < 0.1
-}
-
-// Drags the lid by its knob from one place to another in so many ticks, and lets go at once.
-fn after_lid_drag(from: Vec2, to: Vec2, ticks: Int) -> Kitchen {
-  var world = idle()
-  world.handle(:move(:hold_lid(Pose { at: from, angle: 0 })))
-  run(edit world, 2)
-  world.handle(:press(from + lid.knob))
-  for tick in 1..=ticks {
-    world.handle(:point(from.mix(to, F32(tick) / F32(ticks)) + lid.knob))
-    world.tick()
-  }
-
-  world.handle(:release)
-  run(edit world, 2)
-  world.kitchen
-}
-
-test "a lid that's dropped on the pan in a hurry closes it, and one that's snatched off stays off" {
-  expect after_lid_drag(vec2(46, -57), vec2(-16, -45), 20).is_covered()
-  expect not after_lid_drag(vec2(-16, -41), vec2(-40, -57), 8).is_covered()
-}
-
-test "at any speed, the lid closes if it's let go on the pan, and stays if it's let go elsewhere" (
-  from_x: i8,
-  to_x: i8,
-  is_high: Bool,
-  ticks: u8,
-) {
-  set_time_limit(6m)
-  to = vec2(F32(to_x) / 2, if is_high { -60 } else { -45 })
-  kitchen = after_lid_drag(vec2(F32(from_x) / 2, -45), to, 1 + Int(ticks) / 4)
-  off_center = (to.x - pan.home.x).abs()
-  if is_high or off_center > 15 {
-    expect (kitchen.lid.vessel.body.at - to).length() < 0.5
-  } else if off_center < 10 {
-    expect kitchen.is_covered()
-  }
 }
 
 test "a tap flicks the pieces under it" {
@@ -470,16 +412,6 @@ test "beyond a third of its width, the farther the pan is dragged the more it ti
 
 // ## Serving a good batch
 
-test "a lid that's left low over the bowl, or beyond it, costs no corn when the batch is served" {
-  set_time_limit(4m)
-  world = cooked_by_the_book(1)
-  from_left = served(with_lid_left(world, Pose { at: vec2(-70, 0), angle: 0 }))
-  for (x, angle) in [(50.0, 0.0), (70.0, 0.0), (50.0, 3.14)] {
-    pose = Pose { at: vec2(F32(x), 0), angle: F32(angle) }
-    expect served(with_lid_left(world, pose)).floor <= from_left.floor + 3
-  }
-}
-
 test "serving 40 good batches spills no more than 20 pieces, and leaves none in the pan" {
   set_time_limit(15m)
   var spilled = 0
@@ -554,46 +486,6 @@ test "whatever was just being done to a good batch, serving it spills little" {
 
   // That's half a piece for each serving, as for a batch that's served at rest.
   expect spilled <= 12
-}
-
-type Pour = by_serving | by_hand | thought_better_of
-
-// Where the corn is a second and a half into a pour, by when the lid has to be out of the way.
-fn corn_during(take world: World, pour: Pour) -> List<Vec2> {
-  if pour == :by_serving {
-    world.handle(:serve)
-  } else {
-    world.handle(:press(vec2(-16, -23)))
-    world.handle(:point(vec2(40, -23)))
-  }
-
-  for tick in 0..90 {
-    if pour == :thought_better_of and tick == 5 { world.handle(:release) }
-    world.tick()
-  }
-
-  expect (world.kitchen.lid.vessel.body.at - lid.aside.at).length() < 1
-  world.kitchen.pieces.map(piece => piece.body.at)
-}
-
-fn expect_lid_to_move_no_corn(world: World) {
-  var already_aside = copy world
-  already_aside.kitchen.lid = Lid()
-  for pour in Pour.all {
-    expect corn_during(world, pour) == corn_during(already_aside, pour)
-  }
-}
-
-test "wherever the lid was left, and at any angle, it moves no corn as it makes way for a pour" {
-  set_time_limit(10m)
-  world = cooked_by_the_book(2)
-  expect_lid_to_move_no_corn(world)
-  var rng = random.new(1)
-  for _ in 0..40 {
-    at = vec2(F32(rng.between(-70, 70)), F32(rng.between(-60, -30)))
-    angle = F32(rng.between(-180, 180)).to_radians()
-    expect_lid_to_move_no_corn(with_lid_left(world, Pose { at, angle }))
-  }
 }
 
 // ## The cook
