@@ -1,92 +1,23 @@
-import math { tau }
-import shading { sin, vec2 }
-import ./bowl
+import shading { vec2 }
 import ./cooking {
   checked_tick, cooked_by_the_book, dragged, held_with_lid_on, idle, on_pan, place_by_eye, run,
-  run_to_first_pop, run_to_plates, served, started, with_lid_left,
+  served, started, with_lid_left,
 }
 import ./lid { Pose }
 import ./pan
-import ./shelf
 import ./tasting { Score }
 
-// Changes the kitchen with no input. It's here because no other file's tests may do that.
+// Other files' tests use these two, which are here because they reach what's private to a World.
+
+// A world in which Auto has just started a recipe.
+pub fn making(recipe: Recipe, seed: Int = 1) -> World {
+  var world = World(seed)
+  world.start_recipe(recipe)
+  world
+}
+
+// Changes the kitchen with no input.
 pub fn tamper(edit world: World, change: fn(edit Kitchen)) { change(edit world.kitchen) }
-
-test "the pan follows a hand on its handle, and goes home when it's let go" {
-  var world = dragged(vec2(-68, -42), vec2(-73, -45))
-  expect (world.kitchen.pan.vessel.body.at - vec2(-21, -27)).length() < 0.1
-  world.handle(:release)
-  run(edit world, 1)
-  expect (world.kitchen.pan.vessel.body.at - vec2(-16, -24)).length() < 0.1
-}
-
-test "a pan that's caught on its way back from the bowl stays in the hand" {
-  var world = dragged(vec2(-16, -30), vec2(10, -30))
-  world.handle(:release)
-  for _ in 0..10 { world.tick() }
-  caught = copy world.kitchen.pan.vessel.body
-  world.handle(:press(caught.to_world(vec2(0, -5))))
-  run(edit world, 1)
-  expect caught.at.x > -5 and (world.kitchen.pan.vessel.body.at - caught.at).length() < 0.1
-}
-
-type Thing = pan | lid | burner
-
-// A point by which a thing can be taken hold of.
-fn handhold(kitchen: Kitchen, thing: Thing) -> Vec2 {
-  match thing {
-    :pan => kitchen.pan.vessel.body.to_world(vec2(15, -2))
-    :lid => kitchen.lid.vessel.body.to_world(vec2(0, -10))
-    :burner => vec2(kitchen.flame.x, -5)
-  }
-}
-
-test "whatever is taken hold of stays under the hand, wherever it was bound" (
-  thing: Thing,
-  across: i8,
-  up: u8,
-  delay: u8,
-) {
-  set_time_limit(6m)
-  var world = idle()
-  (x, y) = (F32(across) / 2, F32(up) / -20)
-  world.handle(:move(match thing {
-    :pan => :carry_pan(vec2(x, y))
-    :lid => :hold_lid(Pose { ..lid.aside, at: vec2(x, y - 57) })
-    :burner => :slide_flame(x)
-  }))
-
-  for _ in 0..delay / 4 { world.tick() }
-
-  hand = handhold(world.kitchen, thing)
-  world.handle(:press(hand))
-  run(edit world, 1)
-  expect (handhold(world.kitchen, thing) - hand).length() < 0.5
-}
-
-test "lifting the pan toward the scoop spills nothing" {
-  var world = started([:scoop(:too_much)])
-  world.handle(:press(on_pan))
-  world.handle(:point(vec2(-28, -50)))
-  run(edit world, 5)
-  expect world.kitchen.batch.tally().pan == 280
-  expect (world.kitchen.pan.vessel.body.at - vec2(-28, -44)).length() < 0.1
-}
-
-test "dragging the burner slides it, and turns the flame up" {
-  flame = dragged(vec2(-16, -5), vec2(-6, -13)).kitchen.flame
-  expect flame.x.is_near(-6, 0.01) and flame.strength.is_near(0.8, 0.01)
-}
-
-test "a tap flicks the pieces under it" {
-  var world = dragged(vec2(-16, -30), vec2(40, -30))
-  run(edit world, 5)
-  world.handle(:release)
-  expect world.kitchen.pieces.all(piece => piece.body.velocity.y > -20)
-  world.handle(:press(vec2(50, -4)))
-  expect world.kitchen.pieces.any(piece => piece.body.velocity.y < -100)
-}
 
 test "serving empties the pan, and lays out what's in the bowl" {
   var world = World(1)
@@ -175,8 +106,7 @@ test "however and whenever it's poured, the corn has landed before it's scored" 
 
 test "what a full bowl can't take stays in the pan, and isn't laid out" {
   set_time_limit(2m)
-  var world = World(each(1, 2, 3))
-  world.start_recipe(:bank_shot)
+  var world = making(:bank_shot, seed: each(1, 2, 3))
   run(edit world, 25)
   world.handle(:serve)
   run(edit world, 13)
@@ -229,185 +159,6 @@ test "a kind keeps the size of scoop, and a size keeps the kind" {
   expect world.kind() == :red and world.kitchen.batch.scoop == 280
   world.handle(:scoop(:handful))
   expect world.kind() == :red and world.kitchen.batch.scoop == 70
-}
-
-// ## The jars
-
-fn middle_of_jar(kind: Kind) -> Vec2 {
-  jar = shelf.jar_of(kind)
-  jar.foot - vec2(0, jar.half.y)
-}
-
-fn tap(edit world: World, at: Vec2) {
-  world.handle(:press(at))
-  world.handle(:release)
-}
-
-// Waits until no piece is near a jar's middle, and taps it.
-fn tap_jar(edit world: World, kind: Kind) {
-  at = middle_of_jar(kind)
-  while world.kitchen.pieces.any(piece => (piece.body.at - at).length() < 3) { world.tick() }
-  tap(edit world, at)
-}
-
-fn is_new_batch(world: World, kind: Kind, kernels: Int) -> Bool {
-  world.kind() == kind and world.kitchen.batch.scoop == kernels and world.kitchen.ticks == 0
-}
-
-test "a jar takes over from the cook, but doesn't spoil a person's batch once it has popped" {
-  var world = World(1)
-  world.start_recipe(:overflow)
-  while world.kitchen.batch.pops < 20 { world.tick() }
-  tap_jar(edit world, :red)
-  expect world.charge is :person and is_new_batch(world, :red, 280)
-
-  world.handle(:move(:turn_flame(0.9)))
-  run_to_first_pop(edit world)
-  tap_jar(edit world, :purple)
-  expect world.kind() == :red and world.kitchen.batch.pops > 0
-
-  world.handle(:choose(:purple))
-  expect is_new_batch(world, :purple, 280)
-  world.handle(:scoop(:handful))
-  expect is_new_batch(world, :purple, 70)
-}
-
-test "before the first pop, each jar starts a batch of its kind, and the wall between them doesn't" {
-  var world = idle()
-  tap(edit world, vec2(-5.5, -58))
-  expect world.kitchen.ticks > 0
-  kind = each(Kind.all)
-  tap(edit world, middle_of_jar(kind))
-  expect is_new_batch(world, kind, 70)
-}
-
-test "a jar that shows just above the lid or the pan takes the tap" {
-  var world = idle()
-  world.handle(
-    :move(each(Move.hold_lid(Pose { at: vec2(-16, -48), angle: 0 }), :carry_pan(vec2(0, -18))))
-  )
-  run(edit world, 1)
-  at = vec2(-0.5, -58.5)
-  expect grip_at(at, world.kitchen) is not none
-  tap(edit world, at)
-  expect is_new_batch(world, :red, 70)
-}
-
-type Screen = lid | pan | served_pan | scoop | corn | cloth
-
-test "whatever is in front of a jar takes the tap" {
-  var world = idle(), at = middle_of_jar(:red)
-  screen = each(Screen.all)
-  match screen {
-    :lid => {
-      world.handle(:move(:hold_lid(Pose { at: vec2(0, -56), angle: 0 })))
-      run(edit world, 1)
-    }
-    :pan => {
-      world.handle(:move(:carry_pan(vec2(0, -20))))
-      run(edit world, 1)
-      at = vec2(-0.5, -56)
-    }
-    :served_pan => {
-      world.handle(:serve)
-      while not world.kitchen.pan.vessel.holds(at, 0) { world.tick() }
-    }
-    :scoop => {
-      // By now the cup is empty.
-      world.handle(:scoop(:handful))
-      for _ in 0..150 { world.tick() }
-      at = world.kitchen.scoop.vessel.body.at
-    }
-    :corn => {
-      world.start_recipe(:fountain)
-      run(edit world, 4)
-      while not world.kitchen.pieces.any(piece => (piece.body.at - at).length() < 1) {
-        world.tick()
-      }
-    }
-    :cloth => {
-      world.handle(:serve)
-      run_to_plates(edit world)
-    }
-  }
-
-  expect shelf.kind_at(at) is not none
-  ticks = world.kitchen.ticks
-  world.handle(:press(at))
-  expect world.kitchen.ticks == ticks > 0
-  expect (world.grip is not none) == (screen is :lid | :pan)
-}
-
-// ## Shaking or pouring
-
-const pan_width: F32 = 64
-
-fn expect_closed_and_level(kitchen: Kitchen) {
-  expect kitchen.batch.tally().pan == kitchen.batch.scoop
-  expect kitchen.lid.held is none and kitchen.lid.vessel.is_solid
-  expect kitchen.pan.vessel.body.angle == 0
-}
-
-test "a wide shake by hand doesn't pour the pan, or take its lid off" {
-  var world = held_with_lid_on(:regular)
-  is_jerky = each(false, true)
-  for tick in 0..3 * 60 {
-    swing = sin(F32(tick) / 60 * tau)
-    across = if not is_jerky { swing } else if swing < 0 { -1 } else { 1 }
-    world.handle(:point(on_pan + vec2(across * pan_width / 4, 0)))
-    world.tick()
-  }
-
-  world.handle(:release)
-  run(edit world, 2)
-  expect_closed_and_level(world.kitchen)
-  expect world.kitchen.is_covered()
-}
-
-test "three tenths of the way, the pan is level and covered, and all the way it pours" {
-  var world = held_with_lid_on(:regular)
-  world.handle(:point(on_pan + vec2(0.3 * pan_width, 0)))
-  run(edit world, 3)
-  expect_closed_and_level(world.kitchen)
-  expect world.kitchen.is_covered() and world.kitchen.pan.offset.x > 8.9
-
-  world.handle(:point(vec2(80, on_pan.y)))
-  run(edit world, 5)
-  expect world.kitchen.batch.tally().pan == 0 and world.phase is :cooking
-  world.handle(:release)
-  run(edit world, 5)
-  expect world.phase is :tasting(tasting) and tasting.score.stubborn == 140
-}
-
-// From far to the left, up to just short of a third of the pan's width to the right.
-fn short_of_pouring(amount: u8) -> F32 { pan_width * (0.333 - F32(amount) / 255) }
-
-test "however it's swung within a third of its width, the pan stays level and keeps its lid" (
-  swings: [(u8, u8); 8],
-) {
-  set_time_limit(6m)
-  var world = held_with_lid_on(:handful)
-  for (amount, ticks) in swings {
-    world.handle(:point(on_pan + vec2(short_of_pouring(amount), 0)))
-    for _ in 0..=ticks / 8 {
-      checked_tick(edit world)
-      expect_closed_and_level(world.kitchen)
-      expect world.kitchen.pan.vessel.corners().all(corner => not bowl.shape.holds(corner, 0))
-    }
-  }
-}
-
-test "beyond a third of its width, the farther the pan is dragged the more it tips and pours" {
-  var world = held_with_lid_on(:regular), last_angle: F32 = 0, in_pan = List<Int>()
-  for across in 22..=41 {
-    world.handle(:point(on_pan + vec2(F32(across), 0)))
-    run(edit world, 1)
-    expect world.kitchen.pan.vessel.body.angle > last_angle
-    last_angle = world.kitchen.pan.vessel.body.angle
-    in_pan.push(world.kitchen.batch.tally().pan)
-  }
-
-  expect in_pan.first() == 140 and in_pan.any(count => 20 < count < 120) and in_pan.last() == 0
 }
 
 // ## Serving a good batch
@@ -492,8 +243,7 @@ test "whatever was just being done to a good batch, serving it spills little" {
 
 // Lets the cook make one recipe, and checks the world's rules at every tick.
 fn score_of(recipe: Recipe) -> Score {
-  var world = World(1)
-  world.start_recipe(recipe)
+  var world = making(recipe)
   for _ in 0..90 * 60 {
     checked_tick(edit world)
     if world.phase is :tasting(tasting) { return tasting.score }
@@ -521,8 +271,7 @@ test "the cook goes on to the next recipe, until a person takes hold of somethin
 }
 
 test "a kernel that's squeezed by a pop doesn't shoot through the bottom of the pan" {
-  var world = World(100)
-  world.start_recipe(:fountain)
+  var world = making(:fountain, seed: 100)
   run(edit world, 11)
   for _ in 0..30 {
     expect world.kitchen.pieces[107].body.at.y < pan.home.y
@@ -568,8 +317,7 @@ fn read_help(edit world: World, ticks: Int, meanwhile: [Input]) {
 
 test "a batch that's paused after every tick goes just the same, from scoop to tasting" {
   set_time_limit(2m)
-  var steady = World(1)
-  steady.start_recipe(:forgetful)
+  var steady = making(:forgetful)
   var interrupted = copy steady
   while steady.charge == :auto(:forgetful) {
     steady.tick()
