@@ -86,6 +86,18 @@ pub fn run_to_plates(edit world: World) {
   while world.phase is not :tasting(_) { world.tick() }
 }
 
+// Pauses the world for so many ticks, as the help does.
+pub fn read_help(edit world: World, ticks: Int, meanwhile: [Input]) {
+  world.handle(:pause)
+  for input in meanwhile { world.handle(input) }
+  for _ in 0..ticks {
+    world.tick()
+    expect world.pops().is_empty()
+  }
+
+  world.handle(:resume)
+}
+
 // ## Cooking and serving
 
 // A scoop, with the flame at 60, the lid on and a shake every three seconds, once it has

@@ -1,8 +1,8 @@
 import shading { vec2 }
 import ./advice { Advice }
 import ./batch { Portion }
-import ./cooking { on_pan, run, run_to_first_pop, started }
-import ./world { Input, World }
+import ./cooking { idle, on_pan, read_help, run, run_to_first_pop, started }
+import ./world { Input, World, tamper }
 
 fn handed_over(kind: Kind, seed: Int = 1, portion: Portion = :regular) -> World {
   started([:choose(kind), :scoop(portion), :toggle_finishing], seed: seed)
@@ -97,6 +97,32 @@ test "the cook serves at once when nothing more will pop" {
   while Advice(world).text(world) != "Nothing more will pop. Serve it!" { world.tick() }
   world.handle(:toggle_finishing)
   expect leave_with_cook(edit world) == 1
+}
+
+// The cook's flame leaves nothing to pop well within 45 seconds, so this turns it off unseen.
+fn hand_over_without_gas(edit world: World) {
+  world.handle(:toggle_finishing)
+  tamper(edit world, (edit kitchen) => kitchen.flame.turn_to(0))
+}
+
+test "the cook serves 45 seconds after it was last asked, apart from any time in the help" {
+  set_time_limit(2m)
+  var world = idle()
+  hand_over_without_gas(edit world)
+  if each(false, true) {
+    run(edit world, 10)
+    world.handle(:toggle_finishing)
+    hand_over_without_gas(edit world)
+  }
+
+  run(edit world, 20)
+  read_help(edit world, 60 * 60, [:toggle_finishing])
+  for _ in 0..25 * 60 {
+    expect world.phase is :cooking and world.charge is :finishing(_)
+    world.tick()
+  }
+
+  expect world.phase is :serving(_) and world.charge is :person
 }
 
 test "a pan that's handed over in mid-pour gets its lid, and what was poured doesn't hold it up" {
