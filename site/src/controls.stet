@@ -50,7 +50,7 @@ var hand_overs = 0
 
 live is_cooking = session.world.phase is :cooking
 live is_tasting = session.world.phase is :tasting(_)
-live is_lid_on = session.world.kitchen.lid.held is none
+live is_lid_on = session.world.kitchen.lid.is_put_on()
 live lid_degrees = session.world.kitchen.lid.pose().angle.to_degrees().round().to_int_clamped()
 live flame_percent = (session.world.kitchen.flame.wanted_strength * 100).round().to_int_clamped()
 

@@ -152,7 +152,7 @@ test "a batch that's taken back is left as the cook had it, and can be handed ov
     expect world.phase is :cooking and world.kitchen.pan.grip < 0.01
   }
 
-  expect world.kitchen.flame.wanted_strength == 0.85 and world.kitchen.lid.held is none
+  expect world.kitchen.flame.wanted_strength == 0.85 and world.kitchen.lid.is_put_on()
   world.handle(:toggle_finishing)
   _ = leave_with_cook(edit world)
 }
@@ -200,7 +200,7 @@ test "the cook can't be asked while Auto is on, and leaves the plates of a batch
   set_time_limit(2m)
   var world = World(1)
   world.handle(:toggle_finishing)
-  expect world.charge == :auto(:fountain) and world.kitchen.lid.held is not none
+  expect world.charge == :auto(:fountain) and not world.kitchen.lid.is_put_on()
   for input in [Input.toggle_cook, :toggle_finishing] { world.handle(input) }
   _ = leave_with_cook(edit world)
   for _ in 0..75 {

@@ -91,11 +91,10 @@ fn reach_for(offset: Vec2) -> Vec2 {
 }
 
 // The pan goes back to the stove. The lid stays where it's left, unless that's nearly on the pan.
-// That goes by where the hand has put it, since the lid itself lags behind.
 pub fn Grip.let_go(self, kitchen: Kitchen) -> Move? {
   match @hold {
     :pan(_) => :carry_pan(Vec2.zero())
-    :lid(_) if kitchen.lid.pose().is_near_seat(kitchen.pan.vessel.body, 13) => :lid_on
+    :lid(_) if kitchen.lid.would_drop_on(kitchen.pan.vessel.body) => :lid_on
     else => none
   }
 }

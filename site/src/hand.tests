@@ -84,7 +84,7 @@ const pan_width: F32 = 64
 
 fn expect_closed_and_level(kitchen: Kitchen) {
   expect kitchen.batch.tally().pan == kitchen.batch.scoop
-  expect kitchen.lid.held is none and kitchen.lid.vessel.is_solid
+  expect kitchen.lid.is_put_on() and kitchen.lid.vessel.is_solid
   expect kitchen.pan.vessel.body.angle == 0
 }
 

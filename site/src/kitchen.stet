@@ -7,7 +7,7 @@ import ./flame { Flame }
 import ./heat { Exchange }
 import ./kernel { Warmth, degree, follows_rules, room_heat }
 import ./kind { Kind }
-import ./lid { Lid }
+import ./lid { Lid, Pouring }
 import ./pan { Pan }
 import ./physics/physics { Physics, Touch, tick_seconds }
 import ./physics/piece { Piece }
@@ -123,7 +123,7 @@ pub fn Kitchen.has_settled(self) -> Bool { @resting_ticks >= settling_ticks }
 fn Kitchen.move_everything(edit self) -> List<Touch> {
   @scoop.steer()
   @pan.steer(@scoop.is_pouring())
-  @steer_lid()
+  @lid.steer(@pan.vessel.body, @heap, @pouring())
   for id, edit piece in @pieces {
     if @batch.places[id] == :pan {
       piece.looseness = min(piece.looseness + @pan.jolt * 6 * tick_seconds, 1)
@@ -138,10 +138,9 @@ fn Kitchen.move_everything(edit self) -> List<Touch> {
   touches
 }
 
-// The lid waits for the scoop, and gets out of the way of a pan that's being poured.
-fn Kitchen.steer_lid(edit self) {
-  if @pan.is_pouring() and not @scoop.is_pouring() { @lid.make_way() }
-  @lid.steer(@pan.vessel.body, @heap, @scoop.is_pouring())
+// The pan waits to tip until the scoop has gone.
+pub fn Kitchen.pouring(self) -> Pouring {
+  if @scoop.is_pouring() { :scoop } else if @pan.is_pouring() { :pan } else { :nothing }
 }
 
 // A piece that's flying over the pan is no part of its heap.
@@ -155,7 +154,7 @@ fn Kitchen.measure_heap(self, touches: [Touch]) -> F32 {
   heap
 }
 
-pub fn Kitchen.is_covered(self) -> Bool { @lid.is_near_seat(@pan.vessel.body, 2) }
+pub fn Kitchen.is_covered(self) -> Bool { @lid.is_closed(@pan.vessel.body) }
 
 // A piece in the air still counts toward the last place where it touched something.
 fn Kitchen.sort_into_places(edit self, touches: [Touch]) {

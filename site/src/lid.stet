@@ -27,25 +27,8 @@ pub data Pose { at: Vec2, angle: F32 }
 
 pub const aside = Pose { at: vec2(-44, -57), angle: -0.35 }
 
-// A lid whose ends are both about this near to being over their places can come straight down.
-const lined_up = 6.0
-
-// The dome has room for the top of a heap that stands this far above the brim.
-const headroom = 3.0
-
-// A lid that's sent aside by a pour, or sent to the pan, passes in front of the corn on its way, or
-// it would rake the heap off the pan.
-type Errand = making_way | going_on
-
-// `held` is where a hand holds the lid, or none if it's been left on the pan. `grip` eases from 0
-// to 1 as the hand takes it. An errand lasts until the lid is aside or straight above the heap, or
-// a hand has sent it somewhere else.
-pub type Lid {
-  pub vessel: Vessel,
-  pub readonly held: Pose? = aside,
-  pub readonly grip: F32 = 1,
-  errand: Errand? = none,
-}
+// `grip` eases from 0 to 1 as the hand takes the lid.
+pub type Lid { pub vessel: Vessel, pub readonly grip: F32 = 1, state: State = :held(aside) }
 
 pub fn Lid.new() -> Lid {
   body = Body {
@@ -58,51 +41,130 @@ pub fn Lid.new() -> Lid {
   Lid { vessel: Vessel.mirrored(body, right_half, 0.15) }
 }
 
+// ## What the lid is doing
+
+type State =
+  // It stays in this pose, even after the hand has let go.
+  | held(Pose)
+  // It's on its way to a place that's straight above the heap.
+  | going_on
+  // It's coming straight down from there, or lying on the pan or the heap.
+  | on_pan
+  // It's on its way aside, and may have the heap to cross.
+  | making_way
+  // It has made way, and is held there from the next tick in which the pan isn't pouring.
+  | standing_aside
+
+// What corn is being poured from.
+pub type Pouring = nothing | scoop | pan
+
+// A lid that goes by itself passes in front of the corn, or it would rake the heap off the pan.
+table stops_corn(state: State, pouring: Pouring) -> Bool {
+  _                   | :scoop or :pan                   => false
+  :going_on or :making_way or :standing_aside | :nothing => false
+  :held(_) or :on_pan | :nothing                         => true
+}
+
 // At any angle, the lid's lower edge is kept above the bowl and the bottom of the pan.
 pub fn Lid.hold(edit self, pose: Pose) {
   lowest = min(pan.home.y + seat.y, -30 - brim.x * abs(sin(pose.angle)))
   at = vec2(clamp(pose.at.x, -70, 70), clamp(pose.at.y, -72, lowest))
-  @held = Pose { at, angle: shortest_turn(pose.angle) }
-  @errand = none
+  @state = :held(Pose { at, angle: shortest_turn(pose.angle) })
 }
 
 pub fn Lid.put_on(edit self) {
-  if @held is not none { @errand = :going_on }
-  @held = none
+  if @state is not :on_pan { @state = :going_on }
 }
 
-// A lid that hadn't yet reached the pan may still have the heap to cross.
+// A lid that's passing in front of the corn goes on doing so, since it may be half way through it.
 pub fn Lid.take_off(edit self) {
-  if @errand is none { @hold(aside) } else { @make_way() }
+  @state = match @state {
+    :going_on | :making_way => :making_way
+    :held(_) | :on_pan | :standing_aside => :held(aside)
+  }
 }
 
-pub fn Lid.make_way(edit self) {
-  @hold(aside)
-  @errand = :making_way
+// How the state changes by itself, from one tick to the next.
+fn Lid.next_state(self, pan_body: Body, heap: F32, pouring: Pouring) -> State {
+  if pouring is :pan or @state is :making_way {
+    return if @is_aside() { :standing_aside } else { :making_way }
+  }
+
+  match @state {
+    :standing_aside => :held(aside)
+    :going_on if @is_over_heap(pan_body, heap) => :on_pan
+    else => @state
+  }
+}
+
+// Whether the lid has been sent to the pan, even if it isn't there yet.
+pub fn Lid.is_put_on(self) -> Bool { @state is :going_on | :on_pan }
+
+// Gets the lid ready for the coming tick. The physics then moves it. `heap` is how far the corn
+// stands above the pan's rim.
+pub fn Lid.steer(edit self, pan_body: Body, heap: F32, pouring: Pouring) {
+  @vessel.body.angle = shortest_turn(@vessel.body.angle)
+  @state = @next_state(pan_body, heap, pouring)
+
+  // These three follow from the state, and not from each other.
+  @vessel.is_solid = stops_corn(@state, pouring)
+  @grip = mix(@grip, if @is_resting(pan_body) { 0 } else { 1 }, 10 * tick_seconds)
+  @pull_toward(@goal(pan_body, heap, pouring), pan_body)
+}
+
+// ## Where it is
+
+// How near to its seat the lid has to be to keep the steam in, to go on when it's dropped, and to
+// be left to its own weight.
+const closed_within = 2.0
+const drops_on_within = 13.0
+const rests_within = 20.0
+
+// A lid whose ends are both about this near to being over their places can come straight down.
+const lined_up = 6.0
+
+// The dome has room for the top of a heap that stands this far above the brim.
+const headroom = 3.0
+
+// Where the lid is being held, or else where it lies.
+pub fn Lid.pose(self) -> Pose {
+  match @state {
+    :held(pose) => pose
+    :making_way | :standing_aside => aside
+    :going_on | :on_pan => Pose { at: @vessel.body.at, angle: 0 }
+  }
+}
+
+pub fn Lid.is_closed(self, pan_body: Body) -> Bool { @is_near_seat(pan_body, closed_within) }
+
+// This goes by where the hand has put the lid, since the lid itself lags behind.
+pub fn Lid.would_drop_on(self, pan_body: Body) -> Bool {
+  @pose().is_near_seat(pan_body, drops_on_within)
+}
+
+fn Lid.is_resting(self, pan_body: Body) -> Bool {
+  @is_put_on() and @is_near_seat(pan_body, rests_within)
+}
+
+fn Lid.is_near_seat(self, pan_body: Body, distance: F32) -> Bool {
+  Pose { at: @vessel.body.at, angle: @vessel.body.angle }.is_near_seat(pan_body, distance)
+}
+
+fn Pose.is_near_seat(self, pan_body: Body, distance: F32) -> Bool {
+  offset = pan_body.to_local(@at) - seat
+  offset.length() < distance and abs(@angle) * brim.x < distance
 }
 
 fn Lid.is_aside(self) -> Bool {
   (@vessel.body.at - aside.at).length() + abs(@vessel.body.angle - aside.angle) * brim.x < 1
 }
 
-// Whether the lid can come straight down on a heap of this height. One that's still solid has no
-// corn through it, however low it is.
+// Whether the lid can come straight down on a heap of this height. One that stopped corn in the
+// last tick has none through it, however low it is.
 fn Lid.is_over_heap(self, pan_body: Body, heap: F32) -> Bool {
   offset = pan_body.to_local(@vessel.body.at) - seat
   is_lined_up = abs(offset.x) < lined_up and abs(@vessel.body.angle) * brim.x < lined_up
   is_lined_up and (@vessel.is_solid or offset.y + heap < headroom)
-}
-
-// Where the lid is being held, or else where it lies.
-pub fn Lid.pose(self) -> Pose { @held else Pose { at: @vessel.body.at, angle: 0 } }
-
-pub fn Lid.is_near_seat(self, pan_body: Body, distance: F32) -> Bool {
-  Pose { at: @vessel.body.at, angle: @vessel.body.angle }.is_near_seat(pan_body, distance)
-}
-
-pub fn Pose.is_near_seat(self, pan_body: Body, distance: F32) -> Bool {
-  offset = pan_body.to_local(@at) - seat
-  offset.length() < distance and abs(@angle) * brim.x < distance
 }
 
 pub fn Lid.has_in_dome(self, point: Vec2) -> Bool {
@@ -120,45 +182,51 @@ pub fn Lid.covers(self, point: Vec2) -> Bool {
   is_on_glass or is_on_knob or is_on_mitt
 }
 
-// Pulls the lid for the coming tick. The physics then moves it. `heap` is how far the corn stands
-// above the pan's rim. While the scoop pours, the lid stops nothing, and waits to go on.
-pub fn Lid.steer(edit self, pan_body: Body, heap: F32, is_scoop_pouring: Bool) {
-  @vessel.body.angle = shortest_turn(@vessel.body.angle)
-  if @errand == :going_on and @is_over_heap(pan_body, heap) { @errand = none }
-  @vessel.is_solid = @errand is none and not is_scoop_pouring
+// ## How it's pulled
 
-  // This comes second, since a pour that's still going on sends the lid aside again in each tick.
-  if @errand == :making_way and @is_aside() { @errand = none }
+// The lid aims to move and turn at `eagerness` times what it has left to go, up to these limits.
+const eagerness = 9.0
+const top_speed = 130.0
+const top_spin = 4.0
 
-  is_resting = @held is none and @is_near_seat(pan_body, 20)
-  @grip = mix(@grip, if is_resting { 0 } else { 1 }, 10 * tick_seconds)
+// The most that one tick changes its speed and its spin by.
+const strongest_pull = 40.0
+const strongest_twist: F32 = 1
 
-  // The lid stays high while it has far to turn, or the rim would be in its way.
-  var goal = @goal(pan_body, heap, is_scoop_pouring)
-  turn = shortest_turn(goal.angle - @vessel.body.angle)
-  if not is_resting {
-    goal.at.y = min(goal.at.y, mix(goal.at.y, -76, min(abs(turn), 1)))
-  }
+// A resting lid has only its own weight to stay down and level with.
+const weight_pull = 3.0
+const weight_twist: F32 = 0.06
 
-  edit body = @vessel.body
-  carried = if @held is none { pan_body.velocity } else { Vec2.zero() }
-  var pull = limit(carried + limit((goal.at - body.at) * 9, 130) - body.velocity, 40)
-  twist = clamp(turn * 9, -4, 4) - body.spin
+// The lid stays this high while it has far to turn, or the rim would be in its way.
+const turning_y = -76.0
 
-  // A resting lid has only its own weight to stay down with.
-  most_twist: F32 = if is_resting { 0.06 } else { 1 }
-  if is_resting { pull.y = min(pull.y, 3) }
-  body.velocity += pull
-  body.spin += clamp(twist, -most_twist, most_twist)
+// A lid that's put on aims this far too low, so that it bears down.
+const bearing_down = 1.0
+
+// While the scoop pours, a lid that's put on waits aside.
+fn Lid.goal(self, pan_body: Body, heap: F32, pouring: Pouring) -> Pose {
+  if not @is_put_on() { return @pose() }
+  if pouring is :scoop { return aside }
+  rise = if @state is :going_on { heap } else { 0 }
+  Pose { at: pan_body.to_world(seat + vec2(0, bearing_down - rise)), angle: pan_body.angle }
 }
 
-// A lid that's put on makes for the top of the heap. Then it aims a little below its seat, so that
-// it bears down on the rim.
-fn Lid.goal(self, pan_body: Body, heap: F32, is_scoop_pouring: Bool) -> Pose {
-  if @held is some(pose) { return pose }
-  if is_scoop_pouring { return aside }
-  rise = if @errand == :going_on { heap } else { 0 }
-  Pose { at: pan_body.to_world(seat + vec2(0, 1 - rise)), angle: pan_body.angle }
+fn Lid.pull_toward(edit self, goal: Pose, pan_body: Body) {
+  is_resting = @is_resting(pan_body)
+  carried = if @is_put_on() { pan_body.velocity } else { Vec2.zero() }
+  edit body = @vessel.body
+
+  turn = shortest_turn(goal.angle - body.angle)
+  twist = clamp(turn * eagerness, -top_spin, top_spin) - body.spin
+  most_twist = if is_resting { weight_twist } else { strongest_twist }
+  body.spin += clamp(twist, -most_twist, most_twist)
+
+  var to = goal.at
+  if not is_resting { to.y = min(to.y, mix(to.y, turning_y, min(abs(turn), 1))) }
+  wanted_velocity = carried + limit((to - body.at) * eagerness, top_speed)
+  var pull = limit(wanted_velocity - body.velocity, strongest_pull)
+  if is_resting { pull.y = min(pull.y, weight_pull) }
+  body.velocity += pull
 }
 
 // The same angle, from -pi to pi. A half turn keeps its sign.

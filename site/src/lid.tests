@@ -225,7 +225,7 @@ fn spill_from_lid_on(take world: World) -> Int {
     if lid.vessel.is_solid and lid.is_near_seat(world.kitchen.pan.vessel.body, 5) { ticks_on += 1 }
   }
 
-  expect ticks_on >= 60 and world.kitchen.lid.vessel.is_solid and world.kitchen.lid.held is none
+  expect ticks_on >= 60 and world.kitchen.lid.vessel.is_solid and world.kitchen.lid.is_put_on()
   before - world.kitchen.batch.tally().pan
 }
 
