@@ -24,10 +24,12 @@ pub fn first_moves(kind: Kind) -> List<Move> {
   [:lid_on, :slide_flame(stove_x), :turn_flame(best_flame(kind))]
 }
 
-// The lid is put on again in each tick, because a pan that was handed over in mid-pour keeps
-// sending it aside until the pan is level.
 pub fn Finishing.tick(edit self, edit kitchen: Kitchen) {
-  Move.lid_on.make(edit kitchen)
+  // A pan that's handed over in mid-pour sends its lid aside, and gets it back once it's level.
+  if not kitchen.lid.is_put_on() and kitchen.pouring() is not :pan {
+    Move.lid_on.make(edit kitchen)
+  }
+
   if kitchen.batch.pops == 0 { return }
   if @popping_ticks % ticks_between_shakes == 0 { Move.shake.make(edit kitchen) }
   @popping_ticks += 1
