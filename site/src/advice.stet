@@ -1,6 +1,6 @@
 // A line that says what's happening in the pan, and what to do about it. It only reads the world,
 // so it can't change how a batch cooks.
-import ./cook { Recipe }
+import ./auto { Recipe }
 import ./kernel { Kernel }
 import ./kind { Kind }
 import ./kitchen { Kitchen }

@@ -147,7 +147,7 @@ fn random_input(edit rng: random.Rng) -> Input {
   match rng.below(40) {
     0 => :choose(Kind.all[rng.below(3)])
     1 => :serve
-    2 => :toggle_cook
+    2 => :toggle_auto
     3..=5 => :toggle_finishing
     6..=7 => :pause
     8..=15 => :resume

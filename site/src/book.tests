@@ -47,7 +47,7 @@ test "a batch counts under its own kind and size, and only when its plates come"
 test "a batch that the cook started never counts, even if it's taken over" {
   var book = Book(), world = World(1)
   if each(false, true) {
-    for input in [Input.scoop(:handful), :toggle_cook] { world.handle(input) }
+    for input in [Input.scoop(:handful), :toggle_auto] { world.handle(input) }
   }
 
   for input in [Input.press(vec2(-46, -64)), :point(vec2(-18, -50)), :release] {

@@ -182,7 +182,7 @@ view Options() {
       class="ghost"
       aria-pressed={session.world.charge is :auto(_)}
       data-tip="Sit back and watch"
-      on.click={send(:toggle_cook)}
+      on.click={send(:toggle_auto)}
     >
       <Icon name={icons.chef_hat}/>"Auto"
     </button>

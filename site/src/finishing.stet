@@ -1,4 +1,4 @@
-// How the cook finishes a batch that the person has handed over.
+// Finish for me: how the cook finishes a batch that the person has handed over.
 import ./flame { stove_x }
 import ./kind { Kind }
 import ./kitchen { Kitchen }

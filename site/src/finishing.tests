@@ -74,16 +74,16 @@ test "the cook takes a batch that has gone cold just as it stands, and heats it 
 test "the cook shakes at the first pop, and then every two seconds" {
   var world = handed_over(:yellow, portion: :handful), shakes = List<Int>()
   while world.kitchen.batch.pops == 0 {
-    expect world.kitchen.pan.grip == 0
+    expect world.kitchen.pan.mitt_opacity == 0
     world.tick()
   }
 
-  // The mitt's grip tightens for as long as a shake lasts.
+  // The mitt fades in for as long as a shake lasts.
   var was_shaking = false
   for tick in 0..5 * 60 {
-    grip = world.kitchen.pan.grip
+    opacity = world.kitchen.pan.mitt_opacity
     world.tick()
-    is_shaking = world.kitchen.pan.grip >= grip
+    is_shaking = world.kitchen.pan.mitt_opacity >= opacity
     if is_shaking and not was_shaking { shakes.push(tick) }
     was_shaking = is_shaking
   }
@@ -149,7 +149,7 @@ test "a batch that's taken back is left as the cook had it, and can be handed ov
   run(edit world, 3)
   for _ in 0..30 * 60 {
     world.tick()
-    expect world.phase is :cooking and world.kitchen.pan.grip < 0.01
+    expect world.phase is :cooking and world.kitchen.pan.mitt_opacity < 0.01
   }
 
   expect world.kitchen.flame.wanted_strength == 0.85 and world.kitchen.lid.is_put_on()
@@ -179,9 +179,9 @@ test "whatever takes over from Auto takes the batch back, and nothing else does"
 test "a size, a kind and Auto replace the batch, and the cook stops finishing" {
   var world = handed_over(:purple)
   run(edit world, 1)
-  input = each(Input.scoop(:handful), :choose(:red), :toggle_cook)
+  input = each(Input.scoop(:handful), :choose(:red), :toggle_auto)
   world.handle(input)
-  expect world.charge == (if input is :toggle_cook { :auto(:overflow) } else { :person })
+  expect world.charge == (if input is :toggle_auto { :auto(:overflow) } else { :person })
   expect world.kitchen.ticks == 0 and world.kitchen.flame.wanted_strength == 0.6
 }
 
@@ -201,7 +201,7 @@ test "the cook can't be asked while Auto is on, and leaves the plates of a batch
   var world = World(1)
   world.handle(:toggle_finishing)
   expect world.charge == :auto(:fountain) and not world.kitchen.lid.is_put_on()
-  for input in [Input.toggle_cook, :toggle_finishing] { world.handle(input) }
+  for input in [Input.toggle_auto, :toggle_finishing] { world.handle(input) }
   _ = leave_with_cook(edit world)
   for _ in 0..75 {
     world.handle(:toggle_finishing)

@@ -4,7 +4,6 @@ import math { pi, tau }
 import shading { Vec2, abs, clamp, mix, sin, vec2 }
 import ./pan
 import ./physics/body { Body, limit }
-import ./physics/physics { tick_seconds }
 import ./physics/vessel { Vessel, wall_radius }
 
 // These are measured from the middle of the lid's brim.
@@ -27,8 +26,8 @@ pub data Pose { at: Vec2, angle: F32 }
 
 pub const aside = Pose { at: vec2(-44, -57), angle: -0.35 }
 
-// `grip` eases from 0 to 1 as the hand takes the lid.
-pub type Lid { pub vessel: Vessel, pub readonly grip: F32 = 1, state: State = :held(aside) }
+// `mitt_opacity` eases from 0 to 1 as the hand takes the lid.
+pub type Lid { pub vessel: Vessel, pub readonly mitt_opacity: F32 = 1, state: State = :held(aside) }
 
 pub fn Lid.new() -> Lid {
   body = Body {
@@ -108,7 +107,7 @@ pub fn Lid.steer(edit self, pan_body: Body, heap: F32, pouring: Pouring) {
 
   // These three follow from the state, and not from each other.
   @vessel.is_solid = stops_corn(@state, pouring)
-  @grip = mix(@grip, if @is_resting(pan_body) { 0 } else { 1 }, 10 * tick_seconds)
+  @mitt_opacity = mix(@mitt_opacity, if @is_resting(pan_body) { 0 } else { 1 }, pan.mitt_fade)
   @pull_toward(@goal(pan_body, heap, pouring), pan_body)
 }
 
@@ -178,7 +177,7 @@ pub fn Lid.covers(self, point: Vec2) -> Bool {
   top = min(local.x * local.x / 140 - 6.7, 0) - wall_radius
   is_on_glass = abs(local.x) < brim.x + wall_radius and top < local.y < wall_radius
   is_on_knob = abs(local.x) < 3.4 and knob.y - 1.7 < local.y < 0
-  is_on_mitt = @grip > 0.5 and -11.6 < local.x < 3.4 and -5.5 < local.y - knob.y < 3.4
+  is_on_mitt = @mitt_opacity > 0.5 and -11.6 < local.x < 3.4 and -5.5 < local.y - knob.y < 3.4
   is_on_glass or is_on_knob or is_on_mitt
 }
 

@@ -25,16 +25,19 @@ const serving_offset = pouring_offset + vec2(3, 0)
 // The metal is divided into strips from left to right, and each has its own temperature.
 pub const strips = 32
 
+// In each tick, a mitt fades in or out by this share of what's left.
+pub const mitt_fade: F32 = 10 * tick_seconds
+
 const room_degrees = 20.0
 const shaking_seconds = 1.5
 
 // `offset` is how far the hand has carried the pan from home. `jolt` is how hard its contents are
-// being thrown about, and `grip` is how firmly it's held. Both run from 0 to 1.
+// being thrown about, and `mitt_opacity` rises while it's held. Both run from 0 to 1.
 pub type Pan {
   pub vessel: Vessel,
   pub readonly degrees: [F32; strips] = [room_degrees; strips],
   pub readonly jolt: F32 = 0,
-  pub readonly grip: F32 = 0,
+  pub readonly mitt_opacity: F32 = 0,
   pub readonly offset: Vec2 = Vec2.zero(),
   offset_velocity: Vec2 = Vec2.zero(),
   wanted_offset: Vec2 = Vec2.zero(),
@@ -77,7 +80,7 @@ pub fn Pan.steer(edit self, is_under_scoop: Bool) {
   // Serving stops a shake in mid-swing, since there's no lid to hold the heap in any more.
   if not @is_served() { @shaking_left = max(@shaking_left - tick_seconds, 0) }
   is_held = @shaking_left > 0 or @offset.length() > 0.2
-  @grip = mix(@grip, if is_held { 1 } else { 0 }, 10 * tick_seconds)
+  @mitt_opacity = mix(@mitt_opacity, if is_held { 1 } else { 0 }, mitt_fade)
 
   // The pan rises as it tips, so that its lip stays just over the bowl.
   last_stretch = max(@offset.x - pouring_offset.x, 0)

@@ -10,7 +10,7 @@ test "a batch that's paused after every tick goes just the same, from scoop to t
   while steady.charge == :auto(:forgetful) {
     steady.tick()
     interrupted.tick()
-    read_help(edit interrupted, 3, [:point(vec2(0, -30)), :move(:shake), :serve, :toggle_cook])
+    read_help(edit interrupted, 3, [:point(vec2(0, -30)), :move(:shake), :serve, :toggle_auto])
     expect interrupted.kitchen.pieces == steady.kitchen.pieces
     expect interrupted.kitchen.batch == steady.kitchen.batch
     expect interrupted.phase == steady.phase and interrupted.charge == steady.charge

@@ -6,7 +6,7 @@ import ./kitchen { Kitchen }
 import ./physics/physics { tick_seconds }
 
 // A puff sets off in any direction at up to `speed`, and then drifts down at `fall`.
-pub table Kind | seconds: F32 | speed: F32 | fall: F32 {
+pub table Form | seconds: F32 | speed: F32 | fall: F32 {
   flash        | 0.22         | 0          | 0
   chaff        | 0.7          | 70         | 45
   steam        | 1.7          | 9          | -14
@@ -14,7 +14,7 @@ pub table Kind | seconds: F32 | speed: F32 | fall: F32 {
 }
 
 // `age` runs from 0 to 1 over the puff's life, and `luck` makes each one look different.
-pub data Puff { kind: Kind, at: Vec2, velocity: Vec2, luck: F32, age: F32 = 0 }
+pub data Puff { form: Form, at: Vec2, velocity: Vec2, luck: F32, age: F32 = 0 }
 
 pub type Puffs { pub readonly all: List<Puff> = [], rng: Rng = random.new(1) }
 
@@ -22,12 +22,12 @@ pub fn Puffs.new() -> Puffs { Puffs {} }
 
 pub fn Puffs.tick(edit self, kitchen: Kitchen) {
   for edit puff in @all {
-    puff.velocity = puff.velocity.mix(vec2(0, puff.kind.fall), 3 * tick_seconds)
+    puff.velocity = puff.velocity.mix(vec2(0, puff.form.fall), 3 * tick_seconds)
     puff.at += puff.velocity * tick_seconds
 
     // Steam condenses on the lid.
-    is_condensing = puff.kind == :steam and kitchen.lid.has_in_dome(puff.at)
-    puff.age += (if is_condensing { 4 } else { 1 }) * tick_seconds / puff.kind.seconds
+    is_condensing = puff.form == :steam and kitchen.lid.has_in_dome(puff.at)
+    puff.age += (if is_condensing { 4 } else { 1 }) * tick_seconds / puff.form.seconds
   }
 
   @all.retain(puff => puff.age < 1)
@@ -36,8 +36,8 @@ pub fn Puffs.tick(edit self, kitchen: Kitchen) {
 
 fn Puffs.give_off(edit self, kitchen: Kitchen) {
   for id in kitchen.bursts {
-    for kind in [Kind.steam, :chaff, :chaff, :chaff, :flash] {
-      @add(kind, kitchen.pieces[id].body.at)
+    for form in [Form.steam, :chaff, :chaff, :chaff, :flash] {
+      @add(form, kitchen.pieces[id].body.at)
     }
   }
 
@@ -49,7 +49,7 @@ fn Puffs.give_off(edit self, kitchen: Kitchen) {
   }
 }
 
-fn Puffs.add(edit self, kind: Kind, at: Vec2) {
+fn Puffs.add(edit self, form: Form, at: Vec2) {
   (x, y) = @rng.float32_pair()
-  @all.push(Puff { kind, at, velocity: vec2(x * 2 - 1, y * 2 - 1.6) * kind.speed, luck: x })
+  @all.push(Puff { form, at, velocity: vec2(x * 2 - 1, y * 2 - 1.6) * form.speed, luck: x })
 }

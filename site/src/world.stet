@@ -1,8 +1,9 @@
-// The whole world: a kitchen, and the person or the cook who's using it.
+// The whole world: a kitchen, and the person or the cook who's using it. The cook has two jobs,
+// which are Auto and Finish for me.
 import shading { Camera2d, Vec2, smoothstep }
+import ./auto { Recipe }
 import ./batch { Portion }
 import ./cat { Cat }
-import ./cook { Recipe }
 import ./finishing { Finishing, first_moves }
 import ./hand { Grip, bare_jar_at, grip_at }
 import ./kind { Kind }
@@ -22,7 +23,7 @@ pub type Input =
   | serve
   | scoop(Portion)
   | choose(Kind)
-  | toggle_cook
+  | toggle_auto
   | toggle_finishing
   | pause
   | resume
@@ -118,10 +119,10 @@ pub fn World.handle(edit self, input: Input) {
     identical(self, World { ..old self, is_paused: @is_paused })
   }
 
-  // Only asking for a new scoop or a kind, or asking the cook back, does anything to the batch.
+  // Only asking for a new scoop or a kind, or turning Auto on, does anything to the batch.
   spec jar = if input is :press(at) { (old self).jar_at(at) } else { none }
   spec asks_for_batch =
-    input is :scoop(_) | :choose(_) or (input is :toggle_cook and old @charge is not :auto(_))
+    input is :scoop(_) | :choose(_) or (input is :toggle_auto and old @charge is not :auto(_))
   spec starts_batch = (asks_for_batch or jar is not none) and not old @is_paused
   claim starts_batch or identical(@kitchen.batch, old @kitchen.batch)
   claim if starts_batch { @kitchen.batch.pops == 0 and @phase is :cooking }
@@ -138,7 +139,7 @@ pub fn World.handle(edit self, input: Input) {
     and old @phase is :cooking
     and not old @is_paused
   claim @is_cooks_batch
-    == (if starts_batch { input is :toggle_cook } else { old @is_cooks_batch or hands_over })
+    == (if starts_batch { input is :toggle_auto } else { old @is_cooks_batch or hands_over })
 
   // Handing a batch over starts the cook's time afresh, and nothing else starts it.
   claim if hands_over {
@@ -183,7 +184,7 @@ pub fn World.handle(edit self, input: Input) {
     :serve => @serve()
     :scoop(portion) => @start_batch(@kind(), portion)
     :choose(kind) => @start_batch(kind, @portion)
-    :toggle_cook => if @charge is :auto(_) { @charge = :person } else { @start_recipe(:overflow) }
+    :toggle_auto => if @charge is :auto(_) { @charge = :person } else { @start_recipe(:overflow) }
     :toggle_finishing => if @charge is :finishing(_) { @charge = :person } else { @hand_over() }
     :pause => @is_paused = true
     :resume => @is_paused = false
@@ -298,7 +299,7 @@ fn World.let_cook_work(edit self) {
 
   if @charge is :auto(recipe) {
     for move in recipe.moves(@kitchen) { @make(move) }
-    if cook.is_done(@kitchen) { @serve() }
+    if auto.is_done(@kitchen) { @serve() }
   } else if edit @charge is :finishing(finishing) {
     finishing.tick(edit @kitchen)
     if finishing.is_done(@kitchen) { @serve() }

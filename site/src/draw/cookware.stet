@@ -14,10 +14,10 @@ import /site/src/scoop { Scoop }
 const copper = rgb(0.72, 0.24, 0.08)
 const cream = rgb(0.9, 0.8, 0.62)
 
-pub data PanLook { body: Body, degrees: [F32; strips], grip: F32 }
+pub data PanLook { body: Body, degrees: [F32; strips], mitt_opacity: F32 }
 
 pub fn PanLook.new(from: Pan) -> PanLook {
-  PanLook { body: from.vessel.body, degrees: from.degrees, grip: from.grip }
+  PanLook { body: from.vessel.body, degrees: from.degrees, mitt_opacity: from.mitt_opacity }
 }
 
 pub fn PanLook.quad(self) -> Quad { quad_on(@body, vec2(-62, -29), vec2(36, 5)) }
@@ -28,7 +28,7 @@ pub fn PanLook.picture(self, point: Vec2, light: Light) -> Paint {
   inside = outline(at, pan.right_half)
   wall = abs(inside) - wall_radius
   paint_handle(edit paint, at)
-  paint_mitt(edit paint, (at - vec2(-47, -16)).rotate(direction(-0.24)), @grip)
+  paint_mitt(edit paint, (at - vec2(-47, -16)).rotate(direction(-0.24)), @mitt_opacity)
   paint.fill(max(inside, pan.rim.y - at.y), lining(at, inside))
   paint.fill(
     stroke(mirror(at), vec2(0, pan.rim.y), pan.rim, 0.35),
@@ -67,10 +67,10 @@ pub fn sheen(across: F32) -> F32 {
 fn paint_handle(edit paint: Paint, at: Vec2) {
   shank = stroke(at, vec2(-30.5, -11), vec2(-41, -15.5), 0.9)
   paint.fill(shank, rounded(brass, shank, 0.9))
-  grip = taper(at, vec2(-41, -15.5), vec2(-57.5, -19.5), 1.7, 2.3)
+  haft = taper(at, vec2(-41, -15.5), vec2(-57.5, -19.5), 1.7, 2.3)
   grain = noise(vec2(at.x * 0.2, (at.y - at.x * 0.24) * 3))
   wood = rgb(0.4, 0.17, 0.055) * (0.75 + grain * 0.5)
-  paint.fill(max(grip, -circle(at, vec2(-57.3, -19.45), 0.75)), rounded(wood, grip, 1.6))
+  paint.fill(max(haft, -circle(at, vec2(-57.3, -19.45), 0.75)), rounded(wood, haft, 1.6))
 }
 
 pub fn bowl_quad() -> Quad { quad_on(bowl.shape.body, vec2(-30, -28), vec2(30, 4)) }

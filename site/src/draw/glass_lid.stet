@@ -11,7 +11,7 @@ import /site/src/physics/vessel { wall_radius }
 const glass = rgb(0.55, 0.8, 0.85)
 const steel = rgb(0.62, 0.64, 0.68)
 
-pub data LidLook { body: Body, grip: F32 }
+pub data LidLook { body: Body, mitt_opacity: F32 }
 
 pub fn LidLook.quad(self) -> Quad { quad_on(@body, vec2(-37, -18), vec2(37, 2)) }
 
@@ -28,7 +28,7 @@ pub fn LidLook.picture(self, point: Vec2, light: Light) -> Paint {
   paint.fill(stem, rounded(brass, stem, 1))
   handle = ellipse(at, knob, vec2(3.4, 1.7))
   paint.fill(handle, rounded(rgb(0.4, 0.17, 0.055), handle, 1.4))
-  paint_mitt(edit paint, at - knob, @grip)
+  paint_mitt(edit paint, at - knob, @mitt_opacity)
   paint.shine(light.at(point))
   paint
 }

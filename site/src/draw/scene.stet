@@ -56,7 +56,7 @@ fn draw_things(edit pass: RenderPass, world: World, light: Light) {
   draw_picture(edit pass, stove.quad(), at => stove.picture(at, light))
   draw_cookware(edit pass, kitchen, light)
   draw_corn(edit pass, corn_in_room(world), light)
-  lid = LidLook { body: kitchen.lid.vessel.body, grip: kitchen.lid.grip }
+  lid = LidLook { body: kitchen.lid.vessel.body, mitt_opacity: kitchen.lid.mitt_opacity }
   draw_picture(edit pass, lid.quad(), at => lid.picture(at, light))
 }
 

@@ -6,7 +6,7 @@ import ./paint { Light, Paint }
 import /site/src/puffs { Puff }
 
 fn radius(puff: Puff) -> F32 {
-  match puff.kind {
+  match puff.form {
     :flash => mix(3, 7.5, sqrt(puff.age))
     :chaff => 0.45
     :steam => mix(1.5, 7, puff.age)
@@ -19,7 +19,7 @@ pub fn quad(puff: Puff) -> Quad { Quad.square(puff.at, radius(puff)) }
 pub fn picture(puff: Puff, point: Vec2, light: Light) -> Paint {
   var paint = light.blank()
   at = (point - puff.at) / radius(puff)
-  match puff.kind {
+  match puff.form {
     :flash => paint.glow(starburst(at, puff))
     :chaff =>
       paint.wash(rgb(0.8, 0.4, 0.06), smoothstep(0.8, 0.4, at.length()) * (1 - puff.age.powi(3)))

@@ -16,8 +16,8 @@ const slowest_bounce = 25.0
 // if they overlap.
 pub data Approach { at: Vec2, normal: Vec2, gap: F32 }
 
-// `push` is along a contact's normal, and `grip` is across it.
-data Impulse { push: F32 = 0, grip: F32 = 0 }
+// `push` is along a contact's normal, and `rub` is the friction across it.
+data Impulse { push: F32 = 0, rub: F32 = 0 }
 
 // `first` and `second` are positions in a list of bodies. `key` is the same from step to step for
 // as long as the same two shapes touch.
@@ -30,7 +30,7 @@ pub type Contact {
   first_arm: Vec2,
   second_arm: Vec2,
   push_give: F32,
-  grip_give: F32,
+  rub_give: F32,
   friction: F32,
   parting_speed: F32,
   impulse: Impulse = Impulse {},
@@ -73,7 +73,7 @@ pub fn Solver.add(edit self, key: Int, first: Size, second: Size, near: Approach
     first_arm,
     second_arm,
     push_give: a.give(first_arm, near.normal) + b.give(second_arm, near.normal),
-    grip_give: a.give(first_arm, across) + b.give(second_arm, across),
+    rub_give: a.give(first_arm, across) + b.give(second_arm, across),
     friction,
     parting_speed: least_parting_speed(near.gap, closing_speed, @seconds),
     impulse: @last_step.impulses.get(key) else Impulse {},
@@ -94,7 +94,7 @@ fn least_parting_speed(gap: F32, closing_speed: F32, seconds: F32) -> F32 {
 
 pub fn Solver.settle(edit self) {
   for contact in @contacts {
-    contact.apply(edit @bodies, contact.impulse.push, contact.impulse.grip)
+    contact.apply(edit @bodies, contact.impulse.push, contact.impulse.rub)
   }
 
   for _ in 0..passes {
@@ -102,19 +102,19 @@ pub fn Solver.settle(edit self) {
   }
 }
 
-// A contact can push but never pull, and grips only as hard as it pushes.
+// A contact can push but never pull, and rubs only as hard as it pushes.
 fn Contact.correct(edit self, edit bodies: [Body]) {
   motion = bodies[@first].velocity_at(@first_arm) - bodies[@second].velocity_at(@second_arm)
   push = max(@impulse.push + (@parting_speed - motion.dot(@normal)) / @push_give, 0)
-  full_grip = @impulse.grip - motion.dot(@normal.perpendicular()) / @grip_give
-  grip = clamp(full_grip, -push * @friction, push * @friction)
-  @apply(edit bodies, push - @impulse.push, grip - @impulse.grip)
+  full_rub = @impulse.rub - motion.dot(@normal.perpendicular()) / @rub_give
+  rub = clamp(full_rub, -push * @friction, push * @friction)
+  @apply(edit bodies, push - @impulse.push, rub - @impulse.rub)
   @impulse.push = push
-  @impulse.grip = grip
+  @impulse.rub = rub
 }
 
-inline fn Contact.apply(self, edit bodies: [Body], push: F32, grip: F32) {
-  impulse = @normal * push + @normal.perpendicular() * grip
+inline fn Contact.apply(self, edit bodies: [Body], push: F32, rub: F32) {
+  impulse = @normal * push + @normal.perpendicular() * rub
   bodies[@first].push(@first_arm, impulse)
   bodies[@second].push(@second_arm, -impulse)
 }

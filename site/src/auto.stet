@@ -1,4 +1,4 @@
-// A cook who makes one batch after another, each in a different way, until a person takes over.
+// Auto: the cook makes one batch after another, each in a different way, until a person takes over.
 import shading { sin, vec2 }
 import ./batch { Portion }
 import ./flame { stove_x }

@@ -33,7 +33,7 @@ test "the cook goes on to the next recipe, until a person takes hold of somethin
 
 test "any control takes over from the cook" {
   var world = World(1)
-  world.handle(each(Input.move(:shake), :serve, :scoop(:handful), :choose(:red), :toggle_cook))
+  world.handle(each(Input.move(:shake), :serve, :scoop(:handful), :choose(:red), :toggle_auto))
   expect world.charge is :person
 }
 
