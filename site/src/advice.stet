@@ -4,9 +4,13 @@ import ./auto { Recipe }
 import ./kernel { Kernel }
 import ./kind { Kind }
 import ./kitchen { Kitchen }
+import ./physics/physics { ticks_per_second }
 import ./world { World }
 
-const reading_ticks = 2 * 60
+const reading_ticks = 2 * ticks_per_second
+
+// A pan counts as quiet when it has gone longer than this without a pop.
+const lull_ticks = ticks_per_second * 7 / 6
 
 // A tip waits for the line before it to be read. It holds no number of kernels, since it's the same
 // line however that changes.
@@ -85,7 +89,7 @@ fn cooking_line(kitchen: Kitchen) -> Line {
 }
 
 fn tip_for(kitchen: Kitchen) -> Tip {
-  is_quiet = kitchen.quiet_ticks > 70
+  is_quiet = kitchen.quiet_ticks > lull_ticks
   if count_in_pan(kitchen, kernel => kernel.is_scorching()) >= 4 { return :scorching }
   if kitchen.flame.wanted_strength < lowest_flame(kitchen.batch.kind) and is_quiet {
     return :too_low

@@ -6,6 +6,9 @@ import ./kind { Kind }
 import ./kitchen { Kitchen }
 import ./lid { Pose }
 import ./moves { Move }
+import ./physics/physics { ticks_per_second }
+
+const ticks_between_shakes = 4 * ticks_per_second
 
 pub table Recipe | kind: Kind | portion: Portion | flame: F32 | shakes: Bool | plan: Str {
   fountain       | :yellow    | :regular         | 0.74       | true         | "leaves the lid off"
@@ -28,12 +31,12 @@ table lid_move(recipe: Recipe) -> Move {
 pub fn Recipe.moves(self, kitchen: Kitchen) -> List<Move> {
   if kitchen.ticks == 0 { return [:turn_flame(@flame), lid_move(self)] }
   if not @shakes or kitchen.batch.pops == 0 { return [] }
-  if kitchen.ticks % 240 == 0 { return [:shake] }
+  if kitchen.ticks % ticks_between_shakes == 0 { return [:shake] }
   [:slide_flame(stove_x + sin(F32(kitchen.ticks) / 80) * 10)]
 }
 
 // The cook goes by ear, and serves when the pops have died away.
 pub fn is_done(kitchen: Kitchen) -> Bool {
-  patience = if kitchen.batch.pops > 20 { 2 * 60 } else { 40 * 60 }
+  patience = if kitchen.batch.pops > 20 { 2 * ticks_per_second } else { 40 * ticks_per_second }
   kitchen.quiet_ticks > patience
 }

@@ -3,9 +3,10 @@ import ./flame { stove_x }
 import ./kind { Kind }
 import ./kitchen { Kitchen }
 import ./moves { Move }
+import ./physics/physics { ticks_per_second }
 
-const longest_finishing = 45 * 60
-const ticks_between_shakes = 2 * 60
+const longest_finishing = 45 * ticks_per_second
+const ticks_between_shakes = 2 * ticks_per_second
 
 // `asked_at` is by the kitchen's clock, which stops while the world stands still. `popping_ticks`
 // counts the ticks since then in which something had popped.

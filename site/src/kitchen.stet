@@ -9,7 +9,7 @@ import ./kernel { Warmth, degree, follows_rules, room_heat }
 import ./kind { Kind }
 import ./lid { Lid, Pouring }
 import ./pan { Pan }
-import ./physics/physics { Physics, Touch, tick_seconds }
+import ./physics/physics { Physics, Touch, tick_seconds, ticks_per_second }
 import ./physics/piece { Piece }
 import ./scoop { Scoop }
 
@@ -29,12 +29,12 @@ const tallest_heap = 50.0
 
 // A piece in flight rises or falls this slowly only for a few ticks, at the top of its arc.
 const resting_speed = 20.0
-const settling_ticks = 30
+const settling_ticks = ticks_per_second / 2
 
 // `batch` has what the rules say about each piece, and `pieces` has its motion, in the same order.
 // `bursts` has the pieces that popped in the last tick, and `quiet_ticks` counts from the last pop.
 // `resting_ticks` counts from when a piece last rose or fell faster than `resting_speed`.
-// `heap` is how far the corn stands above the pan's rim.
+// `heap` is how far the corn stands above the pan's rim, and `ticks` is the batch's time so far.
 pub type Kitchen {
   pub readonly batch: Batch,
   pub readonly pieces: List<Piece>,

@@ -9,7 +9,7 @@ import ./hand { Grip, bare_jar_at, grip_at }
 import ./kind { Kind }
 import ./kitchen { Kitchen, is_one_tick }
 import ./moves { Move }
-import ./physics/physics { tick_seconds }
+import ./physics/physics { tick_seconds, ticks_per_second }
 import ./puffs { Puffs }
 import ./stage
 import ./tasting { Tasting, is_tasting_of }
@@ -37,11 +37,15 @@ pub type Phase = cooking | serving(ticks_left: Int) | tasting(Tasting)
 
 // A bowl that's too full may never let the pan empty, so pouring has a limit. So does the wait for
 // the corn to land.
-const longest_pouring = 7 * 60
-const longest_settling = 5 * 60
+const longest_pouring = 7 * ticks_per_second
+const longest_settling = 5 * ticks_per_second
 const longest_serving = longest_pouring + longest_settling
 
-const pulling_back_ticks = 60.0
+// How long the picture takes to pull all the way back.
+const full_pull_back = ticks_per_second
+
+const ticks_per_tenth = ticks_per_second / 10
+const ticks_per_hour = 3600 * ticks_per_second
 
 // The cook looks at the plates for this long before starting again.
 const admiring_seconds = 7.5
@@ -59,8 +63,11 @@ pub type World {
   pub readonly grip: Grip? = none,
   pub readonly pointer: Vec2? = none,
   pub readonly is_paused: Bool = false,
-  ticks: Int = 0,
-  serving_ticks: Int = 0,
+  // Unlike the kitchen's ticks, these go on at the plates, and from one batch to the next.
+  animation_ticks: Int = 0,
+  // The camera counts serving's ticks for itself. The phase's countdown is gone at the plates,
+  // where the picture has to stay as far back as it had got.
+  pull_back_ticks: Int = 0,
   seed: Int,
 }
   claim @kitchen.batch.scoop == @portion.kernels
@@ -81,15 +88,15 @@ pub fn World.new(seed: Int) -> World { World { kitchen: Kitchen(:regular, seed),
 pub fn World.kind(self) -> Kind { @kitchen.batch.kind }
 
 // The batch's time so far, to the nearest tenth of a second. It stops when the plates come.
-pub fn World.tenths(self) -> Size { (@kitchen.ticks + 3) / 6 }
+pub fn World.tenths(self) -> Size { (@kitchen.ticks + ticks_per_tenth / 2) / ticks_per_tenth }
 
 // The time for animations. It starts again each hour, before an F32 gets too coarse for them.
-pub fn World.seconds(self) -> F32 { F32(@ticks % 216_000) * tick_seconds }
+pub fn World.seconds(self) -> F32 { F32(@animation_ticks % ticks_per_hour) * tick_seconds }
 
 // The picture pulls back as the pan is served, and stays there until the next batch. `aspect` is
 // its width over its height.
 pub fn World.camera(self, aspect: F32) -> Camera2d {
-  stage.pulled_back(aspect, smoothstep(0, pulling_back_ticks, F32(@serving_ticks)))
+  stage.pulled_back(aspect, smoothstep(0, F32(full_pull_back), F32(@pull_back_ticks)))
 }
 
 // Where the last tick's pops were. The kitchen stands still during a tasting or a pause, so it has
@@ -235,7 +242,7 @@ fn World.start_batch(edit self, kind: Kind, portion: Portion) {
   @kitchen = Kitchen(portion, @seed, kind)
   @puffs = Puffs()
   @phase = :cooking
-  @serving_ticks = 0
+  @pull_back_ticks = 0
   @grip = none
   @charge = :person
   @is_cooks_batch = false
@@ -287,7 +294,7 @@ pub fn World.tick(edit self) {
   }
 
   if @is_paused { return }
-  @ticks += 1
+  @animation_ticks += 1
   @let_cook_work()
   @advance_phase()
 }
@@ -320,7 +327,7 @@ fn World.advance_phase(edit self) {
   match @phase {
     :cooking if is_pan_empty and @grip is none => @serve()
     :serving(left) => {
-      @serving_ticks += 1
+      @pull_back_ticks += 1
       has_poured = is_pan_empty or left <= longest_settling
       is_over = left == 0 or (has_poured and @kitchen.has_settled())
       @phase = if is_over { :tasting(Tasting(@kitchen.batch)) } else { :serving(left - 1) }

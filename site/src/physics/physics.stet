@@ -5,7 +5,8 @@ import ./contact { Approach, Memory, Solver }
 import ./piece { Disc, Piece, longest_reach, most_lobes }
 import ./vessel { Vessel, Wall, wall_radius }
 
-pub const tick_seconds: F32 = 1.0 / 60.0
+pub const ticks_per_second = 60
+pub const tick_seconds: F32 = 1 / F32(ticks_per_second)
 const step_seconds: F32 = tick_seconds / 2
 
 // Shapes that are nearer than this count as touching.
