@@ -91,19 +91,12 @@ fn cooking_line(kitchen: Kitchen) -> Line {
 fn tip_for(kitchen: Kitchen) -> Tip {
   is_quiet = kitchen.quiet_ticks > lull_ticks
   if count_in_pan(kitchen, kernel => kernel.is_scorching()) >= 4 { return :scorching }
-  if kitchen.flame.wanted_strength < lowest_flame(kitchen.batch.kind) and is_quiet {
+  if kitchen.flame.wanted_strength < kitchen.batch.kind.lowest_flame() and is_quiet {
     return :too_low
   }
 
   if kitchen.batch.pops == 0 { return :waiting }
   if is_quiet { :stalled } else { :popping }
-}
-
-// Below this, much of a scoop dries out before it can pop.
-table lowest_flame(kind: Kind) -> F32 {
-  :yellow => 0.45
-  :red    => 0.7
-  :purple => 0.3
 }
 
 table while_waiting(kind: Kind) -> Str {

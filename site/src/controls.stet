@@ -238,12 +238,6 @@ view Kinds() {
   </div>
 }
 
-table description(kind: Kind) -> Str {
-  :yellow => "is the everyday kind, and likes a medium flame."
-  :red    => "bursts hotter and holds less moisture, so it needs a high flame."
-  :purple => "bursts cooler and scorches sooner, so it needs a low flame."
-}
-
 view Help() {
   <Dialog aria-label="How to cook" class="help" on.close={send(:resume)}>
     <h2 tabindex="-1" autofocus>"How to cook"</h2>
@@ -252,7 +246,7 @@ view Help() {
       "A low flame dries it out, and a high one scorches what has popped."
     </p>
     <ul class="kinds">
-      for kind in Kind.all { <li><b>{kind.label}</b>" {description(kind)}"</li> }
+      for kind in Kind.all { <li><b>{kind.label}</b>" {kind.description()}"</li> }
     </ul>
     <ul>
       <li>"Drag the pan to shake or lift it, or over to the bowl to pour."</li>

@@ -14,15 +14,9 @@ pub type Finishing { pub readonly asked_at: Int, popping_ticks: Int = 0 }
 
 pub fn Finishing.new(asked_at: Int) -> Finishing { Finishing { asked_at } }
 
-table best_flame(kind: Kind) -> F32 {
-  :yellow => 0.6
-  :red    => 0.85
-  :purple => 0.4
-}
-
 // What the cook does on being asked.
 pub fn first_moves(kind: Kind) -> List<Move> {
-  [:lid_on, :slide_flame(stove_x), :turn_flame(best_flame(kind))]
+  [:lid_on, :slide_flame(stove_x), :turn_flame(kind.best_flame())]
 }
 
 pub fn Finishing.tick(edit self, edit kitchen: Kitchen) {
