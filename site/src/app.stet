@@ -3,6 +3,8 @@ import browser
 import shading { Vec2, vec2 }
 import widgets/tooltips { Tooltips }
 import ./controls { Controls }
+import ./dialogs { Dialogs }
+import ./keyboard
 import ./results { Results }
 import ./saved_book
 import ./session { send }
@@ -13,7 +15,7 @@ claim never uses Storage.set except [saved_book.save]
 view Page() {
   live score = if session.world.phase is :tasting(tasting) { some(tasting.score) } else { none }
 
-  <main class="dark" on.keydown={controls.press_key(event)}>
+  <main class="dark" on.keydown={keyboard.press_key(event)}>
     <header>
       <h1>"Lid Off the Popcorn"</h1>
       <p class="advice"><span>{session.advice.text(session.world)}</span></p>
@@ -34,6 +36,7 @@ view Page() {
       }
     </div>
     <Controls/>
+    <Dialogs/>
     <Tooltips/>
   </main>
 }

@@ -1,98 +1,14 @@
-// The buttons, sliders and keys.
+// The footer, with its sliders and buttons.
 import icons { Icon }
-import widgets/dialog { Dialog }
-import widgets/shortcuts { Command }
+import ./actions { run }
 import ./batch { Portion }
-import ./best_bowls { BestBowls }
 import ./kind { Kind }
-import ./moves { Move }
-import ./session { send }
+import ./session
 import ./sound
-
-type Action =
-  | shake
-  | toggle_lid
-  | lid_left
-  | lid_right
-  | flame_left
-  | flame_right
-  | serve
-  | finish
-  | scoop
-  | choose(Kind)
-  | best_bowls
-  | help
-
-const commands: List<Command<Action>> = [
-  Command { id: :shake, label: "Shake the pan", keys: "s" },
-  Command { id: :toggle_lid, label: "Put the lid on, or take it off", keys: "l" },
-  Command { id: :lid_left, label: "Turn the lid left", keys: "q" },
-  Command { id: :lid_right, label: "Turn the lid right", keys: "e" },
-  Command { id: :flame_left, label: "Slide the flame left", keys: "a" },
-  Command { id: :flame_right, label: "Slide the flame right", keys: "d" },
-  Command { id: :serve, label: "Pour and serve", keys: "p" },
-  Command { id: :finish, label: "Finish for me, or take it back", keys: "f" },
-  Command { id: :scoop, label: "Start a new scoop", keys: "n" },
-  Command { id: :choose(:yellow), label: "Start yellow corn", keys: "1" },
-  Command { id: :choose(:red), label: "Start red corn", keys: "2" },
-  Command { id: :choose(:purple), label: "Start purple corn", keys: "3" },
-  Command { id: :best_bowls, label: "Show the best bowls", keys: "b" },
-  Command { id: :help, label: "Show this help", keys: "?" },
-]
-
-var listener = shortcuts.Listener()
-
-// What's open while the world is paused.
-type Reading = help | best_bowls
-var reading = Reading.help
-
-var hand_overs = 0
 
 live is_cooking = session.world.phase is :cooking
 live is_tasting = session.world.phase is :tasting(_)
-live is_lid_on = session.world.kitchen.lid.is_put_on()
-live lid_degrees = session.world.kitchen.lid.pose().angle.to_degrees().round().to_int_clamped()
 live flame_percent = (session.world.kitchen.flame.wanted_strength * 100).round().to_int_clamped()
-
-pub fn press_key(event: KeyEvent) {
-  action = @listener.press(event, commands) else return
-
-  // An F that's held a moment too long mustn't take the batch straight back.
-  if action is not :finish or not event.repeat { run(action) }
-}
-
-fn run(action: Action) {
-  match action {
-    :shake => make(:shake)
-    :toggle_lid => make(if @is_lid_on { :lid_off } else { :lid_on })
-    :lid_left => turn_lid(@lid_degrees - 10)
-    :lid_right => turn_lid(@lid_degrees + 10)
-    :flame_left => make(:slide_flame(session.world.kitchen.flame.wanted_x - 4))
-    :flame_right => make(:slide_flame(session.world.kitchen.flame.wanted_x + 4))
-    :serve => send(:serve)
-    :finish => {
-      send(:toggle_finishing)
-      if session.world.charge is :finishing(_) { @hand_overs += 1 }
-    }
-    :scoop => send(:scoop(session.world.portion))
-    :choose(kind) => send(:choose(kind))
-    :best_bowls => {
-      // A tab that was frozen hasn't heard what the others saved.
-      session.catch_up()
-      open(:best_bowls)
-    }
-    :help => open(:help)
-  }
-}
-
-fn open(what: Reading) {
-  @reading = what
-  send(:pause)
-}
-
-fn make(move: Move) { send(:move(move)) }
-
-fn turn_lid(degrees: Int) { make(:turn_lid(F32(degrees).to_radians())) }
 
 pub view Controls() {
   <footer>
@@ -102,12 +18,6 @@ pub view Controls() {
     <Kinds/>
     <Options/>
   </footer>
-  if session.world.is_paused {
-    match @reading {
-      :help => <Help/>
-      :best_bowls => <BestBowls book={session.book} on.close={send(:resume)}/>
-    }
-  }
 }
 
 view Sliders() {
@@ -117,27 +27,26 @@ view Sliders() {
       lowest={0}
       highest={100}
       setting={@flame_percent}
-      on.slide={make(:turn_flame(F32(value) / 100))}
+      on.slide={run(:set_flame(value))}
     />
     <Slider
       label="Lid angle"
       lowest={-180}
       highest={180}
-      setting={@lid_degrees}
-      on.slide={turn_lid(value)}
+      setting={actions.lid_degrees}
+      on.slide={run(:set_lid(value))}
     />
   </div>
 }
 
-// A page can't end the browser's drag of a slider, except by replacing the slider. So each
-// hand-over gets a new one, which no hand is holding. It keeps the focus, for the arrow keys.
+// The new slider that a hand-over brings keeps the old one's focus, for the arrow keys.
 view Slider(label: Str, lowest: Int, highest: Int, setting: Int, on.slide: Int) {
   var has_focus = false
 
   <label>
     {label}
     <input
-      key={@hand_overs}
+      key={actions.hand_overs}
       type="range"
       disabled={not @is_cooking}
       autofocus={@has_focus}
@@ -154,13 +63,13 @@ view Slider(label: Str, lowest: Int, highest: Int, setting: Int, on.slide: Int) 
 view PanButtons() {
   <div class="row pan-buttons">
     <button disabled={not @is_cooking} on.click={run(:toggle_lid)}>
-      if @is_lid_on { "Lid off" } else { "Lid on" }
+      if actions.is_lid_on { "Lid off" } else { "Lid on" }
     </button>
     <button disabled={not @is_cooking} on.click={run(:shake)}>"Shake"</button>
     <button
       class="primary"
       disabled={not @is_tasting and not session.world.can_serve()}
-      on.click={run(if @is_tasting { :scoop } else { :serve })}
+      on.click={run(if @is_tasting { :scoop_again } else { :serve })}
     >
       if @is_tasting { "Pop another" } else { "Serve" }
     </button>
@@ -169,7 +78,7 @@ view PanButtons() {
       disabled={not session.world.can_toggle_finishing()}
       aria-pressed={session.world.charge is :finishing(_)}
       data-tip="Hand this batch to the cook. It won't count as a best"
-      on.click={run(:finish)}
+      on.click={run(:toggle_finishing)}
     >
       "Finish for me"
     </button>
@@ -182,7 +91,7 @@ view Options() {
       class="ghost"
       aria-pressed={session.world.charge is :auto(_)}
       data-tip="Sit back and watch"
-      on.click={send(:toggle_auto)}
+      on.click={run(:toggle_auto)}
     >
       <Icon name={icons.chef_hat}/>"Auto"
     </button>
@@ -212,7 +121,7 @@ view Scoops() {
         <button
           aria-pressed={portion == session.world.portion}
           data-tip="Start again with {portion.kernels} kernels"
-          on.click={send(:scoop(portion))}
+          on.click={run(:scoop(portion))}
         >
           {portion.label}
         </button>
@@ -236,27 +145,4 @@ view Kinds() {
       }
     </div>
   </div>
-}
-
-view Help() {
-  <Dialog aria-label="How to cook" class="help" on.close={send(:resume)}>
-    <h2 tabindex="-1" autofocus>"How to cook"</h2>
-    <p>
-      "A kernel pops if it gets hot enough before its moisture leaks away. "
-      "A low flame dries it out, and a high one scorches what has popped."
-    </p>
-    <ul class="kinds">
-      for kind in Kind.all { <li><b>{kind.label}</b>" {kind.description()}"</li> }
-    </ul>
-    <ul>
-      <li>"Drag the pan to shake or lift it, or over to the bowl to pour."</li>
-      <li>"Drag the lid by its middle to move it, or by its edge to turn it."</li>
-      <li>"Drag the burner sideways to move it, or up and down to set the flame."</li>
-      <li>"Tap a jar before the first pop to change the corn."</li>
-      <li>"Tap a spilled piece to flick it."</li>
-      <li>"Finish for me hands your batch to the cook, and then it can't be a best bowl."</li>
-    </ul>
-    <shortcuts.Sheet commands={commands}/>
-    <footer><button on.click={send(:resume)}>"Close"</button></footer>
-  </Dialog>
 }
