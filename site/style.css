@@ -11,12 +11,23 @@ main > header, main > footer {
   display: flex;
   flex-wrap: wrap;
   align-items: center;
-  justify-content: center;
-  gap: 0.5rem 1.75rem;
-  padding: 0.5rem 1.25rem;
+  row-gap: var(--bar-spacing, 0.5rem);
+  padding-block: var(--bar-spacing, 0.5rem);
 }
 
-main > header { justify-content: space-between; }
+/* The shapes of window at the end of this file set these variables. A desktop gets the fallbacks. */
+main > header {
+  justify-content: space-between;
+  column-gap: var(--header-gap, 1.75rem);
+  padding-inline: var(--header-edge, 1.25rem);
+}
+
+main > footer {
+  justify-content: center;
+  column-gap: var(--cramped-footer-gap, var(--footer-gap, 1.75rem));
+  padding-inline: var(--footer-edge, 1.25rem);
+}
+
 h1 { margin: 0; font-size: 1.5rem; color: var(--butter); }
 
 /* Its height is fixed, so that a longer line doesn't resize the picture. */
@@ -51,37 +62,56 @@ dialog.help { width: 46rem; }
 .help .shortcuts { display: block; columns: 17rem; column-gap: 2rem; }
 .best-bowls td small { display: block; }
 
-@media (max-width: 58rem) {
-  main > footer { column-gap: 0.75rem; padding-inline: 0.5rem; }
-}
+/*
+  The shapes of window. A window has at most one of the three widths, and may be cramped, short or
+  sideways as well. No two shapes that it can have at once disagree, so their order doesn't
+  matter. For example:
 
-/* The advice has a row to itself unless it fits in two lines. A touch screen has larger words. */
-@media (max-width: 58rem), (max-width: 64rem) and (pointer: coarse) {
+    1280 by 800   none, so it gets just the rules above
+    768 by 1024   tablet
+    390 by 800    phone
+    390 by 664    phone, short
+    320 by 568    phone, cramped, short
+    667 by 360    phone, cramped, short, sideways
+    844 by 390    tablet, cramped, short, sideways
+*/
+
+/* Large tablet width. A touch screen's words are larger, so the advice needs a row to itself. */
+@media (58rem < width <= 64rem) and (pointer: coarse) {
   .advice { flex-basis: 100%; order: 1; }
 }
 
-@media (max-width: 44rem) {
-  main > header, main > footer { justify-content: center; column-gap: 1rem; padding-inline: 0.5rem; }
-  .best-bowls :is(th, td):not(:first-child) { padding-inline: 0.15rem; }
-  .best-bowls td { font-size: 0.8rem; }
-  .pan-buttons button { padding-inline: 0.5rem; }
+/* Tablet width. The advice has a row to itself, and the controls are closer. */
+@media (44rem < width <= 58rem) {
+  main { --footer-gap: 0.75rem; --footer-edge: 0.5rem; }
+  .advice { flex-basis: 100%; order: 1; }
 }
 
-/* In a narrow window or a low one, the words are smaller and closer, so that no row has to wrap. */
-@media (max-width: 24rem), (max-height: 34rem) {
+/* Phone width. The header wraps too, so it's centered, and Best bowls is squeezed to fit. */
+@media (width <= 44rem) {
+  main { --header-gap: 1rem; --header-edge: 0.5rem; --footer-gap: 1rem; --footer-edge: 0.5rem; }
+  main > header { justify-content: center; }
+  .advice { flex-basis: 100%; order: 1; }
+  .pan-buttons button { padding-inline: var(--cramped-button-edge, 0.5rem); }
+  .best-bowls :is(th, td):not(:first-child) { padding-inline: 0.15rem; }
+  .best-bowls td { font-size: 0.8rem; }
+}
+
+/* Cramped: very narrow or very low. The words are smaller and closer, so that no row has to wrap. */
+@media (width <= 24rem), (height <= 34rem) {
+  main { --cramped-footer-gap: 0.5rem; --cramped-button-edge: 0.4rem; }
   main > header, main > footer, main > footer :is(button, label) { font-size: 0.8125rem; }
-  main > footer { column-gap: 0.5rem; }
   main > footer small { font-size: 0.75rem; }
   main > footer .row { --gap: 0.25rem; }
-  main > footer button:not(.icon) { padding-inline: 0.4rem; }
+  main > footer button:not(.icon) { padding-inline: var(--cramped-button-edge); }
   .counts div { min-width: 2.25rem; }
   .counts .gauge { min-width: 3.25rem; }
   .counts dd { font-size: 1rem; }
 }
 
-/* The picture needs height for the words at the plates, so even a touch screen's buttons give way. */
-@media (max-width: 44rem) and (max-height: 44rem), (max-height: 34rem) {
-  main > header, main > footer { row-gap: 0.25rem; padding-block: 0.25rem; }
+/* Short. The words at the plates need height, so even a touch screen's buttons give way. */
+@media (width <= 44rem) and (height <= 44rem), (height <= 34rem) {
+  main { --bar-spacing: 0.25rem; }
   main > footer button { height: 2rem; min-height: 0; }
   main > footer button.icon { width: 2rem; min-width: 0; }
   main > footer .segmented { height: 2rem; }
@@ -89,8 +119,8 @@ dialog.help { width: 46rem; }
   h1 { font-size: 1.25rem; }
 }
 
-/* On a phone that's on its side, the advice needs just one line, and the controls two. */
-@media (max-height: 34rem) and (min-width: 41rem) and (max-width: 58rem) {
+/* Sideways: a phone that's on its side. The advice takes just one line, and the controls two. */
+@media (41rem <= width <= 58rem) and (height <= 34rem) {
   .advice { height: 1.15em; }
   main > footer button:not(.icon) svg { display: none; }
 }
