@@ -103,7 +103,7 @@ view Options() {
       aria-label="Sound"
       aria-pressed={sound.is_on}
       data-tip="Sound"
-      on.click={sound.toggle()}
+      on.click={run(:toggle_sound)}
     >
       <Icon name={if sound.is_on { icons.volume_2 } else { icons.volume_x }}/>
     </button>
