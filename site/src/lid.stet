@@ -59,9 +59,12 @@ pub type Pouring = nothing | scoop | pan
 
 // A lid that goes by itself passes in front of the corn, or it would rake the heap off the pan.
 table stops_corn(state: State, pouring: Pouring) -> Bool {
-  _                   | :scoop or :pan                   => false
-  :going_on or :making_way or :standing_aside | :nothing => false
-  :held(_) or :on_pan | :nothing                         => true
+  :held(_)        | :nothing       => true
+  :going_on       | :nothing       => false
+  :on_pan         | :nothing       => true
+  :making_way     | :nothing       => false
+  :standing_aside | :nothing       => false
+  _               | :scoop or :pan => false
 }
 
 // At any angle, the lid's lower edge is kept above the bowl and the bottom of the pan.
